@@ -1,0 +1,2 @@
+# boarddiff
+Compares two revisions of a circuit board, given as KiCad XML netlists.

@@ -1,0 +1,26 @@
+// These tests run the real main, and the real Go code, on a simulated machine.
+import server/scenarios { CommandResult, run_command }
+
+const empty = "<export><components/><nets/></export>"
+
+fn with_tool(scene: fn()) {
+  scenarios.run(main, autostart: false, files: [("empty", empty), ("cut", "<export>")], scene)
+}
+
+fn refusal(message: Str) -> CommandResult {
+  CommandResult { exit_code: 2, stderr: "boarddiff: {message}\n" }
+}
+
+test "both netlists are read" with scenarios {
+  with_tool(() => {
+    expect run_command("empty empty") == CommandResult { stdout: "0 -> 0 parts\n" }
+  })
+}
+
+test "a file that can't be used is named, and nothing is compared" with scenarios {
+  with_tool(() => {
+    expect run_command("gone empty") == refusal("gone: no such file or folder")
+    expect run_command("empty cut") == refusal("cut: XML syntax error on line 1: unexpected EOF")
+    expect run_command("empty").exit_code == 2
+  })
+}
