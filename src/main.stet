@@ -2,24 +2,32 @@
 import cli
 import io
 import system
-import ./netlist { Netlist, NetlistXml }
+import ./board { Board }
+import ./netlist { NetlistXml }
 
 // Compares two revisions of a circuit board, given as KiCad XML netlists.
-data Options { before: cli.File, after: cli.File }
+data Options {
+  before: cli.File,
+  after: cli.File,
+  plain: List<Name>,  // a symbol or footprint whose two ends can be swapped, like a resistor's
+}
 
-Options is cli.Cli { before as "OLD", after as "NEW" }
+type Name = Text where not it.is_empty(), "can't be empty"
+
+Options is cli.Cli { before as "OLD", after as "NEW", plain as "--plain NAME" }
 
 type Failure { message: Text }
 
-fn read_netlist(file: cli.File) -> Netlist {
+fn read_board(file: cli.File, also_plain: [Text]) -> Board {
   document = io.read(file.path()) catch e { fail Failure { message: e.unquoted() } }
-  NetlistXml.parse(document) catch e { fail Failure { message: "{file}: {e.message}" } }
+  listed = NetlistXml.parse(document) catch e { fail Failure { message: "{file}: {e.message}" } }
+  Board.of(listed, also_plain) catch e { fail Failure { message: "{file}: {e}" } }
 }
 
 fn run(options: Options) -> u8 {
-  before = read_netlist(options.before)
-  after = read_netlist(options.after)
-  io.write_stdout("{before.components.size} -> {after.components.size} parts\n") catch e {
+  before = read_board(options.before, options.plain)
+  after = read_board(options.after, options.plain)
+  io.write_stdout("{before.parts.size} -> {after.parts.size} parts\n") catch e {
     fail Failure { message: "the notice is incomplete: {e}" }
   }
 

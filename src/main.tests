@@ -2,9 +2,11 @@
 import server/scenarios { CommandResult, run_command }
 
 const empty = "<export><components/><nets/></export>"
+const stray = `<export><components/><nets><net name="A"><node ref="R1"/></net></nets></export>`
 
 fn with_tool(scene: fn()) {
-  scenarios.run(main, autostart: false, files: [("empty", empty), ("cut", "<export>")], scene)
+  files = [("empty", empty), ("cut", "<export>"), ("stray", stray)]
+  scenarios.run(main, autostart: false, files: files.map(x => (x.0, x.1.bytes)), scene)
 }
 
 fn refusal(message: Str) -> CommandResult {
@@ -21,6 +23,7 @@ test "a file that can't be used is named, and nothing is compared" with scenario
   with_tool(() => {
     expect run_command("gone empty") == refusal("gone: no such file or folder")
     expect run_command("empty cut") == refusal("cut: XML syntax error on line 1: unexpected EOF")
+    expect run_command("stray empty") == refusal(`stray: connection A names the unknown part "R1"`)
     expect run_command("empty").exit_code == 2
   })
 }

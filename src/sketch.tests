@@ -1,0 +1,25 @@
+// A short way to write boards in tests. "R1 10k R_0603 VCC OUT; D1 red LED_0603 OUT GND" has two
+// parts, each with its reference, value and footprint, and then the nets of its pins 1, 2 and so
+// on. A dash is an unconnected pin.
+import ./board { Board }
+import ./netlist { Component, Net, Netlist, Terminal }
+
+pub fn netlist_of(sketch: Str) -> Netlist {
+  var components = List<Component>(), nets = Map<Text, List<Terminal>>()
+  for line in sketch.replace("\n", ";").split(';') {
+    words = line.words().list()
+    [reference, value, footprint, ..] = words else continue
+    components.push(Component { reference, value, footprint, symbol: "" })
+    for at, net in words[3..] {
+      if net != "-" {
+        nets.get_or_insert(net, []).push(Terminal { reference, pin: "{at + 1}" })
+      }
+    }
+  }
+
+  Netlist { components, nets: nets.map((name, terminals) => Net { name, terminals }) }
+}
+
+pub fn board_of(sketch: Str) -> Board {
+  Board.of(netlist_of(sketch)) catch e { panic("the sketch is wrong: {e}") }
+}
