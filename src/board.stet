@@ -67,10 +67,13 @@ pub fn Board.of(netlist: Netlist, also_plain: [Text] = []) -> Board {
 }
 
 fn part_of(component: Component, pins: Map<Text, Size>, also_plain: [Text]) -> Part {
-  has_only_ends = pins.all((pin, _) => pin == "1" or pin == "2")
-  is_plain = has_only_ends and has_no_direction(component, also_plain)
+  is_plain = has_only_ends(pins) and has_no_direction(component, also_plain)
   kind = Kind { value: component.value, footprint: component.footprint, is_plain }
   Part { reference: component.reference, kind, pins }
+}
+
+pub fn has_only_ends(pins: Map<Text, Size>) -> Bool {
+  pins.all((pin, _) => pin == "1" or pin == "2")
 }
 
 const resistor_symbols: List<Text> = ["R", "R_Small", "R_US", "R_Small_US"]
