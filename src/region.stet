@@ -1,0 +1,46 @@
+// Color refinement. Each node of a graph has a color, which is a hash of what's known about it. A
+// round mixes in its neighbors' colors, so nodes that keep the same color look the same from
+// further and further away. A color never depends on a name or a position, which is why colors can
+// be compared between two boards.
+
+pub type Color = u64
+
+pub fn mix(a: Color, b: Color) -> Color { scramble(scramble(a +% 0x9e37_79b9_7f4a_7c15) +% b) }
+
+// The last step of SplitMix64.
+fn scramble(bits: u64) -> u64 {
+  first = (bits ^ (bits >> 30)) *% 0xbf58_476d_1ce4_e5b9
+  second = (first ^ (first >> 27)) *% 0x94d0_49bb_1331_11eb
+  second ^ (second >> 31)
+}
+
+pub data Edge { to: Size, label: Color }
+
+// A piece of one board. Its nodes are numbered from 0, and `ids` gives their numbers in the Wiring.
+// Edges that leave the piece aren't kept, but have been mixed into the colors.
+pub data Region { ids: List<Size>, colors: List<Color>, edges: List<List<Edge>> }
+
+pub fn Region.refine_once(edit self) {
+  @colors = List.filled_by(@ids.size, node => {
+    var neighbors: Color = 0
+    for edge in @edges[node] { neighbors = neighbors +% mix(edge.label, @colors[edge.to]) }
+    mix(@colors[node], neighbors)
+  })
+}
+
+// Refines until a round tells no more nodes apart.
+pub fn Region.refine(edit self) {
+  var count = Set.of(@colors).size
+  loop {
+    @refine_once()
+    previous = replace(edit count, Set.of(@colors).size)
+    if count <= previous { return }
+  }
+}
+
+// The nodes of each color.
+pub fn Region.classes(self) -> Map<Color, List<Size>> {
+  var classes = Map<Color, List<Size>>()
+  for node, color in @colors { classes.get_or_insert(color, []).push(node) }
+  classes
+}

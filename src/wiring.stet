@@ -1,0 +1,107 @@
+// Both boards as one graph with no names in it. Parts and nets are its nodes, in this order: old
+// parts, old nets, new parts, new nets. A link joins a part to a net that it has pins on.
+import ./board { Board, Kind }
+import ./region { Color, Edge, Region, mix }
+
+// Links have the same label if they have the same pins. Both pins of a plain part are `either_end`.
+pub data Link { to: Size, pins: List<Text>, label: Color }
+
+const either_end = ""
+
+// Parts have the same label if they're of the same kind, and all nets have one label. `links` is
+// sorted by `to`.
+pub data Node { label: Color, links: List<Link> }
+
+const net_label: Color = 0
+
+pub fn Node.is_part(self) -> Bool { @label != net_label }
+
+pub type Wiring { pub readonly nodes: List<Node>, pub readonly first_new: Size }
+
+// Numbers the labels, for both boards at once.
+type Labels { kinds: Map<Kind, Bool> = Map(), pins: Map<List<Text>, Bool> = Map() }
+
+pub fn Wiring.of(before: Board, after: Board) -> Wiring {
+  var nodes = List<Node>(), labels = Labels {}
+  add_board(edit nodes, edit labels, before)
+  first_new = nodes.size
+  add_board(edit nodes, edit labels, after)
+  Wiring { nodes, first_new }
+}
+
+fn add_board(edit nodes: List<Node>, edit labels: Labels, board: Board) {
+  first_part = nodes.size
+  first_net = first_part + board.parts.size
+  for part in board.parts {
+    nodes.push(Node { label: u64(labels.kinds.position_or_insert(part.kind, true) + 1), links: [] })
+  }
+
+  nodes.grow_by(board.nets.size, Node { label: net_label, links: [] })
+  for at, part in board.parts {
+    var by_net = Map<Size, List<Text>>()
+    for pin, net in part.pins {
+      by_net.get_or_insert(net, []).push(if part.kind.is_plain { either_end } else { pin })
+    }
+
+    for net in by_net.keys().sorted() {
+      pins = by_net[net].sorted()
+      label = u64(labels.pins.position_or_insert(pins, true))
+      nodes[first_part + at].links.push(Link { to: first_net + net, pins, label })
+      nodes[first_net + net].links.push(Link { to: first_part + at, pins, label })
+    }
+  }
+}
+
+pub fn Wiring.is_old(self, node: Size) -> Bool { node < @first_new }
+
+// For each node, its counterpart on the other board, as far as that's been decided.
+pub type Partners = List<Size?>
+
+pub fn Wiring.no_partners(self) -> Partners { List.filled(@nodes.size, none) }
+
+// The nodes of one board that have no partner yet. Each pair that has been made is a landmark with
+// a color of its own, which is the same on both boards.
+pub fn Wiring.unpaired(self, partners: Partners, is_old: Bool) -> Region {
+  var ids = List<Size>(), positions = List.filled(@nodes.size, Size(0))
+  for node, partner in partners {
+    if partner is none and @is_old(node) == is_old {
+      positions[node] = ids.size
+      ids.push(node)
+    }
+  }
+
+  var colors = List<Color>(), edges = List<List<Edge>>()
+  for node in ids {
+    var landmarks: Color = 0, inside = List<Edge>()
+    for link in @nodes[node].links {
+      if landmark(partners, link.to) is some(color) {
+        landmarks = landmarks +% mix(link.label, color)
+      } else {
+        inside.push(Edge { to: positions[link.to], label: link.label })
+      }
+    }
+
+    colors.push(mix(@nodes[node].label, landmarks))
+    edges.push(inside)
+  }
+
+  Region { ids, colors, edges }
+}
+
+pub fn landmark(partners: Partners, node: Size) -> Color? {
+  partners[node].map(partner => u64(min(node, partner)))
+}
+
+// The groups of nodes on one board that no number of rounds can tell apart.
+pub fn Wiring.look_alikes(self) -> List<List<Size>> {
+  var groups = List<List<Size>>()
+  for is_old in [true, false] {
+    var whole = @unpaired(@no_partners(), is_old)
+    whole.refine()
+    for _, class in whole.classes() {
+      if class.size > 1 { groups.push(class.map(node => whole.ids[node])) }
+    }
+  }
+
+  groups
+}

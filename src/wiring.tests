@@ -1,0 +1,41 @@
+import ./sketch { board_of }
+
+fn look_alikes_in(sketch: Str) -> List<Text> {
+  board = board_of(sketch)
+  names = board.parts.map(part => part.reference) + board.nets
+  Wiring.of(board, board_of("")).look_alikes().map(group => group.map(at => names[at]).join(" "))
+}
+
+test "parts of one kind, side by side, look alike" {
+  expect look_alikes_in("J1 plug XH A B; C1 100n C A B; C2 100n C A B; C3 10u C A B") == ["C1 C2"]
+}
+
+test "direction tells diodes apart, but not resistors" {
+  expect look_alikes_in("J1 plug XH A B; D1 red LED A B; D2 red LED B A") == []
+  expect look_alikes_in("J1 plug XH A B; R1 1k R_0603 A B; R2 1k R_0603 B A") == ["R1 R2"]
+}
+
+test "a difference that's several parts away tells two parts apart" {
+  chains = """
+    J1 plug XH V
+    R1 1k R_0603 V A1; R2 1k R_0603 A1 A2; D1 red LED A2
+    R3 1k R_0603 V B1; R4 1k R_0603 B1 B2; D2 COLOR LED B2
+    """
+  expect look_alikes_in(chains.replace("COLOR", "green")) == []
+  expect look_alikes_in(chains.replace("COLOR", "red"))
+    == ["D1 D2", "R1 R3", "R2 R4", "A1 B1", "A2 B2"]
+}
+
+test "a part's color shows which pairs it's wired to, on either board" {
+  board = board_of("J1 plug XH A B; R1 1k R_0603 A; R2 1k R_0603 B")
+  wiring = Wiring.of(board, board)
+  var partners = wiring.no_partners()
+
+  // The old net A is paired with the new net B.
+  partners[3] = 9
+  partners[9] = 3
+  before = wiring.unpaired(partners, true)
+  after = wiring.unpaired(partners, false)
+  expect before.ids == [0, 1, 2, 4] and after.ids == [5, 6, 7, 8]
+  expect before.colors[1] == after.colors[2] and before.colors[1] != after.colors[1]
+}
