@@ -44,3 +44,43 @@ pub fn Region.classes(self) -> Map<Color, List<Size>> {
   for node, color in @colors { classes.get_or_insert(color, []).push(node) }
   classes
 }
+
+// Regions with different fingerprints are different. The converse doesn't hold.
+pub fn Region.fingerprint(self) -> Color {
+  var sum: Color = 0
+  for color in @colors { sum = sum +% color }
+  sum
+}
+
+// The connected pieces that are left without the nodes in `skipped`.
+pub fn Region.islands(self, skipped: [Size] = []) -> List<Region> {
+  var is_skipped = List.filled(@ids.size, false)
+  for node in skipped { is_skipped[node] = true }
+
+  var islands = List<Region>(), positions: List<Size?> = List.filled(@ids.size, none)
+  for start in 0..@ids.size {
+    if is_skipped[start] or positions[start] is not none { continue }
+    var members: List<Size> = [start], edges = List<List<Edge>>()
+    positions[start] = 0
+    while edges.size < members.size {
+      var inside = List<Edge>()
+      for edge in @edges[members[edges.size]] {
+        if is_skipped[edge.to] { continue }
+        to = positions[edge.to] else members.size
+        if to == members.size {
+          positions[edge.to] = to
+          members.push(edge.to)
+        }
+
+        inside.push(Edge { to, label: edge.label })
+      }
+
+      edges.push(inside)
+    }
+
+    ids = members.map(node => @ids[node])
+    islands.push(Region { ids, colors: members.map(node => @colors[node]), edges })
+  }
+
+  islands
+}

@@ -1,0 +1,71 @@
+import random
+import ./changes { Changes }
+import ./samples { Item, item, jumble, mesh, renumbered, rings }
+
+fn is_same(before: Board, after: Board) -> Bool {
+  Changes.between(before, after, match_boards(before, after)).is_empty()
+}
+
+fn survives_renumbering(items: [Item], seed: Int) -> Bool {
+  var rng = random.new(seed)
+  is_same(renumbered(items, edit rng), renumbered(items, edit rng))
+}
+
+test "renumbering a random board changes nothing" (seed: u32) {
+  var rng = random.new(seed)
+  expect survives_renumbering(jumble(rng.below(30), rng.between(1, 20), edit rng), seed)
+}
+
+test "renumbering a mesh, in which everything looks alike, changes nothing" (seed: u32) {
+  var rng = random.new(seed)
+  expect survives_renumbering(mesh(2 * rng.between(1, 10), rng.between(2, 4), edit rng), seed)
+}
+
+test "rings of different sizes aren't mixed up" {
+  expect survives_renumbering(rings([3, 6, 3, 4, 6, 5, 3, 4]), each(0..20))
+}
+
+test "two rings of three aren't a ring of six, however many other rings there are" {
+  var rng = random.new(1)
+  others = List.filled(20, Size(4))
+  before = renumbered(rings(others + [3, 3]), edit rng)
+  expect not is_same(before, renumbered(rings(others + [6]), edit rng))
+}
+
+test "renumbering a matrix of lamps changes nothing" {
+  lamps = List.filled_by(144, at => item("red", "LED", [at / 12, 12 + at % 12]))
+  expect survives_renumbering(lamps, each(0..3))
+}
+
+// The model: two boards are the same if some renaming of the nets gives the same list of parts.
+fn listing(board: Board, names: [Int]) -> List<(Text, Text, List<Int>)> {
+  board.parts
+    .map(part => {
+      var nets = ["1", "2", "3"].map(pin => part.pins.get(pin).map(net => names[net]) else -1)
+      if part.kind.footprint == "R_0603" { nets.sort() }
+      (part.kind.value, part.kind.footprint, nets)
+    })
+    .sorted()
+}
+
+fn some_renaming_fits(before: Board, after: Board, names: [Int]) -> Bool {
+  count = before.nets.size
+  if count != after.nets.size { return false }
+  unchanged = List.filled_by(count, net => net)
+  if names.size == count { return listing(before, names) == listing(after, unchanged) }
+  unchanged.any(net => not names.has(net) and some_renaming_fits(before, after, names + [net]))
+}
+
+test "a change is reported exactly when no renaming explains it" (seed: u32) {
+  var rng = random.new(seed)
+  var items = if rng.chance(0.5) { mesh(4, 3, edit rng) } else { jumble(5, 4, edit rng) }
+  before = renumbered(items, edit rng)
+
+  // Two pins trade nets, which is often the same circuit again.
+  (first, second) = (rng.below(items.size), rng.below(items.size))
+  net = items[first].nets[0]
+  items[first].nets[0] = items[second].nets[1]
+  items[second].nets[1] = net
+  after = renumbered(items, edit rng)
+  expect is_same(before, after) == some_renaming_fits(before, after, [])
+}
