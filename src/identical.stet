@@ -16,7 +16,7 @@ pub fn pair_islands(before: [Region], after: [Region]) -> List<Pair> {
   for island in before {
     edit candidates = waiting.get(island.fingerprint()) else continue
     for position in reverse 0..candidates.size {
-      found = pair_exactly(island, after[candidates[position]]) else continue
+      found = pair_exactly(copy island, after[candidates[position]]) else continue
       pairs.append(found)
       _ = candidates.remove(position)
       break
@@ -57,7 +57,9 @@ fn pair_exactly(take before: Region, take after: Region) -> List<Pair>? {
 
 fn try_each(before: Region, a: Size, after: Region, candidates: [Size]) -> List<Pair>? {
   for b in candidates {
-    if pair_exactly(singled_out(before, a), singled_out(after, b)) is some(pairs) { return pairs }
+    if pair_exactly(singled_out(copy before, a), singled_out(copy after, b)) is some(pairs) {
+      return pairs
+    }
   }
 
   none

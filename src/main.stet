@@ -1,9 +1,12 @@
-// boarddiff OLD NEW
+// boarddiff [--plain NAME]... OLD NEW
+//
+// Exits as diff does: with 0 if the circuit is unchanged, 1 if it has changed, and 2 for trouble.
 import cli
 import io
 import system
 import ./board { Board }
 import ./netlist { NetlistXml }
+import ./notice { Notice }
 
 // Compares two revisions of a circuit board, given as KiCad XML netlists.
 data Options {
@@ -27,11 +30,12 @@ fn read_board(file: cli.File, also_plain: [Text]) -> Board {
 fn run(options: Options) -> u8 {
   before = read_board(options.before, options.plain)
   after = read_board(options.after, options.plain)
-  io.write_stdout("{before.parts.size} -> {after.parts.size} parts\n") catch e {
+  notice = Notice.between(before, after)
+  io.write_stdout(notice.text()) catch e {
     fail Failure { message: "the notice is incomplete: {e}" }
   }
 
-  0
+  if notice.has_changes() { 1 } else { 0 }
 }
 
 fn main() -> u8 {

@@ -1,5 +1,5 @@
 // These tests run the real main, and the real Go code, on a simulated machine.
-import server/scenarios { CommandResult, run_command }
+import server/scenarios { CommandResult, run_command, write_file }
 
 const empty = "<export><components/><nets/></export>"
 const stray = `<export><components/><nets><net name="A"><node ref="R1"/></net></nets></export>`
@@ -13,9 +13,20 @@ fn refusal(message: Str) -> CommandResult {
   CommandResult { exit_code: 2, stderr: "boarddiff: {message}\n" }
 }
 
-test "both netlists are read" with scenarios {
+test "the exit code says whether the circuit has changed" with scenarios {
   with_tool(() => {
-    expect run_command("empty empty") == CommandResult { stdout: "0 -> 0 parts\n" }
+    expect run_command("empty empty") == CommandResult { stdout: "The circuit is unchanged.\n" }
+    write_file(
+      "hole",
+      empty.replace(
+        "<components/>",
+        `<components><comp ref="H1"><value>M3</value></comp></components>`,
+      ),
+    )
+    expect run_command("empty hole") == CommandResult {
+      exit_code: 1,
+      stdout: "The circuit has changed.\n\nAdded parts (1)\n  H1: M3\n",
+    }
   })
 }
 
