@@ -1,11 +1,14 @@
 // Decides which parts and nets of the two boards correspond.
+import ./ambiguity { Ambiguity, Group }
 import ./board { Board }
 import ./changes { Matching }
 import ./identical
 import ./pairing { Pairing }
 import ./wiring { Partners, Wiring }
 
-pub fn match_boards(before: Board, after: Board) -> Matching {
+pub data Outcome { matching: Matching, ambiguous_parts: Ambiguity, ambiguous_nets: Ambiguity }
+
+pub fn match_boards(before: Board, after: Board) -> Outcome {
   wiring = Wiring.of(before, after)
   var partners = wiring.no_partners()
   old_islands = wiring.unpaired(partners, true).islands()
@@ -15,20 +18,35 @@ pub fn match_boards(before: Board, after: Board) -> Matching {
     partners[b] = a
   }
 
-  matching_of(before, after, wiring, partners)
+  matching = matching_of(wiring, partners, before, after)
+  var part_doubts = List<Group>(), net_doubts = List<Group>()
+  for nodes in wiring.look_alikes() {
+    edit doubts = if wiring.nodes[nodes[0]].is_part() { part_doubts } else { net_doubts }
+    doubts.push(group_of(wiring, nodes))
+  }
+
+  ambiguous_parts = Ambiguity.of(part_doubts, matching.parts)
+  ambiguous_nets = Ambiguity.of(net_doubts, matching.nets)
+  Outcome { matching, ambiguous_parts, ambiguous_nets }
 }
 
-fn matching_of(before: Board, after: Board, wiring: Wiring, partners: Partners) -> Matching {
+fn group_of(wiring: Wiring, nodes: [Size]) -> Group {
+  var group = Group {}
+  for node in nodes {
+    edit side = if wiring.is_old(node) { group.before } else { group.after }
+    side.push(wiring.nodes[node].position)
+  }
+
+  group
+}
+
+fn matching_of(wiring: Wiring, partners: Partners, before: Board, after: Board) -> Matching {
   var parts = Pairing(before.parts.size, after.parts.size)
   var nets = Pairing(before.nets.size, after.nets.size)
   for a in 0..wiring.first_new {
-    partner = partners[a] else continue
-    b = partner - wiring.first_new
-    if a < before.parts.size {
-      parts.add(a, b)
-    } else {
-      nets.add(a - before.parts.size, b - after.parts.size)
-    }
+    b = partners[a] else continue
+    edit pairs = if wiring.nodes[a].is_part() { parts } else { nets }
+    pairs.add(wiring.nodes[a].position, wiring.nodes[b].position)
   }
 
   Matching { parts, nets }

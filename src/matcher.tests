@@ -3,7 +3,7 @@ import ./changes { Changes }
 import ./samples { Item, item, jumble, mesh, renumbered, rings }
 
 fn is_same(before: Board, after: Board) -> Bool {
-  Changes.between(before, after, match_boards(before, after)).is_empty()
+  Changes.between(before, after, match_boards(before, after).matching).is_empty()
 }
 
 fn survives_renumbering(items: [Item], seed: Int) -> Bool {
@@ -68,4 +68,16 @@ test "a change is reported exactly when no renaming explains it" (seed: u32) {
   items[second].nets[1] = net
   after = renumbered(items, edit rng)
   expect is_same(before, after) == some_renaming_fits(before, after, [])
+}
+
+test "every part that has a twin is ambiguous" (seed: u32) {
+  var rng = random.new(seed)
+  var items = jumble(rng.between(1, 12), 6, edit rng)
+  twin = item("twin", "C_0603", [rng.below(6), rng.below(6)])
+  items.extend([twin, twin])
+  before = renumbered(items, edit rng)
+  outcome = match_boards(before, renumbered(items, edit rng))
+  for a, part in before.parts {
+    if part.kind.value == "twin" { expect outcome.ambiguous_parts.has_old(a) }
+  }
 }

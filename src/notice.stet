@@ -1,15 +1,23 @@
 // The change notice that people read. Real changes come first, and renames last.
 import printf
+import ./ambiguity { Ambiguity, Group }
 import ./board { Board, Kind, Part, natural_order }
 import ./changes { Changes, Counterpart, Matching, is_reversed, old_pin }
-import ./matcher
+import ./matcher { Outcome }
 
-pub type Notice { before: Board, after: Board, matching: Matching, changes: Changes }
+pub type Notice {
+  before: Board,
+  after: Board,
+  matching: Matching,
+  changes: Changes,
+  ambiguous_parts: Ambiguity,
+  ambiguous_nets: Ambiguity,
+}
 
 pub fn Notice.between(take before: Board, take after: Board) -> Notice {
-  matching = matcher.match_boards(before, after)
+  Outcome { matching, ambiguous_parts, ambiguous_nets } = matcher.match_boards(before, after)
   changes = Changes.between(before, after, matching)
-  Notice { before, after, matching, changes }
+  Notice { before, after, matching, changes, ambiguous_parts, ambiguous_nets }
 }
 
 pub fn Notice.has_changes(self) -> Bool { not @changes.is_empty() }
@@ -18,9 +26,10 @@ pub fn Notice.text(self) -> Text {
   verdict = if @has_changes() { "The circuit has changed." } else { "The circuit is unchanged." }
   "{verdict}\n"
     + section("Substituted parts", @substitutions())
-    + section("Added parts", @changes.added.map(b => wired_part(@after, b)))
+    + section("Added parts", @additions())
     + section("Removed parts", @removals())
     + section("Moved pins", @moves())
+    + section("Ambiguous parts", @ambiguous_parts.groups.map(group => @part_group(group)))
     + section("Renamed parts", @renamed_parts())
     + section("Renamed connections", @renamed_nets())
 }
@@ -56,10 +65,16 @@ fn substitution(before: Kind, after: Kind) -> Text {
   "{describe(before)} becomes {describe(after)}{direction}"
 }
 
+fn Notice.additions(self) -> List<Text> {
+  @changes.added.map(b => wired_part(@after, b, @ambiguous_parts.has_new(b)))
+}
+
 fn Notice.removals(self) -> List<Text> {
   var lines = List<Text>()
   for a, entry in @changes.counterparts {
-    if entry is none { lines.push(wired_part(@before, a)) }
+    if entry is none {
+      lines.push(wired_part(@before, a, @ambiguous_parts.has_old(a)))
+    }
   }
 
   lines
@@ -93,11 +108,20 @@ fn Notice.new_net(self, net: Size) -> Text {
   if @before.nets[partner] == name { name } else { "{name} (was {@before.nets[partner]})" }
 }
 
+fn Notice.part_group(self, group: Group) -> Text {
+  old_names = group.before.map(a => @before.parts[a].reference)
+  new_names = group.after.map(b => @after.parts[b].reference)
+  var kinds = Set.of(group.before.map(a => describe(@before.parts[a].kind)))
+  kinds.extend(group.after.map(b => describe(@after.parts[b].kind)))
+  "{old_names.join(", ")} -> {new_names.join(", ")}: {kinds.keys().join(" or ")}"
+}
+
 fn Notice.renamed_parts(self) -> List<Text> {
   var lines = List<Text>()
   for a, entry in @changes.counterparts {
     found = entry else continue
-    if found.is_unchanged() and @before.parts[a].reference != @after.parts[found.part].reference {
+    if not found.is_unchanged() or @ambiguous_parts.has_old(a) { continue }
+    if @before.parts[a].reference != @after.parts[found.part].reference {
       lines.push("{@both_names(a, found.part)}: {describe(@before.parts[a].kind)}")
     }
   }
@@ -107,31 +131,45 @@ fn Notice.renamed_parts(self) -> List<Text> {
 
 fn Notice.renamed_nets(self) -> List<Text> {
   var lines = List<Text>()
-  for a, name in @before.nets {
-    b = @matching.nets.to_new[a] else continue
-    new_name = @after.nets[b]
-    if name != new_name and not (is_automatic(name) and is_automatic(new_name)) {
-      lines.push("{name} -> {new_name}")
+  for a, partner in @matching.nets.to_new {
+    if partner is some(b) and not @ambiguous_nets.has_old(a) {
+      if @net_rename(Group { before: [a], after: [b] }) is some(line) { lines.push(line) }
     }
   }
 
   lines
+    + @ambiguous_nets.groups.filter_map(group => @net_rename(group).map(line => line + doubt(true)))
+}
+
+fn Notice.net_rename(self, group: Group) -> Text? {
+  old_names = group.before.map(a => @before.nets[a]).sorted()
+  new_names = group.after.map(b => @after.nets[b]).sorted()
+  if old_names == new_names or (old_names + new_names).all(name => is_automatic(name)) {
+    return none
+  }
+
+  "{old_names.join(", ")} -> {new_names.join(", ")}"
 }
 
 // KiCad names a net that has no label after one of its pins, as in "Net-(R1-Pad2)".
 fn is_automatic(net: Str) -> Bool { net.starts_with("Net-(") }
 
 fn Notice.both_names(self, a: Size, b: Size) -> Text {
-  "{@before.parts[a].reference} -> {@after.parts[b].reference}"
+  mark = doubt(@ambiguous_parts.has_old(a))
+  "{@before.parts[a].reference} -> {@after.parts[b].reference}{mark}"
+}
+
+fn doubt(is_ambiguous: Bool) -> Str {
+  if is_ambiguous { " (ambiguous)" } else { "" }
 }
 
 fn describe(kind: Kind) -> Text {
   if kind.footprint.is_empty() { kind.value } else { "{kind.value} [{kind.footprint}]" }
 }
 
-fn wired_part(board: Board, at: Size) -> Text {
+fn wired_part(board: Board, at: Size, is_ambiguous: Bool) -> Text {
   part = board.parts[at]
   pins = part.pins.keys().sorted_by(pin => natural_order(pin))
   wiring = pins.map(pin => ", pin {pin} on {board.nets[part.pins[pin]]}").join("")
-  "{part.reference}: {describe(part.kind)}{wiring}"
+  "{part.reference}{doubt(is_ambiguous)}: {describe(part.kind)}{wiring}"
 }

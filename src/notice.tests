@@ -42,3 +42,32 @@ test "a line break in a name can't forge a line" {
   forged.parts[0].kind.value = "a\nb"
   expect Notice.between(board_of(""), forged).text().ends_with("(1)\n  H1: a\u{fffd}b [M3]\n")
 }
+
+test "parts that can't be told apart are listed together, and not as renames" {
+  expect notice(
+    "J1 plug XH V G; C1 100n C V G; C2 100n C V G; C3 10u C V G",
+    "J1 plug XH V G; C4 100n C V G; C5 10u C V G; C6 100n C V G",
+  ) == """
+    The circuit is unchanged.
+
+    Ambiguous parts (1)
+      C1, C2 -> C4, C6: 100n [C]
+
+    Renamed parts (1)
+      C3 -> C5: 10u [C]
+
+    """
+}
+
+test "look-alike connections are listed only if their names differ" {
+  lamps = "J1 plug XH V; R1 1k R_0603 V A; D1 red LED A; R2 1k R_0603 V B; D2 red LED B"
+  expect not notice(lamps, lamps.replace(" A", " t").replace(" B", " A").replace(" t", " B"))
+    .contains("connections")
+  expect notice(lamps, lamps.replace(" B", " C"))
+    .ends_with("Renamed connections (1)\n  A, B -> A, C (ambiguous)\n")
+}
+
+test "look-alikes that are all new aren't ambiguous" {
+  expect not notice(lamp, "{lamp}; H1 hole M3; H2 hole M3").lower_ascii().contains("ambiguous")
+  expect notice("H1 hole M3", "H1 hole M3; H2 hole M3").contains("H2 (ambiguous): hole [M3]")
+}

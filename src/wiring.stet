@@ -8,9 +8,9 @@ pub data Link { to: Size, pins: List<Text>, label: Color }
 
 const either_end = ""
 
-// Parts have the same label if they're of the same kind, and all nets have one label. `links` is
-// sorted by `to`.
-pub data Node { label: Color, links: List<Link> }
+// Parts have the same label if they're of the same kind, and all nets have one label. `position` is
+// in the board's parts or nets, and `links` is sorted by `to`.
+pub data Node { label: Color, position: Size, links: List<Link> = [] }
 
 const net_label: Color = 0
 
@@ -32,11 +32,11 @@ pub fn Wiring.of(before: Board, after: Board) -> Wiring {
 fn add_board(edit nodes: List<Node>, edit labels: Labels, board: Board) {
   first_part = nodes.size
   first_net = first_part + board.parts.size
-  for part in board.parts {
-    nodes.push(Node { label: u64(labels.kinds.position_or_insert(part.kind, true) + 1), links: [] })
+  for position, part in board.parts {
+    nodes.push(Node { label: u64(labels.kinds.position_or_insert(part.kind, true) + 1), position })
   }
 
-  nodes.grow_by(board.nets.size, Node { label: net_label, links: [] })
+  for position in 0..board.nets.size { nodes.push(Node { label: net_label, position }) }
   for at, part in board.parts {
     var by_net = Map<Size, List<Text>>()
     for pin, net in part.pins {
