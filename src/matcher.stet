@@ -2,23 +2,20 @@
 import ./ambiguity { Ambiguity, Group }
 import ./board { Board }
 import ./changes { Matching }
-import ./identical
+import ./draft { Draft }
 import ./pairing { Pairing }
+import ./rounds
 import ./wiring { Partners, Wiring }
 
 pub data Outcome { matching: Matching, ambiguous_parts: Ambiguity, ambiguous_nets: Ambiguity }
 
 pub fn match_boards(before: Board, after: Board) -> Outcome {
-  wiring = Wiring.of(before, after)
-  var partners = wiring.no_partners()
-  old_islands = wiring.unpaired(partners, true).islands()
-  new_islands = wiring.unpaired(partners, false).islands()
-  for (a, b) in identical.pair_islands(old_islands, new_islands) {
-    partners[a] = b
-    partners[b] = a
-  }
+  var draft = Draft(Wiring.of(before, after))
+  rounds.match_in_rounds(edit draft)
+  draft.drop_weak_pairs()
 
-  matching = matching_of(wiring, partners, before, after)
+  wiring = draft.wiring
+  matching = matching_of(wiring, draft.partners, before, after)
   var part_doubts = List<Group>(), net_doubts = List<Group>()
   for nodes in wiring.look_alikes() {
     edit doubts = if wiring.nodes[nodes[0]].is_part() { part_doubts } else { net_doubts }

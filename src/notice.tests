@@ -71,3 +71,63 @@ test "look-alikes that are all new aren't ambiguous" {
   expect not notice(lamp, "{lamp}; H1 hole M3; H2 hole M3").lower_ascii().contains("ambiguous")
   expect notice("H1 hole M3", "H1 hole M3; H2 hole M3").contains("H2 (ambiguous): hole [M3]")
 }
+
+const driver = """
+  U1 mcu QFN V G DRIVE SENSE -; J1 plug XH V G LOAD PROBE
+  R1 1k R_0603 DRIVE BASE; Q1 npn SOT-23 BASE G LOAD; D1 1N4148 SOD V LOAD
+  R2 10k R_0603 V PROBE; R3 10k R_0603 PROBE SENSE; C1 100n C V G; C2 100n C V G
+  """
+
+// The lines about real changes, after one edit to the driver board.
+fn after_edit(from: Str, to: Str) -> List<Text> {
+  notice(driver, driver.replace(from, to))
+    .lines()
+    .filter(line => line.starts_with("  ") and not line.starts_with("  C1, C2 ->"))
+    .map(line => Text(line.trim()))
+}
+
+test "a substitute is known by its neighbors" {
+  expect after_edit("R2 10k R_0603", "R9 4k7 R_0805")
+    == ["R2 -> R9: 10k [R_0603] becomes 4k7 [R_0805]"]
+  expect after_edit("R1 1k R_0603", "D2 1N4148 SOD")
+    == ["R1 -> D2: 1k [R_0603] becomes 1N4148 [SOD], which has a direction"]
+  expect after_edit("C2 100n", "C2 220n") == ["C2 -> C2 (ambiguous): 100n [C] becomes 220n [C]"]
+}
+
+test "a reversed diode is reported, and a turned resistor isn't" {
+  expect after_edit("D1 1N4148 SOD V LOAD", "D7 1N4148 SOD LOAD V") == [
+    "D1 -> D7: pin 1 moves from V to LOAD, as the part is reversed",
+    "D1 -> D7: pin 2 moves from LOAD to V, as the part is reversed",
+  ]
+  expect after_edit("R_0603 DRIVE BASE", "R_0603 BASE DRIVE") == []
+}
+
+test "a pin that moves is reported" {
+  expect after_edit("R_0603 V PROBE", "R_0603 PROBE G") == ["R2 -> R2: pin 2 moves from V to G"]
+  expect after_edit("DRIVE SENSE -", "DRIVE - SENSE") == [
+    "U1 -> U1: pin 4 moves from SENSE to no connection",
+    "U1 -> U1: pin 5 moves from no connection to SENSE",
+  ]
+}
+
+test "a move says which old net it means" {
+  expect after_edit("SENSE -; J1", "SENSE PULL; R4 47k R_0603 PULL V; J1") == [
+    "R4: 47k [R_0603], pin 1 on PULL, pin 2 on V",
+    "U1 -> U1: pin 5 moves from no connection to PULL (new)",
+  ]
+  revised = driver.replace("R_0603 V PROBE", "R_0603 G PROBE").replace(" G", " 0V")
+  expect notice(driver, revised).contains("pin 1 moves from V to 0V (was G)\n")
+}
+
+test "a part with too little in common is removed, and another added" {
+  expect after_edit("R2 10k R_0603 V PROBE", "R9 10k R_0603 G BASE") == [
+    "R9: 10k [R_0603], pin 1 on G, pin 2 on BASE",
+    "R2: 10k [R_0603], pin 1 on V, pin 2 on PROBE",
+  ]
+  expect after_edit("R2 10k R_0603 V PROBE", "R9 4k7 R_0603 V BASE").size == 2
+}
+
+test "the only part of its kind is followed wherever it goes" {
+  expect after_edit("SOD V LOAD", "SOD G BASE")
+    == ["D1 -> D1: pin 1 moves from V to G", "D1 -> D1: pin 2 moves from LOAD to BASE"]
+}

@@ -6,7 +6,7 @@ import ./region { Color, Edge, Region, mix }
 // Links have the same label if they have the same pins. Both pins of a plain part are `either_end`.
 pub data Link { to: Size, pins: List<Text>, label: Color }
 
-const either_end = ""
+pub const either_end: Text = ""
 
 // Parts have the same label if they're of the same kind, and all nets have one label. `position` is
 // in the board's parts or nets, and `links` is sorted by `to`.
@@ -15,6 +15,8 @@ pub data Node { label: Color, position: Size, links: List<Link> = [] }
 const net_label: Color = 0
 
 pub fn Node.is_part(self) -> Bool { @label != net_label }
+
+pub fn Node.pin_count(self) -> Int { @links.sum(link => link.pins.size) }
 
 pub type Wiring { pub readonly nodes: List<Node>, pub readonly first_new: Size }
 
@@ -53,6 +55,12 @@ fn add_board(edit nodes: List<Node>, edit labels: Labels, board: Board) {
 }
 
 pub fn Wiring.is_old(self, node: Size) -> Bool { node < @first_new }
+
+pub fn Wiring.link(self, from: Size, to: Size) -> read Link? {
+  links = @nodes[from].links
+  link = try links.get(links.partition_point(each => each.to < to))
+  if link.to == to { link } else { none }
+}
 
 // For each node, its counterpart on the other board, as far as that's been decided.
 pub type Partners = List<Size?>
