@@ -1,23 +1,4 @@
-import ./sketch { board_of }
-
-fn by_name(before: [Text], after: [Text]) -> Pairing {
-  var pairing = Pairing(before.size, after.size)
-  for a, name in before {
-    if after.find(name) is some(b) { pairing.add(a, b) }
-  }
-
-  pairing
-}
-
-fn match_by_name(before: Board, after: Board) -> Matching {
-  Matching {
-    parts: by_name(
-      before.parts.map(part => part.reference),
-      after.parts.map(part => part.reference),
-    ),
-    nets: by_name(before.nets, after.nets),
-  }
-}
+import ./sketch { board_of, match_by_name }
 
 // The connectors hold every net in place, and sort before X1.
 const frame = "J1 plug XH A B C; J2 plug XH A B C"

@@ -1,9 +1,27 @@
 // A matching that's being worked on, and a score for how well it explains the new board.
+import ./region { Color }
 import ./wiring { Link, Partners, Wiring, either_end }
 
-pub type Draft { pub readonly wiring: Wiring, pub readonly partners: Partners }
+pub type Draft {
+  pub readonly wiring: Wiring,
+  pub readonly partners: Partners,
+  quantities: Map<Color, Quantity>,
+}
 
-pub fn Draft.new(take wiring: Wiring) -> Draft { Draft { partners: wiring.no_partners(), wiring } }
+// How many nodes with one label each board has.
+data Quantity { before: Int = 0, after: Int = 0 }
+
+pub fn Draft.new(take wiring: Wiring) -> Draft {
+  var quantities = Map<Color, Quantity>()
+  for at, node in wiring.nodes {
+    edit quantity = quantities.get_or_insert(node.label, Quantity {})
+    if wiring.is_old(at) { quantity.before += 1 } else { quantity.after += 1 }
+  }
+
+  Draft { partners: wiring.no_partners(), wiring, quantities }
+}
+
+fn Draft.quantity(self, node: Size) -> Quantity { @quantities[@wiring.nodes[node].label] }
 
 pub fn Draft.is_free(self, node: Size) -> Bool { @partners[node] is none }
 
@@ -22,17 +40,19 @@ pub fn Draft.unpair(edit self, node: Size) {
 // (14), one pin moved (12), both moved (4), removed (0), and substituted with a pin moved (-2). In
 // general, a substitute scores above 0 only if more than half of the pins keep their nets.
 const same_kind = 4
-const kept_pin = 8
+pub const kept_pin = 8
 const net_on_another_pin = 6
 const substitute = -2
+
+// If the parts list shows no sign of a substitution, one moved pin is the likelier account.
+const unlikely_substitute = -6
 
 // What a node's pairing adds to the score, with all of its links.
 pub fn Draft.score(self, node: Size) -> Int {
   partner = @partners[node] else return 0
   var total = @kind_score(node, partner)
   for link in @wiring.nodes[node].links {
-    end = @partners[link.to] else continue
-    other = @wiring.link(partner, end) else continue
+    other = @counterpart(partner, link) else continue
     kept = kept_pins(link, other)
     total += if @is_substituted(node) or @is_substituted(link.to) {
       2 * kept_pin * kept
@@ -44,10 +64,18 @@ pub fn Draft.score(self, node: Size) -> Int {
   total
 }
 
+// The link of a node's partner that corresponds to one of the node's own.
+fn Draft.counterpart(self, partner: Size, link: Link) -> read Link? {
+  @wiring.link(partner, try @partners[link.to])
+}
+
 fn Draft.kind_score(self, node: Size, partner: Size) -> Int {
   if not @wiring.nodes[node].is_part() { return 0 }
   if not @is_substituted(node) { return same_kind }
-  substitute - kept_pin * max(@wiring.nodes[node].pin_count(), @wiring.nodes[partner].pin_count())
+  (dropped, used) = (@quantity(min(node, partner)), @quantity(max(node, partner)))
+  shows_in_list = dropped.after < dropped.before or used.after > used.before
+  pin_count = max(@wiring.nodes[node].pin_count(), @wiring.nodes[partner].pin_count())
+  (if shows_in_list { substitute } else { unlikely_substitute }) - kept_pin * pin_count
 }
 
 fn Draft.is_substituted(self, node: Size) -> Bool {
@@ -62,14 +90,73 @@ fn kept_pins(link: Link, other: Link) -> Int {
   link.pins.count(pin => other.pins.has(pin))
 }
 
+// The far ends of a node's links whose pins aren't all there on the other board.
+pub fn Draft.broken_links(self, node: Size) -> List<Size> {
+  @wiring.nodes[node].links.filter_map(link => {
+    is_whole = @partners[node] is some(partner)
+      and @counterpart(partner, link) is some(other)
+      and kept_pins(link, other) == link.pins.size
+    if is_whole { none } else { link.to }
+  })
+}
+
+pub fn Draft.is_unsettled(self, node: Size) -> Bool {
+  @is_substituted(node) or not @broken_links(node).is_empty()
+}
+
+// `name_gain` is the change in how many pairs of nets have the same name.
+pub data Exchange {
+  a: Size,
+  b: Size,
+  displaced_old: Size?,
+  displaced_new: Size?,
+  gain: Int,
+  name_gain: Int,
+}
+
+// Pairs an old node with a new one. Their former partners are paired too, unless that would lose.
+pub fn Draft.exchange(edit self, a: Size, b: Size) -> Exchange {
+  require @partners[a] != b
+
+  (displaced_old, displaced_new) = (@partners[b], @partners[a])
+  var gain = -@score(a) - @score(b)
+  var name_gain = -@name_score(a) - @name_score(b)
+  @unpair(a)
+  @unpair(b)
+  @pair(a, b)
+  gain += @score(a)
+  name_gain += @name_score(a)
+  if displaced_old is some(c) and displaced_new is some(d) {
+    @pair(c, d)
+    score = @score(c)
+    if score < 0 { @unpair(c) } else { gain += score }
+    name_gain += @name_score(c)
+  }
+
+  Exchange { a, b, displaced_old, displaced_new, gain, name_gain }
+}
+
+pub fn Draft.undo(edit self, exchange: Exchange) {
+  @unpair(exchange.a)
+  if exchange.displaced_old is some(c) {
+    @unpair(c)
+    @pair(c, exchange.b)
+  }
+
+  if exchange.displaced_new is some(d) { @pair(exchange.a, d) }
+}
+
+fn Draft.name_score(self, node: Size) -> Int {
+  name = @wiring.nodes[node].net_name else return 0
+  if @partners[node] is some(partner) and @wiring.nodes[partner].net_name == name { 1 } else { 0 }
+}
+
 // Undoes the pairs that there's too little evidence for. Parts come before nets in the Wiring, so a
 // net is judged by the parts that are still paired.
 pub fn Draft.drop_weak_pairs(edit self) {
-  var kind_counts = Map<u64, Int>()
-  for node in @wiring.nodes { kind_counts.increment(node.label) }
   for a in 0..@wiring.first_new {
     b = @partners[a] else continue
-    is_only_one = kind_counts[@wiring.nodes[a].label] == 2
+    is_only_one = @quantity(a) == Quantity { before: 1, after: 1 }
     if @score(a) <= 0 or (@are_strangers(a, b) and not is_only_one) { @unpair(a) }
   }
 }

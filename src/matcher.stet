@@ -4,6 +4,7 @@ import ./board { Board }
 import ./changes { Matching }
 import ./draft { Draft }
 import ./pairing { Pairing }
+import ./repair
 import ./rounds
 import ./wiring { Partners, Wiring }
 
@@ -13,11 +14,14 @@ pub fn match_boards(before: Board, after: Board) -> Outcome {
   var draft = Draft(Wiring.of(before, after))
   rounds.match_in_rounds(edit draft)
   draft.drop_weak_pairs()
+  repair.improve(edit draft)
+  draft.drop_weak_pairs()
+  rivals = repair.rivals(edit draft).map(((a, b)) => copy [a, b][..])
 
   wiring = draft.wiring
   matching = matching_of(wiring, draft.partners, before, after)
   var part_doubts = List<Group>(), net_doubts = List<Group>()
-  for nodes in wiring.look_alikes() {
+  for nodes in wiring.look_alikes() + rivals {
     edit doubts = if wiring.nodes[nodes[0]].is_part() { part_doubts } else { net_doubts }
     doubts.push(group_of(wiring, nodes))
   }

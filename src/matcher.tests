@@ -1,5 +1,7 @@
 import random
-import ./changes { Changes }
+import ./appliance { Edit, appliance, apply, with_fixed_names }
+import ./changes { Changes, is_reversed }
+import ./sketch { match_by_name }
 import ./samples { Item, item, jumble, mesh, renumbered, rings }
 
 fn is_same(before: Board, after: Board) -> Bool {
@@ -79,5 +81,58 @@ test "every part that has a twin is ambiguous" (seed: u32) {
   outcome = match_boards(before, renumbered(items, edit rng))
   for a, part in before.parts {
     if part.kind.value == "twin" { expect outcome.ambiguous_parts.has_old(a) }
+  }
+}
+
+fn line_count(changes: Changes) -> Int {
+  changes.added.size + changes.counterparts.sum(entry => match entry {
+    some(found) => found.moved.size + if found.is_substituted { 1 } else { 0 }
+    none => 1
+  })
+}
+
+// Makes the edits and renumbers everything. Returns how many more lines the notice has than one
+// that was written by someone who knew the edits.
+fn excess_lines(channel_count: Size, edits: [Edit], seed: Int) -> Int {
+  var rng = random.new(seed)
+  original = appliance(channel_count, edit rng)
+  var revised = copy original
+  for change in edits { apply(change, edit revised, edit rng) }
+
+  (old_named, new_named) = (with_fixed_names(original), with_fixed_names(revised))
+  made = Changes.between(old_named, new_named, match_by_name(old_named, new_named))
+  (before, after) = (renumbered(original, edit rng), renumbered(revised, edit rng))
+  found = Changes.between(before, after, match_boards(before, after).matching)
+  line_count(found) - line_count(made)
+}
+
+// The search promises no shortest notice, so these use fixed seeds, and catch it getting worse.
+test "one edit is never reported as more than it was" {
+  set_time_limit(120s)
+  (change, channel_count) = (each(Edit.all), Size(each(3, 16)))
+  for seed in 0..120 { expect excess_lines(channel_count, [change], seed) <= 0 }
+}
+
+test "six edits at once are found on a busy board" {
+  set_time_limit(120s)
+  for seed in 0..60 { expect excess_lines(16, Edit.all, seed) <= 0 }
+}
+
+test "any diode on a board is reported by name when it's reversed" (seed: u32) {
+  var rng = random.new(seed)
+  var items = appliance(8, edit rng)
+  at = items.find_last_where(entry => entry.footprint == "SOD" or entry.footprint == "LED")
+    else return
+  before = renumbered(items, edit rng)
+  items[at].nets.reverse()
+  after = renumbered(items, edit rng)
+  matching = match_boards(before, after).matching
+  changes = Changes.between(before, after, matching)
+  expect line_count(changes) == 2
+  for a, entry in changes.counterparts {
+    if entry is some(found) and not found.is_unchanged() {
+      expect before.parts[a].kind.value == items[at].value
+      expect is_reversed(before.parts[a], after.parts[found.part], matching.nets)
+    }
   }
 }

@@ -131,3 +131,60 @@ test "the only part of its kind is followed wherever it goes" {
   expect after_edit("SOD V LOAD", "SOD G BASE")
     == ["D1 -> D1: pin 1 moves from V to G", "D1 -> D1: pin 2 moves from LOAD to BASE"]
 }
+
+test "when two like channels trade pins, the notice blames the fewest" {
+  relays = """
+    U1 mcu QFN V G P1 P2; J1 plug XH V G C1 N1 C2 N2
+    R1 1k R_0603 P1 B1; Q1 npn SOT B1 G K1; D1 diode SOD V K1; K1 relay G5Q V K1 C1 N1
+    R2 1k R_0603 P2 B2; Q2 npn SOT B2 G K2; D2 diode SOD V K2; K2 relay G5Q V K2 C2 N2
+    """
+  expect notice(relays, relays.replace("G P1 P2", "G P2 P1")) == """
+    The circuit has changed.
+
+    Moved pins (2)
+      U1 -> U1: pin 3 moves from P1 to P2
+      U1 -> U1: pin 4 moves from P2 to P1
+
+    """
+}
+
+fn four_plugs(nets: Str) -> Text {
+  List.filled_by(4, at => "J{at + 1} plug{at} XH {nets[at..at + 1]} V G").join(";")
+}
+
+test "net names decide between two accounts that are equally short" {
+  expect notice(four_plugs("AABB"), four_plugs("BAAB"))
+    .ends_with("(2)\n  J1 -> J1: pin 1 moves from A to B\n  J3 -> J3: pin 1 moves from B to A\n")
+  expect notice(four_plugs("AABB"), four_plugs("ABBA"))
+    .ends_with("(2)\n  J2 -> J2: pin 1 moves from A to B\n  J4 -> J4: pin 1 moves from B to A\n")
+}
+
+test "two parts that could equally have become one are ambiguous" {
+  frame = "J1 plug XH A B C G; J2 plug PH A B C G"
+  expect notice("{frame}; R1 1k R_0603 A G; R2 1k R_0603 B G", "{frame}; R9 1k R_0603 C G")
+    .contains("Ambiguous parts (1)\n  R1, R2 -> R9: 1k [R_0603]\n")
+  expect notice("{frame}; R1 1k R_0603 A G; C1 1n C A G", "{frame}; L1 1u L A G")
+    .contains("Ambiguous parts (1)\n  C1, R1 -> L1: 1n [C] or 1k [R_0603] or 1u [L]\n")
+}
+
+test "crossed channels are ambiguous if either end could have been the one that changed" {
+  channels = "U1 mcu QFN P1 P2 G; R1 1k R_0603 P1 X1; R2 1k R_0603 P2 X2; J1 plug XH X1 X2 G"
+  expect notice(channels, channels.replace("QFN P1 P2", "QFN P2 P1")) == """
+    The circuit has changed.
+
+    Moved pins (2)
+      U1 -> U1: pin 1 moves from P1 to P2
+      U1 -> U1: pin 2 moves from P2 to P1
+
+    Ambiguous parts (1)
+      R1, R2 -> R1, R2: 1k [R_0603]
+
+    """
+}
+
+test "a new part of the old value doesn't hide a substitution" {
+  expect after_edit("R2 10k R_0603 V PROBE", "R2 4k7 R_0603 V PROBE; R4 10k R_0603 V BASE") == [
+    "R2 -> R2: 10k [R_0603] becomes 4k7 [R_0603]",
+    "R4: 10k [R_0603], pin 1 on V, pin 2 on BASE",
+  ]
+}

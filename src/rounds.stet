@@ -45,12 +45,12 @@ data Clue { weight: Int, before: List<Size> = [], after: List<Size> = [] }
 
 fn shared_clues(draft: Draft, before: Region, after: Region) -> List<Clue> {
   var clues = Map<(Likeness, Color), Clue>()
-  each_clue(draft, before, (node, likeness, distance, color) => {
+  each_clue(draft, copy before, (node, likeness, distance, color) => {
     clue = Clue { weight: likeness.weight + distance }
     note(edit clues.get_or_insert((likeness, color), clue).before, node)
   })
 
-  each_clue(draft, after, (node, likeness, _, color) => {
+  each_clue(draft, copy after, (node, likeness, _, color) => {
     if edit clues.get((likeness, color)) is some(clue) { note(edit clue.after, node) }
   })
 

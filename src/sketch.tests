@@ -2,7 +2,9 @@
 // parts, each with its reference, value and footprint, and then the nets of its pins 1, 2 and so
 // on. A dash is an unconnected pin.
 import ./board { Board }
+import ./changes { Matching }
 import ./netlist { Component, Net, Netlist, Terminal }
+import ./pairing { Pairing }
 
 pub fn netlist_of(sketch: Str) -> Netlist {
   var components = List<Component>(), nets = Map<Text, List<Terminal>>()
@@ -22,4 +24,23 @@ pub fn netlist_of(sketch: Str) -> Netlist {
 
 pub fn board_of(sketch: Str) -> Board {
   Board.of(netlist_of(sketch)) catch e { panic("the sketch is wrong: {e}") }
+}
+
+fn by_name(before: [Text], after: [Text]) -> Pairing {
+  var pairing = Pairing(before.size, after.size)
+  for a, name in before {
+    if after.find(name) is some(b) { pairing.add(a, b) }
+  }
+
+  pairing
+}
+
+pub fn match_by_name(before: Board, after: Board) -> Matching {
+  Matching {
+    parts: by_name(
+      before.parts.map(part => part.reference),
+      after.parts.map(part => part.reference),
+    ),
+    nets: by_name(before.nets, after.nets),
+  }
 }

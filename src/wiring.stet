@@ -1,4 +1,4 @@
-// Both boards as one graph with no names in it. Parts and nets are its nodes, in this order: old
+// Both boards as one graph. Parts and nets are its nodes, in this order: old
 // parts, old nets, new parts, new nets. A link joins a part to a net that it has pins on.
 import ./board { Board, Kind }
 import ./region { Color, Edge, Region, mix }
@@ -10,7 +10,7 @@ pub const either_end: Text = ""
 
 // Parts have the same label if they're of the same kind, and all nets have one label. `position` is
 // in the board's parts or nets, and `links` is sorted by `to`.
-pub data Node { label: Color, position: Size, links: List<Link> = [] }
+pub data Node { label: Color, position: Size, net_name: Text? = none, links: List<Link> = [] }
 
 const net_label: Color = 0
 
@@ -38,7 +38,10 @@ fn add_board(edit nodes: List<Node>, edit labels: Labels, board: Board) {
     nodes.push(Node { label: u64(labels.kinds.position_or_insert(part.kind, true) + 1), position })
   }
 
-  for position in 0..board.nets.size { nodes.push(Node { label: net_label, position }) }
+  for position, name in board.nets {
+    nodes.push(Node { label: net_label, position, net_name: name })
+  }
+
   for at, part in board.parts {
     var by_net = Map<Size, List<Text>>()
     for pin, net in part.pins {

@@ -1,0 +1,78 @@
+// Boards like an appliance's, and the edits that an engineer makes to them.
+import random { Rng }
+import ./board { Board }
+import ./samples { Item, item }
+import ./sketch { board_of }
+
+const ground = 0
+const supply = 1
+
+// A controller and a connector, with many channels between them that are copies of a few designs.
+pub fn appliance(channel_count: Size, edit rng: Rng) -> List<Item> {
+  var controller: List<Int> = [ground, supply], connector: List<Int> = [ground, supply]
+  var items = List.filled(rng.between(1, 4), item("100n", "C_0603", [supply, ground]))
+  for channel in 0..channel_count {
+    pin = 2 + 5 * channel
+    controller.push(pin)
+    match rng.below(4) {
+      0 => {
+        (base, coil, common, contact) = (pin + 1, pin + 2, pin + 3, pin + 4)
+        items.push(item("1k", "R_0603", [pin, base]))
+        items.push(item("10k", "R_0603", [base, ground]))
+        items.push(item("BC817", "SOT-23", [base, ground, coil]))
+        items.push(item("1N4148", "SOD", [supply, coil]))
+        items.push(item("G5Q", "Relay", [supply, coil, common, contact]))
+        connector.extend([common, contact])
+      }
+      1 => {
+        items.push(item("1k", "R_0603", [pin, pin + 1]))
+        items.push(item("red", "LED", [ground, pin + 1]))
+      }
+      2 => {
+        items.push(item("10k", "R_0603", [supply, pin + 1]))
+        items.push(item("1k", "R_0603", [pin + 1, pin]))
+        items.push(item("100n", "C_0603", [pin, ground]))
+        connector.push(pin + 1)
+      }
+      else => {
+        items.push(item("10k", "R_0603", [supply, pin]))
+        items.push(item("tact", "Switch", [pin, ground]))
+      }
+    }
+  }
+
+  [item("mcu", "QFP", controller), item("plug", "XH", connector)] + items
+}
+
+pub type Edit = substitute | add | remove | move_pin | turn_around | swap_pins
+
+// A removed part leaves a blank, so that the others keep their positions.
+pub fn apply(change: Edit, edit items: List<Item>, edit rng: Rng) {
+  nets = items.flat_map(entry => entry.nets)
+  (first, second) = (nets[rng.below(nets.size)], nets[rng.below(nets.size)])
+  at = rng.between(2, items.size - 1)
+  if items[at].nets.is_empty() { return }
+  match change {
+    :substitute => items[at].value = if rng.chance(0.5) { "10k" } else { "other" }
+    :add => items.push(item("10k", "R_0603", [first, second]))
+    :remove => items[at] = item("", "", [])
+    :move_pin => items[at].nets[rng.below(2)] = first
+    :turn_around => items[at].nets.reverse()
+    :swap_pins => {
+      count = items[0].nets.size
+      items[0].nets.swap(rng.below(count), rng.below(count))
+    }
+  }
+}
+
+// Names each part and net by its number, so that matching by name gives the edits that were made.
+pub fn with_fixed_names(items: [Item]) -> Board {
+  var sketch = ""
+  for at, entry in items {
+    sketch.add(
+      "X{at} {entry.value} {entry.footprint} {entry.nets.map(net => "N{net}").join(" ")}\n"
+    )
+  }
+
+  board_of(sketch)
+}

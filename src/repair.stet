@@ -1,0 +1,110 @@
+// Improves a matching where it claims a change, by trying other partners nearby.
+//
+// One exchange often only pushes the trouble along, as when two like channels were matched the
+// wrong way round. So, as in Kernighan and Lin's method, a chain of exchanges is followed even
+// while it loses, and is then cut back to its best point.
+import ./draft { Draft, Exchange, kept_pin }
+import ./identical { Pair }
+
+// These bound the effort. They can only affect how short the notice is, and not whether it's true.
+const max_chain = 24
+const max_loss = 12 * kept_pin
+const max_starts_per_node = 3
+const max_branches = 64
+
+pub fn improve(edit draft: Draft) {
+  var has_improved = true
+  while has_improved {
+    has_improved = false
+    for start in starts(edit draft) {
+      chain = follow(edit draft, start)
+      best = chain.find_max_by(step => (step.gain, step.name_gain)) else continue
+      is_better = (chain[best].gain, chain[best].name_gain) > (0, 0)
+      undo(edit draft, if is_better { chain[best + 1..] } else { chain[..] })
+      if is_better { has_improved = true }
+    }
+  }
+}
+
+// Pairs that aren't in the matching, but are in another with the same score. Two parts may differ
+// on their own board, and yet be equally good candidates for a part on the other.
+pub fn rivals(edit draft: Draft) -> List<Pair> {
+  var pairs = List<Pair>()
+  for start in starts(edit draft) {
+    chain = follow(edit draft, start)
+    if chain.find_where(step => step.gain == 0) is some(last) {
+      for step in chain[..=last] { pairs.push((step.exchange.a, step.exchange.b)) }
+    }
+
+    undo(edit draft, chain)
+  }
+
+  pairs
+}
+
+// The gains are for the whole chain so far. Names only decide between matchings of equal score.
+data Step { exchange: Exchange, gain: Int, name_gain: Int }
+
+fn undo(edit draft: Draft, steps: [Step]) {
+  for step in reverse steps { draft.undo(step.exchange) }
+}
+
+fn follow(edit draft: Draft, start: Pair) -> List<Step> {
+  var chain = List<Step>(), options = Set.of([start]), moved = Set<Size>()
+  var gain = 0, name_gain = 0
+  while chain.size < max_chain and gain >= -max_loss {
+    options.retain(((a, b)) => not moved.has(a) and not moved.has(b) and draft.partners[a] != b)
+    (a, b) = options.keys().max_by(pair => gain_of(edit draft, pair)) else break
+    exchange = draft.exchange(a, b)
+    gain += exchange.gain
+    name_gain += exchange.name_gain
+    chain.push(Step { exchange, gain, name_gain })
+    moved.extend([a, b])
+    options.extend(branches(draft, a))
+    if exchange.displaced_old is some(other) { options.extend(branches(draft, other)) }
+  }
+
+  chain
+}
+
+fn gain_of(edit draft: Draft, pair: Pair) -> Int {
+  exchange = draft.exchange(pair.0, pair.1)
+  draft.undo(exchange)
+  exchange.gain
+}
+
+// The pairs that might mend a broken link of this old node.
+fn branches(draft: Draft, a: Size) -> List<Pair> {
+  b = draft.partners[a] else return []
+  before = draft.broken_links(a)
+  after = draft.broken_links(b)
+  if before.size * after.size > max_branches { return [] }
+  before.flat_map(old_end => after.map(new_end => (old_end, new_end)))
+}
+
+// The most promising new partners for the nodes around each change.
+fn starts(edit draft: Draft) -> List<Pair> {
+  is_unsettled = List.filled_by(draft.partners.size, node => draft.is_unsettled(node))
+  var candidates = Map<Size, Set<Size>>()
+  for node in 0..draft.wiring.first_new {
+    partner = draft.partners[node] else continue
+    after = suspects(draft, partner, is_unsettled)
+    for a in suspects(draft, node, is_unsettled) {
+      candidates.get_or_insert(a, Set()).extend(after.filter(b => draft.partners[a] != b))
+    }
+  }
+
+  var pairs = List<Pair>()
+  for a, others in candidates {
+    ranked = others.map(b => (-gain_of(edit draft, (a, b)), b)).sorted()
+    for (_, b) in ranked.first_items(max_starts_per_node) { pairs.push((a, b)) }
+  }
+
+  pairs
+}
+
+// A part suspects the nets that its moved pins are on, and a net suspects any changed part on it.
+fn suspects(draft: Draft, node: Size, is_unsettled: [Bool]) -> List<Size> {
+  if draft.wiring.nodes[node].is_part() { return draft.broken_links(node) }
+  draft.wiring.nodes[node].links.map(link => link.to).filter(part => is_unsettled[part])
+}
