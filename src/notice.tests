@@ -188,3 +188,10 @@ test "a new part of the old value doesn't hide a substitution" {
     "R4: 10k [R_0603], pin 1 on V, pin 2 on BASE",
   ]
 }
+
+test "side by side, two substitutes can't be told apart" {
+  expect notice(
+    "J1 plug XH V G; C1 1n C V G; C2 1u C V G",
+    "J1 plug XH V G; C3 2n C V G; C4 2u C V G",
+  ).contains("\n  C1, C2 -> C3, C4: ")
+}

@@ -85,11 +85,13 @@ fn branches(draft: Draft, a: Size) -> List<Pair> {
 // The most promising new partners for the nodes around each change.
 fn starts(edit draft: Draft) -> List<Pair> {
   is_unsettled = List.filled_by(draft.partners.size, node => draft.is_unsettled(node))
+  only_net = List.filled_by(draft.wiring.first_new, node => smallest_net_if_intact(draft, node))
   var candidates = Map<Size, Set<Size>>()
   for node in 0..draft.wiring.first_new {
     partner = draft.partners[node] else continue
     after = suspects(draft, partner, is_unsettled)
     for a in suspects(draft, node, is_unsettled) {
+      if only_net[a] is some(net) and net != node { continue }
       candidates.get_or_insert(a, Set()).extend(after.filter(b => draft.partners[a] != b))
     }
   }
@@ -107,4 +109,15 @@ fn starts(edit draft: Draft) -> List<Pair> {
 fn suspects(draft: Draft, node: Size, is_unsettled: [Bool]) -> List<Size> {
   if draft.wiring.nodes[node].is_part() { return draft.broken_links(node) }
   draft.wiring.nodes[node].links.map(link => link.to).filter(part => is_unsettled[part])
+}
+
+// A part with no moved pin can only be rivaled by one on the same nets, so one of them is enough to
+// search. Otherwise a board-wide substitution would have every part on GND try every other.
+fn smallest_net_if_intact(draft: Draft, node: Size) -> Size? {
+  if not draft.wiring.nodes[node].is_part() or not draft.broken_links(node).is_empty() {
+    return none
+  }
+
+  nets = draft.wiring.nodes[node].links.map(link => link.to)
+  nets.min_by(net => draft.wiring.nodes[net].links.size)
 }

@@ -1,0 +1,58 @@
+#!/usr/bin/env python3
+# Runs the built program, $PROGRAM, on a board of 4,000 parts, far more than an appliance has.
+import os
+import random
+import subprocess
+
+rng = random.Random(1)
+
+
+def board():
+    parts = []
+    for unit in range(10):
+        pins = [f"P{unit}.{pin}" for pin in range(100)]
+        parts.append((f"mcu{unit}", "QFP", ["VCC", "GND"] + pins))
+        for pin in pins:
+            parts.append(("1k", "R_0603", [pin, pin + "b"]))
+            parts.append(("npn", "SOT-23", [pin + "b", "GND", pin + "c"]))
+            parts.append(("1N4148", "SOD-123", ["VCC", pin + "c"]))
+            parts.append(("relay", "G5Q", ["VCC", pin + "c"]))
+    return parts
+
+
+# Writes the parts under new names, with the resistors facing either way.
+def write(path, parts):
+    components, nets = [], {}
+    for number, (value, footprint, wired) in enumerate(rng.sample(parts, len(parts))):
+        components.append(
+            f'<comp ref="X{number}"><value>{value}</value><footprint>{footprint}</footprint></comp>')
+        for pin, net in enumerate(rng.sample(wired, 2) if value == "1k" else wired, 1):
+            nets.setdefault(net, []).append(f'<node ref="X{number}" pin="{pin}"/>')
+    with open(path, "w") as file:
+        file.write(f"<export><components>{''.join(components)}</components><nets>")
+        for number, nodes in enumerate(nets.values()):
+            file.write(f'<net name="Net-({number})">{"".join(nodes)}</net>')
+        file.write("</nets></export>")
+
+
+def check(revised, exit_code, headings):
+    write("new.xml", revised)
+    run = subprocess.run([os.environ["PROGRAM"], "old.xml", "new.xml"], capture_output=True, text=True)
+    found = [line for line in run.stdout.splitlines()[1:] if line[:1].isalpha()]
+    found = [line for line in found if not line.startswith("Renamed parts")]
+    assert (run.returncode, found) == (exit_code, headings), (run.returncode, found, run.stderr)
+
+
+write("old.xml", board())
+check(board(), 0, [])
+
+edited = board()
+edited[3][2].reverse()
+edited[5] = ("2k2", "R_0603", edited[5][2])
+edited.append(("10k", "R_0603", ["P9.9b", "GND"]))
+check(edited, 1, ["Substituted parts (1)", "Added parts (1)", "Moved pins (2)"])
+
+# Every footprint moves to another library, so every part is a substitute. Each relay has the same
+# two nets as its diode, so the two can't be told apart.
+moved = [(value, "Plant:" + footprint, wired) for value, footprint, wired in board()]
+check(moved, 1, ["Substituted parts (4010)", "Ambiguous parts (1000)"])
