@@ -47,6 +47,9 @@ const substitute = -2
 // If the parts list shows no sign of a substitution, one moved pin is the likelier account.
 const unlikely_substitute = -6
 
+// Between two substitutes, one that keeps the value or the footprint is the likelier.
+const unrelated_substitute = -1
+
 // What a node's pairing adds to the score, with all of its links.
 pub fn Draft.score(self, node: Size) -> Int {
   partner = @partners[node] else return 0
@@ -70,12 +73,18 @@ fn Draft.counterpart(self, partner: Size, link: Link) -> read Link? {
 }
 
 fn Draft.kind_score(self, node: Size, partner: Size) -> Int {
-  if not @wiring.nodes[node].is_part() { return 0 }
+  some(kind) = @wiring.nodes[node].kind else return 0
+  some(other) = @wiring.nodes[partner].kind else panic("a part's partner is a part")
   if not @is_substituted(node) { return same_kind }
   (dropped, used) = (@quantity(min(node, partner)), @quantity(max(node, partner)))
   shows_in_list = dropped.after < dropped.before or used.after > used.before
   pin_count = max(@wiring.nodes[node].pin_count(), @wiring.nodes[partner].pin_count())
-  (if shows_in_list { substitute } else { unlikely_substitute }) - kept_pin * pin_count
+  var total = if shows_in_list { substitute } else { unlikely_substitute }
+  if kind.value != other.value and kind.footprint != other.footprint {
+    total += unrelated_substitute
+  }
+
+  total - kept_pin * pin_count
 }
 
 fn Draft.is_substituted(self, node: Size) -> Bool {

@@ -136,3 +136,13 @@ test "any diode on a board is reported by name when it's reversed" (seed: u32) {
     }
   }
 }
+
+test "when every footprint changes, no wiring change is claimed" (seed: u32) {
+  var rng = random.new(seed)
+  items = appliance(12, edit rng)
+  before = renumbered(items, edit rng)
+  after =
+    renumbered(items.map(entry => Item { ..entry, footprint: entry.footprint + "b" }), edit rng)
+  changes = Changes.between(before, after, match_boards(before, after).matching)
+  expect changes.counterparts.all(entry => entry is some(found) and found.moved.is_empty())
+}

@@ -195,3 +195,10 @@ test "side by side, two substitutes can't be told apart" {
     "J1 plug XH V G; C3 2n C V G; C4 2u C V G",
   ).contains("\n  C1, C2 -> C3, C4: ")
 }
+
+test "side by side, substitutes are told apart by their footprints" {
+  expect notice(
+    "J1 plug XH V G; C1 1n C_0603 V G; C2 1u C_0805 V G",
+    "J1 plug XH V G; C3 2u C_0805 V G; C4 2n C_0603 V G",
+  ).contains("\n  C1 -> C4: 1n [C_0603] becomes 2n [C_0603]\n")
+}

@@ -9,8 +9,8 @@ import ./wiring { landmark }
 // that's everything, and no guess is ever made.
 pub fn match_in_rounds(edit draft: Draft) {
   loop {
-    before = draft.wiring.unpaired(draft.partners, true)
-    after = draft.wiring.unpaired(draft.partners, false)
+    before = draft.wiring.unpaired(draft.partners, true, node => node.family)
+    after = draft.wiring.unpaired(draft.partners, false, node => node.family)
     old_islands = before.islands()
     new_islands = after.islands()
     var pairs = identical.pair_islands(old_islands, new_islands)
@@ -69,13 +69,13 @@ fn each_clue(draft: Draft, take free: Region, found: fn(Size, Likeness, Int, Col
     for link in node.links {
       color = landmark(draft.partners, link.to) else continue
       place = place +% mix(0, color)
-      found(id, :kind_and_landmark, 0, mix(node.label, color))
-      found(id, :kind_and_neighbor, 0, mix(node.label, mix(link.label, color)))
+      found(id, :kind_and_landmark, 0, mix(node.family, color))
+      found(id, :kind_and_neighbor, 0, mix(node.family, mix(link.label, color)))
       found(id, :neighbor, 0, mix(link.label, color))
     }
 
     if place != 0 { found(id, :place, 0, place) }
-    if node.is_part() { found(id, :kind, 0, node.label) }
+    if node.is_part() { found(id, :kind, 0, node.family) }
   }
 
   for distance in 0..=max_distance {
@@ -84,7 +84,7 @@ fn each_clue(draft: Draft, take free: Region, found: fn(Size, Likeness, Int, Col
       if node.is_part() or distance > 0 { found(id, :surroundings, distance, free.colors[at]) }
       for edge in free.edges[at] {
         neighbor = mix(edge.label, free.colors[edge.to])
-        found(id, :kind_and_neighbor, 0, mix(node.label, neighbor))
+        found(id, :kind_and_neighbor, 0, mix(node.family, neighbor))
         found(id, :neighbor, 0, neighbor)
       }
     }

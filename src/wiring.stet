@@ -8,9 +8,14 @@ pub data Link { to: Size, pins: List<Text>, label: Color }
 
 pub const either_end: Text = ""
 
-// Parts have the same label if they're of the same kind, and all nets have one label. `position` is
-// in the board's parts or nets, and `links` is sorted by `to`.
-pub data Node { label: Color, position: Size, net_name: Text? = none, links: List<Link> = [] }
+pub data Node {
+  label: Color,    // the same for all parts of one kind, and for all nets
+  family: Color,   // like `label`, but kinds that only one board has share it if they share a value
+  position: Size,  // in the board's parts or nets
+  kind: Kind? = none,
+  net_name: Text? = none,
+  links: List<Link> = [],  // sorted by `to`
+}
 
 const net_label: Color = 0
 
@@ -21,10 +26,27 @@ pub fn Node.pin_count(self) -> Int { @links.sum(link => link.pins.size) }
 pub type Wiring { pub readonly nodes: List<Node>, pub readonly first_new: Size }
 
 // Numbers the labels, for both boards at once.
-type Labels { kinds: Map<Kind, Bool> = Map(), pins: Map<List<Text>, Bool> = Map() }
+type Labels {
+  on_both_boards: Set<Kind>,
+  kinds: Map<(Kind, Bool), Bool> = Map(),
+  pins: Map<List<Text>, Bool> = Map(),
+}
+
+fn Labels.of_kind(edit self, kind: Kind, is_family: Bool = false) -> Color {
+  u64(@kinds.position_or_insert((kind, is_family), true) + 1)
+}
+
+// This lets the rounds see through a change of footprint, even one that every part has had.
+fn Labels.family(edit self, kind: Kind) -> Color {
+  if @on_both_boards.has(kind) { return @of_kind(kind) }
+  @of_kind(Kind { ..kind, footprint: "" }, is_family: true)
+}
+
+fn kinds_on(board: Board) -> Set<Kind> { Set.of(board.parts.map(part => part.kind)) }
 
 pub fn Wiring.of(before: Board, after: Board) -> Wiring {
-  var nodes = List<Node>(), labels = Labels {}
+  var nodes = List<Node>()
+  var labels = Labels { on_both_boards: kinds_on(before).intersection(kinds_on(after)) }
   add_board(edit nodes, edit labels, before)
   first_new = nodes.size
   add_board(edit nodes, edit labels, after)
@@ -35,11 +57,12 @@ fn add_board(edit nodes: List<Node>, edit labels: Labels, board: Board) {
   first_part = nodes.size
   first_net = first_part + board.parts.size
   for position, part in board.parts {
-    nodes.push(Node { label: u64(labels.kinds.position_or_insert(part.kind, true) + 1), position })
+    kind = part.kind
+    nodes.push(Node { label: labels.of_kind(kind), family: labels.family(kind), position, kind })
   }
 
   for position, name in board.nets {
-    nodes.push(Node { label: net_label, position, net_name: name })
+    nodes.push(Node { label: net_label, family: net_label, position, net_name: name })
   }
 
   for at, part in board.parts {
@@ -72,7 +95,12 @@ pub fn Wiring.no_partners(self) -> Partners { List.filled(@nodes.size, none) }
 
 // The nodes of one board that have no partner yet. Each pair that has been made is a landmark with
 // a color of its own, which is the same on both boards.
-pub fn Wiring.unpaired(self, partners: Partners, is_old: Bool) -> Region {
+pub fn Wiring.unpaired(
+  self,
+  partners: Partners,
+  is_old: Bool,
+  label_of: fn(Node) -> Color,
+) -> Region {
   var ids = List<Size>(), positions = List.filled(@nodes.size, Size(0))
   for node, partner in partners {
     if partner is none and @is_old(node) == is_old {
@@ -92,7 +120,7 @@ pub fn Wiring.unpaired(self, partners: Partners, is_old: Bool) -> Region {
       }
     }
 
-    colors.push(mix(@nodes[node].label, landmarks))
+    colors.push(mix(label_of(@nodes[node]), landmarks))
     edges.push(inside)
   }
 
@@ -107,7 +135,7 @@ pub fn landmark(partners: Partners, node: Size) -> Color? {
 pub fn Wiring.look_alikes(self) -> List<List<Size>> {
   var groups = List<List<Size>>()
   for is_old in [true, false] {
-    var whole = @unpaired(@no_partners(), is_old)
+    var whole = @unpaired(@no_partners(), is_old, node => node.label)
     whole.refine()
     for _, class in whole.classes() {
       if class.size > 1 { groups.push(class.map(node => whole.ids[node])) }

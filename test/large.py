@@ -52,7 +52,6 @@ edited[5] = ("2k2", "R_0603", edited[5][2])
 edited.append(("10k", "R_0603", ["P9.9b", "GND"]))
 check(edited, 1, ["Substituted parts (1)", "Added parts (1)", "Moved pins (2)"])
 
-# Every footprint moves to another library, so every part is a substitute. Each relay has the same
-# two nets as its diode, so the two can't be told apart.
+# Every footprint moves to another library, so every part is a substitute.
 moved = [(value, "Plant:" + footprint, wired) for value, footprint, wired in board()]
-check(moved, 1, ["Substituted parts (4010)", "Ambiguous parts (1000)"])
+check(moved, 1, ["Substituted parts (4010)"])
