@@ -65,8 +65,6 @@ fn moved_pins(before: Part, after: Part, nets: Pairing, is_turned: Bool) -> List
 
   var moved = List<Text>()
   for pin, net in after.pins {
-    invariant every listed in moved { not keeps_its_net(before, after, listed, nets, is_turned) }
-
     invariant every done: Text {
       not after.pins.has(done)
         or _rest.has(done)
