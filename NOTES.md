@@ -4,7 +4,7 @@
 - **Which XML?** SPEC.md names no format. The program reads KiCad's XML netlist, the common one.
 - **Which parts may be turned around?** SPEC.md names only the plain resistor, so every other part
   is taken to have a direction, even a ceramic capacitor. A needless line in a notice costs less
-  than a reversed electrolytic that nobody sees.
+  than a reversed electrolytic that nobody sees. `--plain` adds others.
 - **What if a reversal is also a renaming?** A diode that's turned around between two identical
   halves of a circuit gives the same netlist as renaming the halves. Rule 1 wins there.
 
@@ -15,3 +15,22 @@
 4. Every part is accounted for once: it has one counterpart, or it's listed as added or removed.
 5. Parts that can't be told apart are listed as ambiguous, and never as a sure rename.
 6. A damaged or contradictory netlist is refused, and not compared in part.
+
+## Other rules that a user would notice
+- Only values, footprints and wiring are compared. Other fields, such as "do not populate", aren't.
+- Values and footprints are compared as text, so 10k and 10K differ.
+- A pin that's alone on its connection is unconnected. So when one of two joined pins moves, or
+  its part is removed, the other is listed as moving to no connection.
+- Each `<net>` is a connection of its own, even if two have the same name.
+- A part with a connected pin other than 1 and 2 is never plain, or called reversed.
+- A part of another kind is a substitute only if more than half of the pins keep their connections.
+  Otherwise one part is removed and another added.
+- Two parts of one kind with no connection in common are a removal and an addition, unless each is
+  the only one of its kind.
+- Parts' names are never evidence. Connections' names only decide between equally good accounts.
+- Look-alikes are ambiguous even if their names haven't changed, and that alone isn't a change. A
+  line marked "(ambiguous)" could as well have named another part of the same group.
+- A moved pin has the new part's number.
+- A rename from one of KiCad's automatic names, such as `Net-(R1-Pad2)`, to another isn't listed.
+- A file must be UTF-8, with one `<components>`, one `<nets>` and a `<value>` for each part. It's
+  refused if it repeats a part, names an unknown one, or puts a pin on two connections.

@@ -38,3 +38,37 @@ test "a file that can't be used is named, and nothing is compared" with scenario
     expect run_command("empty").exit_code == 2
   })
 }
+
+const pump_a: [u8] = embed "../examples/pump-a.xml"
+const pump_b: [u8] = embed "../examples/pump-b.xml"
+const pump_notice: [u8] = embed "../examples/pump.txt"
+
+test "the README's example" with scenarios {
+  with_tool(() => {
+    write_file("a", pump_a)
+    write_file("b", pump_b)
+    expect run_command("a b") == CommandResult { exit_code: 1, stdout: pump_notice.utf8_lossy() }
+  })
+}
+
+test "a capacitor that was turned around is reported, unless it's declared plain" with scenarios {
+  with_tool(() => {
+    write_file("a", pump_a)
+    turned = pump_a.replace(`"C1" pin="1"`, "FIRST").replace(`"C1" pin="2"`, `"C1" pin="1"`)
+    write_file("b", turned.replace("FIRST", `"C1" pin="2"`))
+    expect run_command("a b").stdout.contains("as the part is reversed")
+    expect run_command("--plain L --plain C a b").exit_code == 0
+  })
+}
+
+test "a netlist with one byte changed is compared or refused, and never crashes" (at: u16, byte: u8)
+    with scenarios {
+  var damaged = copy pump_b
+  damaged[Int(at) % damaged.size] = byte
+  with_tool(() => {
+    write_file("a", pump_a)
+    write_file("b", damaged)
+    outcome = run_command("a b")
+    expect outcome.exit_code == 1 or (outcome.exit_code == 2 and outcome.stdout == "")
+  })
+}

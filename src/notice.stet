@@ -29,7 +29,7 @@ pub fn Notice.text(self) -> Text {
     + section("Added parts", @additions())
     + section("Removed parts", @removals())
     + section("Moved pins", @moves())
-    + section("Ambiguous parts", @ambiguous_parts.groups.map(group => @part_group(group)))
+    + section("Groups of ambiguous parts", @ambiguous_parts.groups.map(group => @part_group(group)))
     + section("Renamed parts", @renamed_parts())
     + section("Renamed connections", @renamed_nets())
 }
@@ -96,7 +96,8 @@ fn Notice.move(self, a: Size, found: Counterpart, pin: Str) -> Text {
   from = before.pins.get(old_pin(pin, found.is_turned)).map(net => @before.nets[net])
   to = after.pins.get(pin).map(net => @new_net(net))
   remark = if is_reversed(before, after, @matching.nets) { ", as the part is reversed" } else { "" }
-  "{@both_names(a, found.part)}: pin {pin} moves from {from else unconnected} to {to else unconnected}{remark}"
+  route = "from {from else unconnected} to {to else unconnected}"
+  "{@both_names(a, found.part)}: pin {pin} moves {route}{remark}"
 }
 
 const unconnected: Text = "no connection"

@@ -50,7 +50,7 @@ test "parts that can't be told apart are listed together, and not as renames" {
   ) == """
     The circuit is unchanged.
 
-    Ambiguous parts (1)
+    Groups of ambiguous parts (1)
       C1, C2 -> C4, C6: 100n [C]
 
     Renamed parts (1)
@@ -162,9 +162,9 @@ test "net names decide between two accounts that are equally short" {
 test "two parts that could equally have become one are ambiguous" {
   frame = "J1 plug XH A B C G; J2 plug PH A B C G"
   expect notice("{frame}; R1 1k R_0603 A G; R2 1k R_0603 B G", "{frame}; R9 1k R_0603 C G")
-    .contains("Ambiguous parts (1)\n  R1, R2 -> R9: 1k [R_0603]\n")
+    .contains("Groups of ambiguous parts (1)\n  R1, R2 -> R9: 1k [R_0603]\n")
   expect notice("{frame}; R1 1k R_0603 A G; C1 1n C A G", "{frame}; L1 1u L A G")
-    .contains("Ambiguous parts (1)\n  C1, R1 -> L1: 1n [C] or 1k [R_0603] or 1u [L]\n")
+    .contains("Groups of ambiguous parts (1)\n  C1, R1 -> L1: 1n [C] or 1k [R_0603] or 1u [L]\n")
 }
 
 test "crossed channels are ambiguous if either end could have been the one that changed" {
@@ -176,7 +176,7 @@ test "crossed channels are ambiguous if either end could have been the one that 
       U1 -> U1: pin 1 moves from P1 to P2
       U1 -> U1: pin 2 moves from P2 to P1
 
-    Ambiguous parts (1)
+    Groups of ambiguous parts (1)
       R1, R2 -> R1, R2: 1k [R_0603]
 
     """

@@ -18,6 +18,10 @@ expect_text() {
   grep -qF -- "$2" "$1" || { echo "expected '$2' in $1, but got: $(cat "$1")"; exit 1; }
 }
 
+examples=$(dirname "$0")/../examples
+expect_exit 1 "$PROGRAM" "$examples/pump-a.xml" "$examples/pump-b.xml"
+diff "$examples/pump.txt" out
+
 echo '<export><components/><nets/></export>' > empty.xml
 expect_exit 0 "$PROGRAM" empty.xml empty.xml
 
