@@ -34,3 +34,6 @@
 - A rename from one of KiCad's automatic names, such as `Net-(R1-Pad2)`, to another isn't listed.
 - A file must be UTF-8, with one `<components>`, one `<nets>` and a `<value>` for each part. It's
   refused if it repeats a part, names an unknown one, or puts a pin on two connections.
+- A file is also refused for an attribute or a `<libsource>` that's given twice, for stray text, for
+  a `<comp>`, `<net>` or other element that's read but is out of its place, and for an unknown
+  element among the parts or the connections, or in a value. Unknown elements elsewhere are skipped.

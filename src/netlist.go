@@ -8,6 +8,7 @@ import (
 	"fmt"
 	"io"
 	"strings"
+	"unicode/utf8"
 )
 
 // An element that may appear only once is a slice here, because encoding/xml would otherwise keep
@@ -26,7 +27,7 @@ type xmlComponent struct {
 	Reference  string   `xml:"ref,attr"`
 	Values     []string `xml:"value"`
 	Footprints []string `xml:"footprint"`
-	Source     struct {
+	Sources    []struct {
 		Symbol string `xml:"part,attr"`
 	} `xml:"libsource"`
 }
@@ -56,6 +57,9 @@ func Parse(document []byte) (Netlist, error) {
 			return Netlist{}, fmt.Errorf(
 				"expected one <value> and at most one <footprint> in part %q", item.Reference)
 		}
+		if len(item.Sources) > 1 {
+			return Netlist{}, fmt.Errorf("expected at most one <libsource> in part %q", item.Reference)
+		}
 		netlist.Components = append(netlist.Components, item.component())
 	}
 	for _, item := range export.Nets[0].Items {
@@ -64,39 +68,31 @@ func Parse(document []byte) (Netlist, error) {
 	return netlist, nil
 }
 
-// decode reads the whole document. Decode alone stops at the end of the first element.
 func decode(document []byte) (xmlExport, error) {
 	var export xmlExport
-	decoder := xml.NewDecoder(bytes.NewReader(document))
-	decoder.CharsetReader = func(string, io.Reader) (io.Reader, error) {
-		return nil, errors.New("only UTF-8 is supported")
-	}
-	if err := decoder.Decode(&export); err == io.EOF {
-		return export, errors.New("there is no <export> element")
-	} else if err != nil {
+	if err := checkLayout(document); err != nil {
 		return export, err
 	}
+	err := newDecoder(document).Decode(&export)
+	return export, err
+}
 
-	for {
-		token, err := decoder.Token()
-		if err == io.EOF {
-			return export, nil
-		} else if err != nil {
-			return export, err
-		}
-		text, isText := token.(xml.CharData)
-		_, isElement := token.(xml.StartElement)
-		if isElement || isText && len(bytes.TrimSpace(text)) > 0 {
-			return export, errors.New("the file goes on after </export>")
-		}
-	}
+var errNotUTF8 = errors.New("only UTF-8 is supported")
+
+func newDecoder(document []byte) *xml.Decoder {
+	const byteOrderMark = "\uFEFF"
+	decoder := xml.NewDecoder(bytes.NewReader(bytes.TrimPrefix(document, []byte(byteOrderMark))))
+	decoder.CharsetReader = func(string, io.Reader) (io.Reader, error) { return nil, errNotUTF8 }
+	return decoder
 }
 
 func (item xmlComponent) component() Component {
 	component := Component{
 		Reference: strings.TrimSpace(item.Reference),
 		Value:     strings.TrimSpace(item.Values[0]),
-		Symbol:    strings.TrimSpace(item.Source.Symbol),
+	}
+	if len(item.Sources) == 1 {
+		component.Symbol = strings.TrimSpace(item.Sources[0].Symbol)
 	}
 	if len(item.Footprints) == 1 {
 		component.Footprint = strings.TrimSpace(item.Footprints[0])
@@ -116,4 +112,116 @@ func (item xmlNet) net() Net {
 		})
 	}
 	return net
+}
+
+// The elements that are read, each with the only one that it may be in.
+var parentOf = map[string]string{
+	"components": "export",
+	"comp":       "components",
+	"value":      "comp",
+	"footprint":  "comp",
+	"libsource":  "comp",
+	"nets":       "export",
+	"net":        "nets",
+	"node":       "net",
+}
+
+// KiCad adds fields to <export> and <comp> from one version to the next, so those two may hold
+// elements that aren't known here. In these, an unknown element is a sign of damage.
+var holdsOnlyKnownElements = map[string]bool{
+	"components": true, "value": true, "footprint": true, "nets": true, "net": true,
+}
+
+// Text in one of these may be what's left of a tag that has lost its "<".
+var holdsNoText = map[string]bool{
+	"export": true, "components": true, "comp": true, "nets": true, "net": true, "node": true,
+}
+
+// Where a token is in the document.
+type position struct {
+	open     []string // the elements around it, outermost first
+	hasEnded bool     // whether the outermost element has been closed
+}
+
+// encoding/xml passes over whatever it wasn't asked for, and keeps the last of two attributes. A
+// part or a pin that was lost that way would be missing from the comparison with no warning, so
+// checkLayout looks at every token first.
+func checkLayout(document []byte) error {
+	decoder := newDecoder(document)
+	var at position
+	for {
+		token, err := decoder.Token()
+		if err == io.EOF {
+			break
+		} else if err != nil {
+			return err
+		}
+		if err := at.advance(token); err != nil {
+			return err
+		}
+	}
+	if !at.hasEnded {
+		return errors.New("there is no <export> element")
+	}
+	// The decoder doesn't check the bytes of a comment.
+	if !utf8.Valid(document) {
+		return errNotUTF8
+	}
+	return nil
+}
+
+func (at *position) advance(token xml.Token) error {
+	switch token := token.(type) {
+	case xml.StartElement:
+		if err := at.checkElement(token); err != nil {
+			return err
+		}
+		at.open = append(at.open, token.Name.Local)
+	case xml.EndElement:
+		at.open = at.open[:len(at.open)-1]
+		at.hasEnded = len(at.open) == 0
+	case xml.CharData:
+		if len(bytes.TrimSpace(token)) > 0 && (len(at.open) == 0 || holdsNoText[at.parent()]) {
+			return at.unexpected("text")
+		}
+	case xml.Directive:
+		if len(at.open) > 0 || at.hasEnded || !bytes.HasPrefix(token, []byte("DOCTYPE")) {
+			return at.unexpected("<!")
+		}
+	}
+	return nil
+}
+
+func (at *position) checkElement(element xml.StartElement) error {
+	name := element.Name.Local
+	home, isKnown := parentOf[name]
+	if at.hasEnded || (isKnown || holdsOnlyKnownElements[at.parent()]) && home != at.parent() {
+		return at.unexpected("<" + name + ">")
+	}
+
+	// A prefix makes no difference, since encoding/xml would take x:ref for ref.
+	seen := map[string]bool{}
+	for _, attribute := range element.Attr {
+		if seen[attribute.Name.Local] {
+			return fmt.Errorf("a <%s> has the attribute %s twice", name, attribute.Name.Local)
+		}
+		seen[attribute.Name.Local] = true
+	}
+	return nil
+}
+
+func (at *position) parent() string {
+	if len(at.open) == 0 {
+		return ""
+	}
+	return at.open[len(at.open)-1]
+}
+
+func (at *position) unexpected(what string) error {
+	if at.hasEnded {
+		return errors.New("the file goes on after </export>")
+	} else if len(at.open) == 0 {
+		return fmt.Errorf("unexpected %s before <export>", what)
+	}
+	return fmt.Errorf("unexpected %s in <%s>", what, at.parent())
 }

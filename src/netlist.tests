@@ -56,3 +56,74 @@ test "a file that was cut short is refused" {
 test "a byte that isn't UTF-8 is refused, and doesn't spoil the message" {
   expect complaint(concat(["<export><a", [0xff], "/></export>"])).contains("invalid XML name")
 }
+
+test "a byte that isn't UTF-8 is refused even in a comment" {
+  expect complaint(concat([sample, "<!-- ", [0xff], " -->"])) == "only UTF-8 is supported"
+}
+
+fn complaint_with(from: Str, to: Str) -> Text { complaint(sample.replace(from, to)) }
+
+test "text before the netlist is refused" {
+  expect complaint("more" + sample) == "unexpected text before <export>"
+  expect complaint_with("<export ", "more<export ") == "unexpected text before <export>"
+  expect complaint_with("<export ", "<!more><export ") == "unexpected <! before <export>"
+}
+
+test "a part or a pin that's described in two ways is refused" {
+  expect complaint_with(
+    `<comp ref="R1"`,
+    each(`<comp ref="R9" ref="R1"`, `<comp ref="R9" x:ref="R1"`),
+  ) == "a <comp> has the attribute ref twice"
+  expect complaint_with(`pin="1"`, `pin="1" pin="2"`) == "a <node> has the attribute pin twice"
+  expect complaint_with("<libsource ", `<libsource part="D"/><libsource `)
+    == `expected at most one <libsource> in part "R1"`
+  expect complaint_with("<footprint>", "<footprint/><footprint>")
+    == `expected one <value> and at most one <footprint> in part "R1"`
+}
+
+test "a part, a connection or a pin that's out of its place is refused" {
+  part = `<comp ref="R9"><value>1k</value></comp>`
+  expect complaint_with("<nets>", part + "<nets>") == "unexpected <comp> in <export>"
+  expect complaint_with("</design>", part + "</design>") == "unexpected <comp> in <design>"
+  expect complaint_with("<footprint>", part + "<footprint>") == "unexpected <comp> in <comp>"
+  expect complaint_with("<nets>", `<net name="A"/><nets>`) == "unexpected <net> in <export>"
+  expect complaint_with("</nets>", `<node ref="R1" pin="2"/></nets>`)
+    == "unexpected <node> in <nets>"
+  expect complaint_with("4k7", "4<b>k7</b>") == "unexpected <b> in <value>"
+}
+
+test "a pin whose tag is damaged is refused, and not taken to be unconnected" {
+  expect complaint_with("<node", "<nose") == "unexpected <nose> in <net>"
+  expect complaint_with("<node", "node") == "unexpected text in <net>"
+  expect complaint_with("<node", "<!ode") == "unexpected <! in <net>"
+}
+
+test "no damaged byte makes a part, a connection or a pin go missing" {
+  set_time_limit(120s)
+  byte: u8 = each('x', ' ', '!', '?', '<', '>', '/', '"', ':')
+  for at in 0..sample.size {
+    var damaged = copy sample.bytes
+    damaged[at] = byte
+    netlist = NetlistXml.parse(damaged) catch _ { continue }
+    expect netlist.components.size == 2
+    expect netlist.nets.map(net => net.terminals.size) == [2, 0]
+  }
+}
+
+test "the rest of what KiCad exports is skipped" {
+  fields = """
+    <fields><field name="Footprint">R_0603</field></fields><datasheet>~</datasheet>
+    <property name="Sheetname" value="Root"/><sheetpath names="/" tstamps="/"/><tstamps>1</tstamps>
+    """
+  libraries = """
+    <libparts><libpart lib="Device" part="R"><description>Resistor</description>
+    <footprints><fp>R_*</fp></footprints><pins><pin num="1" name="" type="passive"/></pins>
+    </libpart></libparts><libraries><library logical="Device"><uri>Device</uri></library></libraries>
+    """
+  full = sample
+    .replace("<export ", "<!DOCTYPE export><!-- first --><export ")
+    .replace("</comp>", fields + "</comp>")
+    .replace("<nets>", libraries + "<nets><!-- wiring -->")
+    .replace("<node ", `<node pintype="passive" `)
+  expect NetlistXml.parse(full) == NetlistXml.parse(sample)
+}
