@@ -1,11 +1,12 @@
 // A matching that's being worked on, and a score for how well it explains the new board.
-import ./region { Color }
+import ./region { Color, mix }
 import ./wiring { Link, Partners, Wiring, either_end }
 
 pub type Draft {
   pub readonly wiring: Wiring,
   pub readonly partners: Partners,
   quantities: Map<Color, Quantity>,
+  neighbors: List<Color>,  // for each node, a hash of its neighbors' kinds and the pins to them
 }
 
 // How many nodes with one label each board has.
@@ -18,8 +19,19 @@ pub fn Draft.new(take wiring: Wiring) -> Draft {
     if wiring.is_old(at) { quantity.before += 1 } else { quantity.after += 1 }
   }
 
-  Draft { partners: wiring.no_partners(), wiring, quantities }
+  neighbors = wiring.nodes.map(node => {
+    var color: Color = 0
+    for link in node.links {
+      color = color +% mix(link.label, wiring.nodes[link.to].family)
+    }
+
+    color
+  })
+
+  Draft { partners: wiring.no_partners(), wiring, quantities, neighbors }
 }
+
+pub fn Draft.have_like_neighbors(self, a: Size, b: Size) -> Bool { @neighbors[a] == @neighbors[b] }
 
 fn Draft.quantity(self, node: Size) -> Quantity { @quantities[@wiring.nodes[node].label] }
 
@@ -36,19 +48,22 @@ pub fn Draft.unpair(edit self, node: Size) {
   if @partners[node].take() is some(partner) { @partners[partner] = none }
 }
 
-// The weights rank the accounts of a part with two pins: unchanged (20), reversed (16), substituted
-// (14), one pin moved (12), both moved (4), removed (0), and substituted with a pin moved (-2). In
-// general, a substitute scores above 0 only if more than half of the pins keep their nets.
-const same_kind = 4
-pub const kept_pin = 8
-const net_on_another_pin = 6
-const substitute = -2
+// The weights rank the accounts of a part with two pins: unchanged (200), reversed (158),
+// substituted (140), one pin moved (120), both moved (40), removed (0), and substituted with a pin
+// moved (-20). In general, a substitute scores above 0 only if more than half of the pins keep
+// their nets.
+const same_kind = 40
+pub const kept_pin = 80
+const substitute = -20
+
+// At 60, four pins that trade places would tie with one that moves, though they take four lines.
+const net_on_another_pin = 59
 
 // If the parts list shows no sign of a substitution, one moved pin is the likelier account.
-const unlikely_substitute = -6
+const unlikely_substitute = -60
 
 // Between two substitutes, one that keeps the value or the footprint is the likelier.
-const unrelated_substitute = -1
+const unrelated_substitute = -10
 
 // What a node's pairing adds to the score, with all of its links.
 pub fn Draft.score(self, node: Size) -> Int {
@@ -109,9 +124,13 @@ pub fn Draft.broken_links(self, node: Size) -> List<Size> {
   })
 }
 
-pub fn Draft.is_unsettled(self, node: Size) -> Bool {
-  @is_substituted(node) or not @broken_links(node).is_empty()
+// A pin that was disconnected leaves a broken link on one board only, so this looks at both.
+pub fn Draft.is_rewired(self, node: Size) -> Bool {
+  not @broken_links(node).is_empty()
+    or (@partners[node] is some(partner) and not @broken_links(partner).is_empty())
 }
+
+pub fn Draft.is_unsettled(self, node: Size) -> Bool { @is_substituted(node) or @is_rewired(node) }
 
 // `name_gain` is the change in how many pairs of nets have the same name.
 pub data Exchange {

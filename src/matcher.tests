@@ -2,7 +2,7 @@ import random
 import ./appliance { Edit, appliance, apply, with_fixed_names }
 import ./changes { Changes, is_reversed }
 import ./sketch { match_by_name }
-import ./samples { Item, item, jumble, mesh, renumbered, rings }
+import ./samples { Item, draw_renamed, item, jumble, mesh, renumbered, rings }
 
 fn is_same(before: Board, after: Board) -> Bool {
   Changes.between(before, after, match_boards(before, after).matching).is_empty()
@@ -145,4 +145,46 @@ test "when every footprint changes, no wiring change is claimed" (seed: u32) {
     renumbered(items.map(entry => Item { ..entry, footprint: entry.footprint + "b" }), edit rng)
   changes = Changes.between(before, after, match_boards(before, after).matching)
   expect changes.counterparts.all(entry => entry is some(found) and found.moved.is_empty())
+}
+
+// Two plugs of different kinds hold nets 0 to 7 in place. Net 0 is ground.
+fn held(items: [Item]) -> List<Item> {
+  nets = List.filled_by(8, net => net)
+  items + [item("plug", "XH", nets), item("plug", "PH", nets)]
+}
+
+// The positions in `original` of the parts that are ambiguous, under one numbering.
+fn ambiguous_items(original: [Item], revised: [Item], seed: Int) -> List<Size> {
+  var rng = random.new(seed)
+  before = draw_renamed(held(original), edit rng)
+  outcome = match_boards(before.board, renumbered(held(revised), edit rng))
+  outcome.ambiguous_parts.groups
+    .flat_map(group => group.before.map(a => before.item_of[a]))
+    .sorted()
+}
+
+test "two like parts are ambiguous if either could be the one that was cut loose" {
+  expect ambiguous_items(
+    [item("red", "LED", [0, 1]), item("red", "LED", [0, 2])],
+    [item("red", "LED", [0, -1])],
+    each(0..8),
+  ) == [0, 1]
+}
+
+fn lamp(pin: Int, anode: Int) -> List<Item> {
+  [item("1k", "R_0603", [pin, anode]), item("red", "LED", [0, anode])]
+}
+
+test "two like channels are ambiguous if both have moved" {
+  expect ambiguous_items(lamp(1, 8) + lamp(2, 9), lamp(3, 8) + lamp(4, 9), each(0..8))
+    == [0, 1, 2, 3]
+}
+
+fn pull_downs(nets: [Int]) -> List<Item> { nets.map(net => item("10k", "R_0603", [net, 0])) }
+
+test "a part that could have moved to any of several places has all of them in its group" {
+  var rng = random.new(each(0..8))
+  before = renumbered(held(pull_downs([1])), edit rng)
+  outcome = match_boards(before, renumbered(held(pull_downs([2, 3, 4, 5, 6, 7])), edit rng))
+  expect outcome.ambiguous_parts.groups.map(group => group.after.size) == [6]
 }

@@ -3,10 +3,13 @@
 // One exchange often only pushes the trouble along, as when two like channels were matched the
 // wrong way round. So, as in Kernighan and Lin's method, a chain of exchanges is followed even
 // while it loses, and is then cut back to its best point.
+import ./ambiguity { Group }
 import ./draft { Draft, Exchange, kept_pin }
 import ./identical { Pair }
+import ./region { Color }
 
-// These bound the effort. They can only affect how short the notice is, and not whether it's true.
+// These bound the effort. They affect how short the notice is and which ties are found, but can't
+// hide a change.
 const max_chain = 24
 const max_loss = 12 * kept_pin
 const max_starts_per_node = 3
@@ -16,7 +19,7 @@ pub fn improve(edit draft: Draft) {
   var has_improved = true
   while has_improved {
     has_improved = false
-    for start in starts(edit draft) {
+    for start in starts(edit draft).promising {
       chain = follow(edit draft, start)
       best = chain.find_max_by(step => (step.gain, step.name_gain)) else continue
       is_better = (chain[best].gain, chain[best].name_gain) > (0, 0)
@@ -29,8 +32,9 @@ pub fn improve(edit draft: Draft) {
 // Pairs that aren't in the matching, but are in another with the same score. Two parts may differ
 // on their own board, and yet be equally good candidates for a part on the other.
 pub fn rivals(edit draft: Draft) -> List<Pair> {
-  var pairs = List<Pair>()
-  for start in starts(edit draft) {
+  found = starts(edit draft)
+  var pairs = copy found.even
+  for start in found.promising {
     chain = follow(edit draft, start)
     if chain.find_where(step => step.gain == 0) is some(last) {
       for step in chain[..=last] { pairs.push((step.exchange.a, step.exchange.b)) }
@@ -54,7 +58,7 @@ fn follow(edit draft: Draft, start: Pair) -> List<Step> {
   var gain = 0, name_gain = 0
   while chain.size < max_chain and gain >= -max_loss {
     options.retain(((a, b)) => not moved.has(a) and not moved.has(b) and draft.partners[a] != b)
-    (a, b) = options.keys().max_by(pair => gain_of(edit draft, pair)) else break
+    (a, b) = options.keys().max_by(pair => promise_of(edit draft, pair)) else break
     exchange = draft.exchange(a, b)
     gain += exchange.gain
     name_gain += exchange.name_gain
@@ -65,6 +69,11 @@ fn follow(edit draft: Draft, start: Pair) -> List<Step> {
   }
 
   chain
+}
+
+// Between exchanges that gain the same, one of two nodes with like neighbors leads further.
+fn promise_of(edit draft: Draft, pair: Pair) -> (Int, Bool) {
+  (gain_of(edit draft, pair), draft.have_like_neighbors(pair.0, pair.1))
 }
 
 fn gain_of(edit draft: Draft, pair: Pair) -> Int {
@@ -82,8 +91,11 @@ fn branches(draft: Draft, a: Size) -> List<Pair> {
   before.flat_map(old_end => after.map(new_end => (old_end, new_end)))
 }
 
-// The most promising new partners for the nodes around each change.
-fn starts(edit draft: Draft) -> List<Pair> {
+// New partners for the nodes around each change. Only the best few for each node are worth a chain,
+// but any exchange that leaves the score as it was is a tie.
+data Starts { promising: List<Pair> = [], even: List<Pair> = [] }
+
+fn starts(edit draft: Draft) -> Starts {
   is_unsettled = List.filled_by(draft.partners.size, node => draft.is_unsettled(node))
   only_net = List.filled_by(draft.wiring.first_new, node => smallest_net_if_intact(draft, node))
   var candidates = Map<Size, Set<Size>>()
@@ -96,13 +108,36 @@ fn starts(edit draft: Draft) -> List<Pair> {
     }
   }
 
-  var pairs = List<Pair>()
-  for a, others in candidates {
-    ranked = others.map(b => (-gain_of(edit draft, (a, b)), b)).sorted()
-    for (_, b) in ranked.first_items(max_starts_per_node) { pairs.push((a, b)) }
+  for group in rewired_by_kind(draft) {
+    if group.before.size * group.after.size > max_branches { continue }
+    for a in group.before {
+      candidates.get_or_insert(a, Set()).extend(group.after.filter(b => draft.partners[a] != b))
+    }
   }
 
-  pairs
+  var found = Starts {}
+  for a, others in candidates {
+    ranked = others.map(b => (-gain_of(edit draft, (a, b)), b)).sorted()
+    for (_, b) in ranked.first_items(max_starts_per_node) { found.promising.push((a, b)) }
+    for (loss, b) in ranked {
+      if loss == 0 { found.even.push((a, b)) }
+    }
+  }
+
+  found
+}
+
+// The parts of each kind that have a broken link. Two of them may trade places, along with their
+// channels, even if they have no net in common.
+fn rewired_by_kind(draft: Draft) -> List<Group> {
+  var groups = Map<Color, Group>()
+  for at, node in draft.wiring.nodes {
+    if not node.is_part() or not draft.is_rewired(at) { continue }
+    edit group = groups.get_or_insert(node.label, Group {})
+    if draft.wiring.is_old(at) { group.before.push(at) } else { group.after.push(at) }
+  }
+
+  groups.values()
 }
 
 // A part suspects the nets that its moved pins are on, and a net suspects any changed part on it.
@@ -114,9 +149,7 @@ fn suspects(draft: Draft, node: Size, is_unsettled: [Bool]) -> List<Size> {
 // A part with no moved pin can only be rivaled by one on the same nets, so one of them is enough to
 // search. Otherwise a board-wide substitution would have every part on GND try every other.
 fn smallest_net_if_intact(draft: Draft, node: Size) -> Size? {
-  if not draft.wiring.nodes[node].is_part() or not draft.broken_links(node).is_empty() {
-    return none
-  }
+  if not draft.wiring.nodes[node].is_part() or draft.is_rewired(node) { return none }
 
   nets = draft.wiring.nodes[node].links.map(link => link.to)
   nets.min_by(net => draft.wiring.nodes[net].links.size)

@@ -8,25 +8,41 @@ pub data Item { value: Text, footprint: Text, nets: List<Int> }
 
 pub fn item(value: Str, footprint: Str, nets: [Int]) -> Item { Item { value, footprint, nets } }
 
-// Draws the board with new names for everything, in a new order, and with resistors facing either
-// way.
-pub fn renumbered(items: [Item], edit rng: Rng) -> Board {
-  net_count = (items.flat_map(entry => entry.nets).max() else 0) + 2
-  var names = List.filled_by(net_count, net => "N{net}"), shuffled = copy items
-  var numbers = List.filled_by(items.size, at => at)
-  rng.shuffle(edit names)
-  rng.shuffle(edit shuffled)
+// A board, with the position in the items of each of its parts.
+pub data Drawing { board: Board, item_of: List<Size> }
+
+// Draws the board with new names for its parts, in a new order, and with resistors facing either
+// way. Net n is named `names[n]`.
+pub fn draw(items: [Item], names: [Text], edit rng: Rng) -> Drawing {
+  var order = List.filled_by(items.size, at => at), numbers = copy order
+  rng.shuffle(edit order)
   rng.shuffle(edit numbers)
 
-  var sketch = ""
-  for at, entry in shuffled {
+  var sketch = "", positions = Map<Text, Size>()
+  for line, at in order {
+    entry = items[at]
     var nets = entry.nets.map(net => if net < 0 { "-" } else { names[net] })
     if entry.footprint.starts_with("R_") and rng.chance(0.5) { nets.reverse() }
-    sketch.add("X{numbers[at]} {entry.value} {entry.footprint} {nets.join(" ")}\n")
+    sketch.add("X{numbers[line]} {entry.value} {entry.footprint} {nets.join(" ")}\n")
+    positions["X{numbers[line]}"] = at
   }
 
-  board_of(sketch)
+  board = board_of(sketch)
+  Drawing { item_of: board.parts.map(part => positions[part.reference]), board }
 }
+
+pub fn net_names(items: [Item]) -> List<Text> {
+  List.filled_by((items.flat_map(entry => entry.nets).max() else 0) + 2, net => "N{net}")
+}
+
+// The same, with new names for the nets too.
+pub fn draw_renamed(items: [Item], edit rng: Rng) -> Drawing {
+  var names = net_names(items)
+  rng.shuffle(edit names)
+  draw(items, names, edit rng)
+}
+
+pub fn renumbered(items: [Item], edit rng: Rng) -> Board { draw_renamed(items, edit rng).board }
 
 // Identical resistors, with `degree` of their ends on every net. Rounds alone can seldom tell any
 // of them apart.
