@@ -27,7 +27,7 @@ pub fn pair_islands(before: [Region], after: [Region]) -> List<Pair> {
 }
 
 // Pairs every node of two connected regions, or returns none if they differ.
-fn pair_exactly(take before: Region, take after: Region) -> List<Pair>? {
+pub fn pair_exactly(take before: Region, take after: Region) -> List<Pair>? {
   before.refine()
   after.refine()
   if before.ids.size != after.ids.size or before.fingerprint() != after.fingerprint() {
@@ -65,7 +65,7 @@ fn try_each(before: Region, a: Size, after: Region, candidates: [Size]) -> List<
   none
 }
 
-fn singled_out(take piece: Region, node: Size) -> Region {
+pub fn singled_out(take piece: Region, node: Size) -> Region {
   piece.colors[node] = mix(piece.colors[node], 1)
   piece
 }

@@ -1,4 +1,4 @@
-import random
+import random { Rng }
 import ./appliance { Edit, appliance, apply, with_fixed_names }
 import ./changes { Changes, is_reversed }
 import ./sketch { match_by_name }
@@ -41,21 +41,25 @@ test "renumbering a matrix of lamps changes nothing" {
 
 // The model: two boards are the same if some renaming of the nets gives the same list of parts.
 fn listing(board: Board, names: [Int]) -> List<(Text, Text, List<Int>)> {
-  board.parts
-    .map(part => {
-      var nets = ["1", "2", "3"].map(pin => part.pins.get(pin).map(net => names[net]) else -1)
-      if part.kind.footprint == "R_0603" { nets.sort() }
-      (part.kind.value, part.kind.footprint, nets)
-    })
-    .sorted()
+  board.parts.map(part => {
+    var nets = ["1", "2", "3"].map(pin => part.pins.get(pin).map(net => names[net]) else -1)
+    if part.kind.footprint == "R_0603" { nets.sort() }
+    (part.kind.value, part.kind.footprint, nets)
+  })
 }
 
-fn some_renaming_fits(before: Board, after: Board, names: [Int]) -> Bool {
-  count = before.nets.size
-  if count != after.nets.size { return false }
-  unchanged = List.filled_by(count, net => net)
-  if names.size == count { return listing(before, names) == listing(after, unchanged) }
-  unchanged.any(net => not names.has(net) and some_renaming_fits(before, after, names + [net]))
+fn as_they_are(board: Board) -> List<Int> { List.filled_by(board.nets.size, net => net) }
+
+// Tries every renaming that begins with `names`.
+fn renamings_that_fit(before: Board, after: Board, names: [Int] = []) -> List<List<Int>> {
+  if before.nets.size != after.nets.size { return [] }
+  if names.size < before.nets.size {
+    unused = as_they_are(after).filter(net => not names.has(net))
+    return unused.flat_map(net => renamings_that_fit(before, after, names + [net]))
+  }
+
+  fits = listing(before, names).sorted() == listing(after, as_they_are(after)).sorted()
+  if fits { [copy names] } else { [] }
 }
 
 test "a change is reported exactly when no renaming explains it" (seed: u32) {
@@ -69,7 +73,7 @@ test "a change is reported exactly when no renaming explains it" (seed: u32) {
   items[first].nets[0] = items[second].nets[1]
   items[second].nets[1] = net
   after = renumbered(items, edit rng)
-  expect is_same(before, after) == some_renaming_fits(before, after, [])
+  expect is_same(before, after) == not renamings_that_fit(before, after).is_empty()
 }
 
 test "every part that has a twin is ambiguous" (seed: u32) {
@@ -82,6 +86,69 @@ test "every part that has a twin is ambiguous" (seed: u32) {
   for a, part in before.parts {
     if part.kind.value == "twin" { expect outcome.ambiguous_parts.has_old(a) }
   }
+}
+
+// A part's group has to be all of the parts that some renaming takes it to, and no others.
+fn expect_exact_groups(items: [Item], edit rng: Rng) {
+  (before, after) = (renumbered(items, edit rng), renumbered(items, edit rng))
+  outcome = match_boards(before, after)
+  renamed = renamings_that_fit(before, after).map(names => listing(before, names))
+  targets = listing(after, as_they_are(after))
+  images = List.filled_by(before.parts.size, a => {
+    List.filled_by(targets.size, b => b).filter(b => renamed.any(parts => parts[a] == targets[b]))
+  })
+
+  for a, possible in images {
+    expect outcome.ambiguous_parts.has_old(a) == (possible.size > 1)
+    if outcome.ambiguous_parts.groups.first_where(group => group.before.has(a)) is some(group) {
+      expect group.after == possible
+      expect group.before == List.filled_by(images.size, c => c).filter(c => images[c] == possible)
+    } else {
+      expect outcome.matching.parts.to_new[a] == possible[0]
+    }
+  }
+}
+
+test "the ambiguous groups are those that trying every renaming gives" (seed: u32) {
+  set_time_limit(120s)
+  var rng = random.new(seed)
+  items = match rng.below(4) {
+    0 => jumble(rng.between(1, 8), rng.between(1, 5), edit rng)
+    1 => mesh(rng.between(2, 6), rng.between(2, 4), edit rng)
+    2 => mesh(6, 3, edit rng)
+    else => rings([rng.between(1, 3), rng.between(1, 2)])
+  }
+
+  expect_exact_groups(items, edit rng)
+}
+
+test "the rungs of a prism are told from its triangles, which rounds alone can't do" {
+  var rng = random.new(each(0..4))
+  edges = [[0, 1], [1, 2], [2, 0], [3, 4], [4, 5], [5, 3], [0, 3], [1, 4], [2, 5]]
+  expect_exact_groups(edges.map(ends => item("1k", "R_0603", ends)), edit rng)
+}
+
+fn group_sizes(items: [Item], seed: Int) -> List<Int> {
+  var rng = random.new(seed)
+  outcome = match_boards(renumbered(items, edit rng), renumbered(items, edit rng))
+  outcome.ambiguous_parts.groups.map(group => group.before.size).sorted()
+}
+
+test "rings of different sizes aren't in one group" {
+  expect group_sizes(rings([3, 7, 3, 4]), each(0..4)) == [4, 4, 6, 6, 7, 7]
+}
+
+// This is the Frucht graph, in which every net has three resistors and yet nothing is symmetric.
+test "parts that look alike from nearby aren't ambiguous if the whole board tells them apart" {
+  chords =
+    [[0, 7], [1, 11], [2, 10], [3, 5], [4, 9], [6, 8]].map(ends => item("1k", "R_0603", ends))
+  ring = List.filled_by(12, at => item("1k", "R_0603", [at, (at + 1) % 12]))
+  expect group_sizes(ring + chords, each(0..4)) == []
+}
+
+test "all of the lamps in a matrix are in one group" {
+  expect group_sizes(List.filled_by(144, at => item("red", "LED", [at / 12, 12 + at % 12])), 1)
+    == [144]
 }
 
 fn line_count(changes: Changes) -> Int {

@@ -2,6 +2,7 @@
 // parts, old nets, new parts, new nets. A link joins a part to a net that it has pins on.
 import ./board { Board, Kind }
 import ./region { Color, Edge, Region, mix }
+import ./symmetry { shape_of }
 
 // Links have the same label if they have the same pins. Both pins of a plain part are `either_end`.
 pub data Link { to: Size, pins: List<Text>, label: Color }
@@ -131,16 +132,9 @@ pub fn landmark(partners: Partners, node: Size) -> Color? {
   partners[node].map(partner => u64(min(node, partner)))
 }
 
-// The groups of nodes on one board that no number of rounds can tell apart.
+// The groups of nodes on one board that can't be told apart.
 pub fn Wiring.look_alikes(self) -> List<List<Size>> {
-  var groups = List<List<Size>>()
-  for is_old in [true, false] {
-    var whole = @unpaired(@no_partners(), is_old, node => node.label)
-    whole.refine()
-    for _, class in whole.classes() {
-      if class.size > 1 { groups.push(class.map(node => whole.ids[node])) }
-    }
-  }
-
-  groups
+  [true, false].flat_map(is_old => {
+    shape_of(@unpaired(@no_partners(), is_old, node => node.label)).look_alikes()
+  })
 }
