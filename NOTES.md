@@ -27,7 +27,8 @@
   Otherwise one part is removed and another added.
 - Two parts of one kind with no connection in common are a removal and an addition, unless each is
   the only one of its kind.
-- Parts' names are never evidence. Connections' names only decide between equally good accounts.
+- Parts' names are never evidence, and nor are the names that KiCad makes from them for connections.
+  Other connections' names only decide between equally good accounts of the same length.
 - Look-alikes are ambiguous even if their names haven't changed, and that alone isn't a change. A
   line marked "(ambiguous)" could as well have named another part of the same group.
 - A moved pin has the new part's number.

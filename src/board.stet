@@ -89,6 +89,9 @@ fn has_no_direction(component: Component, also_plain: [Text]) -> Bool {
   resistor_symbols.has(component.symbol) or also_plain.has(component.symbol)
 }
 
+// KiCad names a net that has no label after one of its pins, as in "Net-(R1-Pad2)".
+pub fn is_automatic(net: Str) -> Bool { net.starts_with("Net-(") }
+
 // A sort key that puts R2 before R10.
 pub fn natural_order(name: Str) -> (List<u8>, Int, Text) {
   prefix = name.bytes[..name.bytes.find_where(byte => byte.is_digit()) else name.size]

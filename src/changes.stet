@@ -161,6 +161,14 @@ pub fn Changes.is_empty(self) -> Bool {
   @added.is_empty() and @counterparts.all(entry => entry is some(found) and found.is_unchanged())
 }
 
+// How many lines it takes to list them.
+pub fn Changes.line_count(self) -> Int {
+  @added.size + @counterparts.sum(entry => match entry {
+    some(found) => found.moved.size + if found.is_substituted { 1 } else { 0 }
+    none => 1
+  })
+}
+
 // Whether a part with two ends would have kept its wiring if it had been fitted the other way.
 pub fn is_reversed(before: Part, after: Part, nets: Pairing) -> Bool {
   has_only_ends(after.pins)

@@ -1,7 +1,7 @@
 // Decides which parts and nets of the two boards correspond.
 import ./ambiguity { Ambiguity, Group }
 import ./board { Board }
-import ./changes { Matching }
+import ./changes { Changes, Matching }
 import ./draft { Draft }
 import ./pairing { Pairing }
 import ./repair
@@ -16,19 +16,40 @@ pub fn match_boards(before: Board, after: Board) -> Outcome {
   draft.drop_weak_pairs()
   repair.improve(edit draft)
   draft.drop_weak_pairs()
-  rivals = repair.rivals(edit draft).map(((a, b)) => copy [a, b][..])
+  ties = repair.ties(edit draft)
+  rivals = ties.flat_map(tie => tie.map(((a, b)) => copy [a, b][..]))
+  found = outcome_of(draft, draft.wiring.look_alikes() + rivals, before, after)
 
+  repair.settle_by_names(edit draft, ties)
+  draft.drop_weak_pairs()
+  named = matching_of(draft.wiring, draft.partners, before, after)
+  if is_as_good(named, found, before, after) { Outcome { ..found, matching: named } } else { found }
+}
+
+// Each of `doubts` has nodes that could stand in for each other.
+fn outcome_of(draft: Draft, doubts: [List<Size>], before: Board, after: Board) -> Outcome {
   wiring = draft.wiring
   matching = matching_of(wiring, draft.partners, before, after)
   var part_doubts = List<Group>(), net_doubts = List<Group>()
-  for nodes in wiring.look_alikes() + rivals {
-    edit doubts = if wiring.nodes[nodes[0]].is_part() { part_doubts } else { net_doubts }
-    doubts.push(group_of(wiring, nodes))
+  for nodes in doubts {
+    edit groups = if wiring.nodes[nodes[0]].is_part() { part_doubts } else { net_doubts }
+    groups.push(group_of(wiring, nodes))
   }
 
   ambiguous_parts = Ambiguity.of(part_doubts, matching.parts)
   ambiguous_nets = Ambiguity.of(net_doubts, matching.nets)
   Outcome { matching, ambiguous_parts, ambiguous_nets }
+}
+
+// Names mustn't change the notice's length, or the counterpart of a part that isn't ambiguous. An
+// equal score nearly always means that they haven't.
+fn is_as_good(named: Matching, found: Outcome, before: Board, after: Board) -> Bool {
+  for a, partner in found.matching.parts.to_new {
+    if not found.ambiguous_parts.has_old(a) and named.parts.to_new[a] != partner { return false }
+  }
+
+  Changes.between(before, after, named).line_count()
+    == Changes.between(before, after, found.matching).line_count()
 }
 
 fn group_of(wiring: Wiring, nodes: [Size]) -> Group {

@@ -1,6 +1,6 @@
 import random { Rng }
 import ./appliance { Edit, appliance, apply, with_fixed_names }
-import ./changes { Changes, is_reversed }
+import ./changes { is_reversed }
 import ./sketch { match_by_name }
 import ./samples { Item, draw_renamed, item, jumble, mesh, renumbered, rings }
 

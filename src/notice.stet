@@ -1,7 +1,7 @@
 // The change notice that people read. Real changes come first, and renames last.
 import printf
 import ./ambiguity { Ambiguity, Group }
-import ./board { Board, Kind, Part, natural_order }
+import ./board { Board, Kind, Part, is_automatic, natural_order }
 import ./changes { Changes, Counterpart, Matching, is_reversed, old_pin }
 import ./matcher { Outcome }
 
@@ -151,9 +151,6 @@ fn Notice.net_rename(self, group: Group) -> Text? {
 
   "{old_names.join(", ")} -> {new_names.join(", ")}"
 }
-
-// KiCad names a net that has no label after one of its pins, as in "Net-(R1-Pad2)".
-fn is_automatic(net: Str) -> Bool { net.starts_with("Net-(") }
 
 fn Notice.both_names(self, a: Size, b: Size) -> Text {
   mark = doubt(@ambiguous_parts.has_old(a))

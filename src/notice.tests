@@ -159,6 +159,18 @@ test "net names decide between two accounts that are equally short" {
     .ends_with("(2)\n  J2 -> J2: pin 1 moves from A to B\n  J4 -> J4: pin 1 moves from B to A\n")
 }
 
+test "a name that KiCad made from a part's name decides nothing" {
+  names = ["Net-(J1-Pad1)", "Net-(J3-Pad1)"]
+  before = four_plugs("AABB").replace(" A ", " {names[0]} ").replace(" B ", " {names[1]} ")
+  blamed = [0, 1].map(first => {
+    after =
+      four_plugs("BAAB").replace(" A ", " {names[first]} ").replace(" B ", " {names[1 - first]} ")
+    notice(before, after).contains("J1 -> J1: pin 1 moves")
+  })
+
+  expect blamed[0] == blamed[1]
+}
+
 test "two parts that could equally have become one are ambiguous" {
   frame = "J1 plug XH A B C G; J2 plug PH A B C G"
   expect notice("{frame}; R1 1k R_0603 A G; R2 1k R_0603 B G", "{frame}; R9 1k R_0603 C G")

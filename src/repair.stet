@@ -21,33 +21,65 @@ pub fn improve(edit draft: Draft) {
     has_improved = false
     for start in starts(edit draft).promising {
       chain = follow(edit draft, start)
-      best = chain.find_max_by(step => (step.gain, step.name_gain)) else continue
-      is_better = (chain[best].gain, chain[best].name_gain) > (0, 0)
+      best = chain.find_max_by(step => step.gain) else continue
+      is_better = chain[best].gain > 0
       undo(edit draft, if is_better { chain[best + 1..] } else { chain[..] })
       if is_better { has_improved = true }
     }
   }
 }
 
-// Pairs that aren't in the matching, but are in another with the same score. Two parts may differ
-// on their own board, and yet be equally good candidates for a part on the other.
-pub fn rivals(edit draft: Draft) -> List<Pair> {
+// Exchanges that lead to another matching with the same score, when they're made in order.
+pub type Tie = List<Pair>
+
+// Two parts may differ on their own board, and yet be equally good candidates for a part on the
+// other.
+pub fn ties(edit draft: Draft) -> List<Tie> {
   found = starts(edit draft)
-  var pairs = copy found.even
+  var all: List<Tie> = found.even.map(pair => copy [pair][..])
   for start in found.promising {
     chain = follow(edit draft, start)
-    if chain.find_where(step => step.gain == 0) is some(last) {
-      for step in chain[..=last] { pairs.push((step.exchange.a, step.exchange.b)) }
+    if chain.find_last_where(step => step.gain == 0) is some(last) {
+      all.push(chain[..=last].map(step => (step.exchange.a, step.exchange.b)))
     }
 
     undo(edit draft, chain)
   }
 
-  pairs
+  all
 }
 
-// The gains are for the whole chain so far. Names only decide between matchings of equal score.
+// Takes the other side of each tie where that pairs more nets of one name. This is the only use of
+// names, so they can't change the score, or which parts are ambiguous.
+pub fn settle_by_names(edit draft: Draft, all: [Tie]) {
+  var has_improved = true
+  while has_improved {
+    has_improved = false
+    for tie in all {
+      var chain = List<Step>(), kept = 0, best = 0
+      for (a, b) in tie {
+        if draft.partners[a] == b { continue }
+        step = take_step(edit draft, edit chain, a, b)
+        if step.gain == 0 and step.name_gain > best { (kept, best) = (chain.size, step.name_gain) }
+      }
+
+      undo(edit draft, chain[kept..])
+      if kept > 0 { has_improved = true }
+    }
+  }
+}
+
+// The gains are for the whole chain so far.
 data Step { exchange: Exchange, gain: Int, name_gain: Int }
+
+fn take_step(edit draft: Draft, edit chain: List<Step>, a: Size, b: Size) -> Step {
+  exchange = draft.exchange(a, b)
+  gain = exchange.gain + (chain.last()?.gain else 0)
+  name_gain = exchange.name_gain + (chain.last()?.name_gain else 0)
+  step = Step { exchange, gain, name_gain }
+  chain.push(step)
+  step
+}
 
 fn undo(edit draft: Draft, steps: [Step]) {
   for step in reverse steps { draft.undo(step.exchange) }
@@ -55,14 +87,10 @@ fn undo(edit draft: Draft, steps: [Step]) {
 
 fn follow(edit draft: Draft, start: Pair) -> List<Step> {
   var chain = List<Step>(), options = Set.of([start]), moved = Set<Size>()
-  var gain = 0, name_gain = 0
-  while chain.size < max_chain and gain >= -max_loss {
+  while chain.size < max_chain and (chain.last()?.gain else 0) >= -max_loss {
     options.retain(((a, b)) => not moved.has(a) and not moved.has(b) and draft.partners[a] != b)
     (a, b) = options.keys().max_by(pair => promise_of(edit draft, pair)) else break
-    exchange = draft.exchange(a, b)
-    gain += exchange.gain
-    name_gain += exchange.name_gain
-    chain.push(Step { exchange, gain, name_gain })
+    exchange = take_step(edit draft, edit chain, a, b).exchange
     moved.extend([a, b])
     options.extend(branches(draft, a))
     if exchange.displaced_old is some(other) { options.extend(branches(draft, other)) }

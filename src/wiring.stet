@@ -1,6 +1,6 @@
 // Both boards as one graph. Parts and nets are its nodes, in this order: old
 // parts, old nets, new parts, new nets. A link joins a part to a net that it has pins on.
-import ./board { Board, Kind }
+import ./board { Board, Kind, is_automatic }
 import ./region { Color, Edge, Region, mix }
 import ./symmetry { shape_of }
 
@@ -14,7 +14,7 @@ pub data Node {
   family: Color,   // like `label`, but kinds that only one board has share it if they share a value
   position: Size,  // in the board's parts or nets
   kind: Kind? = none,
-  net_name: Text? = none,
+  net_name: Text? = none,  // none for an automatic name too, since that's made from a part's
   links: List<Link> = [],  // sorted by `to`
 }
 
@@ -63,7 +63,8 @@ fn add_board(edit nodes: List<Node>, edit labels: Labels, board: Board) {
   }
 
   for position, name in board.nets {
-    nodes.push(Node { label: net_label, family: net_label, position, net_name: name })
+    net_name: Text? = if is_automatic(name) { none } else { name }
+    nodes.push(Node { label: net_label, family: net_label, position, net_name })
   }
 
   for at, part in board.parts {
