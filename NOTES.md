@@ -15,6 +15,8 @@
 4. Every part is accounted for once: it has one counterpart, or it's listed as added or removed.
 5. Parts that can't be told apart are listed as ambiguous, and never as a sure rename.
 6. A damaged or contradictory netlist is refused, and not compared in part.
+7. A changed board gets the same account however its parts are numbered or ordered, apart from which
+   member of an ambiguous group a line names.
 
 ## Other rules that a user would notice
 - Only values, footprints and wiring are compared. Other fields, such as "do not populate", aren't.

@@ -11,14 +11,16 @@ import ./wiring { Partners, Wiring }
 pub data Outcome { matching: Matching, ambiguous_parts: Ambiguity, ambiguous_nets: Ambiguity }
 
 pub fn match_boards(before: Board, after: Board) -> Outcome {
-  var draft = Draft(Wiring.of(before, after))
+  var wiring = Wiring.of(before, after)
+  look_alikes = wiring.standardize()
+  var draft = Draft(wiring)
   rounds.match_in_rounds(edit draft)
   draft.drop_weak_pairs()
   repair.improve(edit draft)
   draft.drop_weak_pairs()
   ties = repair.ties(edit draft)
   rivals = ties.flat_map(tie => tie.map(((a, b)) => copy [a, b][..]))
-  found = outcome_of(draft, draft.wiring.look_alikes() + rivals, before, after)
+  found = outcome_of(draft, look_alikes + rivals, before, after)
 
   repair.settle_by_names(edit draft, ties)
   draft.drop_weak_pairs()

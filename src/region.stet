@@ -7,6 +7,12 @@ pub type Color = u64
 
 pub fn mix(a: Color, b: Color) -> Color { scramble(scramble(a +% 0x9e37_79b9_7f4a_7c15) +% b) }
 
+pub fn mix_text(start: Color, text: Str) -> Color {
+  var color = mix(start, u64(text.size))
+  for byte in text.bytes { color = scramble(color +% u64(byte)) }
+  color
+}
+
 // The last step of SplitMix64.
 fn scramble(bits: u64) -> u64 {
   first = (bits ^ (bits >> 30)) *% 0xbf58_476d_1ce4_e5b9

@@ -1,8 +1,8 @@
 // Both boards as one graph. Parts and nets are its nodes, in this order: old
 // parts, old nets, new parts, new nets. A link joins a part to a net that it has pins on.
 import ./board { Board, Kind, is_automatic }
-import ./region { Color, Edge, Region, mix }
-import ./symmetry { shape_of }
+import ./region { Color, Edge, Region, mix, mix_text }
+import ./symmetry { Shape, shape_of }
 
 // Links have the same label if they have the same pins. Both pins of a plain part are `either_end`.
 pub data Link { to: Size, pins: List<Text>, label: Color }
@@ -26,40 +26,37 @@ pub fn Node.pin_count(self) -> Int { @links.sum(link => link.pins.size) }
 
 pub type Wiring { pub readonly nodes: List<Node>, pub readonly first_new: Size }
 
-// Numbers the labels, for both boards at once.
-type Labels {
-  on_both_boards: Set<Kind>,
-  kinds: Map<(Kind, Bool), Bool> = Map(),
-  pins: Map<List<Text>, Bool> = Map(),
-}
-
-fn Labels.of_kind(edit self, kind: Kind, is_family: Bool = false) -> Color {
-  u64(@kinds.position_or_insert((kind, is_family), true) + 1)
+// A label is a hash, since a number given out in turn would depend on which part came first. A
+// part's is odd, so it's never a net's.
+fn kind_label(kind: Kind, is_family: Bool = false) -> Color {
+  flags = mix(if kind.is_plain { 1 } else { 0 }, if is_family { 1 } else { 0 })
+  mix_text(mix_text(flags, kind.value), kind.footprint) | 1
 }
 
 // This lets the rounds see through a change of footprint, even one that every part has had.
-fn Labels.family(edit self, kind: Kind) -> Color {
-  if @on_both_boards.has(kind) { return @of_kind(kind) }
-  @of_kind(Kind { ..kind, footprint: "" }, is_family: true)
+fn family_label(kind: Kind, on_both_boards: Set<Kind>) -> Color {
+  if on_both_boards.has(kind) { return kind_label(kind) }
+  kind_label(Kind { ..kind, footprint: "" }, is_family: true)
 }
 
 fn kinds_on(board: Board) -> Set<Kind> { Set.of(board.parts.map(part => part.kind)) }
 
 pub fn Wiring.of(before: Board, after: Board) -> Wiring {
   var nodes = List<Node>()
-  var labels = Labels { on_both_boards: kinds_on(before).intersection(kinds_on(after)) }
-  add_board(edit nodes, edit labels, before)
+  on_both_boards = kinds_on(before).intersection(kinds_on(after))
+  add_board(edit nodes, before, on_both_boards)
   first_new = nodes.size
-  add_board(edit nodes, edit labels, after)
+  add_board(edit nodes, after, on_both_boards)
   Wiring { nodes, first_new }
 }
 
-fn add_board(edit nodes: List<Node>, edit labels: Labels, board: Board) {
+fn add_board(edit nodes: List<Node>, board: Board, on_both_boards: Set<Kind>) {
   first_part = nodes.size
   first_net = first_part + board.parts.size
   for position, part in board.parts {
     kind = part.kind
-    nodes.push(Node { label: labels.of_kind(kind), family: labels.family(kind), position, kind })
+    family = family_label(kind, on_both_boards)
+    nodes.push(Node { label: kind_label(kind), family, position, kind })
   }
 
   for position, name in board.nets {
@@ -75,7 +72,8 @@ fn add_board(edit nodes: List<Node>, edit labels: Labels, board: Board) {
 
     for net in by_net.keys().sorted() {
       pins = by_net[net].sorted()
-      label = u64(labels.pins.position_or_insert(pins, true))
+      var label: Color = 0
+      for pin in pins { label = mix_text(label, pin) }
       nodes[first_part + at].links.push(Link { to: first_net + net, pins, label })
       nodes[first_net + net].links.push(Link { to: first_part + at, pins, label })
     }
@@ -133,9 +131,35 @@ pub fn landmark(partners: Partners, node: Size) -> Color? {
   partners[node].map(partner => u64(min(node, partner)))
 }
 
-// The groups of nodes on one board that can't be told apart.
-pub fn Wiring.look_alikes(self) -> List<List<Size>> {
-  [true, false].flat_map(is_old => {
-    shape_of(@unpaired(@no_partners(), is_old, node => node.label)).look_alikes()
-  })
+// The old board's shape, and then the new one's.
+fn Wiring.shapes(self, label_of: fn(Node) -> Color) -> List<Shape> {
+  [true, false].map(is_old => shape_of(@unpaired(@no_partners(), is_old, label_of)))
+}
+
+// Puts the nodes in an order that depends on the circuits, and not on how the files list or number
+// them. The search takes the first of equal choices, so this makes it take the same ones every
+// time. Returns the groups of nodes on one board that can't be told apart.
+pub fn Wiring.standardize(edit self) -> List<List<Size>> {
+  // Only look-alikes keep their order through the second step, so that's all that names decide.
+  _ = @reorder(@shapes(node => mix_text(node.label, node.net_name else "")))
+  shapes = @shapes(node => node.label)
+  numbers = @reorder(shapes)
+  groups = shapes.flat_map(shape => shape.look_alikes())
+  groups.map(group => group.map(node => numbers[node]))
+}
+
+// Returns each node's new number.
+fn Wiring.reorder(edit self, shapes: [Shape]) -> List<Size> {
+  order = shapes.flat_map(shape => shape.order.sorted_by(node => not @nodes[node].is_part()))
+  var numbers = List.filled(@nodes.size, Size(0))
+  for number, node in order { numbers[node] = number }
+
+  blank = Node { label: net_label, family: net_label, position: 0 }
+  @nodes = order.map(node => replace(edit @nodes[node], blank))
+  for edit node in @nodes {
+    for edit link in node.links { link.to = numbers[link.to] }
+    node.links.sort_by_int(link => link.to)
+  }
+
+  numbers
 }

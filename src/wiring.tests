@@ -1,9 +1,21 @@
+import random { Rng }
+import ./samples { Item, jumble, mesh, renumbered, rings }
 import ./sketch { board_of }
 
 fn look_alikes_in(sketch: Str) -> List<Text> {
   board = board_of(sketch)
   names = board.parts.map(part => part.reference) + board.nets
-  Wiring.of(board, board_of("")).look_alikes().map(group => group.map(at => names[at]).join(" "))
+  var wiring = Wiring.of(board, board_of(""))
+  groups = wiring.standardize()
+  groups
+    .map(group => group.map(at => place(wiring.nodes[at], board)).sorted())
+    .sorted()
+    .map(group => group.map(at => names[at]).join(" "))
+}
+
+// A node's position among a board's parts and then its nets.
+fn place(node: Node, board: Board) -> Int {
+  if node.is_part() { node.position } else { board.parts.size + node.position }
 }
 
 test "parts of one kind, side by side, look alike" {
@@ -38,4 +50,22 @@ test "a part's color shows which pairs it's wired to, on either board" {
   after = wiring.unpaired(partners, false, node => node.label)
   expect before.ids == [0, 1, 2, 4] and after.ids == [5, 6, 7, 8]
   expect before.colors[1] == after.colors[2] and before.colors[1] != after.colors[1]
+}
+
+// All that the search can see of the boards, apart from the nets' names.
+fn as_searched(items: [Item], edit rng: Rng) -> List<(Color, List<Link>)> {
+  var wiring = Wiring.of(renumbered(items, edit rng), renumbered(items[1..], edit rng))
+  _ = wiring.standardize()
+  wiring.nodes.map(node => (node.label, node.links))
+}
+
+test "the search is given the same graph under any numbering" (seed: u32) {
+  var rng = random.new(seed)
+  items = match rng.below(3) {
+    0 => jumble(rng.between(1, 20), rng.between(1, 12), edit rng)
+    1 => mesh(2 * rng.between(1, 8), rng.between(2, 4), edit rng)
+    else => rings(List.filled_by(rng.between(1, 5), _ => rng.between(1, 6)))
+  }
+
+  expect as_searched(items, edit rng) == as_searched(items, edit rng)
 }

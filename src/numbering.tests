@@ -1,0 +1,86 @@
+// A changed board has to get the same account however its parts are numbered.
+import random { Rng }
+import ./appliance { Edit, appliance, apply }
+import ./changes { Changes }
+import ./matcher { match_boards }
+import ./samples { Drawing, Item, draw, draw_renamed, jumble, mesh, net_names }
+
+// What was found, in terms of the items that the boards were drawn from.
+data Account {
+  line_count: Int,
+  groups: List<(List<Size>, List<Size>)>,
+  sure: List<(Size, Size?)>,  // each old part that isn't ambiguous, and its counterpart
+  // the same parts, whether substituted, and how many pins moved
+  changed: List<(Size, Bool, Size)>,
+  nets: List<(Text, Text?)>,
+}
+
+fn account_of(before: Drawing, after: Drawing) -> Account {
+  outcome = match_boards(before.board, after.board)
+  changes = Changes.between(before.board, after.board, outcome.matching)
+  groups = outcome.ambiguous_parts.groups.map(group => {
+    (
+      group.before.map(a => before.item_of[a]).sorted(),
+      group.after.map(b => after.item_of[b]).sorted(),
+    )
+  })
+
+  var sure = List<(Size, Size?)>(), changed = List<(Size, Bool, Size)>()
+  for a, entry in changes.counterparts {
+    if outcome.ambiguous_parts.has_old(a) { continue }
+    sure.push((before.item_of[a], entry.map(found => after.item_of[found.part])))
+    if entry is some(found) {
+      changed.push((before.item_of[a], found.is_substituted, found.moved.size))
+    }
+  }
+
+  nets = List.filled_by(before.board.nets.size, a => {
+    (before.board.nets[a], outcome.matching.nets.to_new[a].map(b => after.board.nets[b]))
+  })
+
+  Account {
+    line_count: changes.line_count(),
+    groups: groups.sorted(),
+    sure: sure.sorted_by(entry => entry.0),
+    changed: changed.sorted(),
+    nets: nets.sorted_by(entry => entry.0),
+  }
+}
+
+fn expect_one_account(original: [Item], revised: [Item], edit rng: Rng) {
+  names = net_names(original + revised)
+  [first, second] = List.filled_by(2, _ => {
+    account_of(draw(original, names, edit rng), draw(revised, names, edit rng))
+  }) else panic("there are two")
+
+  expect first == second
+
+  // New names for the nets may settle a tie the other way, and so move the blame for a change.
+  renamed = account_of(draw_renamed(original, edit rng), draw_renamed(revised, edit rng))
+  expect Account { ..renamed, changed: first.changed, nets: first.nets } == first
+}
+
+test "a revised appliance gets the same account under any numbering" (seed: u32) {
+  set_time_limit(120s)
+  var rng = random.new(seed)
+  for _ in 0..3 {
+    original = appliance(rng.between(2, 8), edit rng)
+    var revised = copy original
+    for _ in 0..rng.between(3, 10) {
+      apply(Edit.all[rng.below(Edit.all.size)], edit revised, edit rng)
+    }
+
+    expect_one_account(original, revised, edit rng)
+  }
+}
+
+test "so do two unrelated boards, where nearly every pair is a guess" (seed: u32) {
+  set_time_limit(120s)
+  var rng = random.new(seed)
+  expect_one_account(
+    jumble(rng.below(12), 8, edit rng),
+    jumble(rng.below(12), 8, edit rng),
+    edit rng,
+  )
+  expect_one_account(mesh(6, 3, edit rng), mesh(6, 3, edit rng), edit rng)
+}
