@@ -38,6 +38,12 @@ pub type Ambiguity {
   old_members: Set<Size>,
   new_members: Set<Size>,
 }
+  claim every a: Size {
+    @old_members.has(a) == any group in @groups { group.before.has(a) }
+  }
+  claim every b: Size {
+    @new_members.has(b) == any group in @groups { group.after.has(b) }
+  }
 
 pub fn Ambiguity.of(doubts: [Group], pairing: Pairing) -> Ambiguity {
   groups = merge(doubts, pairing)

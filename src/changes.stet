@@ -40,6 +40,11 @@ spec fn is_wired_alike(before: Part, after: Part, nets: Pairing, is_turned: Bool
   every pin: Text { keeps_its_net(before, after, pin, nets, is_turned) }
 }
 
+spec fn is_undisturbed(before: Part, after: Part, nets: Pairing) -> Bool {
+  is_wired_alike(before, after, nets, false)
+    or (before.kind.is_plain and is_wired_alike(before, after, nets, true))
+}
+
 spec fn is_true_account(found: Counterpart, before: Part, after: Part, nets: Pairing) -> Bool {
   found.is_substituted == (before.kind != after.kind)
     and (not found.is_turned or before.kind.is_plain or after.kind.is_plain)
@@ -135,10 +140,21 @@ pub fn Changes.between(before: Board, after: Board, matching: Matching) -> Chang
     }
   }
 
+  // A plain part that was only turned around has no moved pins, and nor has one that was left
+  // alone.
+  claim every a in 0..before.parts.size {
+    if result.counterparts[a] is some(found)
+        and is_undisturbed(before.parts[a], after.parts[found.part], matching.nets) {
+      found.moved.is_empty()
+    }
+  }
+
   // The added parts are the new parts that are nobody's counterpart.
   claim every b: Size {
     result.added.has(b) == (b < after.parts.size and matching.parts.to_old[b] is none)
   }
+
+  claim result.added.size == matching.parts.to_old.count(partner => partner is none)
 
   var counterparts = List<Counterpart?>(), added = List<Size>()
   for a, part in before.parts {

@@ -28,6 +28,22 @@ fn read_board(file: cli.File, also_plain: [Text]) -> Board {
 }
 
 fn run(options: Options) -> u8 {
+  // What's printed is the whole notice, and the exit code agrees with its first line.
+  claim if succeeds {
+    any Notice.between(_, _) returned notice {
+      io.printed() == notice.text().bytes and match result {
+        0 => notice.text().starts_with("The circuit is unchanged.\n")
+        1 => notice.text().starts_with("The circuit has changed.\n")
+        else => false
+      }
+    }
+  }
+
+  // Nothing is printed unless both files were accepted.
+  claim before io.write_stdout(_) {
+    read_board(file: options.before) returned _ and read_board(file: options.after) returned _
+  }
+
   before = read_board(options.before, options.plain)
   after = read_board(options.after, options.plain)
   notice = Notice.between(before, after)

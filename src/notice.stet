@@ -15,6 +15,10 @@ pub type Notice {
 }
 
 pub fn Notice.between(take before: Board, take after: Board) -> Notice {
+  // So the claims in changes.stet are about the changes that are printed.
+  claim identical(result.before, old before) and identical(result.after, old after)
+  claim result.changes == Changes.between(result.before, result.after, result.matching)
+
   Outcome { matching, ambiguous_parts, ambiguous_nets } = matcher.match_boards(before, after)
   changes = Changes.between(before, after, matching)
   Notice { before, after, matching, changes, ambiguous_parts, ambiguous_nets }
@@ -23,6 +27,29 @@ pub fn Notice.between(take before: Board, take after: Board) -> Notice {
 pub fn Notice.has_changes(self) -> Bool { not @changes.is_empty() }
 
 pub fn Notice.text(self) -> Text {
+  claim if @changes.is_empty() { result.starts_with("The circuit is unchanged.\n") }
+  claim if not @changes.is_empty() { result.starts_with("The circuit has changed.\n") }
+
+  // Every change in the list is shown, and so is every ambiguous group.
+  claim every b in @changes.added { result.contains(indented(@addition(b))) }
+  claim every a in 0..@changes.counterparts.size {
+    if @changes.counterparts[a] is none { result.contains(indented(@removal(a))) }
+  }
+
+  claim every a in 0..@changes.counterparts.size {
+    if @changes.counterparts[a] is some(found) and found.is_substituted {
+      result.contains(indented(@substitute(a, found)))
+    }
+  }
+
+  claim every a in 0..@changes.counterparts.size {
+    if @changes.counterparts[a] is some(found) {
+      every pin in found.moved { result.contains(indented(@move(a, found, pin))) }
+    }
+  }
+
+  claim every group in @ambiguous_parts.groups { result.contains(indented(@part_group(group))) }
+
   verdict = if @has_changes() { "The circuit has changed." } else { "The circuit is unchanged." }
   "{verdict}\n"
     + section("Substituted parts", @substitutions())
@@ -34,23 +61,43 @@ pub fn Notice.text(self) -> Text {
     + section("Renamed connections", @renamed_nets())
 }
 
-// Names come from the files, so a line break in one mustn't start a line of the notice.
 fn section(title: Str, lines: [Text]) -> Text {
+  claim every line in lines { result.contains(indented(line)) }
+
   if lines.is_empty() { return "" }
-  "\n{title} ({lines.size})\n"
-    + lines.map(line => "  {printf.replace_control_chars(line)}\n").join("")
+  var text = "\n{title} ({lines.size})\n"
+  for at, line in lines {
+    invariant every done in lines[..at] { text.contains(indented(done)) }
+
+    text.add(indented(line))
+  }
+
+  text
 }
 
+// Names come from the files, so a line break in one mustn't start a line of the notice.
+fn indented(line: Str) -> Text { "  {printf.replace_control_chars(line)}\n" }
+
 fn Notice.substitutions(self) -> List<Text> {
-  var lines = List<Text>()
-  for a, entry in @changes.counterparts {
-    if entry is some(found) and found.is_substituted {
-      change = substitution(@before.parts[a].kind, @after.parts[found.part].kind)
-      lines.push("{@both_names(a, found.part)}: {change}")
+  claim result.size
+    == @changes.counterparts.count(entry => entry is some(found) and found.is_substituted)
+  claim every a in 0..@changes.counterparts.size {
+    if @changes.counterparts[a] is some(found) and found.is_substituted {
+      result.has(@substitute(a, found))
     }
   }
 
+  var lines = List<Text>()
+  for a, entry in @changes.counterparts {
+    if entry is some(found) and found.is_substituted { lines.push(@substitute(a, found)) }
+  }
+
   lines
+}
+
+fn Notice.substitute(self, a: Size, found: Counterpart) -> Text {
+  change = substitution(@before.parts[a].kind, @after.parts[found.part].kind)
+  "{@both_names(a, found.part)}: {change}"
 }
 
 fn substitution(before: Kind, after: Kind) -> Text {
@@ -65,22 +112,34 @@ fn substitution(before: Kind, after: Kind) -> Text {
   "{describe(before)} becomes {describe(after)}{direction}"
 }
 
-fn Notice.additions(self) -> List<Text> {
-  @changes.added.map(b => wired_part(@after, b, @ambiguous_parts.has_new(b)))
-}
+fn Notice.additions(self) -> List<Text> { @changes.added.map(b => @addition(b)) }
+
+fn Notice.addition(self, b: Size) -> Text { wired_part(@after, b, @ambiguous_parts.has_new(b)) }
 
 fn Notice.removals(self) -> List<Text> {
+  claim result.size == @changes.counterparts.count(entry => entry is none)
+  claim every a in 0..@changes.counterparts.size {
+    if @changes.counterparts[a] is none { result.has(@removal(a)) }
+  }
+
   var lines = List<Text>()
   for a, entry in @changes.counterparts {
-    if entry is none {
-      lines.push(wired_part(@before, a, @ambiguous_parts.has_old(a)))
-    }
+    if entry is none { lines.push(@removal(a)) }
   }
 
   lines
 }
 
+fn Notice.removal(self, a: Size) -> Text { wired_part(@before, a, @ambiguous_parts.has_old(a)) }
+
 fn Notice.moves(self) -> List<Text> {
+  claim result.size == @changes.counterparts.sum(entry => entry?.moved.size else 0)
+  claim every a in 0..@changes.counterparts.size {
+    if @changes.counterparts[a] is some(found) {
+      every pin in found.moved { result.has(@move(a, found, pin)) }
+    }
+  }
+
   var lines = List<Text>()
   for a, entry in @changes.counterparts {
     found = entry else continue
@@ -118,16 +177,31 @@ fn Notice.part_group(self, group: Group) -> Text {
 }
 
 fn Notice.renamed_parts(self) -> List<Text> {
+  // A part that has changed, or is in an ambiguous group, is never passed off as a sure rename.
+  claim every line in result {
+    any a in 0..@changes.counterparts.size {
+      @changes.counterparts[a] is some(found)
+        and not found.is_substituted
+        and found.moved.is_empty()
+        and (every group in @ambiguous_parts.groups { not group.before.has(a) })
+        and line == @rename(a, found)
+    }
+  }
+
   var lines = List<Text>()
   for a, entry in @changes.counterparts {
     found = entry else continue
     if not found.is_unchanged() or @ambiguous_parts.has_old(a) { continue }
     if @before.parts[a].reference != @after.parts[found.part].reference {
-      lines.push("{@both_names(a, found.part)}: {describe(@before.parts[a].kind)}")
+      lines.push(@rename(a, found))
     }
   }
 
   lines
+}
+
+fn Notice.rename(self, a: Size, found: Counterpart) -> Text {
+  "{@both_names(a, found.part)}: {describe(@before.parts[a].kind)}"
 }
 
 fn Notice.renamed_nets(self) -> List<Text> {
