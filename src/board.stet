@@ -1,5 +1,5 @@
 // A circuit board: its parts, and the connection ("net") that each pin is wired to.
-import ./netlist { Component, Netlist }
+import ./netlist { Component, Net, Netlist, Terminal }
 
 // What a part is, apart from its name and its wiring. A plain part has no direction, so its pins
 // 1 and 2 can be swapped.
@@ -29,41 +29,216 @@ pub Contradiction is Shown {
   }
 }
 
+spec fn has_distinct_names(components: [Component]) -> Bool {
+  every component in components {
+    not component.reference.is_empty()
+      and components.count(other => other.reference == component.reference) == 1
+  }
+}
+
+spec fn names_real_pins(nets: [Net], components: [Component]) -> Bool {
+  every net in nets {
+    every terminal in net.terminals {
+      not terminal.pin.is_empty()
+        and any part in components { part.reference == terminal.reference }
+    }
+  }
+}
+
+spec fn share_no_pin(nets: [Net]) -> Bool {
+  every j in 0..nets.size {
+    every i in 0..j {
+      every terminal in nets[j].terminals { not nets[i].terminals.has(terminal) }
+    }
+  }
+}
+
+spec fn joins(nets: [Net], first: Terminal, second: Terminal) -> Bool {
+  any net in nets { net.terminals.has(first) and net.terminals.has(second) }
+}
+
+pub spec fn are_joined(first: Size?, second: Size?) -> Bool {
+  first is not none and first == second
+}
+
 // `also_plain` names more symbols or footprints that have no direction, besides resistors.
 pub fn Board.of(netlist: Netlist, also_plain: [Text] = []) -> Board {
-  components = netlist.components.sorted_by(component => natural_order(component.reference))
-  var positions = Map<Text, Size>()
-  for at, component in components {
-    if component.reference.is_empty() { fail Contradiction.unnamed_part }
-    if positions.has(component.reference) { fail Contradiction.repeated_part(component.reference) }
-    positions[component.reference] = at
+  // A netlist is refused exactly if it contradicts itself.
+  claim succeeds
+    == (has_distinct_names(netlist.components)
+      and names_real_pins(netlist.nets, netlist.components)
+      and share_no_pin(netlist.nets))
+
+  // The board has the netlist's parts, and no others.
+  claim if succeeds {
+    result.parts.size == netlist.components.size and every component in netlist.components {
+      any part in result.parts {
+        part.reference == component.reference
+          and part.kind.value == component.value
+          and part.kind.footprint == component.footprint
+      }
+    }
   }
 
-  var nets = List<Text>(), wired = Set<(Size, Text)>()
-  var pins = List.filled(components.size, Map<Text, Size>())
-  for net in netlist.nets {
-    var members = Set<(Size, Text)>()
-    for terminal in net.terminals {
-      reference = terminal.reference
-      at = positions.get(reference) else fail Contradiction.unknown_part(net.name, reference)
-      if terminal.pin.is_empty() { fail Contradiction.unnamed_pin(net.name, reference) }
-      if wired.has((at, terminal.pin)) {
-        fail Contradiction.pin_on_two_nets(reference, terminal.pin)
+  // Two pins are joined on the board exactly if the netlist has them on one net.
+  claim if succeeds {
+    every a in result.parts {
+      every b in result.parts {
+        every p: Text {
+          every q: Text {
+            if a.reference != b.reference or p != q {
+              are_joined(a.pins.get(p), b.pins.get(q)) == joins(
+                netlist.nets,
+                Terminal { reference: a.reference, pin: p },
+                Terminal { reference: b.reference, pin: q },
+              )
+            }
+          }
+        }
       }
+    }
+  }
 
-      members.add((at, terminal.pin))
+  components = netlist.components.sorted_by(component => natural_order(component.reference))
+  references = references_of(components)
+  Connections { names, net_of } = connections_of(netlist.nets, references)
+  pins = pins_by_part(net_of)
+  parts = components.map(
+    component => part_of(component, pins.get(component.reference) else Map(), also_plain)
+  )
+  Board { parts, nets: names }
+}
+
+fn references_of(components: [Component]) -> Set<Text> {
+  claim succeeds == has_distinct_names(components)
+  claim if succeeds {
+    every name: Text {
+      result.has(name) == any part in components { part.reference == name }
+    }
+  }
+
+  var references = Set<Text>()
+  for at, component in components {
+    invariant every name: Text {
+      components[..at].count(other => other.reference == name)
+        == if references.has(name) { 1 } else { 0 }
     }
 
+    invariant every name: Text {
+      references.has(name) == any part in components[..at] { part.reference == name }
+    }
+
+    invariant not references.has("")
+
+    if component.reference.is_empty() { fail Contradiction.unnamed_part }
+    if references.has(component.reference) { fail Contradiction.repeated_part(component.reference) }
+    references.add(component.reference)
+  }
+
+  references
+}
+
+// The nets that join two pins or more, and the position among them of each such pin's net.
+data Connections { names: List<Text>, net_of: Map<Terminal, Size> }
+
+spec fn is_known(terminal: Terminal, references: Set<Text>) -> Bool {
+  references.has(terminal.reference) and not terminal.pin.is_empty()
+}
+
+fn connections_of(nets: [Net], references: Set<Text>) -> Connections {
+  claim succeeds
+    == (share_no_pin(nets) and every net in nets {
+      every terminal in net.terminals { is_known(terminal, references) }
+    })
+
+  claim if succeeds {
+    every first: Terminal {
+      every second: Terminal {
+        if first != second {
+          are_joined(result.net_of.get(first), result.net_of.get(second))
+            == joins(nets, first, second)
+        }
+      }
+    }
+  }
+
+  var names = List<Text>(), net_of = Map<Terminal, Size>(), wired = Set<Terminal>()
+  for at, net in nets {
+    invariant share_no_pin(nets[..at])
+    invariant every done in nets[..at] {
+      every terminal in done.terminals { is_known(terminal, references) }
+    }
+
+    invariant every terminal: Terminal {
+      wired.has(terminal) == any done in nets[..at] { done.terminals.has(terminal) }
+    }
+
+    invariant every terminal, position in net_of { wired.has(terminal) and position < names.size }
+    invariant every first: Terminal {
+      every second: Terminal {
+        if first != second {
+          are_joined(net_of.get(first), net_of.get(second)) == joins(nets[..at], first, second)
+        }
+      }
+    }
+
+    members = members_of(net, references, wired)
     wired.add_all(members)
 
     // Some exports give each unconnected pin a net of its own, and others leave it out.
     if members.size < 2 { continue }
-    for (at, pin) in members { pins[at][pin] = nets.size }
-    nets.push(net.name)
+    put_on_net(edit net_of, members, names.size)
+    names.push(net.name)
   }
 
-  parts = List.filled_by(components.size, at => part_of(components[at], pins[at], also_plain))
-  Board { parts, nets }
+  Connections { names, net_of }
+}
+
+fn put_on_net(edit net_of: Map<Terminal, Size>, members: Set<Terminal>, net: Size) {
+  claim every terminal: Terminal {
+    net_of.get(terminal)
+      == if members.has(terminal) { some(net) } else { (old net_of).get(terminal) }
+  }
+
+  for terminal in members { net_of[terminal] = net }
+}
+
+// `wired` has the pins of the earlier nets.
+fn members_of(net: Net, references: Set<Text>, wired: Set<Terminal>) -> Set<Terminal> {
+  claim succeeds == every terminal in net.terminals {
+    is_known(terminal, references) and not wired.has(terminal)
+  }
+
+  claim if succeeds {
+    every terminal: Terminal { result.has(terminal) == net.terminals.has(terminal) }
+  }
+
+  for terminal in net.terminals {
+    reference = terminal.reference
+    if not references.has(reference) { fail Contradiction.unknown_part(net.name, reference) }
+    if terminal.pin.is_empty() { fail Contradiction.unnamed_pin(net.name, reference) }
+    if wired.has(terminal) { fail Contradiction.pin_on_two_nets(reference, terminal.pin) }
+  }
+
+  Set.of(net.terminals)
+}
+
+fn pins_by_part(net_of: Map<Terminal, Size>) -> Map<Text, Map<Text, Size>> {
+  claim every terminal: Terminal {
+    result.get(terminal.reference)?.get(terminal.pin) == net_of.get(terminal)
+  }
+
+  var pins = Map<Text, Map<Text, Size>>()
+  for terminal, net in net_of {
+    invariant every other: Terminal {
+      pins.get(other.reference)?.get(other.pin)
+        == if _rest.has(other) { none } else { net_of.get(other) }
+    }
+
+    pins.get_or_insert(terminal.reference, Map())[terminal.pin] = net
+  }
+
+  pins
 }
 
 fn part_of(component: Component, pins: Map<Text, Size>, also_plain: [Text]) -> Part {

@@ -1,7 +1,7 @@
 // Works out what changed, given a matching of the two boards. The search for that matching isn't
 // proved, so nothing here relies on it: a poor one can make the list longer, but can't hide a
 // change.
-import ./board { Board, Part, has_only_ends }
+import ./board { Board, Part, are_joined, has_only_ends }
 import ./pairing { Pairing }
 
 pub data Matching { parts: Pairing, nets: Pairing }
@@ -224,8 +224,6 @@ pub proof fn silence_means_the_same_circuit(
     every partner in matching.parts.to_old { partner is not none }
   }
 }
-
-spec fn are_joined(first: Size?, second: Size?) -> Bool { first is not none and first == second }
 
 // A part with a direction and its two ends on different nets is reported when it's turned around.
 pub proof fn reversal_is_reported(before: Part, after: Part, at: Size, nets: Pairing) {
