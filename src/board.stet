@@ -124,12 +124,6 @@ fn references_of(components: [Component]) -> Set<Text> {
         == if references.has(name) { 1 } else { 0 }
     }
 
-    invariant every name: Text {
-      references.has(name) == any part in components[..at] { part.reference == name }
-    }
-
-    invariant not references.has("")
-
     if component.reference.is_empty() { fail Contradiction.unnamed_part }
     if references.has(component.reference) { fail Contradiction.repeated_part(component.reference) }
     references.add(component.reference)

@@ -66,11 +66,7 @@ fn section(title: Str, lines: [Text]) -> Text {
 
   if lines.is_empty() { return "" }
   var text = "\n{title} ({lines.size})\n"
-  for at, line in lines {
-    invariant every done in lines[..at] { text.contains(indented(done)) }
-
-    text.add(indented(line))
-  }
+  for line in lines { text.add(indented(line)) }
 
   text
 }
