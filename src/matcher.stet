@@ -21,6 +21,7 @@ pub fn match_boards(before: Board, after: Board) -> Outcome {
   ties = repair.ties(edit draft)
   rivals = ties.flat_map(tie => tie.map(((a, b)) => copy [a, b][..]))
   found = outcome_of(draft, look_alikes + rivals, before, after)
+  if ties.is_empty() { return found }
 
   repair.settle_by_names(edit draft, ties)
   draft.drop_weak_pairs()

@@ -68,13 +68,28 @@ func Parse(document []byte) (Netlist, error) {
 	return netlist, nil
 }
 
+// decode reads the whole document. Decode alone stops at the end of the first element.
 func decode(document []byte) (xmlExport, error) {
 	var export xmlExport
-	if err := checkLayout(document); err != nil {
+	tokens := &checkedTokens{source: newDecoder(document)}
+	if err := xml.NewTokenDecoder(tokens).Decode(&export); err == io.EOF {
+		return export, errors.New("there is no <export> element")
+	} else if err != nil {
 		return export, err
 	}
-	err := newDecoder(document).Decode(&export)
-	return export, err
+
+	for {
+		if _, err := tokens.Token(); err == io.EOF {
+			break
+		} else if err != nil {
+			return export, err
+		}
+	}
+	// The decoder doesn't check the bytes of a comment.
+	if !utf8.Valid(document) {
+		return export, errNotUTF8
+	}
+	return export, nil
 }
 
 var errNotUTF8 = errors.New("only UTF-8 is supported")
@@ -145,29 +160,21 @@ type position struct {
 
 // encoding/xml passes over whatever it wasn't asked for, and keeps the last of two attributes. A
 // part or a pin that was lost that way would be missing from the comparison with no warning, so
-// checkLayout looks at every token first.
-func checkLayout(document []byte) error {
-	decoder := newDecoder(document)
-	var at position
-	for {
-		token, err := decoder.Token()
-		if err == io.EOF {
-			break
-		} else if err != nil {
-			return err
-		}
-		if err := at.advance(token); err != nil {
-			return err
-		}
+// each token is checked on its way there.
+type checkedTokens struct {
+	source *xml.Decoder
+	at     position
+}
+
+func (tokens *checkedTokens) Token() (xml.Token, error) {
+	token, err := tokens.source.Token()
+	if err != nil {
+		return nil, err
 	}
-	if !at.hasEnded {
-		return errors.New("there is no <export> element")
+	if err := tokens.at.advance(token); err != nil {
+		return nil, err
 	}
-	// The decoder doesn't check the bytes of a comment.
-	if !utf8.Valid(document) {
-		return errNotUTF8
-	}
-	return nil
+	return token, nil
 }
 
 func (at *position) advance(token xml.Token) error {

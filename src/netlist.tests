@@ -121,9 +121,9 @@ test "the rest of what KiCad exports is skipped" {
     </libpart></libparts><libraries><library logical="Device"><uri>Device</uri></library></libraries>
     """
   full = sample
-    .replace("<export ", "<!DOCTYPE export><!-- first --><export ")
+    .replace("<export ", "<!DOCTYPE export><!-- first --><export xmlns='urn:a' xmlns:b='urn:b' ")
     .replace("</comp>", fields + "</comp>")
-    .replace("<nets>", libraries + "<nets><!-- wiring -->")
+    .replace("<nets>", libraries + "<b:note/><nets><!-- wiring -->")
     .replace("<node ", `<node pintype="passive" `)
   expect NetlistXml.parse(full) == NetlistXml.parse(sample)
 }
