@@ -51,6 +51,26 @@ test "the README's example" with scenarios {
   })
 }
 
+test "a netlist that could be read in two ways is refused, in either place" with scenarios {
+  (from, to, message) = each(
+    ("<export ", "stray <export ", "unexpected text before <export>"),
+    (`<comp ref="U1"`, `<comp ref="U9" ref="U1"`, "a <comp> has the attribute ref twice"),
+    (
+      `part="D"/>`,
+      `part="D"/><libsource part="R"/>`,
+      `expected at most one <libsource> in part "D1"`,
+    ),
+    ("<nets>", `<comp ref="R9"><value>1k</value></comp><nets>`, "unexpected <comp> in <export>"),
+  )
+
+  with_tool(() => {
+    write_file("a", pump_a)
+    write_file("b", pump_a.replace(from, to))
+    expect run_command("a b") == refusal("b: {message}")
+    expect run_command("b a") == refusal("b: {message}")
+  })
+}
+
 test "a capacitor that was turned around is reported, unless it's declared plain" with scenarios {
   with_tool(() => {
     write_file("a", pump_a)

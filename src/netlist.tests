@@ -1,3 +1,6 @@
+import random
+import ./sketch { netlist_of }
+
 const sample = """
   <?xml version="1.0" encoding="UTF-8"?>
   <export version="E">
@@ -126,4 +129,39 @@ test "the rest of what KiCad exports is skipped" {
     .replace("<nets>", libraries + "<b:note/><nets><!-- wiring -->")
     .replace("<node ", `<node pintype="passive" `)
   expect NetlistXml.parse(full) == NetlistXml.parse(sample)
+}
+
+fn escaped(text: Str) -> Text {
+  text.replace("&", "&amp;").replace("<", "&lt;").replace(`"`, "&quot;")
+}
+
+fn written(netlist: Netlist) -> Text {
+  var text = "<export><components>"
+  for part in netlist.components {
+    text.add("<comp ref=\"{escaped(part.reference)}\"><value>{escaped(part.value)}</value>")
+    text.add("<footprint>{escaped(part.footprint)}</footprint>")
+    text.add("<libsource part=\"{escaped(part.symbol)}\"/></comp>\n")
+  }
+
+  text.add("</components><nets>")
+  for net in netlist.nets {
+    text.add("<net name=\"{escaped(net.name)}\">")
+    for terminal in net.terminals {
+      text.add("<node ref=\"{escaped(terminal.reference)}\" pin=\"{escaped(terminal.pin)}\"/>")
+    }
+
+    text.add("</net>\n")
+  }
+
+  text + "</nets></export>"
+}
+
+// The proofs begin with what Go returns, so this is what ties them to the file.
+test "a netlist that's written out is read back as it was" (seed: u32) {
+  var rng = random.new(seed)
+  words: List<Text> = ["R", "r", "1", "A&B", "<net>", `"10µ"`, "Lib:R_0603"]
+  lines = List.filled_by(rng.below(6), _ => rng.sample(words, rng.between(3, 7)).join(" "))
+  var netlist = netlist_of(lines.join(";"))
+  for edit part in netlist.components { part.symbol = words[rng.below(words.size)] }
+  expect NetlistXml.parse(written(netlist)) == netlist
 }
