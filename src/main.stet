@@ -22,6 +22,10 @@ Options is cli.Cli { before as "OLD", after as "NEW", plain as "--plain NAME" }
 type Failure { message: Text }
 
 fn read_board(file: cli.File, also_plain: [Text]) -> Board {
+  claim if succeeds {
+    any Board.of(_, _) returned board { identical(board, result) }
+  }
+
   document = io.read(file.path()) catch e { fail Failure { message: e.unquoted() } }
   listed = NetlistXml.parse(document) catch e { fail Failure { message: "{file}: {e.message}" } }
   Board.of(listed, also_plain) catch e { fail Failure { message: "{file}: {e}" } }
@@ -39,9 +43,16 @@ fn run(options: Options) -> u8 {
     }
   }
 
-  // Nothing is printed unless both files were accepted.
+  // Nothing is printed unless both files were accepted, and it's their boards that are compared.
   claim before io.write_stdout(_) {
     read_board(file: options.before) returned _ and read_board(file: options.after) returned _
+  }
+
+  claim before Notice.between(first, second) {
+    (any read_board(file, _) returned board { file == options.before and identical(board, first) })
+      and any read_board(file, _) returned board {
+        file == options.after and identical(board, second)
+      }
   }
 
   before = read_board(options.before, options.plain)
