@@ -7,6 +7,9 @@
   than a reversed electrolytic that nobody sees. `--plain` adds others.
 - **What if a reversal is also a renaming?** A diode that's turned around between two identical
   halves of a circuit gives the same netlist as renaming the halves. Rule 1 wins there.
+- **How far does "can't be told apart" go on a changed board?** Here it covers look-alikes, and the
+  equally good accounts that a search around each change finds. Trying every account would take too
+  long, so rule 5 can miss a tie between two accounts that differ in many places.
 
 ## Rules that must always hold
 1. Renaming or reordering parts and connections never produces a claimed change.

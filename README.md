@@ -44,12 +44,24 @@ parts that way, name their symbols or footprints:
 
     tmp/boarddiff --plain C --plain L_0805 examples/pump-a.xml examples/pump-b.xml
 
-A board of 500 parts takes about a tenth of a second, and one of 5,000 under a second. Thousands of
-changes, or a chain of thousands of identical parts, can take from seconds to minutes.
+A board of 500 parts takes about a tenth of a second, and one of 5,000 about half a second, or a
+second with a few dozen changes. Hundreds of changes, or a chain, ring or matrix of a thousand or
+more identical parts, can take from seconds to minutes.
 
 ## What's proved
+The proofs begin with the parts and connections that Go has read from a file, and end at standard
+output. They're about runs that finish, and don't rule out a crash.
+
+Of each netlist:
+- It's refused exactly if a part has no name or shares one, a connection names an unknown part or
+  no pin, or a pin is on two connections. Nothing is printed unless both files were accepted.
+- Otherwise the board that's compared has the same parts, values and footprints, and two of its
+  pins are joined exactly if the netlist has them on one connection.
+
 The search proposes which parts and connections correspond. Whatever it proposes:
-- No part or connection has two counterparts. Every part has one, or counts as added or removed.
+- No part or connection has two counterparts. That's checked as each pair is recorded, and the
+  program would stop if the search proposed a second. Every part has one, or counts as added or
+  removed.
 - A pin counts as moved exactly when it isn't on the corresponding connection, and a part counts as
   substituted exactly when its value, its package or whether it has a direction differs.
 - A plain part that was only turned around has no moved pins. Any other part that was turned around
@@ -57,20 +69,36 @@ The search proposes which parts and connections correspond. Whatever it proposes
 - If no change is found, every part is still there and of the same kind, none is new, and no two
   pins have been joined or cut apart.
 
+Of the notice:
+- It has a line for every substitution, addition, removal, moved pin and ambiguous group. What those
+  lines say, and which heading they're under, is only tested.
+- An old part that has changed, or is in an ambiguous group, is left out of the list of renames.
+- It begins "The circuit is unchanged." exactly if no change was found. A comparison that succeeds
+  has printed the whole notice, and its code, 0 or 1, agrees with that first line.
+
 ## What's only tested
 - **That renaming alone never shows as a change.** The search backtracks, and has no limit that could
   make it give up. It's tested on random boards, rings and meshes, and against trying every renaming.
 - **That the notice is short.** With real changes the search is a heuristic, and may give a longer
   account than the engineer would. It's tested on generated boards with known edits.
-- **Which parts are ambiguous.** Those that look alike on their own board are found by refinement.
-  Those that are equally good candidates for a changed part are found by a bounded search.
-- Reading and refusing files, recognizing resistors, and the notice's text and exit code.
+- **That a changed board gets the same account however its parts are numbered.** Both boards are put
+  in a standard order before the search. It's tested on generated revisions and unrelated boards.
+- **Which parts are ambiguous.** On an unchanged board the groups are exactly the parts that some
+  renaming exchanges, which is tested against trying every renaming. Parts that are equally good
+  candidates for a changed part are found by a bounded search, which is tested on examples. After
+  several edits it can miss a distant account that's as good, and then leaves a part unmarked.
+- **What the notice says.** On generated boards, undoing its lines has to turn the new board into
+  the old one, and every part has to have exactly one fate.
+- **Reading the XML,** which Go does. Generated netlists have to read back as they were written, and
+  a stray character at any byte of a sample mustn't lose a part, a connection or a pin. Damage that
+  leaves a valid netlist, such as a changed digit, can't be noticed.
+- Recognizing resistors, the command line, and the messages and exit code for trouble.
 
 ## The code
 | In src/ | Job |
 |-|-|
 | netlist (.stet and .go), board | Read a file, and check that it makes sense |
-| wiring, region | Both boards as a graph, and color refinement |
+| wiring, region, symmetry | Both boards as a graph, color refinement, look-alikes and the standard order |
 | matcher, with rounds, identical, repair and draft | The search for a matching |
-| pairing, changes | What changed under that matching. This is the proved part |
+| pairing, changes | What changed under that matching |
 | ambiguity, notice, main | The notice and the command |
