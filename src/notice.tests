@@ -214,3 +214,26 @@ test "side by side, substitutes are told apart by their footprints" {
     "J1 plug XH V G; C3 2u C_0805 V G; C4 2n C_0603 V G",
   ).contains("\n  C1 -> C4: 1n [C_0603] becomes 2n [C_0603]\n")
 }
+
+test "a diode that's replaced and reversed is reported, and its neighbors aren't blamed" {
+  coil = "J1 plug XH A B C; K1 relay G5Q A B C; D1 1N4007 SOD A B"
+  expect notice(coil, coil.replace("1N4007 SOD A B", "1N4004 SOD B A")) == """
+    The circuit has changed.
+
+    Substituted parts (1)
+      D1 -> D1: 1N4007 [SOD] becomes 1N4004 [SOD]
+
+    Moved pins (2)
+      D1 -> D1: pin 1 moves from A to B, as the part is reversed
+      D1 -> D1: pin 2 moves from B to A, as the part is reversed
+
+    """
+}
+
+test "a substitute with two pins swapped is blamed for them" {
+  expect after_edit("mcu QFN V G DRIVE SENSE", "mcu2 QFN V G SENSE DRIVE") == [
+    "U1 -> U1: mcu [QFN] becomes mcu2 [QFN]",
+    "U1 -> U1: pin 3 moves from DRIVE to SENSE",
+    "U1 -> U1: pin 4 moves from SENSE to DRIVE",
+  ]
+}
