@@ -158,19 +158,22 @@ fn line_count(changes: Changes) -> Int {
   })
 }
 
-// Makes the edits and renumbers everything. Returns how many more lines the notice has than one
-// that was written by someone who knew the edits.
-fn excess_lines(channel_count: Size, edits: [Edit], seed: Int) -> Int {
-  var rng = random.new(seed)
-  original = appliance(channel_count, edit rng)
-  var revised = copy original
-  for change in edits { apply(change, edit revised, edit rng) }
-
+// Renumbers everything. Returns how many more lines the notice has than one that was written by
+// someone who knew the edits.
+fn excess_over(original: [Item], revised: [Item], edit rng: Rng) -> Int {
   (old_named, new_named) = (with_fixed_names(original), with_fixed_names(revised))
   made = Changes.between(old_named, new_named, match_by_name(old_named, new_named))
   (before, after) = (renumbered(original, edit rng), renumbered(revised, edit rng))
   found = Changes.between(before, after, match_boards(before, after).matching)
   line_count(found) - line_count(made)
+}
+
+fn excess_lines(channel_count: Size, edits: [Edit], seed: Int) -> Int {
+  var rng = random.new(seed)
+  original = appliance(channel_count, edit rng)
+  var revised = copy original
+  for change in edits { apply(change, edit revised, edit rng) }
+  excess_over(original, revised, edit rng)
 }
 
 // The search promises no shortest notice, so these use fixed seeds, and catch it getting worse.
@@ -183,6 +186,54 @@ test "one edit is never reported as more than it was" {
 test "six edits at once are found on a busy board" {
   set_time_limit(120s)
   for seed in 0..60 { expect excess_lines(16, Edit.all, seed) <= 0 }
+}
+
+test "a part that's both replaced and rewired is never reported as more than that" {
+  set_time_limit(120s)
+  for seed in 0..200 {
+    var rng = random.new(seed)
+    original = appliance(rng.between(2, 8), edit rng)
+    var revised = copy original
+
+    // The controller and the connector come first, and have the most neighbors to blame.
+    edit part = revised[rng.below(if rng.chance(0.5) { 2 } else { original.size })]
+    part.value = "other"
+    (first, second) = (rng.below(part.nets.size), rng.below(part.nets.size))
+    if rng.chance(0.5) {
+      part.nets.swap(first, second)
+    } else {
+      part.nets[first] = original[0].nets[rng.below(4)]
+    }
+
+    expect excess_over(original, revised, edit rng) <= 0
+  }
+}
+
+// The values of the parts that the notice says were changed, added or removed.
+fn blamed(original: [Item], revised: [Item], edit rng: Rng) -> Set<Text> {
+  (before, after) = (renumbered(original, edit rng), renumbered(revised, edit rng))
+  changes = Changes.between(before, after, match_boards(before, after).matching)
+  var values = Set.of(changes.added.map(b => after.parts[b].kind.value))
+  for a, entry in changes.counterparts {
+    if not (entry is some(found) and found.is_unchanged()) {
+      values.add(before.parts[a].kind.value)
+    }
+  }
+
+  values
+}
+
+test "a new controller with another pinout leaves the rest of the board unchanged" {
+  set_time_limit(120s)
+  channel_count = Size(each(8, 40, 100))
+  for seed in 0..10 {
+    var rng = random.new(seed)
+    original = appliance(channel_count, edit rng)
+    var revised = copy original
+    revised[0] = item("other", "QFN", original[0].nets)
+    rng.shuffle(edit revised[0].nets)
+    expect Set.of<Text>(["mcu", "other"]).has_all(blamed(original, revised, edit rng))
+  }
 }
 
 test "any diode on a board is reported by name when it's reversed" (seed: u32) {
