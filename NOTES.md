@@ -28,7 +28,8 @@
   its part is removed, the other is listed as moving to no connection.
 - Each `<net>` is a connection of its own, even if two have the same name.
 - A part with a connected pin other than 1 and 2 is never plain, or called reversed.
-- A part of another kind is a substitute only if more than half of the pins keep their connections.
+- A part of another kind is a substitute only if more than half of the pins keep their connections,
+  or more than three quarters are on the same connections in another order, as when it's reversed.
   Otherwise one part is removed and another added.
 - Two parts of one kind with no connection in common are a removal and an addition, unless each is
   the only one of its kind.

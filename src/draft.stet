@@ -49,9 +49,9 @@ pub fn Draft.unpair(edit self, node: Size) {
 }
 
 // The weights rank the accounts of a part with two pins: unchanged (200), reversed (158),
-// substituted (140), one pin moved (120), both moved (40), removed (0), and substituted with a pin
-// moved (-20). In general, a substitute scores above 0 only if more than half of the pins keep
-// their nets.
+// substituted (140), one pin moved (120), substituted and reversed (98), both pins moved (40),
+// removed (0), and substituted with a pin moved (-20). A pin is worth the same on a substitute as
+// on any other part, or the search would rather blame the substitute's neighbors for its changes.
 const same_kind = 40
 pub const kept_pin = 80
 const substitute = -20
@@ -65,21 +65,55 @@ const unlikely_substitute = -60
 // Between two substitutes, one that keeps the value or the footprint is the likelier.
 const unrelated_substitute = -10
 
+// How many pins have kept their nets, and how many more of the nets are there on other pins.
+data Fit { kept: Int = 0, shifted: Int = 0 }
+
+fn Fit.score(self) -> Int { kept_pin * @kept + net_on_another_pin * @shifted }
+
+// Whether a part of another kind has enough in common to be a substitute. Most parts share the
+// supply's nets, so nets on other pins only count if nearly all are there.
+fn Fit.suits_a_substitute(self, pin_count: Int) -> Bool {
+  2 * @kept > pin_count or 4 * (@kept + @shifted) > 3 * pin_count
+}
+
 // What a node's pairing adds to the score, with all of its links.
 pub fn Draft.score(self, node: Size) -> Int {
   partner = @partners[node] else return 0
-  var total = @kind_score(node, partner)
+  if @wiring.nodes[node].is_part() { return @part_score(node, @fit(node)) }
+  @wiring.nodes[node].links.sum(link => @link_score(link.to, @link_fit(partner, link)))
+}
+
+// What one link adds to its part's score. A substitute may depend on it for all of that.
+fn Draft.link_score(self, part: Size, share: Fit) -> Int {
+  if share == Fit {} or not @is_substituted(part) { return share.score() }
+  whole = @fit(part)
+  rest = Fit { kept: whole.kept - share.kept, shifted: whole.shifted - share.shifted }
+  @part_score(part, whole) - @part_score(part, rest)
+}
+
+fn Draft.part_score(self, part: Size, fit: Fit) -> Int {
+  if not @is_substituted(part) { return same_kind + fit.score() }
+  partner = @partners[part] else panic("a substitute has a partner")
+  pin_count = max(@wiring.nodes[part].pin_count(), @wiring.nodes[partner].pin_count())
+  @substitute_score(part, partner) + if fit.suits_a_substitute(pin_count) { fit.score() } else { 0 }
+}
+
+fn Draft.fit(self, node: Size) -> Fit {
+  var total = Fit {}
+  partner = @partners[node] else return total
   for link in @wiring.nodes[node].links {
-    other = @counterpart(partner, link) else continue
-    kept = kept_pins(link, other)
-    total += if @is_substituted(node) or @is_substituted(link.to) {
-      2 * kept_pin * kept
-    } else {
-      kept_pin * kept + net_on_another_pin * (min(link.pins.size, other.pins.size) - kept)
-    }
+    share = @link_fit(partner, link)
+    total.kept += share.kept
+    total.shifted += share.shifted
   }
 
   total
+}
+
+fn Draft.link_fit(self, partner: Size, link: Link) -> Fit {
+  other = @counterpart(partner, link) else return Fit {}
+  kept = kept_pins(link, other)
+  Fit { kept, shifted: min(link.pins.size, other.pins.size) - kept }
 }
 
 // The link of a node's partner that corresponds to one of the node's own.
@@ -87,19 +121,17 @@ fn Draft.counterpart(self, partner: Size, link: Link) -> read Link? {
   @wiring.link(partner, try @partners[link.to])
 }
 
-fn Draft.kind_score(self, node: Size, partner: Size) -> Int {
-  some(kind) = @wiring.nodes[node].kind else return 0
-  some(other) = @wiring.nodes[partner].kind else panic("a part's partner is a part")
-  if not @is_substituted(node) { return same_kind }
-  (dropped, used) = (@quantity(min(node, partner)), @quantity(max(node, partner)))
+fn Draft.substitute_score(self, part: Size, partner: Size) -> Int {
+  kind = @wiring.nodes[part].kind else panic("only a part is substituted")
+  other = @wiring.nodes[partner].kind else panic("a part's partner is a part")
+  (dropped, used) = (@quantity(min(part, partner)), @quantity(max(part, partner)))
   shows_in_list = dropped.after < dropped.before or used.after > used.before
-  pin_count = max(@wiring.nodes[node].pin_count(), @wiring.nodes[partner].pin_count())
   var total = if shows_in_list { substitute } else { unlikely_substitute }
   if kind.value != other.value and kind.footprint != other.footprint {
     total += unrelated_substitute
   }
 
-  total - kept_pin * pin_count
+  total
 }
 
 fn Draft.is_substituted(self, node: Size) -> Bool {
@@ -147,9 +179,10 @@ pub fn Draft.exchange(edit self, a: Size, b: Size) -> Exchange {
   require @partners[a] != b
 
   (displaced_old, displaced_new) = (@partners[b], @partners[a])
-  var gain = -@score(a) - @score(b)
+  var gain = -@score(a)
   var name_gain = -@name_score(a) - @name_score(b)
   @unpair(a)
+  gain -= @score(b)
   @unpair(b)
   @pair(a, b)
   gain += @score(a)
@@ -192,5 +225,5 @@ pub fn Draft.drop_weak_pairs(edit self) {
 // Whether two parts of one kind are wired, but have no net in common.
 fn Draft.are_strangers(self, a: Size, b: Size) -> Bool {
   is_wired = not (@wiring.nodes[a].links.is_empty() and @wiring.nodes[b].links.is_empty())
-  is_wired and @score(a) == @kind_score(a, b)
+  is_wired and @fit(a) == Fit {}
 }
