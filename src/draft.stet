@@ -134,7 +134,7 @@ fn Draft.substitute_score(self, part: Size, partner: Size) -> Int {
   total
 }
 
-fn Draft.is_substituted(self, node: Size) -> Bool {
+pub fn Draft.is_substituted(self, node: Size) -> Bool {
   @partners[node] is some(partner) and @wiring.nodes[node].label != @wiring.nodes[partner].label
 }
 

@@ -3,17 +3,18 @@
 import ./draft { Draft }
 import ./identical { Pair }
 import ./region { Color, Region, mix }
-import ./wiring { landmark }
+import ./wiring { Link, Node, landmark }
 
 // A round first pairs the pieces that haven't changed. If the boards differ only in their names,
 // that's everything, and no guess is ever made.
 pub fn match_in_rounds(edit draft: Draft) {
   loop {
-    before = draft.wiring.unpaired(draft.partners, true, node => node.family)
-    after = draft.wiring.unpaired(draft.partners, false, node => node.family)
+    before = draft.wiring.unpaired(draft.partners, true, node => node.family, link => link.label)
+    after = draft.wiring.unpaired(draft.partners, false, node => node.family, link => link.label)
     old_islands = before.islands()
     new_islands = after.islands()
     var pairs = identical.pair_islands(old_islands, new_islands)
+    if pairs.is_empty() { pairs = alike_but_for_pinouts(draft) }
     if pairs.is_empty() {
       clues = shared_clues(draft, before, after)
       pairs = best_supported(clues)
@@ -25,6 +26,27 @@ pub fn match_in_rounds(edit draft: Draft) {
       if draft.is_free(a) and draft.is_free(b) { draft.pair(a, b) }
     }
   }
+}
+
+// A substitute may have another pinout, so which of its pins a piece is on says less than what the
+// piece is made of.
+fn alike_but_for_pinouts(draft: Draft) -> List<Pair> {
+  alike_pieces(
+    draft,
+    node => node.family,
+    link => if draft.is_substituted(link.to) { 0 } else { link.label },
+  )
+}
+
+// Pairs the pieces that are the same as far as these labels show.
+fn alike_pieces(
+  draft: Draft,
+  label_of: fn(Node) -> Color,
+  link_label_of: fn(Link) -> Color,
+) -> List<Pair> {
+  before = draft.wiring.unpaired(draft.partners, true, label_of, link_label_of)
+  after = draft.wiring.unpaired(draft.partners, false, label_of, link_label_of)
+  identical.pair_islands(before.islands(), after.islands())
 }
 
 // Something that an old node and a new one can have in common.

@@ -100,6 +100,7 @@ pub fn Wiring.unpaired(
   partners: Partners,
   is_old: Bool,
   label_of: fn(Node) -> Color,
+  link_label_of: fn(Link) -> Color,
 ) -> Region {
   var ids = List<Size>(), positions = List.filled(@nodes.size, Size(0))
   for node, partner in partners {
@@ -113,10 +114,11 @@ pub fn Wiring.unpaired(
   for node in ids {
     var landmarks: Color = 0, inside = List<Edge>()
     for link in @nodes[node].links {
+      label = link_label_of(link)
       if landmark(partners, link.to) is some(color) {
-        landmarks = landmarks +% mix(link.label, color)
+        landmarks = landmarks +% mix(label, color)
       } else {
-        inside.push(Edge { to: positions[link.to], label: link.label })
+        inside.push(Edge { to: positions[link.to], label })
       }
     }
 
@@ -133,7 +135,9 @@ pub fn landmark(partners: Partners, node: Size) -> Color? {
 
 // The old board's shape, and then the new one's.
 fn Wiring.shapes(self, label_of: fn(Node) -> Color) -> List<Shape> {
-  [true, false].map(is_old => shape_of(@unpaired(@no_partners(), is_old, label_of)))
+  [true, false].map(
+    is_old => shape_of(@unpaired(@no_partners(), is_old, label_of, link => link.label))
+  )
 }
 
 // Puts the nodes in an order that depends on the circuits, and not on how the files list or number
