@@ -79,7 +79,10 @@ fn Fit.suits_a_substitute(self, pin_count: Int) -> Bool {
 // What a node's pairing adds to the score, with all of its links.
 pub fn Draft.score(self, node: Size) -> Int {
   partner = @partners[node] else return 0
-  if @wiring.nodes[node].is_part() { return @part_score(node, @fit(node)) }
+  if @wiring.nodes[node].is_part() {
+    return @kind_score(node, partner) + @pins_score(node, @fit(node))
+  }
+
   @wiring.nodes[node].links.sum(link => @link_score(link.to, @link_fit(partner, link)))
 }
 
@@ -88,14 +91,14 @@ fn Draft.link_score(self, part: Size, share: Fit) -> Int {
   if share == Fit {} or not @is_substituted(part) { return share.score() }
   whole = @fit(part)
   rest = Fit { kept: whole.kept - share.kept, shifted: whole.shifted - share.shifted }
-  @part_score(part, whole) - @part_score(part, rest)
+  @pins_score(part, whole) - @pins_score(part, rest)
 }
 
-fn Draft.part_score(self, part: Size, fit: Fit) -> Int {
-  if not @is_substituted(part) { return same_kind + fit.score() }
+fn Draft.pins_score(self, part: Size, fit: Fit) -> Int {
+  if not @is_substituted(part) { return fit.score() }
   partner = @partners[part] else panic("a substitute has a partner")
-  pin_count = max(@wiring.nodes[part].pin_count(), @wiring.nodes[partner].pin_count())
-  @substitute_score(part, partner) + if fit.suits_a_substitute(pin_count) { fit.score() } else { 0 }
+  pin_count = max(@wiring.nodes[part].pin_count, @wiring.nodes[partner].pin_count)
+  if fit.suits_a_substitute(pin_count) { fit.score() } else { 0 }
 }
 
 fn Draft.fit(self, node: Size) -> Fit {
@@ -121,7 +124,8 @@ fn Draft.counterpart(self, partner: Size, link: Link) -> read Link? {
   @wiring.link(partner, try @partners[link.to])
 }
 
-fn Draft.substitute_score(self, part: Size, partner: Size) -> Int {
+fn Draft.kind_score(self, part: Size, partner: Size) -> Int {
+  if not @is_substituted(part) { return same_kind }
   kind = @wiring.nodes[part].kind else panic("only a part is substituted")
   other = @wiring.nodes[partner].kind else panic("a part's partner is a part")
   (dropped, used) = (@quantity(min(part, partner)), @quantity(max(part, partner)))

@@ -14,6 +14,7 @@ const max_chain = 24
 const max_loss = 12 * kept_pin
 const max_starts_per_node = 3
 const max_branches = 64
+const max_links_in_chain = 64
 
 pub fn improve(edit draft: Draft) {
   var has_improved = true
@@ -113,10 +114,16 @@ fn gain_of(edit draft: Draft, pair: Pair) -> Int {
 // The pairs that might mend a broken link of this old node.
 fn branches(draft: Draft, a: Size) -> List<Pair> {
   b = draft.partners[a] else return []
-  before = draft.broken_links(a)
-  after = draft.broken_links(b)
+  before = draft.broken_links(a).filter(node => not is_hub(draft, node))
+  after = draft.broken_links(b).filter(node => not is_hub(draft, node))
   if before.size * after.size > max_branches { return [] }
   before.flat_map(old_end => after.map(new_end => (old_end, new_end)))
+}
+
+// A supply's net, or a controller, is costly to score, and one small part is no reason to give it
+// another partner. It can still start a chain.
+fn is_hub(draft: Draft, node: Size) -> Bool {
+  draft.wiring.nodes[node].links.size > max_links_in_chain
 }
 
 // New partners for the nodes around each change. Only the best few for each node are worth a chain,

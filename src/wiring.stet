@@ -14,6 +14,7 @@ pub data Node {
   family: Color,   // like `label`, but kinds that only one board has share it if they share a value
   position: Size,  // in the board's parts or nets
   kind: Kind? = none,
+  pin_count: Size = 0,     // how many of a part's pins are connected
   net_name: Text? = none,  // none for an automatic name too, since that's made from a part's
   links: List<Link> = [],  // sorted by `to`
 }
@@ -21,8 +22,6 @@ pub data Node {
 const net_label: Color = 0
 
 pub fn Node.is_part(self) -> Bool { @label != net_label }
-
-pub fn Node.pin_count(self) -> Int { @links.sum(link => link.pins.size) }
 
 pub type Wiring { pub readonly nodes: List<Node>, pub readonly first_new: Size }
 
@@ -56,7 +55,7 @@ fn add_board(edit nodes: List<Node>, board: Board, on_both_boards: Set<Kind>) {
   for position, part in board.parts {
     kind = part.kind
     family = family_label(kind, on_both_boards)
-    nodes.push(Node { label: kind_label(kind), family, position, kind })
+    nodes.push(Node { label: kind_label(kind), family, position, kind, pin_count: part.pins.size })
   }
 
   for position, name in board.nets {
