@@ -237,3 +237,13 @@ test "a substitute with two pins swapped is blamed for them" {
     "U1 -> U1: pin 4 moves from SENSE to DRIVE",
   ]
 }
+
+test "new switches in a keypad don't move the controller's pins" {
+  var keypad = "U1 drv QFN R0 R1 R2 C0 C1 C2"
+  for key in 0..9 {
+    keypad.add("; S{key} sw SW R{key / 3} K{key}; D{key} d SOD K{key} C{key % 3}")
+  }
+
+  text = notice(keypad, keypad.replace(" sw ", " swx "))
+  expect text.contains("Substituted parts (9)") and not text.contains("Moved pins")
+}
