@@ -44,6 +44,18 @@ pub fn appliance(channel_count: Size, edit rng: Rng) -> List<Item> {
   [item("mcu", "QFP", controller), item("plug", "XH", connector)] + items
 }
 
+// Gives the controller a keypad, with a switch and a diode between each row and each column.
+pub fn add_keypad(edit items: List<Item>, row_count: Size, column_count: Size) {
+  first_row = (items.flat_map(entry => entry.nets).max() else 0) + 1
+  first_column = first_row + row_count
+  first_key = first_column + column_count
+  for net in first_row..first_key { items[0].nets.push(net) }
+  for key in 0..row_count * column_count {
+    items.push(item("key", "Switch", [first_row + key / column_count, first_key + key]))
+    items.push(item("BAT54", "SOD", [first_key + key, first_column + key % column_count]))
+  }
+}
+
 pub type Edit = substitute | add | remove | move_pin | turn_around | swap_pins
 
 // A removed part leaves a blank, so that the others keep their positions.

@@ -1,5 +1,5 @@
 import random { Rng }
-import ./appliance { Edit, appliance, apply, with_fixed_names }
+import ./appliance { Edit, add_keypad, appliance, apply, with_fixed_names }
 import ./changes { is_reversed }
 import ./sketch { match_by_name }
 import ./samples { Item, draw_renamed, item, jumble, mesh, renumbered, rings }
@@ -203,6 +203,25 @@ test "a part that's both replaced and rewired is never reported as more than tha
       part.nets.swap(first, second)
     } else {
       part.nets[first] = original[0].nets[rng.below(4)]
+    }
+
+    expect excess_over(original, revised, edit rng) <= 0
+  }
+}
+
+test "a change to every part of one kind is never reported as more than that" {
+  set_time_limit(120s)
+  for seed in 0..100 {
+    var rng = random.new(seed)
+    var original = appliance(rng.between(1, 6), edit rng)
+    add_keypad(edit original, rng.between(2, 4), rng.between(2, 4))
+    chosen = original[rng.between(2, original.size - 1)].value
+    (is_replaced, is_turned) = [(true, false), (false, true), (true, true)][rng.below(3)]
+    var revised = copy original
+    for edit part in revised {
+      if part.value != chosen { continue }
+      if is_replaced { part.value = "other" }
+      if is_turned { part.nets.swap(0, 1) }
     }
 
     expect excess_over(original, revised, edit rng) <= 0
