@@ -284,6 +284,23 @@ test "when every footprint changes, no wiring change is claimed" (seed: u32) {
   expect changes.counterparts.all(entry => entry is some(found) and found.moved.is_empty())
 }
 
+test "nor when every value changes, on a board with two controllers" {
+  set_time_limit(120s)
+  for seed in 0..10 {
+    var rng = random.new(seed)
+
+    // The second half shares only ground and the supply, which are nets 0 and 1.
+    second = appliance(20, edit rng).map(entry => Item {
+      ..entry,
+      nets: entry.nets.map(net => if net < 2 { net } else { net + 200 }),
+    })
+
+    original = appliance(20, edit rng) + second
+    revised = original.map(entry => Item { ..entry, value: entry.value + "b" })
+    expect excess_over(original, revised, edit rng) == 0
+  }
+}
+
 // Two plugs of different kinds hold nets 0 to 7 in place. Net 0 is ground.
 fn held(items: [Item]) -> List<Item> {
   nets = List.filled_by(8, net => net)

@@ -18,6 +18,7 @@ pub fn match_in_rounds(edit draft: Draft) {
     if pairs.is_empty() {
       clues = shared_clues(draft, before, after)
       pairs = best_supported(clues)
+      if pairs.is_empty() { pairs = alike_in_outline(draft) }
       if pairs.is_empty() { pairs = guesses(clues, old_islands + new_islands) }
     }
 
@@ -35,6 +36,17 @@ fn alike_but_for_pinouts(draft: Draft) -> List<Pair> {
     draft,
     node => node.family,
     link => if draft.is_substituted(link.to) { 0 } else { link.label },
+  )
+}
+
+// Looks only at how a piece is wired, whatever its kinds, and whichever way its two-ended parts
+// face. If every key of a keypad has a new diode, no clue fits just one switch, and yet each is in
+// the only piece between its row and its column.
+fn alike_in_outline(draft: Draft) -> List<Pair> {
+  alike_pieces(
+    draft,
+    node => if node.is_part() { 1 } else { 0 },
+    link => if link.is_end { 0 } else { link.label },
   )
 }
 

@@ -1,11 +1,12 @@
 // Both boards as one graph. Parts and nets are its nodes, in this order: old
 // parts, old nets, new parts, new nets. A link joins a part to a net that it has pins on.
-import ./board { Board, Kind, is_automatic }
+import ./board { Board, Kind, has_only_ends, is_automatic }
 import ./region { Color, Edge, Region, mix, mix_text }
 import ./symmetry { Shape, shape_of }
 
 // Links have the same label if they have the same pins. Both pins of a plain part are `either_end`.
-pub data Link { to: Size, pins: List<Text>, label: Color }
+// `is_end` says that the part has no pins but 1 and 2, so that it can be turned around.
+pub data Link { to: Size, pins: List<Text>, label: Color, is_end: Bool }
 
 pub const either_end: Text = ""
 
@@ -69,12 +70,13 @@ fn add_board(edit nodes: List<Node>, board: Board, on_both_boards: Set<Kind>) {
       by_net.get_or_insert(net, []).push(if part.kind.is_plain { either_end } else { pin })
     }
 
+    is_end = has_only_ends(part.pins)
     for net in by_net.keys().sorted() {
       pins = by_net[net].sorted()
       var label: Color = 0
       for pin in pins { label = mix_text(label, pin) }
-      nodes[first_part + at].links.push(Link { to: first_net + net, pins, label })
-      nodes[first_net + net].links.push(Link { to: first_part + at, pins, label })
+      nodes[first_part + at].links.push(Link { to: first_net + net, pins, label, is_end })
+      nodes[first_net + net].links.push(Link { to: first_part + at, pins, label, is_end })
     }
   }
 }
