@@ -138,7 +138,14 @@ fn Draft.kind_score(self, part: Size, partner: Size) -> Int {
   total
 }
 
-pub fn Draft.is_substituted(self, node: Size) -> Bool {
+// Whether this is a substitute with a net on another pin, and most of its pins not yet in place.
+pub fn Draft.has_new_pinout(self, node: Size) -> Bool {
+  if not @is_substituted(node) { return false }
+  fit = @fit(node)
+  fit.shifted > 0 and 2 * fit.kept <= @wiring.nodes[node].pin_count
+}
+
+fn Draft.is_substituted(self, node: Size) -> Bool {
   @partners[node] is some(partner) and @wiring.nodes[node].label != @wiring.nodes[partner].label
 }
 

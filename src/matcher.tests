@@ -284,7 +284,22 @@ test "when every footprint changes, no wiring change is claimed" (seed: u32) {
   expect changes.counterparts.all(entry => entry is some(found) and found.moved.is_empty())
 }
 
-test "nor when every value changes, on a board with two controllers" {
+test "a few edits are still found when every footprint changes too" {
+  set_time_limit(120s)
+  for seed in 0..60 {
+    var rng = random.new(seed)
+    var original = appliance(rng.between(3, 12), edit rng)
+    add_keypad(edit original, 3, 3)
+    var revised = original.map(entry => Item { ..entry, footprint: entry.footprint + "b" })
+    for change in [Edit.move_pin, Edit.swap_pins, Edit.add] {
+      apply(change, edit revised, edit rng)
+    }
+
+    expect excess_over(original, revised, edit rng) <= 0
+  }
+}
+
+test "no wiring change is claimed when every value changes, on a board with two controllers" {
   set_time_limit(120s)
   for seed in 0..10 {
     var rng = random.new(seed)

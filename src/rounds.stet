@@ -29,13 +29,14 @@ pub fn match_in_rounds(edit draft: Draft) {
   }
 }
 
-// A substitute may have another pinout, so which of its pins a piece is on says less than what the
-// piece is made of.
+// If a substitute has another pinout, which of its pins a piece is on says nothing about the piece.
 fn alike_but_for_pinouts(draft: Draft) -> List<Pair> {
+  is_repinned = List.filled_by(draft.partners.size, node => draft.has_new_pinout(node))
+  if not is_repinned.has(true) { return [] }
   alike_pieces(
     draft,
     node => node.family,
-    link => if draft.is_substituted(link.to) { 0 } else { link.label },
+    link => if is_repinned[link.to] { 0 } else { link.label },
   )
 }
 
