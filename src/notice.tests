@@ -247,3 +247,12 @@ test "new switches in a keypad don't move the controller's pins" {
   text = notice(keypad, keypad.replace(" sw ", " swx "))
   expect text.contains("Substituted parts (9)") and not text.contains("Moved pins")
 }
+
+test "a reversed diode between two like resistors is reported, though its nets have no labels" {
+  input = """
+    U1 mcu QFN V G; J1 plug XH V G Net-(1) Net-(2)
+    R1 47k R_0603 Net-(1) Net-(3); R2 47k R_0603 Net-(2) Net-(4); D1 1N4007 SOD Net-(3) Net-(4)
+    """
+  expect notice(input, input.replace("SOD Net-(3) Net-(4)", "SOD Net-(4) Net-(3)"))
+    .contains("Moved pins (2)\n  D1 -> D1: pin 1 moves")
+}
