@@ -2,7 +2,7 @@ import random { Rng }
 import ./appliance { Edit, add_keypad, appliance, apply, with_fixed_names }
 import ./changes { is_reversed }
 import ./sketch { match_by_name }
-import ./samples { Item, draw_renamed, item, jumble, mesh, renumbered, rings }
+import ./samples { Item, draw, draw_renamed, item, jumble, mesh, net_names, renumbered, rings }
 
 fn is_same(before: Board, after: Board) -> Bool {
   Changes.between(before, after, match_boards(before, after).matching).is_empty()
@@ -272,6 +272,53 @@ test "any diode on a board is reported by name when it's reversed" (seed: u32) {
       expect is_reversed(before.parts[a], after.parts[found.part], matching.nets)
     }
   }
+}
+
+// Adds a diode, as the last item, between two new pins of the controller or of the connector. It
+// has the same resistors on both sides, so reversing it looks just like swapping those pins.
+fn add_balanced_diode(edit items: List<Item>, host: Size, edit rng: Rng) {
+  var end = net_names(items).size
+  items[host].nets.extend([end, end + 1])
+  for _ in 0..rng.below(3) {
+    items.extend([item("47k", "R_0603", [end, end + 2]), item("47k", "R_0603", [end + 1, end + 3])])
+    end += 2
+  }
+
+  items.push(item("diode{rng.below(100)}", "SOD", [end, end + 1]))
+}
+
+// The positions in `original` of the parts with a moved pin, if the nets keep these names.
+fn rewired_items(original: [Item], revised: [Item], names: [Text], edit rng: Rng) -> List<Size> {
+  (before, after) = (draw(original, names, edit rng), draw(revised, names, edit rng))
+  matching = match_boards(before.board, after.board).matching
+  var rewired = List<Size>()
+  for a, entry in Changes.between(before.board, after.board, matching).counterparts {
+    if entry is some(found) and not found.moved.is_empty() { rewired.push(before.item_of[a]) }
+  }
+
+  rewired
+}
+
+test "a diode is blamed for a reversal, unless the nets' labels say that another part changed" (
+  seed: u32,
+) {
+  set_time_limit(120s)
+  var rng = random.new(seed)
+  var original = appliance(rng.between(1, 4), edit rng)
+  host = Size(rng.below(2))
+  add_balanced_diode(edit original, host, edit rng)
+  labels = net_names(original)
+  diode = Size(original.size - 1)
+
+  var reversed = copy original
+  reversed[diode].nets.reverse()
+  expect rewired_items(original, reversed, labels, edit rng) == [diode]
+  expect rewired_items(original, reversed, labels.map(name => "Net-({name})"), edit rng) == [diode]
+
+  var swapped = copy original
+  last = swapped[host].nets.size - 1
+  swapped[host].nets.swap(last - 1, last)
+  expect rewired_items(original, swapped, labels, edit rng) == [host]
 }
 
 test "when every footprint changes, no wiring change is claimed" (seed: u32) {
