@@ -35,6 +35,7 @@
   the only one of its kind.
 - Parts' names are never evidence, and nor are the names that KiCad makes from them for connections.
   Other connections' names only decide between equally good accounts of the same length.
+  Where they don't, reversing a part with two ends is taken over swapping pins of a larger one.
 - Look-alikes are ambiguous even if their names haven't changed, and that alone isn't a change. A
   line marked "(ambiguous)" could as well have named another part of the same group.
 - A moved pin has the new part's number.

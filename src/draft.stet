@@ -175,14 +175,14 @@ pub fn Draft.is_rewired(self, node: Size) -> Bool {
 
 pub fn Draft.is_unsettled(self, node: Size) -> Bool { @is_substituted(node) or @is_rewired(node) }
 
-// `name_gain` is the change in how many pairs of nets have the same name.
+// `gain` is the change in the score, and `lean` in the preference.
 pub data Exchange {
   a: Size,
   b: Size,
   displaced_old: Size?,
   displaced_new: Size?,
   gain: Int,
-  name_gain: Int,
+  lean: Int,
 }
 
 // Pairs an old node with a new one. Their former partners are paired too, unless that would lose.
@@ -191,21 +191,21 @@ pub fn Draft.exchange(edit self, a: Size, b: Size) -> Exchange {
 
   (displaced_old, displaced_new) = (@partners[b], @partners[a])
   var gain = -@score(a)
-  var name_gain = -@name_score(a) - @name_score(b)
+  var lean = -@preference(a) - @preference(b)
   @unpair(a)
   gain -= @score(b)
   @unpair(b)
   @pair(a, b)
   gain += @score(a)
-  name_gain += @name_score(a)
+  lean += @preference(a)
   if displaced_old is some(c) and displaced_new is some(d) {
     @pair(c, d)
     score = @score(c)
     if score < 0 { @unpair(c) } else { gain += score }
-    name_gain += @name_score(c)
+    lean += @preference(c)
   }
 
-  Exchange { a, b, displaced_old, displaced_new, gain, name_gain }
+  Exchange { a, b, displaced_old, displaced_new, gain, lean }
 }
 
 pub fn Draft.undo(edit self, exchange: Exchange) {
@@ -218,9 +218,21 @@ pub fn Draft.undo(edit self, exchange: Exchange) {
   if exchange.displaced_new is some(d) { @pair(exchange.a, d) }
 }
 
-fn Draft.name_score(self, node: Size) -> Int {
-  name = @wiring.nodes[node].net_name else return 0
-  if @partners[node] is some(partner) and @wiring.nodes[partner].net_name == name { 1 } else { 0 }
+// One name outweighs the reversals on any net.
+const same_name = 1_000_000
+
+// What a node's pairing counts for between two matchings with the same score. Nets' names decide
+// first. Failing that, a part with two ends was reversed sooner than a larger one had pins swapped.
+fn Draft.preference(self, node: Size) -> Int {
+  partner = @partners[node] else return 0
+  name = @wiring.nodes[node].net_name
+  reversed_ends = @wiring.nodes[node].links.sum(link => {
+    other = @counterpart(partner, link) else return 0
+    if link.is_end and other.is_end { @link_fit(partner, link).shifted } else { 0 }
+  })
+
+  reversed_ends
+    + if name is not none and name == @wiring.nodes[partner].net_name { same_name } else { 0 }
 }
 
 // Undoes the pairs that there's too little evidence for. Parts come before nets in the Wiring, so a

@@ -23,10 +23,14 @@ pub fn match_boards(before: Board, after: Board) -> Outcome {
   found = outcome_of(draft, look_alikes + rivals, before, after)
   if ties.is_empty() { return found }
 
-  repair.settle_by_names(edit draft, ties)
+  repair.settle(edit draft, ties)
   draft.drop_weak_pairs()
-  named = matching_of(draft.wiring, draft.partners, before, after)
-  if is_as_good(named, found, before, after) { Outcome { ..found, matching: named } } else { found }
+  settled = matching_of(draft.wiring, draft.partners, before, after)
+  if is_as_good(settled, found, before, after) {
+    Outcome { ..found, matching: settled }
+  } else {
+    found
+  }
 }
 
 // Each of `doubts` has nodes that could stand in for each other.
@@ -44,14 +48,14 @@ fn outcome_of(draft: Draft, doubts: [List<Size>], before: Board, after: Board) -
   Outcome { matching, ambiguous_parts, ambiguous_nets }
 }
 
-// Names mustn't change the notice's length, or the counterpart of a part that isn't ambiguous. An
-// equal score nearly always means that they haven't.
-fn is_as_good(named: Matching, found: Outcome, before: Board, after: Board) -> Bool {
+// Settling ties mustn't change the notice's length, or the counterpart of a part that isn't
+// ambiguous. An equal score nearly always means that it hasn't.
+fn is_as_good(settled: Matching, found: Outcome, before: Board, after: Board) -> Bool {
   for a, partner in found.matching.parts.to_new {
-    if not found.ambiguous_parts.has_old(a) and named.parts.to_new[a] != partner { return false }
+    if not found.ambiguous_parts.has_old(a) and settled.parts.to_new[a] != partner { return false }
   }
 
-  Changes.between(before, after, named).line_count()
+  Changes.between(before, after, settled).line_count()
     == Changes.between(before, after, found.matching).line_count()
 }
 

@@ -50,9 +50,9 @@ pub fn ties(edit draft: Draft) -> List<Tie> {
   all
 }
 
-// Takes the other side of each tie where that pairs more nets of one name. This is the only use of
-// names, so they can't change the score, or which parts are ambiguous.
-pub fn settle_by_names(edit draft: Draft, all: [Tie]) {
+// Takes the other side of each tie where that's preferred. This is the only use of nets' names, so
+// they can't change the score, or which parts are ambiguous.
+pub fn settle(edit draft: Draft, all: [Tie]) {
   var has_improved = true
   while has_improved {
     has_improved = false
@@ -61,7 +61,7 @@ pub fn settle_by_names(edit draft: Draft, all: [Tie]) {
       for (a, b) in tie {
         if draft.partners[a] == b { continue }
         step = take_step(edit draft, edit chain, a, b)
-        if step.gain == 0 and step.name_gain > best { (kept, best) = (chain.size, step.name_gain) }
+        if step.gain == 0 and step.lean > best { (kept, best) = (chain.size, step.lean) }
       }
 
       undo(edit draft, chain[kept..])
@@ -70,14 +70,14 @@ pub fn settle_by_names(edit draft: Draft, all: [Tie]) {
   }
 }
 
-// The gains are for the whole chain so far.
-data Step { exchange: Exchange, gain: Int, name_gain: Int }
+// `gain` and `lean` are for the whole chain so far.
+data Step { exchange: Exchange, gain: Int, lean: Int }
 
 fn take_step(edit draft: Draft, edit chain: List<Step>, a: Size, b: Size) -> Step {
   exchange = draft.exchange(a, b)
   gain = exchange.gain + (chain.last()?.gain else 0)
-  name_gain = exchange.name_gain + (chain.last()?.name_gain else 0)
-  step = Step { exchange, gain, name_gain }
+  lean = exchange.lean + (chain.last()?.lean else 0)
+  step = Step { exchange, gain, lean }
   chain.push(step)
   step
 }
