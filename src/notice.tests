@@ -256,3 +256,10 @@ test "a reversed diode between two like resistors is reported, though its nets h
   expect notice(input, input.replace("SOD Net-(3) Net-(4)", "SOD Net-(4) Net-(3)"))
     .contains("Moved pins (2)\n  D1 -> D1: pin 1 moves")
 }
+
+test "a resistor's end isn't taken for the third pin of another part" {
+  expect after_edit("R2 10k R_0603 V PROBE", "Q9 pnp SOT-23 G V PROBE") == [
+    "Q9: pnp [SOT-23], pin 1 on G, pin 2 on V, pin 3 on PROBE",
+    "R2: 10k [R_0603], pin 1 on V, pin 2 on PROBE",
+  ]
+}
