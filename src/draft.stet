@@ -149,12 +149,18 @@ fn Draft.is_substituted(self, node: Size) -> Bool {
   @partners[node] is some(partner) and @wiring.nodes[node].label != @wiring.nodes[partner].label
 }
 
+// A plain part's end can stand for pin 1 or 2 of another part, but for no other.
 fn kept_pins(link: Link, other: Link) -> Int {
-  if link.label == other.label or link.pins.has(either_end) or other.pins.has(either_end) {
-    return min(link.pins.size, other.pins.size)
+  if link.label == other.label { return link.pins.size }
+  if link.pins.has(either_end) or other.pins.has(either_end) {
+    return min(end_count(link), end_count(other))
   }
 
   link.pins.count(pin => other.pins.has(pin))
+}
+
+fn end_count(link: Link) -> Int {
+  link.pins.count(pin => pin == either_end or pin == "1" or pin == "2")
 }
 
 // The far ends of a node's links whose pins aren't all there on the other board.
