@@ -263,3 +263,10 @@ test "a resistor's end isn't taken for the third pin of another part" {
     "R2: 10k [R_0603], pin 1 on V, pin 2 on PROBE",
   ]
 }
+
+test "the only part of its kind is followed even between boards with little in common" {
+  expect notice(
+    "J1 plug XH D F A B; Q1 npn SOT B D E; C1 100n C E A; J2 plug XH B D A F",
+    "C1 100n C F B; R1 1k R_0603 E D; J1 plug XH C A E D; K1 relay G5 C D; K2 relay G5 C E",
+  ).contains("  C1 -> C1: pin 1 moves")
+}
