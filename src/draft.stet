@@ -241,14 +241,32 @@ fn Draft.preference(self, node: Size) -> Int {
     + if name is not none and name == @wiring.nodes[partner].net_name { same_name } else { 0 }
 }
 
-// Undoes the pairs that there's too little evidence for. Parts come before nets in the Wiring, so a
-// net is judged by the parts that are still paired.
-pub fn Draft.drop_weak_pairs(edit self) {
+// Undoes the pairs that there's too little evidence for, and makes those that need none.
+pub fn Draft.tidy(edit self) {
+  @drop_weak_pairs()
+  @pair_only_ones()
+}
+
+// Parts come before nets in the Wiring, so a net is judged by the parts that are still paired.
+fn Draft.drop_weak_pairs(edit self) {
   for a in 0..@wiring.first_new {
     b = @partners[a] else continue
-    is_only_one = @quantity(a) == Quantity { before: 1, after: 1 }
-    if @score(a) <= 0 or (@are_strangers(a, b) and not is_only_one) { @unpair(a) }
+    if @score(a) <= 0 or (@are_strangers(a, b) and not @is_only_one(a)) { @unpair(a) }
   }
+}
+
+fn Draft.pair_only_ones(edit self) {
+  var waiting = Map<Color, Size>()
+  for node in 0..@partners.size {
+    if not @is_free(node) or not @is_only_one(node) { continue }
+    label = @wiring.nodes[node].label
+    if waiting.get(label) is some(a) { @pair(a, node) } else { waiting[label] = node }
+  }
+}
+
+// Whether each board has just one part of this kind.
+fn Draft.is_only_one(self, node: Size) -> Bool {
+  @wiring.nodes[node].is_part() and @quantity(node) == Quantity { before: 1, after: 1 }
 }
 
 // Whether two parts of one kind are wired, but have no net in common.

@@ -15,16 +15,16 @@ pub fn match_boards(before: Board, after: Board) -> Outcome {
   look_alikes = wiring.standardize()
   var draft = Draft(wiring)
   rounds.match_in_rounds(edit draft)
-  draft.drop_weak_pairs()
+  draft.tidy()
   repair.improve(edit draft)
-  draft.drop_weak_pairs()
+  draft.tidy()
   ties = repair.ties(edit draft)
   rivals = ties.flat_map(tie => tie.map(((a, b)) => copy [a, b][..]))
   found = outcome_of(draft, look_alikes + rivals, before, after)
   if ties.is_empty() { return found }
 
   repair.settle(edit draft, ties)
-  draft.drop_weak_pairs()
+  draft.tidy()
   settled = matching_of(draft.wiring, draft.partners, before, after)
   if is_as_good(settled, found, before, after) {
     Outcome { ..found, matching: settled }
