@@ -92,3 +92,33 @@ test "a netlist with one byte changed is compared or refused, and never crashes"
     expect outcome.exit_code == 1 or (outcome.exit_code == 2 and outcome.stdout == "")
   })
 }
+
+fn with_nets(nets: [(Int, Str)]) -> Text {
+  parts = ["A", "B", "C", "D"].map(
+    name => `<comp ref="NAME"><value>NAME</value></comp>`.replace("NAME", name)
+  )
+  listed = nets.map(((code, members)) => {
+    nodes = members.words().map(name => "<node ref=\"{name}\" pin=\"1\"/>")
+    "<net code=\"{code}\" name=\"\">{nodes.join("")}</net>"
+  })
+
+  "<export><components>{parts.join("")}</components><nets>{listed.join("")}</nets></export>"
+}
+
+test "connections with no names aren't listed as renamed when they're renumbered" with scenarios {
+  with_tool(() => {
+    write_file("a", with_nets([(1, "A B"), (2, "C D")]))
+    write_file("b", with_nets([(2, "A B"), (1, "C D")]))
+    expect run_command("a b") == CommandResult { stdout: "The circuit is unchanged.\n" }
+  })
+}
+
+test "nor do their numbers decide which part is blamed" with scenarios {
+  with_tool(() => {
+    write_file("a", with_nets([(1, "A B"), (2, "C D")]))
+    write_file("b", with_nets([(1, "A D"), (2, "C B")]))
+    write_file("c", with_nets([(2, "A D"), (1, "C B")]))
+    expect run_command("a b").stdout.contains("A -> A")
+      == run_command("a c").stdout.contains("A -> A")
+  })
+}
