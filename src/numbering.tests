@@ -3,6 +3,7 @@ import random { Rng }
 import ./appliance { Edit, appliance, apply }
 import ./changes { Changes }
 import ./matcher { match_boards }
+import ./notice { Notice }
 import ./samples { Drawing, Item, draw, draw_renamed, jumble, mesh, net_names }
 
 // What was found, in terms of the items that the boards were drawn from.
@@ -83,4 +84,29 @@ test "so do two unrelated boards, where nearly every pair is a guess" (seed: u32
     edit rng,
   )
   expect_one_account(mesh(6, 3, edit rng), mesh(6, 3, edit rng), edit rng)
+}
+
+// Names that an export makes up, from a part's name or from the connection's place in the file.
+fn made_up_names(style: Str, count: Size, edit rng: Rng) -> List<Text> {
+  var names = List.filled_by(count, at => style.replace("%", "{at}"))
+  rng.shuffle(edit names)
+  names
+}
+
+test "made-up names for connections decide nothing, and aren't listed as renamed" (seed: u32) {
+  set_time_limit(120s)
+  style = each("Net-(R%-Pad1)", "unconnected-(U%-Pad3)", "#%")
+  var rng = random.new(seed)
+  (original, revised) = (jumble(8, 6, edit rng), jumble(8, 6, edit rng))
+  count = net_names(original + revised).size
+  found = List.filled_by(2, _ => {
+    // Both times, the parts are numbered and ordered the same way.
+    var layout = random.new(seed)
+    before = draw(original, made_up_names(style, count, edit rng), edit layout).board
+    after = draw(revised, made_up_names(style, count, edit rng), edit layout).board
+    expect not Notice.between(before, after).text().contains("Renamed connections")
+    match_boards(before, after).matching
+  })
+
+  expect found[0] == found[1]
 }
