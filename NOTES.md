@@ -40,6 +40,7 @@
   line marked "(ambiguous)" could as well have named another part of the same group.
 - A moved pin has the new part's number.
 - A rename from one of KiCad's automatic names, such as `Net-(R1-Pad2)`, to another isn't listed.
+  `unconnected-(U1-Pad3)` is automatic too, and so is `#3`, which stands for an unnamed connection.
 - A file must be UTF-8, with one `<components>`, one `<nets>` and a `<value>` for each part. It's
   refused if it repeats a part, names an unknown one, or puts a pin on two connections.
 - A file is also refused for an attribute or a `<libsource>` that's given twice, for stray text, for
