@@ -26,6 +26,15 @@ fn read_board(file: cli.File, also_plain: [Text]) -> Board {
     any Board.of(_, _) returned board { identical(board, result) }
   }
 
+  // The board is made from all that Go read, and Go is given the whole of this file.
+  claim before Board.of(netlist, _) {
+    any NetlistXml.parse(_) returned parsed { identical(parsed, netlist) }
+  }
+
+  claim before NetlistXml.parse(bytes) {
+    any io.read(path) returned contents { identical(path, file.path()) and contents == bytes }
+  }
+
   document = io.read(file.path()) catch e { fail Failure { message: e.unquoted() } }
   listed = NetlistXml.parse(document) catch e { fail Failure { message: "{file}: {e.message}" } }
   Board.of(listed, also_plain) catch e { fail Failure { message: "{file}: {e}" } }
