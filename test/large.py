@@ -56,6 +56,10 @@ check(edited, 1, ["Substituted parts (1)", "Added parts (1)", "Moved pins (2)"])
 moved = [(value, "Plant:" + footprint, wired) for value, footprint, wired in board()]
 check(moved, 1, ["Substituted parts (4010)"])
 
+# Every value is written another way, so only the wiring is left to go by.
+renamed = [(value + "b", footprint, wired) for value, footprint, wired in board()]
+check(renamed, 1, ["Substituted parts (4010)"])
+
 # Any row or column of a matrix can trade places with any other, so a search that tried them all
 # would never finish.
 lamps = [("red", "LED", [f"row{at // 32}", f"column{at % 32}"]) for at in range(32 * 32)]
