@@ -45,14 +45,14 @@ parts that way, name their symbols or footprints:
     tmp/boarddiff --plain C --plain L_0805 examples/pump-a.xml examples/pump-b.xml
 
 A board of 500 parts takes about a tenth of a second, and one of 5,000 about half a second, or a
-second with a few dozen changes. Hundreds of changes, or a chain, ring or matrix of a thousand or
-more identical parts, can take from seconds to minutes.
+second with a few dozen changes. Hundreds of changes on a board that large, or a chain, ring or
+matrix of a thousand or more identical parts, can take from seconds to minutes.
 
 ## What's proved
-The proofs begin with the parts and connections that Go has read from a file, and end at standard
-output. They're about runs that finish, and don't rule out a crash.
+The proofs run from the two named files to standard output, apart from Go's reading of the XML.
+They're about runs that finish, and don't rule out a crash.
 
-Of each netlist:
+Of each netlist, as Go has read it:
 - It's refused exactly if a part has no name or shares one, a connection names an unknown part or
   no pin, or a pin is on two connections. Nothing is printed unless both files were accepted.
 - Otherwise the board that's compared has the same parts, values and footprints, and two of its
@@ -64,8 +64,8 @@ The search proposes which parts and connections correspond. Whatever it proposes
   removed.
 - A pin counts as moved exactly when it isn't on the corresponding connection, and a part counts as
   substituted exactly when its value, its package or whether it has a direction differs.
-- A plain part that was only turned around has no moved pins. Any other part that was turned around
-  between two different connections has both ends counted as moved.
+- A plain part whose ends have only traded connections has no moved pins. Any other part whose ends
+  have traded two different connections has both counted as moved.
 - If no change is found, every part is still there and of the same kind, none is new, and no two
   pins have been joined or cut apart.
 
@@ -79,8 +79,10 @@ Of the notice:
 ## What's only tested
 - **That renaming alone never shows as a change.** The search backtracks, and has no limit that could
   make it give up. It's tested on random boards, rings and meshes, and against trying every renaming.
-- **That the notice is short.** With real changes the search is a heuristic, and may give a longer
-  account than the engineer would. It's tested on generated boards with known edits.
+- **That a change is put on the right part.** The proofs don't say that a reversed diode is reported
+  as that, and not as its neighbors' pins moving. With real changes the search is a heuristic, and
+  may give a longer account than the engineer would, or blame a part that wasn't touched. It's
+  tested on generated boards with known edits, such as a controller with a new pinout.
 - **That a changed board gets the same account however its parts are numbered.** Both boards are put
   in a standard order before the search. It's tested on generated revisions and unrelated boards.
 - **Which parts are ambiguous.** On an unchanged board the groups are exactly the parts that some
