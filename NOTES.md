@@ -1,29 +1,7 @@
 # Notes
 
 ## Open questions
-- **Which XML?** SPEC.md names no format. The program reads KiCad's XML netlist, the common one.
-- **Which parts may be turned around?** SPEC.md names only the plain resistor, so every other part
-  is taken to have a direction, even a ceramic capacitor. A needless line in a notice costs less
-  than a reversed electrolytic that nobody sees. `--plain` adds others.
-- **How is a resistor recognized?** By four standard symbols, or by its footprint if there's no
-  symbol. So a reversed LED on a resistor's pads goes unreported if the file has no symbols, or if
-  `--plain` names that footprint. A resistor whose symbol becomes a local copy, such as `R_1`, is
-  listed as substituted. A list of the plant's own symbols would settle both.
-- **What if a reversal is also a renaming?** A diode that's turned around between two identical
-  halves of a circuit, such as two like tabs, gives the same netlist as renaming the halves. Rule 1
-  wins there: the circuit is "unchanged", and the tabs trade names. Trusting the connections' labels
-  would report the diode, and break rule 1.
-- **What if a reversal is also another change?** The shorter account wins, even against the labels.
-  So reversing all nine LEDs of a 3 x 3 matrix is reported as six moved pins on its driver. And the
-  program doesn't know a diode from any other part with two ends: without labels, reversing one
-  that's alone across a two-pin plug may be reported as reversing the plug.
-- **How far does "can't be told apart" go on a changed board?** Here it covers look-alikes, and the
-  equally good accounts that a search around each change finds. Trying every account would take too
-  long, so rule 5 can miss a tie between two accounts that differ in many places. If a chain of 100
-  like LEDs loses its last, the notice may remove one from the middle, group only some two dozen,
-  and give the rest as sure renames.
-- **Is "do not populate" a change?** SPEC.md names only value, package and wiring, so a board on
-  which a part is no longer fitted is "unchanged". It could be listed as a substitution.
+None.
 
 ## Rules that must always hold
 1. Renaming or reordering parts and connections never produces a claimed change.
@@ -36,6 +14,16 @@
    member of an ambiguous group a line names.
 
 ## Other rules that a user would notice
+- The format is KiCad's XML netlist.
+- Only resistors are plain by default. Every other part has a direction, even a ceramic capacitor,
+  unless `--plain` names its symbol or its footprint.
+- A part with no symbol is judged by its footprint.
+- A local copy of a symbol has the symbol's name, then `_` and digits, as in `R_1` or `R_Small_12`.
+  It's plain wherever that symbol would be, also through `--plain`. So is a copy of a copy, `R_1_2`.
+- A reversal that's also a renaming is a renaming, so rule 1 outranks rule 3. One that's also a
+  shorter change gets the shorter account.
+- On a changed board, rule 5 covers look-alikes, and the equally good accounts that a bounded search
+  around each change finds.
 - Only values, footprints and wiring are compared. Other fields, such as "do not populate", aren't.
 - Values and footprints are compared as text, so 10k and 10K differ.
 - A pin that's alone on its connection is unconnected. So when one of two joined pins moves, or

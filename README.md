@@ -44,9 +44,24 @@ parts that way, name their symbols or footprints:
 
     tmp/boarddiff --plain C --plain L_0805 examples/pump-a.xml examples/pump-b.xml
 
+A part with no symbol, or whose footprint `--plain` names, is judged by that footprint. **So an LED
+on a resistor's pads can then be reversed unseen.**
+
 A board of 500 parts takes about a tenth of a second, and one of 5,000 about half a second, or a
 second with a few dozen changes. Hundreds of changes on a board that large, or a chain, ring or
 matrix of a thousand or more identical parts, can take from seconds to minutes.
+
+## Limits
+- A reversal that's also a renaming is a renaming. A diode that's turned around between two like
+  tabs leaves the circuit "unchanged", and the tabs trade names.
+- A reversal that's also a shorter change gets the shorter account. Reversing all nine LEDs of a
+  3 x 3 matrix is reported as six moved pins on its driver. Without labels, reversing a diode that's
+  alone across a two-pin plug may be reported as reversing the plug.
+- A processor that's replaced beside a new header that's as large may get the shorter account too,
+  in which the processor becomes the header.
+- The search for ties on a changed board is bounded. If a chain of 100 like LEDs loses one, the
+  notice may group only some two dozen, and give the rest as sure renames.
+- "Do not populate" isn't compared.
 
 ## What's proved
 The proofs run from the two named files to standard output, apart from Go's reading of the XML.
