@@ -39,8 +39,9 @@ That prints:
 It exits with 0 if only names differ, 1 if the circuit has changed, and 2 if a file can't be used.
 
 A resistor's ends can be swapped without comment. A resistor is a part with the symbol R, R_Small,
-R_US or R_Small_US, or one with no symbol whose footprint's name begins with `R_`. To treat other
-parts that way, name their symbols or footprints:
+R_US or R_Small_US, or one with no symbol whose footprint's name begins with `R_`. A local copy of a
+symbol, such as R_1, counts as that symbol. To treat other parts that way, name their symbols or
+footprints:
 
     tmp/boarddiff --plain C --plain L_0805 examples/pump-a.xml examples/pump-b.xml
 

@@ -255,7 +255,19 @@ fn has_no_direction(component: Component, also_plain: [Text]) -> Bool {
 
   // A diode may be drawn on a resistor's pads, so the footprint only counts if there's no symbol.
   if component.symbol.is_empty() { return package.starts_with("R_") }
-  resistor_symbols.has(component.symbol) or also_plain.has(component.symbol)
+  is_plain_symbol(component.symbol, also_plain)
+}
+
+// A local copy of a symbol has its name, then "_" and digits, as in "R_Small_12".
+fn is_plain_symbol(symbol: Str, also_plain: [Text]) -> Bool {
+  var name = symbol
+  while not resistor_symbols.has(name) and not also_plain.has(name) {
+    (original, some(number)) = name.cut_last('_') else return false
+    if number.is_empty() or not number.bytes.all(byte => byte.is_digit()) { return false }
+    name = original
+  }
+
+  true
 }
 
 // KiCad names a net that has no label after one of its pins, as in "Net-(R1-Pad2)" or

@@ -29,6 +29,18 @@ test "the user can name other symbols and footprints as plain" {
   expect not is_plain("C_Polarized", "Plant:CP_5mm", ["C"])
 }
 
+test "a local copy of a symbol is plain wherever that symbol would be" {
+  suffix = each("_1", "_12", "_007", "_1_2", "_99999999999999999999")
+  expect is_plain(each("R", "R_Small", "R_US", "R_Small_US", "C") + suffix, "", ["C"])
+  expect not is_plain(each("D", "R_Photo", "C", "") + suffix, "R_0603")
+}
+
+test "only a symbol's name, an underscore and digits make a local copy" {
+  expect not is_plain(each("R_", "R1", "R__1", "R_1a", "R_+1", "R_1_", "XR_1"), "")
+  expect not is_plain("C", "", ["C_1"])
+  expect not is_plain(each("", "LED"), "C_0603", ["C"])
+}
+
 test "a part with a third pin isn't plain" {
   expect not board_of("RN1 1k R_Array A B A; J1 plug XH A B").parts[1].kind.is_plain
 }
