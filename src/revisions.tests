@@ -40,3 +40,44 @@ test "a local copy of a diode keeps its direction" {
 
     """
 }
+
+// Five rows and five columns of red LEDs, with a like pad on each.
+fn led_matrix() -> Text {
+  leds = List.filled_by(25, at => "D{at + 1} Red LED ROW{at / 5 + 1} COL{at % 5 + 1}")
+  rows = List.filled_by(5, at => "TP{at + 1} Pad TestPoint ROW{at + 1}")
+  columns = List.filled_by(5, at => "TP{at + 6} Pad TestPoint COL{at + 1}")
+  (leds + rows + columns).join("; ")
+}
+
+fn bare_keypad() -> Text {
+  List
+    .filled_by(64, at => "SW{at} Push SW ROW{at / 8} KEY{at}; D{at} 1N4148 D KEY{at} COL{at % 8}")
+    .join("; ")
+}
+
+// The headings over the lines of change, if every connection is renamed too.
+fn headings(before: Str, after: Str) -> List<Text> {
+  renamed = after.replace("ROW", "X").replace("COL", "Y").replace("KEY", "Z")
+  notice(before, renamed)
+    .lines()
+    .filter(
+      line => ["Substituted", "Added", "Removed", "Moved"].any(word => line.starts_with(word))
+    )
+    .map(line => Text(line))
+}
+
+test "one LED of a matrix that changes color is one substitution, whatever the nets are called" {
+  expect headings(led_matrix(), led_matrix().replace("D7 Red", "D7 Green"))
+    == ["Substituted parts (1)"]
+}
+
+// The search's standard order depends on the values, so these try several.
+test "one LED of a matrix that's reversed is two moved pins" {
+  leds = led_matrix().replace("Red", each("Red", "Green", "Blue", "Amber"))
+  expect headings(leds, leds.replace("ROW2 COL2", "COL2 ROW2")) == ["Moved pins (2)"]
+}
+
+test "so is one diode of a keypad with nothing attached" {
+  keys = bare_keypad().replace("1N4148", each("1N4148", "BAT54", "BAS16", "1N914"))
+  expect headings(keys, keys.replace("KEY9 COL1", "COL1 KEY9")) == ["Moved pins (2)"]
+}
