@@ -2,7 +2,9 @@ import random { Rng }
 import ./appliance { Edit, add_keypad, appliance, apply, with_fixed_names }
 import ./changes { is_reversed }
 import ./sketch { match_by_name }
-import ./samples { Item, draw, draw_renamed, item, jumble, mesh, net_names, renumbered, rings }
+import ./samples {
+  Item, draw, draw_renamed, item, jumble, matrix, mesh, net_names, renumbered, rings,
+}
 
 fn is_same(before: Board, after: Board) -> Bool {
   Changes.between(before, after, match_boards(before, after).matching).is_empty()
@@ -225,6 +227,32 @@ test "a change to every part of one kind is never reported as more than that" {
     }
 
     expect excess_over(original, revised, edit rng) <= 0
+  }
+}
+
+test "on a board whose wiring is symmetric, changes are never reported as more than they were" {
+  set_time_limit(120s)
+  is_widespread = each(false, true)
+  for seed in 0..80 {
+    var rng = random.new(seed)
+    original = match seed % 8 {
+      0 => mesh(2 * rng.between(3, 8), 3, edit rng)
+      1 => rings([rng.between(3, 12)])
+      else => matrix(edit rng)
+    }
+
+    // Either a few parts change, or all of those with one footprint.
+    chosen = List.filled_by(rng.between(1, 3), _ => rng.below(original.size))
+    is_turned = rng.chance(0.5)
+    var revised = copy original
+    for at, part in original {
+      if chosen.has(at) or (is_widespread and part.footprint == original[chosen[0]].footprint) {
+        if is_turned { revised[at].nets.reverse() } else { revised[at].value = "green" }
+      }
+    }
+
+    expect excess_over(original, revised, edit rng) <= 0
+    expect excess_over(revised, original, edit rng) <= 0
   }
 }
 

@@ -67,6 +67,31 @@ pub fn rings(sizes: [Size]) -> List<Item> {
   items
 }
 
+// Lamps, or keys with their diodes, between rows and columns that nothing else tells apart. It's
+// often square. Some rows may be of another value, and each row and column may have a like pad.
+pub fn matrix(edit rng: Rng) -> List<Item> {
+  row_count = rng.between(2, 6)
+  column_count = if rng.chance(0.7) { row_count } else { rng.between(2, 6) }
+  (has_keys, odd_rows) = (rng.chance(0.4), rng.below(row_count))
+  line_count = row_count + column_count
+  var items = List<Item>()
+  for at in 0..row_count * column_count {
+    (row, column, key) = (at / column_count, row_count + at % column_count, line_count + at)
+    value = if row < odd_rows { "blue" } else { "red" }
+    if has_keys {
+      items.extend([item(value, "Switch", [row, key]), item("BAT54", "SOD", [key, column])])
+    } else {
+      items.push(item(value, "LED", [row, column]))
+    }
+  }
+
+  if rng.chance(0.5) {
+    items.extend(List.filled_by(line_count, net => item("pad", "TP", [net])))
+  }
+
+  items
+}
+
 // A few resistors, diodes and transistors, wired at random.
 pub fn jumble(part_count: Size, net_count: Int, edit rng: Rng) -> List<Item> {
   List.filled_by(part_count, _ => {
