@@ -117,6 +117,6 @@ Of the notice:
 |-|-|
 | netlist (.stet and .go), board | Read a file, and check that it makes sense |
 | wiring, region, symmetry | Both boards as a graph, color refinement, look-alikes and the standard order |
-| matcher, with rounds, identical, repair and draft | The search for a matching |
+| matcher, with rounds, identical, outline, repair and draft | The search for a matching |
 | pairing, changes | What changed under that matching |
 | ambiguity, notice, main | The notice and the command |

@@ -2,8 +2,9 @@
 // neighbors apart in the next round, and keeps a change on one side of it from blurring the other.
 import ./draft { Draft }
 import ./identical { Pair }
+import ./outline
 import ./region { Color, Region, mix }
-import ./wiring { Link, Node, landmark }
+import ./wiring { landmark }
 
 // A round first pairs the pieces that haven't changed. If the boards differ only in their names,
 // that's everything, and no guess is ever made.
@@ -18,8 +19,10 @@ pub fn match_in_rounds(edit draft: Draft) {
     if pairs.is_empty() {
       clues = shared_clues(draft, before, after)
       pairs = best_supported(clues)
-      if pairs.is_empty() { pairs = alike_in_outline(draft) }
-      if pairs.is_empty() { pairs = guesses(clues, old_islands + new_islands) }
+      if pairs.is_empty() {
+        guessed = guesses(clues, old_islands + new_islands)
+        pairs = outline.next_pairs(draft.wiring, draft.partners, guessed)
+      }
     }
 
     if pairs.is_empty() { return }
@@ -33,33 +36,18 @@ pub fn match_in_rounds(edit draft: Draft) {
 fn alike_but_for_pinouts(draft: Draft) -> List<Pair> {
   is_repinned = List.filled_by(draft.partners.size, node => draft.has_new_pinout(node))
   if not is_repinned.has(true) { return [] }
-  alike_pieces(
-    draft,
-    node => node.family,
-    link => if is_repinned[link.to] { 0 } else { link.label },
-  )
-}
+  islands = [true, false].map(is_old => {
+    free = draft.wiring.unpaired(
+      draft.partners,
+      is_old,
+      node => node.family,
+      link => if is_repinned[link.to] { 0 } else { link.label },
+    )
 
-// Looks only at how a piece is wired, whatever its kinds, and whichever way its two-ended parts
-// face. If every key of a keypad has a new diode, no clue fits just one switch, and yet each is in
-// the only piece between its row and its column.
-fn alike_in_outline(draft: Draft) -> List<Pair> {
-  alike_pieces(
-    draft,
-    node => if node.is_part() { 1 } else { 0 },
-    link => if link.is_end { 0 } else { link.label },
-  )
-}
+    free.islands()
+  })
 
-// Pairs the pieces that are the same as far as these labels show.
-fn alike_pieces(
-  draft: Draft,
-  label_of: fn(Node) -> Color,
-  link_label_of: fn(Link) -> Color,
-) -> List<Pair> {
-  before = draft.wiring.unpaired(draft.partners, true, label_of, link_label_of)
-  after = draft.wiring.unpaired(draft.partners, false, label_of, link_label_of)
-  identical.pair_islands(before.islands(), after.islands())
+  identical.pair_islands(islands[0], islands[1])
 }
 
 // Something that an old node and a new one can have in common.
