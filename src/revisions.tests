@@ -81,3 +81,113 @@ test "so is one diode of a keypad with nothing attached" {
   keys = bare_keypad().replace("1N4148", each("1N4148", "BAT54", "BAS16", "1N914"))
   expect headings(keys, keys.replace("KEY9 COL1", "COL1 KEY9")) == ["Moved pins (2)"]
 }
+
+test "with its labels, the LED that changed color keeps its place, and is still ambiguous" {
+  leds = List.filled_by(25, at => "D{at + 1}").join(", ")
+  expect notice(led_matrix(), led_matrix().replace("D7 Red", "D7 Green")) == """
+    The circuit has changed.
+
+    Substituted parts (1)
+      D7 -> D7 (ambiguous): Red becomes Green
+
+    Groups of ambiguous parts (3)
+      {leds} -> {leds}: Red or Green
+      TP1, TP2, TP3, TP4, TP5 -> TP1, TP2, TP3, TP4, TP5: Pad
+      TP6, TP7, TP8, TP9, TP10 -> TP6, TP7, TP8, TP9, TP10: Pad
+
+    """
+}
+
+const panel = """
+  J1 Power Conn +5V GND; BZ1 Buzzer Buzzer BUZZ GND; TH1 NTC Thermistor TEMP GND
+  D1 Red LED GND LAMP
+  R1 10k R +5V START; SW1 Push SW_Push START GND; R2 10k R +5V STOP; SW2 Push SW_Push STOP GND
+  """
+
+test "a new processor beside a debug header doesn't cross two like buttons" {
+  expect notice(
+    "{panel}; U1 RL78 RL78 +5V GND START STOP BUZZ TEMP LAMP",
+    "{panel}; U1 STM32 STM32 STOP GND START TEMP +5V BUZZ LAMP; J2 Debug Conn +5V GND START",
+  ) == """
+    The circuit has changed.
+
+    Substituted parts (1)
+      U1 -> U1: RL78 becomes STM32
+
+    Added parts (1)
+      J2: Debug, pin 1 on +5V, pin 2 on GND, pin 3 on START
+
+    Moved pins (4)
+      U1 -> U1: pin 1 moves from +5V to STOP
+      U1 -> U1: pin 4 moves from STOP to TEMP
+      U1 -> U1: pin 5 moves from BUZZ to +5V
+      U1 -> U1: pin 6 moves from TEMP to BUZZ
+
+    """
+}
+
+const relays = """
+  J1 Harness Conn +12V GND; U1 RL78 RL78 +12V GND IO1 IO2
+  R1 1k R IO1 B1; R3 10k R B1 GND; Q1 BC817 Q_NPN B1 GND COIL1
+  K1 G5Q Relay +12V COIL1; D1 1N4148 D +12V COIL1
+  R2 1k R IO2 B2; R4 10k R B2 GND; Q2 BC817 Q_NPN B2 GND COIL2
+  K2 G5Q Relay +12V COIL2; D2 1N4148 D +12V COIL2
+  """
+
+fn revised_relays() -> Text {
+  relays.replace("Q1 BC817 Q_NPN B1 GND COIL1", "R5 47k R B2 GND")
+}
+
+test "one channel loses its transistor, and the other gains a resistor" {
+  expect notice(relays, revised_relays()) == """
+    The circuit has changed.
+
+    Added parts (1)
+      R5: 47k, pin 1 on B2, pin 2 on GND
+
+    Removed parts (1)
+      Q1: BC817, pin 1 on B1, pin 2 on GND, pin 3 on COIL1
+
+    """
+}
+
+test "the same, renumbered, with labels only on the supply and the processor's pins" {
+  before = relays
+    .replace("B1", "Net-(Q1-B)")
+    .replace("B2", "Net-(Q2-B)")
+    .replace("COIL1", "Net-(D1-A)")
+    .replace("COIL2", "Net-(D2-A)")
+  after = """
+    J1 Harness Conn +12V GND; U1 RL78 RL78 +12V GND IO1 IO2
+    R2 1k R IO1 Net-(R2-Pad2); R5 10k R Net-(R2-Pad2) GND
+    K1 G5Q Relay +12V Net-(D2-A); D2 1N4148 D +12V Net-(D2-A)
+    R1 1k R IO2 Net-(Q1-B); R4 10k R Net-(Q1-B) GND; Q1 BC817 Q_NPN Net-(Q1-B) GND Net-(D1-A)
+    K2 G5Q Relay +12V Net-(D1-A); D1 1N4148 D +12V Net-(D1-A); R3 47k R Net-(Q1-B) GND
+    """
+  expect notice(before, after) == """
+    The circuit has changed.
+
+    Added parts (1)
+      R3: 47k, pin 1 on Net-(Q1-B), pin 2 on GND
+
+    Removed parts (1)
+      Q1: BC817, pin 1 on Net-(Q1-B), pin 2 on GND, pin 3 on Net-(D1-A)
+
+    Renamed parts (6)
+      D1 -> D2: 1N4148
+      D2 -> D1: 1N4148
+      Q2 -> Q1: BC817
+      R1 -> R2: 1k
+      R2 -> R1: 1k
+      R3 -> R5: 10k
+
+    """
+}
+
+test "labels that merely trade places are renames" {
+  traded = relays.replace("IO1", "T").replace("IO2", "IO1").replace(" T", " IO2")
+  renames = "Renamed connections (2)\n  IO1 -> IO2\n  IO2 -> IO1\n"
+  expect notice(relays, traded) == "The circuit is unchanged.\n\n{renames}"
+  expect notice(relays, traded.replace("R3 10k", "R3 22k"))
+    == "The circuit has changed.\n\nSubstituted parts (1)\n  R3 -> R3: 10k becomes 22k\n\n{renames}"
+}
