@@ -1,0 +1,73 @@
+// The notice never goes against the labels unless that makes it shorter.
+import random { Rng }
+import ./appliance { Edit, appliance, apply, with_fixed_names }
+import ./board { Board }
+import ./changes { Changes, Matching }
+import ./matcher { match_boards }
+import ./samples { Item, draw, item, matrix, net_names }
+import ./sketch { match_by_name }
+
+fn follows_labels(matching: Matching, before: Board, after: Board) -> Bool {
+  for a, name in before.nets {
+    is_on_one_each = [before, after].all(board => board.nets.count(other => other == name) == 1)
+    if not name.starts_with("Net-(") and is_on_one_each {
+      if matching.nets.to_new[a] != after.nets.find(name) { return false }
+    }
+  }
+
+  true
+}
+
+// Labels all of the nets, or about half of them.
+fn some_labels(items: [Item], edit rng: Rng) -> List<Text> {
+  share = if rng.chance(0.5) { 1.0 } else { 0.5 }
+  net_names(items).map(name => if rng.chance(share) { name } else { "Net-({name})" })
+}
+
+type Revision = many_edits | new_controller | edited_matrix
+
+// Returns the original and the revised board.
+fn drawn(revision: Revision, edit rng: Rng) -> (List<Item>, List<Item>) {
+  original = if revision is :edited_matrix {
+    matrix(edit rng)
+  } else {
+    appliance(rng.between(3, 8), edit rng)
+  }
+
+  var revised = copy original
+  match revision {
+    :many_edits => for _ in 0..8 {
+      apply(Edit.all[rng.below(Edit.all.size)], edit revised, edit rng)
+    }
+    :new_controller => {
+      revised[0].value = "other"
+      rng.shuffle(edit revised[0].nets)
+      revised.push(item("debug", "PH", [1, 0, revised[0].nets[2]]))
+    }
+    :edited_matrix => {
+      revised[rng.below(original.size)].value = "green"
+      revised[rng.below(original.size)].nets.reverse()
+    }
+  }
+
+  (original, revised)
+}
+
+// The search promises no shortest notice, so this uses fixed seeds.
+test "a notice that goes against the labels is shorter than the engineer's, which follows them" {
+  set_time_limit(120s)
+  revision = each(Revision.all)
+  for seed in 0..150 {
+    var rng = random.new(seed)
+    (original, revised) = drawn(revision, edit rng)
+    (old_named, new_named) = (with_fixed_names(original), with_fixed_names(revised))
+    made = Changes.between(old_named, new_named, match_by_name(old_named, new_named))
+
+    names = some_labels(original + revised, edit rng)
+    (before, after) = (draw(original, names, edit rng).board, draw(revised, names, edit rng).board)
+    matching = match_boards(before, after).matching
+    if not follows_labels(matching, before, after) {
+      expect Changes.between(before, after, matching).line_count() < made.line_count()
+    }
+  }
+}
