@@ -4,7 +4,8 @@
 None.
 
 ## Rules that must always hold
-1. Renaming or reordering parts and connections never produces a claimed change.
+1. Renaming or reordering parts and connections never produces a claimed change, even when labels
+   trade places.
 2. No real change is hidden: if the notice reports none, the two boards are the same circuit.
 3. Swapping the ends of a plain resistor is harmless, and reversing a diode is reported.
 4. Every part is accounted for once: it has one counterpart, or it's listed as added or removed.
@@ -12,6 +13,7 @@ None.
 6. A damaged or contradictory netlist is refused, and not compared in part.
 7. A changed board gets the same account however its parts are numbered or ordered, apart from which
    member of an ambiguous group a line names.
+8. The notice never goes against the labels unless that makes it shorter.
 
 ## Other rules that a user would notice
 - The format is KiCad's XML netlist.
@@ -36,8 +38,13 @@ None.
 - Two parts of one kind with no connection in common are a removal and an addition, unless each is
   the only one of its kind.
 - Parts' names are never evidence, and nor are the names that KiCad makes from them for connections.
-  Other connections' names only decide between equally good accounts of the same length.
-  Where they don't, reversing a part with two ends is taken over swapping pins of a larger one.
+- A label is a connection's name that isn't automatic. Where a label is on just one connection in
+  each file, an account follows the labels if it pairs those two. A lone pin's `<net>` doesn't count.
+- An account that goes against the labels is printed only if it has fewer lines of change
+  (substitutions, additions, removals and moved pins) than the best one found that follows them.
+- Labels don't make look-alikes any less ambiguous, nor parts that the wiring leaves tied.
+- Between equally good accounts that labels don't settle, reversing a part with two ends is taken
+  over swapping pins of a larger one.
 - Look-alikes are ambiguous even if their names haven't changed, and that alone isn't a change. A
   line marked "(ambiguous)" could as well have named another part of the same group.
 - A moved pin has the new part's number. When a part with a direction replaces a plain one, the

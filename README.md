@@ -38,6 +38,10 @@ That prints:
 
 It exits with 0 if only names differ, 1 if the circuit has changed, and 2 if a file can't be used.
 
+A label that's on just one connection in each file is taken to mean the same connection, unless
+going against the labels gives a notice with fewer lines of change. So labels that merely trade
+places are renames. Names that KiCad makes up, such as `Net-(R1-Pad2)`, aren't labels.
+
 A resistor's ends can be swapped without comment. A resistor is a part with the symbol R, R_Small,
 R_US or R_Small_US, or one with no symbol whose footprint's name begins with `R_`. A local copy of a
 symbol, such as R_1, counts as that symbol. To treat other parts that way, name their symbols or
@@ -60,6 +64,8 @@ matrix of a thousand or more identical parts, can take from seconds to minutes.
   alone across a two-pin plug may be reported as reversing the plug.
 - A processor that's replaced beside a new header that's as large may get the shorter account too,
   in which the processor becomes the header.
+- The labels are weighed for the board as a whole. If some have traded places, the others may not
+  get to correct a wrong guess elsewhere.
 - The search for ties on a changed board is bounded. If a chain of 100 like LEDs loses one, the
   notice may group only some two dozen, and give the rest as sure renames.
 - "Do not populate" isn't compared.
@@ -98,7 +104,11 @@ Of the notice:
 - **That a change is put on the right part.** The proofs don't say that a reversed diode is reported
   as that, and not as its neighbors' pins moving. With real changes the search is a heuristic, and
   may give a longer account than the engineer would, or blame a part that wasn't touched. It's
-  tested on generated boards with known edits, such as a controller with a new pinout.
+  tested on generated boards with known edits, such as a controller with a new pinout, or one LED
+  of a matrix.
+- **That the notice goes against the labels only to be shorter.** The account that follows them
+  comes from the same heuristic. On generated revisions, a notice that goes against them has to be
+  shorter than the edits that were made.
 - **That a changed board gets the same account however its parts are numbered.** Both boards are put
   in a standard order before the search. It's tested on generated revisions and unrelated boards.
 - **Which parts are ambiguous.** On an unchanged board the groups are exactly the parts that some
@@ -117,6 +127,6 @@ Of the notice:
 |-|-|
 | netlist (.stet and .go), board | Read a file, and check that it makes sense |
 | wiring, region, symmetry | Both boards as a graph, color refinement, look-alikes and the standard order |
-| matcher, with rounds, identical, outline, repair and draft | The search for a matching |
+| matcher, with rounds, identical, outline, labels, repair and draft | The search for a matching |
 | pairing, changes | What changed under that matching |
 | ambiguity, notice, main | The notice and the command |

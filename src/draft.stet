@@ -5,6 +5,7 @@ import ./wiring { Link, Partners, Wiring, either_end }
 pub type Draft {
   pub readonly wiring: Wiring,
   pub readonly partners: Partners,
+  held: Set<Size>,  // the nets that have to keep their partners
   quantities: Map<Color, Quantity>,
   neighbors: List<Color>,  // for each node, a hash of its neighbors' kinds and the pins to them
 }
@@ -28,7 +29,7 @@ pub fn Draft.new(take wiring: Wiring) -> Draft {
     color
   })
 
-  Draft { partners: wiring.no_partners(), wiring, quantities, neighbors }
+  Draft { partners: wiring.no_partners(), wiring, held: Set(), quantities, neighbors }
 }
 
 pub fn Draft.have_like_neighbors(self, a: Size, b: Size) -> Bool { @neighbors[a] == @neighbors[b] }
@@ -47,6 +48,16 @@ pub fn Draft.pair(edit self, a: Size, b: Size) {
 pub fn Draft.unpair(edit self, node: Size) {
   if @partners[node].take() is some(partner) { @partners[partner] = none }
 }
+
+// Pairs two nets for the rest of the search, even if they have no pin in common.
+pub fn Draft.hold(edit self, a: Size, b: Size) {
+  if @partners[a] != b { _ = @exchange(a, b) }
+  @held.extend([a, b])
+}
+
+pub fn Draft.is_held(self, node: Size) -> Bool { @held.has(node) }
+
+pub fn Draft.released(self) -> Draft { Draft { ..self, held: Set() } }
 
 // The weights rank the accounts of a part with two pins: unchanged (200), reversed (158),
 // substituted (140), one pin moved (120), substituted and reversed (98), both pins moved (40),
@@ -251,6 +262,7 @@ pub fn Draft.tidy(edit self) {
 fn Draft.drop_weak_pairs(edit self) {
   for a in 0..@wiring.first_new {
     b = @partners[a] else continue
+    if @is_held(a) { continue }
     if @score(a) <= 0 or (@are_strangers(a, b) and not @is_only_one(a)) { @unpair(a) }
   }
 }

@@ -24,7 +24,7 @@ fn some_labels(items: [Item], edit rng: Rng) -> List<Text> {
   net_names(items).map(name => if rng.chance(share) { name } else { "Net-({name})" })
 }
 
-type Revision = many_edits | new_controller | edited_matrix
+type Revision = many_edits | new_controller | larger_controller | edited_matrix
 
 // Returns the original and the revised board.
 fn drawn(revision: Revision, edit rng: Rng) -> (List<Item>, List<Item>) {
@@ -43,6 +43,13 @@ fn drawn(revision: Revision, edit rng: Rng) -> (List<Item>, List<Item>) {
       revised[0].value = "other"
       rng.shuffle(edit revised[0].nets)
       revised.push(item("debug", "PH", [1, 0, revised[0].nets[2]]))
+    }
+    :larger_controller => {
+      spare = List.filled_by(3, at => net_names(original).size + at)
+      revised[0] = item("other", "QFP", original[0].nets + spare)
+      count = revised[0].nets.size
+      for _ in 0..rng.below(4) { revised[0].nets.swap(rng.below(count), rng.below(count)) }
+      revised.push(item("debug", "PH", [1, 0] + spare))
     }
     :edited_matrix => {
       revised[rng.below(original.size)].value = "green"

@@ -3,22 +3,74 @@ import ./ambiguity { Ambiguity, Group }
 import ./board { Board }
 import ./changes { Changes, Matching }
 import ./draft { Draft }
+import ./labels
 import ./pairing { Pairing }
-import ./repair
+import ./repair { Tie }
 import ./rounds
 import ./wiring { Partners, Wiring }
 
 pub data Outcome { matching: Matching, ambiguous_parts: Ambiguity, ambiguous_nets: Ambiguity }
 
+// The wiring is matched first. If that account goes against the labels, it's kept only if it's
+// shorter than any that's found to follow them.
 pub fn match_boards(before: Board, after: Board) -> Outcome {
   var wiring = Wiring.of(before, after)
   look_alikes = wiring.standardize()
-  var draft = Draft(wiring)
+  var free = Draft(wiring)
+  search(edit free)
+  free_ties = repair.ties(edit free)
+  found = settled_outcome(free, free_ties, look_alikes, before, after)
+  if labels.are_followed(free.wiring, found.matching) { return found }
+
+  length = length_of(free, before, after)
+  var labeled = following_labels(free, length, before, after) else return found
+
+  // Labels choose an account, but leave the parts as hard to tell apart as they were.
+  var released = labeled.released()
+  var ties = repair.ties(edit labeled) + repair.ties(edit released)
+  if length_of(labeled, before, after) == length { ties.extend(free_ties) }
+  settled_outcome(labeled, ties, look_alikes, before, after)
+}
+
+fn search(edit draft: Draft) {
   rounds.match_in_rounds(edit draft)
   draft.tidy()
   repair.improve(edit draft)
   draft.tidy()
-  ties = repair.ties(edit draft)
+}
+
+// Looks for an account that follows the labels in at most `length` lines.
+fn following_labels(free: Draft, length: Int, before: Board, after: Board) -> Draft? {
+  // Labels that were all given out anew would make a long search, to no purpose.
+  if labels.fewest_lines(free.wiring) > length { return none }
+
+  var fresh = with_labels_held(Draft(free.wiring))
+  search(edit fresh)
+  if length_of(fresh, before, after) <= length { return fresh }
+
+  // That search may have been unlucky elsewhere, so this changes only what the labels demand.
+  var amended = with_labels_held(free)
+  amended.tidy()
+  if length_of(amended, before, after) <= length { amended } else { none }
+}
+
+fn with_labels_held(take draft: Draft) -> Draft {
+  for (a, b) in labels.pairs(draft.wiring) { draft.hold(a, b) }
+  draft
+}
+
+fn length_of(draft: Draft, before: Board, after: Board) -> Int {
+  Changes.between(before, after, matching_of(draft.wiring, draft.partners, before, after))
+    .line_count()
+}
+
+fn settled_outcome(
+  take draft: Draft,
+  ties: [Tie],
+  look_alikes: [List<Size>],
+  before: Board,
+  after: Board,
+) -> Outcome {
   rivals = ties.flat_map(tie => tie.map(((a, b)) => copy [a, b][..]))
   found = outcome_of(draft, look_alikes + rivals, before, after)
   if ties.is_empty() { return found }

@@ -159,6 +159,31 @@ test "net names decide between two accounts that are equally short" {
     .ends_with("(2)\n  J2 -> J2: pin 1 moves from A to B\n  J4 -> J4: pin 1 moves from B to A\n")
 }
 
+test "of two accounts that are equally short, the labels' wins, even if it's the less likely" {
+  wired = "U1 mcu QFN V G A B; J1 plug XH V G; K1 relay G5Q A V G; Q1 npn SOT B V G"
+  expect notice(wired, wired.replace("G5Q A", "G5Q B").replace("SOT B", "SOT A"))
+    .ends_with("(2)\n  K1 -> K1: pin 1 moves from A to B\n  Q1 -> Q1: pin 1 moves from B to A\n")
+}
+
+test "a label is followed even to a connection that has none of its old pins" {
+  expect notice(
+    "J1 plug XH V G; U1 mcu QFN V G A; TP1 pad TP A",
+    "J1 plug XH V G A; U1 mcu QFN V G; D1 red LED G A",
+  ).contains("J1 -> J1: pin 3 moves from no connection to A\n")
+}
+
+// The second controller keeps just under half of the pins, so it's no substitute.
+test "a label isn't given up to make a substitute of a part that has too little in common" {
+  nets = ["#1", "#2", "#3", "#4", "#5", "LAMP"]
+  loads = List.filled_by(6, at => "D{at} led{at} LED G {nets[at]}").join("; ")
+  frame = "J1 plug XH V G; {loads}"
+  text = notice(
+    "{frame}; U1 mcu QFN V G {nets.join(" ")}",
+    "{frame}; U1 mcu2 QFN V G #1 #3 LAMP #4 #5 #6 #2 #7 #8; J2 debug PH G V #7 #6 #8",
+  )
+  expect text.contains("Added parts (2)") and not text.contains("Moved pins")
+}
+
 test "a name that KiCad made from a part's name decides nothing" {
   names = ["Net-(J1-Pad1)", "Net-(J3-Pad1)"]
   before = four_plugs("AABB").replace(" A ", " {names[0]} ").replace(" B ", " {names[1]} ")

@@ -4,7 +4,7 @@ import ./appliance { Edit, appliance, apply }
 import ./changes { Changes }
 import ./matcher { match_boards }
 import ./notice { Notice }
-import ./samples { Drawing, Item, draw, draw_renamed, jumble, mesh, net_names }
+import ./samples { Drawing, Item, draw, jumble, mesh, net_names }
 
 // What was found, in terms of the items that the boards were drawn from.
 data Account {
@@ -48,17 +48,42 @@ fn account_of(before: Drawing, after: Drawing) -> Account {
   }
 }
 
-fn expect_one_account(original: [Item], revised: [Item], edit rng: Rng) {
-  names = net_names(original + revised)
+// Draws both boards twice, with these names for their nets, and returns the one account.
+fn one_account(
+  original: [Item],
+  revised: [Item],
+  old_names: [Text],
+  new_names: [Text],
+  edit rng: Rng,
+) -> Account {
   [first, second] = List.filled_by(2, _ => {
-    account_of(draw(original, names, edit rng), draw(revised, names, edit rng))
+    account_of(draw(original, old_names, edit rng), draw(revised, new_names, edit rng))
   }) else panic("there are two")
 
   expect first == second
+  first
+}
 
-  // New names for the nets may settle a tie the other way, and so move the blame for a change.
-  renamed = account_of(draw_renamed(original, edit rng), draw_renamed(revised, edit rng))
-  expect Account { ..renamed, changed: first.changed, nets: first.nets } == first
+fn expect_one_account(original: [Item], revised: [Item], edit rng: Rng) {
+  names = net_names(original + revised)
+  [unlabeled, renamed] = List.filled_by(2, _ => {
+    old_names = made_up_names("A%", names.size, edit rng)
+    new_names = made_up_names("B%", names.size, edit rng)
+    account_of(draw(original, old_names, edit rng), draw(revised, new_names, edit rng))
+  }) else panic("there are two")
+
+  // Labels that only one board has may still change the order in which look-alikes are taken.
+  expect Account { ..renamed, changed: unlabeled.changed, nets: unlabeled.nets } == unlabeled
+
+  // Labels on both boards, true or shuffled, never lengthen the notice. Unless they shorten it,
+  // every part that was ambiguous still is.
+  for new_names in [copy names, made_up_names("N%", names.size, edit rng)] {
+    labeled = one_account(original, revised, names, new_names, edit rng)
+    expect labeled.line_count <= unlabeled.line_count
+    if labeled.line_count == unlabeled.line_count {
+      expect labeled.sure.all(entry => unlabeled.sure.any(other => other.0 == entry.0))
+    }
+  }
 }
 
 test "a revised appliance gets the same account under any numbering" (seed: u32) {

@@ -50,8 +50,8 @@ pub fn ties(edit draft: Draft) -> List<Tie> {
   all
 }
 
-// Takes the other side of each tie where that's preferred. This is the only use of nets' names, so
-// they can't change the score, or which parts are ambiguous.
+// Takes the other side of each tie where that's preferred. That can't change the score, or which
+// parts are ambiguous.
 pub fn settle(edit draft: Draft, all: [Tie]) {
   var has_improved = true
   while has_improved {
@@ -59,7 +59,7 @@ pub fn settle(edit draft: Draft, all: [Tie]) {
     for tie in all {
       var chain = List<Step>(), kept = 0, best = 0
       for (a, b) in tie {
-        if draft.partners[a] == b { continue }
+        if draft.partners[a] == b or draft.is_held(a) or draft.is_held(b) { continue }
         step = take_step(edit draft, edit chain, a, b)
         if step.gain == 0 and step.lean > best { (kept, best) = (chain.size, step.lean) }
       }
@@ -114,10 +114,15 @@ fn gain_of(edit draft: Draft, pair: Pair) -> Int {
 // The pairs that might mend a broken link of this old node.
 fn branches(draft: Draft, a: Size) -> List<Pair> {
   b = draft.partners[a] else return []
-  before = draft.broken_links(a).filter(node => not is_hub(draft, node))
-  after = draft.broken_links(b).filter(node => not is_hub(draft, node))
+  before = loose_ends(draft, a).filter(node => not is_hub(draft, node))
+  after = loose_ends(draft, b).filter(node => not is_hub(draft, node))
   if before.size * after.size > max_branches { return [] }
   before.flat_map(old_end => after.map(new_end => (old_end, new_end)))
+}
+
+// The far ends of a node's broken links, apart from those that have to keep their partners.
+fn loose_ends(draft: Draft, node: Size) -> List<Size> {
+  draft.broken_links(node).filter(end => not draft.is_held(end))
 }
 
 // A supply's net, or a controller, is costly to score, and one small part is no reason to give it
@@ -177,7 +182,7 @@ fn rewired_by_kind(draft: Draft) -> List<Group> {
 
 // A part suspects the nets that its moved pins are on, and a net suspects any changed part on it.
 fn suspects(draft: Draft, node: Size, is_unsettled: [Bool]) -> List<Size> {
-  if draft.wiring.nodes[node].is_part() { return draft.broken_links(node) }
+  if draft.wiring.nodes[node].is_part() { return loose_ends(draft, node) }
   draft.wiring.nodes[node].links.map(link => link.to).filter(part => is_unsettled[part])
 }
 
