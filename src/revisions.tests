@@ -184,6 +184,11 @@ test "the same, renumbered, with labels only on the supply and the processor's p
     """
 }
 
+test "the same, with no label on the channels that both boards share" {
+  renamed = revised_relays().replace("IO", "P").replace("B1", "X1").replace("B2", "X2")
+  expect headings(relays, renamed.replace("COIL", "Y")) == ["Added parts (1)", "Removed parts (1)"]
+}
+
 test "labels that merely trade places are renames" {
   traded = relays.replace("IO1", "T").replace("IO2", "IO1").replace(" T", " IO2")
   renames = "Renamed connections (2)\n  IO1 -> IO2\n  IO2 -> IO1\n"
