@@ -211,6 +211,23 @@ test "a part that's both replaced and rewired is never reported as more than tha
   }
 }
 
+test "a part that one channel loses isn't confused with one that a like channel gains" {
+  set_time_limit(120s)
+  for seed in 0..200 {
+    var rng = random.new(seed)
+    var original = appliance(rng.between(4, 10), edit rng)
+
+    // Without the connector, only the controller's pins tell like channels apart.
+    _ = original.remove(1)
+    lost = rng.between(1, original.size - 1)
+    beside = original.last_where(part => part.value == original[lost].value) else continue
+    var revised = original + [item("47k", "R_0603", beside.nets[..2])]
+    revised[lost] = item("", "", [])
+    expect excess_over(original, revised, edit rng) <= 0
+    expect excess_over(revised, original, edit rng) <= 0
+  }
+}
+
 test "a change to every part of one kind is never reported as more than that" {
   set_time_limit(120s)
   for seed in 0..100 {
