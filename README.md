@@ -64,6 +64,8 @@ matrix of a thousand or more identical parts, can take from seconds to minutes.
   alone across a two-pin plug may be reported as reversing the plug.
 - A processor that's replaced beside a new header that's as large may get the shorter account too,
   in which the processor becomes the header.
+- Without labels, a part that one channel loses, and another that a like channel gains, may be
+  reported as a substitution, with the two channels crossed.
 - The labels are weighed for the board as a whole. If some have traded places, the others may not
   get to correct a wrong guess elsewhere.
 - The search for ties on a changed board is bounded. If a chain of 100 like LEDs loses one, the

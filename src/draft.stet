@@ -76,6 +76,10 @@ const unlikely_substitute = -60
 // Between two substitutes, one that keeps the value or the footprint is the likelier.
 const unrelated_substitute = -10
 
+// Each pin that a substitute has more or fewer takes a line of the notice. If that were free, the
+// search would cross two channels to pass a resistor off as a transistor.
+const unequal_pin = -30
+
 // How many pins have kept their nets, and how many more of the nets are there on other pins.
 data Fit { kept: Int = 0, shifted: Int = 0 }
 
@@ -146,7 +150,7 @@ fn Draft.kind_score(self, part: Size, partner: Size) -> Int {
     total += unrelated_substitute
   }
 
-  total
+  total + unequal_pin * (@wiring.nodes[part].pin_count - @wiring.nodes[partner].pin_count).abs()
 }
 
 // Whether this is a substitute with a net on another pin, and most of its pins not yet in place.

@@ -24,11 +24,11 @@ fn some_labels(items: [Item], edit rng: Rng) -> List<Text> {
   net_names(items).map(name => if rng.chance(share) { name } else { "Net-({name})" })
 }
 
-type Revision = many_edits | new_controller | larger_controller | edited_matrix
+type Revision = many_edits | new_controller | larger_controller | gain_and_loss | edited_matrix
 
 // Returns the original and the revised board.
 fn drawn(revision: Revision, edit rng: Rng) -> (List<Item>, List<Item>) {
-  original = if revision is :edited_matrix {
+  var original = if revision is :edited_matrix {
     matrix(edit rng)
   } else {
     appliance(rng.between(3, 8), edit rng)
@@ -50,6 +50,16 @@ fn drawn(revision: Revision, edit rng: Rng) -> (List<Item>, List<Item>) {
       count = revised[0].nets.size
       for _ in 0..rng.below(4) { revised[0].nets.swap(rng.below(count), rng.below(count)) }
       revised.push(item("debug", "PH", [1, 0] + spare))
+    }
+    :gain_and_loss => {
+      // Without the connector, only the controller's pins tell like channels apart.
+      original[1] = item("", "", [])
+      revised[1] = item("", "", [])
+      gained = rng.between(2, original.size - 1)
+      beside = revised.last_where(part => part.value == revised[gained].value)
+        else panic("a part is like itself")
+      original.push(item("47k", "R_0603", beside.nets[..2]))
+      original[gained] = item("", "", [])
     }
     :edited_matrix => {
       revised[rng.below(original.size)].value = "green"

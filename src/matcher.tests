@@ -224,7 +224,6 @@ test "a part that one channel loses isn't confused with one that a like channel 
     var revised = original + [item("47k", "R_0603", beside.nets[..2])]
     revised[lost] = item("", "", [])
     expect excess_over(original, revised, edit rng) <= 0
-    expect excess_over(revised, original, edit rng) <= 0
   }
 }
 
