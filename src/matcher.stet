@@ -27,9 +27,19 @@ pub fn match_boards(before: Board, after: Board) -> Outcome {
 
   // Labels choose an account, but leave the parts as hard to tell apart as they were.
   var released = labeled.released()
-  var ties = repair.ties(edit labeled) + repair.ties(edit released)
-  if length_of(labeled, before, after) == length { ties.extend(free_ties) }
-  settled_outcome(labeled, ties, look_alikes, before, after)
+  ties = repair.ties(edit labeled) + repair.ties(edit released)
+  chosen = settled_outcome(labeled, ties, look_alikes, before, after)
+  if length_of(labeled, before, after) < length { chosen } else { chosen.with_doubts_of(found) }
+}
+
+fn Outcome.with_doubts_of(self, other: Outcome) -> Outcome {
+  parts = @ambiguous_parts.groups + other.ambiguous_parts.groups
+  nets = @ambiguous_nets.groups + other.ambiguous_nets.groups
+  Outcome {
+    matching: @matching,
+    ambiguous_parts: Ambiguity.of(parts, @matching.parts),
+    ambiguous_nets: Ambiguity.of(nets, @matching.nets),
+  }
 }
 
 fn search(edit draft: Draft) {

@@ -100,8 +100,7 @@ test "a revised appliance gets the same account under any numbering" (seed: u32)
   }
 }
 
-test "so do two unrelated boards, where nearly every pair is a guess" (seed: u32) {
-  set_time_limit(120s)
+fn expect_one_account_of_unrelated_boards(seed: u32) {
   var rng = random.new(seed)
   expect_one_account(
     jumble(rng.below(12), 8, edit rng),
@@ -109,6 +108,15 @@ test "so do two unrelated boards, where nearly every pair is a guess" (seed: u32
     edit rng,
   )
   expect_one_account(mesh(6, 3, edit rng), mesh(6, 3, edit rng), edit rng)
+}
+
+test "so do two unrelated boards, where nearly every pair is a guess" (seed: u32) {
+  set_time_limit(120s)
+  expect_one_account_of_unrelated_boards(seed)
+}
+
+test "a part that was ambiguous only through its counterpart stays so when labels give it another" {
+  expect_one_account_of_unrelated_boards(1310722)
 }
 
 // Names that an export makes up, from a part's name or from the connection's place in the file.
