@@ -20,8 +20,8 @@ def board():
     return parts
 
 
-# Writes the parts under new names, with the resistors facing either way.
-def write(path, parts):
+# Writes the parts under new names, with the resistors facing either way. `label` names each net.
+def write(path, parts, label=None):
     components, nets = [], {}
     for number, (value, footprint, wired) in enumerate(rng.sample(parts, len(parts))):
         components.append(
@@ -30,13 +30,14 @@ def write(path, parts):
             nets.setdefault(net, []).append(f'<node ref="X{number}" pin="{pin}"/>')
     with open(path, "w") as file:
         file.write(f"<export><components>{''.join(components)}</components><nets>")
-        for number, nodes in enumerate(nets.values()):
-            file.write(f'<net name="Net-({number})">{"".join(nodes)}</net>')
+        for number, (net, nodes) in enumerate(nets.items()):
+            name = label(net, number) if label else f"Net-({number})"
+            file.write(f'<net name="{name}">{"".join(nodes)}</net>')
         file.write("</nets></export>")
 
 
-def check(revised, exit_code, headings):
-    write("new.xml", revised)
+def check(revised, exit_code, headings, label=None):
+    write("new.xml", revised, label)
     run = subprocess.run([os.environ["PROGRAM"], "old.xml", "new.xml"], capture_output=True, text=True)
     found = [line for line in run.stdout.splitlines()[1:] if line[:1].isalpha()]
     found = [line for line in found if not line.startswith("Renamed parts")]
@@ -60,8 +61,19 @@ check(moved, 1, ["Substituted parts (4010)"])
 renamed = [(value + "b", footprint, wired) for value, footprint, wired in board()]
 check(renamed, 1, ["Substituted parts (4010)"])
 
+# With labels, two of which trade places, the search that follows them runs too, and loses.
+traded = {"P3.1": "P3.2", "P3.2": "P3.1"}
+write("old.xml", board(), lambda net, _: net)
+check(
+    edited, 1, ["Substituted parts (1)", "Added parts (1)", "Moved pins (2)", "Renamed connections (2)"],
+    lambda net, _: traded.get(net, net))
+
 # Any row or column of a matrix can trade places with any other, so a search that tried them all
 # would never finish.
 lamps = [("red", "LED", [f"row{at // 32}", f"column{at % 32}"]) for at in range(32 * 32)]
 write("old.xml", lamps)
 check(lamps, 0, ["Groups of ambiguous parts (1)"])
+
+lamps[77] = ("green", "LED", lamps[77][2])
+lamps[500][2].reverse()
+check(lamps, 1, ["Substituted parts (1)", "Moved pins (2)", "Groups of ambiguous parts (1)"])
