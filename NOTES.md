@@ -39,10 +39,12 @@ None.
   the only one of its kind.
 - Parts' names are never evidence, and nor are the names that KiCad makes from them for connections.
 - A label is a connection's name that isn't automatic. Where a label is on just one connection in
-  each file, an account follows the labels if it pairs those two. A lone pin's `<net>` doesn't count.
+  each file, an account follows the labels if it pairs those two. A `<net>` with a lone pin is no
+  connection, so its name doesn't count.
 - An account that goes against the labels is printed only if it has fewer lines of change
   (substitutions, additions, removals and moved pins) than the best one found that follows them.
-- Labels don't make look-alikes any less ambiguous, nor parts that the wiring leaves tied.
+- Labels don't make look-alikes any less ambiguous. Unless they shorten the notice, every part that
+  would be ambiguous without them still is.
 - Between equally good accounts that labels don't settle, reversing a part with two ends is taken
   over swapping pins of a larger one.
 - Look-alikes are ambiguous even if their names haven't changed, and that alone isn't a change. A
