@@ -5,7 +5,7 @@ None.
 
 ## Rules that must always hold
 1. Renaming or reordering parts and connections never produces a claimed change, even when labels
-   trade places.
+   trade places, or look-alikes differ only in fitting or fields.
 2. No real change is hidden: if the notice reports none, the two boards are the same circuit.
 3. Swapping the ends of a plain resistor is harmless, and reversing a diode is reported.
 4. Every part is accounted for once: it has one counterpart, or it's listed as added or removed.
@@ -14,6 +14,8 @@ None.
 7. A changed board gets the same account however its parts are numbered or ordered, apart from which
    member of an ambiguous group a line names.
 8. The notice never goes against the labels unless that makes it shorter.
+9. A change of fitting or of a named field is never hidden, and by itself never shows as a
+   substitution, an addition, a removal or a moved pin.
 
 ## Other rules that a user would notice
 - The format is KiCad's XML netlist.
@@ -26,7 +28,19 @@ None.
   shorter change gets the shorter account.
 - On a changed board, rule 5 covers look-alikes, and the equally good accounts that a bounded search
   around each change finds.
-- Only values, footprints and wiring are compared. Other fields, such as "do not populate", aren't.
+- Values, footprints, wiring and fitting are compared, and so is each field that `--field` names.
+- A part is not fitted if it has a property named exactly `dnp`, whatever that property's value.
+- A part gives a field in its `<fields>`, as a property, or both ways. Names and texts are compared
+  exactly, but space around a text is dropped. A missing field and `~` count as empty.
+- A part that gives a named field two different texts is refused, even if one of them is empty. So
+  is a named field that no part in either file gives.
+- A part gets its fitting and field lines even if it's substituted or has moved pins, and then isn't
+  listed as renamed. An added or removed part gets neither, and its own line gives those details.
+- Accounts are weighed by their substitutions, additions, removals and moved pins. Of two with as
+  many of those, the one with fewer fitting and field lines is the shorter. But such a tie isn't
+  settled by calling a part removed and added, unless the labels are at stake.
+- Look-alikes that differ in fitting or in a named field can be told apart. If one of several
+  changes, it's grouped with those that could as well have been the one.
 - Values and footprints are compared as text, so 10k and 10K differ.
 - A pin that's alone on its connection is unconnected. So when one of two joined pins moves, or
   its part is removed, the other is listed as moving to no connection.
@@ -41,8 +55,8 @@ None.
 - A label is a connection's name that isn't automatic. Where a label is on just one connection in
   each file, an account follows the labels if it pairs those two. A `<net>` with a lone pin is no
   connection, so its name doesn't count.
-- An account that goes against the labels is printed only if it has fewer lines of change
-  (substitutions, additions, removals and moved pins) than the best one found that follows them.
+- An account that goes against the labels is printed only if it's shorter than the best one found
+  that follows them.
 - Labels don't make look-alikes any less ambiguous. Unless they shorten the notice, every part that
   would be ambiguous without them still is.
 - Between equally good accounts that labels don't settle, reversing a part with two ends is taken
@@ -57,4 +71,5 @@ None.
   refused if it repeats a part, names an unknown one, or puts a pin on two connections.
 - A file is also refused for an attribute or a `<libsource>` that's given twice, for stray text, for
   a `<comp>`, `<net>` or other element that's read but is out of its place, and for an unknown
-  element among the parts or the connections, or in a value. Unknown elements elsewhere are skipped.
+  element among the parts or the connections, or in a value or a named field. Unknown elements
+  elsewhere are skipped, with any fields and properties in them.
