@@ -6,7 +6,7 @@ import ./netlist { Component, Net, Netlist, Terminal }
 pub data Kind { value: Text, footprint: Text, is_plain: Bool }
 
 // `pins` gives the position in `Board.nets` for each pin number. It leaves out unconnected pins.
-pub data Part { reference: Text, kind: Kind, pins: Map<Text, Size> }
+pub data Part { reference: Text, kind: Kind, pins: Map<Text, Size>, is_fitted: Bool }
 
 pub data Board { parts: List<Part>, nets: List<Text> }
 
@@ -76,6 +76,7 @@ pub fn Board.of(netlist: Netlist, also_plain: [Text] = []) -> Board {
         part.reference == component.reference
           and part.kind.value == component.value
           and part.kind.footprint == component.footprint
+          and part.is_fitted == component.is_fitted
       }
     }
   }
@@ -238,7 +239,7 @@ fn pins_by_part(net_of: Map<Terminal, Size>) -> Map<Text, Map<Text, Size>> {
 fn part_of(component: Component, pins: Map<Text, Size>, also_plain: [Text]) -> Part {
   is_plain = has_only_ends(pins) and has_no_direction(component, also_plain)
   kind = Kind { value: component.value, footprint: component.footprint, is_plain }
-  Part { reference: component.reference, kind, pins }
+  Part { reference: component.reference, kind, pins, is_fitted: component.is_fitted }
 }
 
 pub fn has_only_ends(pins: Map<Text, Size>) -> Bool {

@@ -8,7 +8,13 @@ pub data Matching { parts: Pairing, nets: Pairing }
 
 // What an old part became. `moved` has pin numbers of the new part. `is_turned` says that it's
 // compared with its ends swapped.
-pub data Counterpart { part: Size, is_substituted: Bool, is_turned: Bool, moved: List<Text> }
+pub data Counterpart {
+  part: Size,
+  is_substituted: Bool,
+  is_turned: Bool,
+  moved: List<Text>,
+  has_new_fitting: Bool = false,
+}
 
 // `counterparts` has an entry for each old part, which is none if it was removed.
 pub data Changes { counterparts: List<Counterpart?>, added: List<Size> }
@@ -47,6 +53,7 @@ spec fn is_undisturbed(before: Part, after: Part, nets: Pairing) -> Bool {
 
 spec fn is_true_account(found: Counterpart, before: Part, after: Part, nets: Pairing) -> Bool {
   found.is_substituted == (before.kind != after.kind)
+    and found.has_new_fitting == (before.is_fitted != after.is_fitted)
     and (not found.is_turned or before.kind.is_plain or after.kind.is_plain)
     and every pin: Text {
       found.moved.has(pin) == not keeps_its_net(before, after, pin, nets, found.is_turned)
@@ -113,16 +120,22 @@ fn counterpart(before: Part, after: Part, at: Size, nets: Pairing) -> Counterpar
 
   claim if is_wired_alike(before, after, nets, false) { result.moved.is_empty() }
 
-  is_substituted = before.kind != after.kind
-  moved = moved_pins(before, after, nets, false)
+  found = Counterpart {
+    part: at,
+    is_substituted: before.kind != after.kind,
+    is_turned: false,
+    moved: moved_pins(before, after, nets, false),
+    has_new_fitting: before.is_fitted != after.is_fitted,
+  }
+
   if before.kind.is_plain or after.kind.is_plain {
     turned = moved_pins(before, after, nets, true)
-    if turned.size < moved.size {
-      return Counterpart { part: at, is_substituted, is_turned: true, moved: turned }
+    if turned.size < found.moved.size {
+      return Counterpart { ..found, is_turned: true, moved: turned }
     }
   }
 
-  Counterpart { part: at, is_substituted, is_turned: false, moved }
+  found
 }
 
 pub fn Changes.between(before: Board, after: Board, matching: Matching) -> Changes {
@@ -170,14 +183,16 @@ pub fn Changes.between(before: Board, after: Board, matching: Matching) -> Chang
   Changes { counterparts, added }
 }
 
-pub fn Counterpart.is_unchanged(self) -> Bool { not @is_substituted and @moved.is_empty() }
+pub fn Counterpart.is_unchanged(self) -> Bool {
+  not @is_substituted and @moved.is_empty() and not @has_new_fitting
+}
 
 // Whether the boards differ only in their names.
 pub fn Changes.is_empty(self) -> Bool {
   @added.is_empty() and @counterparts.all(entry => entry is some(found) and found.is_unchanged())
 }
 
-// How many lines it takes to list them.
+// How many lines it takes to list the substitutions, additions, removals and moved pins.
 pub fn Changes.line_count(self) -> Int {
   @added.size + @counterparts.sum(entry => match entry {
     some(found) => found.moved.size + if found.is_substituted { 1 } else { 0 }
@@ -194,7 +209,8 @@ pub fn is_reversed(before: Part, after: Part, nets: Pairing) -> Bool {
 }
 
 // The harm that a missed change would do: if the notice reports nothing, then every part is still
-// there, of the same kind, and no two pins have been shorted together or cut apart.
+// there, of the same kind and fitted as it was, and no two pins have been shorted together or cut
+// apart.
 pub proof fn silence_means_the_same_circuit(
   before: Board,
   after: Board,
@@ -213,6 +229,7 @@ pub proof fn silence_means_the_same_circuit(
     changes.counterparts[a] is some(x)
       and changes.counterparts[c] is some(y)
       and before.parts[a].kind == after.parts[x.part].kind
+      and before.parts[a].is_fitted == after.parts[x.part].is_fitted
       and (x.part == y.part) == (a == c)
       and are_joined(
         net_at(before.parts[a], p, x.is_turned),

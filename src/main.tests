@@ -122,3 +122,48 @@ test "nor do their numbers decide which part is blamed" with scenarios {
       == run_command("a c").stdout.contains("A -> A")
   })
 }
+
+// The owner's cases. Each is a pair of files, NAME-a.xml and NAME-b.xml.
+const cases = embed "../test/cases/"
+
+fn expect_case(name: Str, options: Str, expected: CommandResult) {
+  with_tool(() => {
+    for (file, bytes) in cases {
+      if file.strip_prefix("{name}-") is some(rest) { write_file("./{rest}", bytes) }
+    }
+
+    expect run_command("{options} a.xml b.xml") == expected
+  })
+}
+
+test "a strap that moves to the other of two pads is two fitting lines" with scenarios {
+  notice = """
+    The circuit has changed.
+
+    Changed fitting (2)
+      R1 -> R4: 0R [R_0603] is no longer fitted
+      R2 -> R3: 0R [R_0603] is now fitted
+
+    Renamed parts (1)
+      J1 -> J2: Power
+
+    """
+  expect_case("strap", "", CommandResult { exit_code: 1, stdout: notice })
+}
+
+test "so is each part of two channels that trade fitting, though moved pins would be shorter"
+    with scenarios {
+  notice = """
+    The circuit has changed.
+
+    Changed fitting (6)
+      K1 -> K2: G5Q is no longer fitted
+      K2 -> K1: G5Q is now fitted
+      Q1 -> Q2: BC817 is no longer fitted
+      Q2 -> Q1: BC817 is now fitted
+      R1 -> R2: 1k is no longer fitted
+      R2 -> R1: 1k is now fitted
+
+    """
+  expect_case("channels", "", CommandResult { exit_code: 1, stdout: notice })
+}

@@ -30,7 +30,13 @@ type xmlComponent struct {
 	Sources    []struct {
 		Symbol string `xml:"part,attr"`
 	} `xml:"libsource"`
+	Properties []struct {
+		Name string `xml:"name,attr"`
+	} `xml:"property"`
 }
+
+// The name of the property that marks a part "do not populate".
+const notFitted = "dnp"
 
 type xmlNet struct {
 	Code  string `xml:"code,attr"`
@@ -105,6 +111,12 @@ func (item xmlComponent) component() Component {
 	component := Component{
 		Reference: strings.TrimSpace(item.Reference),
 		Value:     strings.TrimSpace(item.Values[0]),
+		IsFitted:  true,
+	}
+	for _, property := range item.Properties {
+		if property.Name == notFitted {
+			component.IsFitted = false
+		}
 	}
 	if len(item.Sources) == 1 {
 		component.Symbol = strings.TrimSpace(item.Sources[0].Symbol)

@@ -3,7 +3,14 @@
 import glue
 
 // `symbol` is the name of the schematic symbol, such as "R" or "LED".
-pub data Component { reference: Text, value: Text, footprint: Text, symbol: Text }
+pub data Component {
+  reference: Text,
+  value: Text,
+  footprint: Text,
+  symbol: Text,
+  is_fitted: Bool = true,
+}
+
 pub data Terminal { reference: Text, pin: Text }
 pub data Net { name: Text, terminals: List<Terminal> }
 pub data Netlist { components: List<Component>, nets: List<Net> }

@@ -165,3 +165,23 @@ test "a netlist that's written out is read back as it was" (seed: u32) {
   for edit part in netlist.components { part.symbol = words[rng.below(words.size)] }
   expect NetlistXml.parse(written(netlist)) == netlist
 }
+
+// The sample's resistor, with these elements in it.
+fn resistor_with(elements: Str) -> Component {
+  NetlistXml.parse(sample.replace("<footprint>", elements + "<footprint>")).components[0]
+}
+
+test "only a part's own property named exactly dnp marks it as not fitted" {
+  expect not resistor_with(
+    each(`<property name="dnp"/>`, `<property name="dnp" value="0"/>`)
+  ).is_fitted
+  expect resistor_with(
+    each(
+      `<property name="DNP"/>`,
+      `<property name=" dnp"/>`,
+      `<property name="Note" value="dnp"/>`,
+      `<fields><field name="dnp"/></fields>`,
+      `<variant><property name="dnp"/></variant>`,
+    )
+  ).is_fitted
+}

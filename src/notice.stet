@@ -48,6 +48,12 @@ pub fn Notice.text(self) -> Text {
     }
   }
 
+  claim every a in 0..@changes.counterparts.size {
+    if @changes.counterparts[a] is some(found) and found.has_new_fitting {
+      result.contains(indented(@fitting(a, found)))
+    }
+  }
+
   claim every group in @ambiguous_parts.groups { result.contains(indented(@part_group(group))) }
 
   verdict = if @has_changes() { "The circuit has changed." } else { "The circuit is unchanged." }
@@ -56,6 +62,7 @@ pub fn Notice.text(self) -> Text {
     + section("Added parts", @additions())
     + section("Removed parts", @removals())
     + section("Moved pins", @moves())
+    + section("Changed fitting", @fittings())
     + section("Groups of ambiguous parts", @ambiguous_parts.groups.map(group => @part_group(group)))
     + section("Renamed parts", @renamed_parts())
     + section("Renamed connections", @renamed_nets())
@@ -164,6 +171,34 @@ fn Notice.new_net(self, net: Size) -> Text {
   if @before.nets[partner] == name { name } else { "{name} (was {@before.nets[partner]})" }
 }
 
+fn Notice.fittings(self) -> List<Text> {
+  claim result.size
+    == @changes.counterparts.count(entry => entry is some(found) and found.has_new_fitting)
+  claim every a in 0..@changes.counterparts.size {
+    if @changes.counterparts[a] is some(found) and found.has_new_fitting {
+      result.has(@fitting(a, found))
+    }
+  }
+
+  var lines = List<Text>()
+  for a, entry in @changes.counterparts {
+    if entry is some(found) and found.has_new_fitting { lines.push(@fitting(a, found)) }
+  }
+
+  lines
+}
+
+fn Notice.fitting(self, a: Size, found: Counterpart) -> Text {
+  (before, after) = (@before.parts[a], @after.parts[found.part])
+  change = if after.is_fitted {
+    "{describe(after.kind)} is now fitted"
+  } else {
+    "{describe(before.kind)} is no longer fitted"
+  }
+
+  "{@both_names(a, found.part)}: {change}"
+}
+
 fn Notice.part_group(self, group: Group) -> Text {
   old_names = group.before.map(a => @before.parts[a].reference)
   new_names = group.after.map(b => @after.parts[b].reference)
@@ -179,6 +214,7 @@ fn Notice.renamed_parts(self) -> List<Text> {
       @changes.counterparts[a] is some(found)
         and not found.is_substituted
         and found.moved.is_empty()
+        and not found.has_new_fitting
         and (every group in @ambiguous_parts.groups { not group.before.has(a) })
         and line == @rename(a, found)
     }
@@ -239,5 +275,6 @@ fn wired_part(board: Board, at: Size, is_ambiguous: Bool) -> Text {
   part = board.parts[at]
   pins = part.pins.keys().sorted_by(pin => natural_order(pin))
   wiring = pins.map(pin => ", pin {pin} on {board.nets[part.pins[pin]]}").join("")
-  "{part.reference}{doubt(is_ambiguous)}: {describe(part.kind)}{wiring}"
+  fitting = if part.is_fitted { "" } else { ", not fitted" }
+  "{part.reference}{doubt(is_ambiguous)}: {describe(part.kind)}{fitting}{wiring}"
 }

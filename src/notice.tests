@@ -295,3 +295,22 @@ test "the only part of its kind is followed even between boards with little in c
     "C1 100n C F B; R1 1k R_0603 E D; J1 plug XH C A E D; K1 relay G5 C D; K2 relay G5 C E",
   ).contains("  C1 -> C1: pin 1 moves")
 }
+
+test "a fitting line describes whichever of the two parts is fitted" {
+  marked = lamp.replace("R1 1k", "R7 2k dnp")
+  expect notice(lamp, marked)
+    .ends_with("fitting (1)\n  R1 -> R7: 1k [R_0603] is no longer fitted\n")
+  expect notice(marked, lamp).ends_with("fitting (1)\n  R7 -> R1: 1k [R_0603] is now fitted\n")
+}
+
+test "a part that isn't fitted still has its wiring compared" {
+  marked = driver.replace("D1 1N4148", "D1 1N4148 dnp")
+  expect notice(marked, marked).starts_with("The circuit is unchanged.")
+  expect notice(marked, marked.replace("SOD V LOAD", "SOD LOAD V")).contains("Moved pins (2)")
+}
+
+test "an added or removed part says if it's not fitted, and gets no fitting line" {
+  expect after_edit("; C1", "; R9 47k R_0603 BASE G dnp; C1")
+    == ["R9: 47k [R_0603], not fitted, pin 1 on BASE, pin 2 on G"]
+  expect notice("{lamp}; H1 hole M3 dnp", lamp).ends_with("(1)\n  H1: hole [M3], not fitted\n")
+}

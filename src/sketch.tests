@@ -1,6 +1,6 @@
 // A short way to write boards in tests. "R1 10k R_0603 VCC OUT; D1 red LED_0603 OUT GND" has two
 // parts, each with its reference, value and footprint, and then the nets of its pins 1, 2 and so
-// on. A dash is an unconnected pin.
+// on. A dash is an unconnected pin. The word "dnp" marks a part that isn't fitted.
 import ./board { Board }
 import ./changes { Matching }
 import ./netlist { Component, Net, Netlist, Terminal }
@@ -9,9 +9,10 @@ import ./pairing { Pairing }
 pub fn netlist_of(sketch: Str) -> Netlist {
   var components = List<Component>(), nets = Map<Text, List<Terminal>>()
   for line in sketch.replace("\n", ";").split(';') {
-    words = line.words().list()
+    words = line.words().filter(word => word != "dnp")
     [reference, value, footprint, ..] = words else continue
-    components.push(Component { reference, value, footprint, symbol: "" })
+    is_fitted = not line.words().has("dnp")
+    components.push(Component { reference, value, footprint, symbol: "", is_fitted })
     for at, net in words[3..] {
       if net != "-" {
         nets.get_or_insert(net, []).push(Terminal { reference, pin: "{at + 1}" })
