@@ -1,14 +1,26 @@
 // A circuit board: its parts, and the connection ("net") that each pin is wired to.
-import ./netlist { Component, Net, Netlist, Terminal }
+import ./netlist { Component, Field, Net, Netlist, Terminal }
 
 // What a part is, apart from its name and its wiring. A plain part has no direction, so its pins
 // 1 and 2 can be swapped.
 pub data Kind { value: Text, footprint: Text, is_plain: Bool }
 
 // `pins` gives the position in `Board.nets` for each pin number. It leaves out unconnected pins.
-pub data Part { reference: Text, kind: Kind, pins: Map<Text, Size>, is_fitted: Bool }
+// `fields` has the text of each named field that the part gives, even an empty one.
+pub data Part {
+  reference: Text,
+  kind: Kind,
+  pins: Map<Text, Size>,
+  is_fitted: Bool,
+  fields: Map<Text, Text>,
+}
+
+// A missing field counts as empty.
+pub fn Part.field(self, name: Str) -> Str { @fields.get(name) else "" }
 
 pub data Board { parts: List<Part>, nets: List<Text> }
+
+pub fn Board.gives_field(self, name: Str) -> Bool { @parts.any(part => part.fields.has(name)) }
 
 pub type Contradiction =
   | unnamed_part
@@ -16,6 +28,7 @@ pub type Contradiction =
   | unknown_part(net: Text, reference: Text)
   | unnamed_pin(net: Text, reference: Text)
   | pin_on_two_nets(reference: Text, pin: Text)
+  | field_with_two_texts(reference: Text, name: Text)
 
 pub Contradiction is Shown {
   fn text(self) -> Text {
@@ -25,6 +38,7 @@ pub Contradiction is Shown {
       :unknown_part(net, reference) => "connection {net} names the unknown part \"{reference}\""
       :unnamed_pin(net, reference) => "connection {net} doesn't say which pin of {reference}"
       :pin_on_two_nets(reference, pin) => "pin {pin} of {reference} is on two connections"
+      :field_with_two_texts(reference, name) => "{reference} gives the field {name} two texts"
     }
   }
 }
@@ -53,6 +67,18 @@ spec fn share_no_pin(nets: [Net]) -> Bool {
   }
 }
 
+spec fn has_one_text_each(fields: [Field]) -> Bool {
+  every first in fields {
+    every second in fields { first.name != second.name or first.text == second.text }
+  }
+}
+
+spec fn has_just(texts: Map<Text, Text>, fields: [Field]) -> Bool {
+  (every field in fields { texts.get(field.name) == field.text }) and every name, _ in texts {
+    any field in fields { field.name == name }
+  }
+}
+
 spec fn joins(nets: [Net], first: Terminal, second: Terminal) -> Bool {
   any net in nets { net.terminals.has(first) and net.terminals.has(second) }
 }
@@ -67,7 +93,8 @@ pub fn Board.of(netlist: Netlist, also_plain: [Text] = []) -> Board {
   claim succeeds
     == (has_distinct_names(netlist.components)
       and names_real_pins(netlist.nets, netlist.components)
-      and share_no_pin(netlist.nets))
+      and share_no_pin(netlist.nets)
+      and every component in netlist.components { has_one_text_each(component.fields) })
 
   // The board has the netlist's parts, and no others.
   claim if succeeds {
@@ -77,6 +104,7 @@ pub fn Board.of(netlist: Netlist, also_plain: [Text] = []) -> Board {
           and part.kind.value == component.value
           and part.kind.footprint == component.footprint
           and part.is_fitted == component.is_fitted
+          and has_just(part.fields, component.fields)
       }
     }
   }
@@ -239,7 +267,24 @@ fn pins_by_part(net_of: Map<Terminal, Size>) -> Map<Text, Map<Text, Size>> {
 fn part_of(component: Component, pins: Map<Text, Size>, also_plain: [Text]) -> Part {
   is_plain = has_only_ends(pins) and has_no_direction(component, also_plain)
   kind = Kind { value: component.value, footprint: component.footprint, is_plain }
-  Part { reference: component.reference, kind, pins, is_fitted: component.is_fitted }
+  fields = fields_of(component)
+  Part { reference: component.reference, kind, pins, is_fitted: component.is_fitted, fields }
+}
+
+fn fields_of(component: Component) -> Map<Text, Text> {
+  claim succeeds == has_one_text_each(component.fields)
+  claim if succeeds { has_just(result, component.fields) }
+
+  var texts = Map<Text, Text>()
+  for field in component.fields {
+    if texts.get(field.name) is some(text) and text != field.text {
+      fail Contradiction.field_with_two_texts(component.reference, field.name)
+    }
+
+    texts[field.name] = field.text
+  }
+
+  texts
 }
 
 pub fn has_only_ends(pins: Map<Text, Size>) -> Bool {

@@ -69,3 +69,10 @@ test "a netlist that contradicts itself is refused" {
 test "a pin that's listed twice on one net counts once" {
   expect with_net([("R1", "2"), ("R1", "2")]).nets == ["A"]
 }
+
+test "a part may give a field twice, but not with two texts" {
+  expect board_of("R1 1k R_0603 MPN=a MPN=a").parts[0].fields == Map.of_pairs([("MPN", "a")])
+  expect Board.of(
+    netlist_of("R1 1k R_0603 MPN=a Voltage=5 " + each("MPN=A", "MPN="))
+  ) fails :field_with_two_texts("R1", "MPN")
+}

@@ -7,13 +7,14 @@ import ./pairing { Pairing }
 pub data Matching { parts: Pairing, nets: Pairing }
 
 // What an old part became. `moved` has pin numbers of the new part. `is_turned` says that it's
-// compared with its ends swapped.
+// compared with its ends swapped. `changed_fields` has their names.
 pub data Counterpart {
   part: Size,
   is_substituted: Bool,
   is_turned: Bool,
   moved: List<Text>,
   has_new_fitting: Bool = false,
+  changed_fields: List<Text> = [],
 }
 
 // `counterparts` has an entry for each old part, which is none if it was removed.
@@ -54,6 +55,9 @@ spec fn is_undisturbed(before: Part, after: Part, nets: Pairing) -> Bool {
 spec fn is_true_account(found: Counterpart, before: Part, after: Part, nets: Pairing) -> Bool {
   found.is_substituted == (before.kind != after.kind)
     and found.has_new_fitting == (before.is_fitted != after.is_fitted)
+    and (every name: Text {
+      found.changed_fields.has(name) == (before.field(name) != after.field(name))
+    })
     and (not found.is_turned or before.kind.is_plain or after.kind.is_plain)
     and every pin: Text {
       found.moved.has(pin) == not keeps_its_net(before, after, pin, nets, found.is_turned)
@@ -110,6 +114,15 @@ fn moved_pins(before: Part, after: Part, nets: Pairing, is_turned: Bool) -> List
   moved
 }
 
+fn changed_fields(before: Part, after: Part) -> List<Text> {
+  claim every name: Text {
+    result.has(name) == (before.field(name) != after.field(name))
+  }
+
+  names = before.fields.keys() + after.fields.keys().filter(name => not before.fields.has(name))
+  names.filter(name => before.field(name) != after.field(name))
+}
+
 fn counterpart(before: Part, after: Part, at: Size, nets: Pairing) -> Counterpart {
   claim result.part == at and is_true_account(result, before, after, nets)
 
@@ -126,6 +139,7 @@ fn counterpart(before: Part, after: Part, at: Size, nets: Pairing) -> Counterpar
     is_turned: false,
     moved: moved_pins(before, after, nets, false),
     has_new_fitting: before.is_fitted != after.is_fitted,
+    changed_fields: changed_fields(before, after),
   }
 
   if before.kind.is_plain or after.kind.is_plain {
@@ -184,7 +198,7 @@ pub fn Changes.between(before: Board, after: Board, matching: Matching) -> Chang
 }
 
 pub fn Counterpart.is_unchanged(self) -> Bool {
-  not @is_substituted and @moved.is_empty() and not @has_new_fitting
+  not @is_substituted and @moved.is_empty() and not @has_new_fitting and @changed_fields.is_empty()
 }
 
 // Whether the boards differ only in their names.
@@ -209,8 +223,8 @@ pub fn is_reversed(before: Part, after: Part, nets: Pairing) -> Bool {
 }
 
 // The harm that a missed change would do: if the notice reports nothing, then every part is still
-// there, of the same kind and fitted as it was, and no two pins have been shorted together or cut
-// apart.
+// there, of the same kind, fitted as it was and with the same fields, and no two pins have been
+// shorted together or cut apart.
 pub proof fn silence_means_the_same_circuit(
   before: Board,
   after: Board,
@@ -230,6 +244,9 @@ pub proof fn silence_means_the_same_circuit(
       and changes.counterparts[c] is some(y)
       and before.parts[a].kind == after.parts[x.part].kind
       and before.parts[a].is_fitted == after.parts[x.part].is_fitted
+      and (every name: Text {
+        before.parts[a].field(name) == after.parts[x.part].field(name)
+      })
       and (x.part == y.part) == (a == c)
       and are_joined(
         net_at(before.parts[a], p, x.is_turned),

@@ -167,3 +167,71 @@ test "so is each part of two channels that trade fitting, though moved pins woul
     """
   expect_case("channels", "", CommandResult { exit_code: 1, stdout: notice })
 }
+
+test "named fields are compared, in the order of the options" with scenarios {
+  notice = """
+    The circuit has changed.
+
+    Changed fields (4)
+      C1 -> C5: Voltage changes from "" to "50V"
+      C1 -> C5: MPN changes from "GRM188" to "CL10B"
+      R1 -> R1: MPN changes from "RC0603-10K" to "ERJ3-10K"
+      R10 -> R2: MPN changes from "RC0603-22K" to ""
+
+    Renamed parts (1)
+      R2 -> R3: 1k
+
+    """
+  expect_case("fields", "--field Voltage --field MPN --field Voltage", CommandResult {
+    exit_code: 1,
+    stdout: notice,
+  })
+}
+
+test "fitting and fields are reported beside the other changes" with scenarios {
+  notice = """
+    The circuit has changed.
+
+    Substituted parts (1)
+      R2 -> R5: 4k7 becomes 2k2
+
+    Added parts (1)
+      R9: 47k [R_0603], not fitted, MPN "RC0603", pin 1 on BASE, pin 2 on GND
+
+    Removed parts (1)
+      D1: BZX84, MPN "BZX84-C5V1", pin 1 on KEY, pin 2 on TEMP
+
+    Moved pins (1)
+      R1 -> R1: pin 1 moves from +5V to GND
+
+    Changed fitting (2)
+      R1 -> R1: 10k is no longer fitted
+      R2 -> R5: 2k2 is now fitted
+
+    Changed fields (1)
+      R2 -> R5: MPN changes from "RC0603-4K7" to "RC0603-2K2"
+
+    """
+  expect_case("mixed", "--field MPN", CommandResult { exit_code: 1, stdout: notice })
+}
+
+test "a named field with two texts is refused" with scenarios {
+  expect_case("two-texts", "--field MPN", refusal("b.xml: C7 gives the field MPN two texts"))
+}
+
+test "so is one that no part gives" with scenarios {
+  message = "no part in either file gives the field MNP"
+  expect_case("misspelled", "--field MPN --field MNP", refusal(message))
+}
+
+test "a field that isn't named is ignored, even if it has two texts" with scenarios {
+  expect_case("two-texts", "", CommandResult { stdout: "The circuit is unchanged.\n" })
+}
+
+test "it's enough that one part in one file gives a named field, even empty" with scenarios {
+  with_tool(() => {
+    write_file("a", pump_a)
+    write_file("b", pump_a.replace(`part="D"/>`, `part="D"/><property name="MPN" value="~"/>`))
+    expect run_command("--field MPN " + each("a b", "b a")).exit_code == 0
+  })
+}

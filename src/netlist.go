@@ -7,6 +7,7 @@ import (
 	"errors"
 	"fmt"
 	"io"
+	"slices"
 	"strings"
 	"unicode/utf8"
 )
@@ -30,9 +31,21 @@ type xmlComponent struct {
 	Sources    []struct {
 		Symbol string `xml:"part,attr"`
 	} `xml:"libsource"`
-	Properties []struct {
-		Name string `xml:"name,attr"`
-	} `xml:"property"`
+	Fields          []xmlField    `xml:"fields>field"`
+	Properties      []xmlProperty `xml:"property"`
+	StrayFields     []xmlField    `xml:"field"`
+	StrayProperties []xmlProperty `xml:"fields>property"`
+}
+
+type xmlField struct {
+	Name     string     `xml:"name,attr"`
+	Text     string     `xml:",chardata"`
+	Elements []struct{} `xml:",any"`
+}
+
+type xmlProperty struct {
+	Name  string `xml:"name,attr"`
+	Value string `xml:"value,attr"`
 }
 
 // The name of the property that marks a part "do not populate".
@@ -47,7 +60,7 @@ type xmlNet struct {
 	} `xml:"node"`
 }
 
-func Parse(document []byte) (Netlist, error) {
+func Parse(document []byte, fieldNames []string) (Netlist, error) {
 	export, err := decode(document)
 	if err != nil {
 		// The message may quote the file, and Stet accepts only UTF-8.
@@ -66,7 +79,10 @@ func Parse(document []byte) (Netlist, error) {
 		if len(item.Sources) > 1 {
 			return Netlist{}, fmt.Errorf("expected at most one <libsource> in part %q", item.Reference)
 		}
-		netlist.Components = append(netlist.Components, item.component())
+		if err := item.checkFields(fieldNames); err != nil {
+			return Netlist{}, fmt.Errorf("%w in part %q", err, item.Reference)
+		}
+		netlist.Components = append(netlist.Components, item.component(fieldNames))
 	}
 	for _, item := range export.Nets[0].Items {
 		netlist.Nets = append(netlist.Nets, item.net())
@@ -107,13 +123,42 @@ func newDecoder(document []byte) *xml.Decoder {
 	return decoder
 }
 
-func (item xmlComponent) component() Component {
+// checkFields refuses a mark or a named field that would be lost, or read only in part.
+func (item xmlComponent) checkFields(names []string) error {
+	for _, field := range item.Fields {
+		if len(field.Elements) > 0 && slices.Contains(names, field.Name) {
+			return fmt.Errorf("expected only text for the field %q", field.Name)
+		}
+	}
+	for _, field := range item.StrayFields {
+		if slices.Contains(names, field.Name) {
+			return fmt.Errorf("the field %q is outside <fields>", field.Name)
+		}
+	}
+	for _, property := range item.StrayProperties {
+		if property.Name == notFitted || slices.Contains(names, property.Name) {
+			return fmt.Errorf("the property %q is inside <fields>", property.Name)
+		}
+	}
+	return nil
+}
+
+func (item xmlComponent) component(fieldNames []string) Component {
 	component := Component{
 		Reference: strings.TrimSpace(item.Reference),
 		Value:     strings.TrimSpace(item.Values[0]),
 		IsFitted:  true,
 	}
+	addField := func(name, text string) {
+		if slices.Contains(fieldNames, name) {
+			component.Fields = append(component.Fields, Field{Name: name, Text: fieldText(text)})
+		}
+	}
+	for _, field := range item.Fields {
+		addField(field.Name, field.Text)
+	}
 	for _, property := range item.Properties {
+		addField(property.Name, property.Value)
 		if property.Name == notFitted {
 			component.IsFitted = false
 		}
@@ -125,6 +170,14 @@ func (item xmlComponent) component() Component {
 		component.Footprint = strings.TrimSpace(item.Footprints[0])
 	}
 	return component
+}
+
+// KiCad writes an empty field as "~".
+func fieldText(written string) string {
+	if text := strings.TrimSpace(written); text != "~" {
+		return text
+	}
+	return ""
 }
 
 func (item xmlNet) net() Net {

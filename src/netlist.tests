@@ -21,13 +21,15 @@ const sample = """
   <!-- exported -->
   """
 
+fn parse(document: [u8]) -> Netlist { NetlistXml.parse(document, ["MPN", "Voltage"]) }
+
 fn complaint(document: [u8]) -> Text {
-  _ = NetlistXml.parse(document) catch e { return e.message }
+  _ = parse(document) catch e { return e.message }
   "accepted"
 }
 
 test "a KiCad netlist is read" {
-  netlist = NetlistXml.parse(sample)
+  netlist = parse(sample)
   expect netlist.components == [
     Component { reference: "R1", value: "4k7", footprint: "Resistor_SMD:R_0603", symbol: "R" },
     Component { reference: "J1", value: "Door & lock", footprint: "", symbol: "" },
@@ -37,7 +39,7 @@ test "a KiCad netlist is read" {
 }
 
 test "a byte-order mark is allowed" {
-  expect NetlistXml.parse(concat([[0xef, 0xbb, 0xbf], sample])) == NetlistXml.parse(sample)
+  expect parse(concat([[0xef, 0xbb, 0xbf], sample])) == parse(sample)
 }
 
 test "what isn't one whole netlist is refused" {
@@ -107,7 +109,7 @@ test "no damaged byte makes a part, a connection or a pin go missing" {
   for at in 0..sample.size {
     var damaged = copy sample.bytes
     damaged[at] = byte
-    netlist = NetlistXml.parse(damaged) catch _ { continue }
+    netlist = parse(damaged) catch _ { continue }
     expect netlist.components.size == 2
     expect netlist.nets.map(net => net.terminals.size) == [2, 0]
   }
@@ -128,7 +130,7 @@ test "the rest of what KiCad exports is skipped" {
     .replace("</comp>", fields + "</comp>")
     .replace("<nets>", libraries + "<b:note/><nets><!-- wiring -->")
     .replace("<node ", `<node pintype="passive" `)
-  expect NetlistXml.parse(full) == NetlistXml.parse(sample)
+  expect parse(full) == parse(sample)
 }
 
 fn escaped(text: Str) -> Text {
@@ -140,7 +142,13 @@ fn written(netlist: Netlist) -> Text {
   for part in netlist.components {
     text.add("<comp ref=\"{escaped(part.reference)}\"><value>{escaped(part.value)}</value>")
     text.add("<footprint>{escaped(part.footprint)}</footprint>")
-    text.add("<libsource part=\"{escaped(part.symbol)}\"/></comp>\n")
+    text.add("<libsource part=\"{escaped(part.symbol)}\"/>")
+    if not part.is_fitted { text.add(`<property name="dnp"/>`) }
+    for field in part.fields {
+      text.add("<fields><field name=\"{field.name}\">{escaped(field.text)}</field></fields>")
+    }
+
+    text.add("</comp>\n")
   }
 
   text.add("</components><nets>")
@@ -162,13 +170,18 @@ test "a netlist that's written out is read back as it was" (seed: u32) {
   words: List<Text> = ["R", "r", "1", "A&B", "<net>", `"10µ"`, "Lib:R_0603"]
   lines = List.filled_by(rng.below(6), _ => rng.sample(words, rng.between(3, 7)).join(" "))
   var netlist = netlist_of(lines.join(";"))
-  for edit part in netlist.components { part.symbol = words[rng.below(words.size)] }
-  expect NetlistXml.parse(written(netlist)) == netlist
+  for edit part in netlist.components {
+    part.symbol = words[rng.below(words.size)]
+    part.is_fitted = rng.chance(0.5)
+    part.fields = rng.sample(words, rng.below(3)).map(text => Field { name: "MPN", text })
+  }
+
+  expect parse(written(netlist)) == netlist
 }
 
 // The sample's resistor, with these elements in it.
 fn resistor_with(elements: Str) -> Component {
-  NetlistXml.parse(sample.replace("<footprint>", elements + "<footprint>")).components[0]
+  parse(sample.replace("<footprint>", elements + "<footprint>")).components[0]
 }
 
 test "only a part's own property named exactly dnp marks it as not fitted" {
@@ -184,4 +197,37 @@ test "only a part's own property named exactly dnp marks it as not fitted" {
       `<variant><property name="dnp"/></variant>`,
     )
   ).is_fitted
+}
+
+fn field(name: Str, text: Str) -> Text { "<fields><field name=\"{name}\">{text}</field></fields>" }
+
+fn property(name: Str, text: Str) -> Text { "<property name=\"{name}\" value=\"{text}\"/>" }
+
+test "a named field is read either way, without the space around it" {
+  (written, text) = each((" A  b\n", "A  b"), (" ~ ", ""), ("", ""), ("~~", "~~"), ("&lt;", "<"))
+  found = Field { name: "MPN", text }
+  expect resistor_with(each(field("MPN", written), property("MPN", written))).fields == [found]
+  expect resistor_with(property("MPN", written) + field("MPN", written)).fields == [found, found]
+}
+
+test "no other field is read, and nor is a library symbol's" {
+  name = each("mpn", " MPN", "Price")
+  expect resistor_with(field(name, "A") + property(name, "B")).fields == []
+  library = "<libparts><libpart>{field("MPN", "A")}{property("dnp", "")}</libpart></libparts>"
+  expect parse(sample.replace("<nets>", library + "<nets>")) == parse(sample)
+}
+
+test "a mark or a named field that would be lost is refused, but any other is skipped" {
+  (elements, message) = each(
+    (
+      `<fields><field name="MPN">A<b>1</b></field></fields>`,
+      `expected only text for the field "MPN"`,
+    ),
+    (`<field name="MPN">A</field>`, `the field "MPN" is outside <fields>`),
+    (`<fields><property name="MPN"/></fields>`, `the property "MPN" is inside <fields>`),
+    (`<fields><property name="dnp"/></fields>`, `the property "dnp" is inside <fields>`),
+  )
+
+  expect complaint_with("<footprint>", elements + "<footprint>") == "{message} in part \"R1\""
+  expect resistor_with(elements.replace("MPN", "Note").replace("dnp", "Note")) == resistor_with("")
 }

@@ -8,20 +8,22 @@ import ./matcher { Outcome }
 pub type Notice {
   before: Board,
   after: Board,
+  field_names: List<Text>,
   matching: Matching,
   changes: Changes,
   ambiguous_parts: Ambiguity,
   ambiguous_nets: Ambiguity,
 }
 
-pub fn Notice.between(take before: Board, take after: Board) -> Notice {
+// `field_names` gives the order in which the parts' fields are listed.
+pub fn Notice.between(take before: Board, take after: Board, field_names: [Text] = []) -> Notice {
   // So the claims in changes.stet are about the changes that are printed.
   claim identical(result.before, old before) and identical(result.after, old after)
   claim result.changes == Changes.between(result.before, result.after, result.matching)
 
   Outcome { matching, ambiguous_parts, ambiguous_nets } = matcher.match_boards(before, after)
   changes = Changes.between(before, after, matching)
-  Notice { before, after, matching, changes, ambiguous_parts, ambiguous_nets }
+  Notice { before, after, field_names, matching, changes, ambiguous_parts, ambiguous_nets }
 }
 
 pub fn Notice.has_changes(self) -> Bool { not @changes.is_empty() }
@@ -54,6 +56,14 @@ pub fn Notice.text(self) -> Text {
     }
   }
 
+  claim every a in 0..@changes.counterparts.size {
+    if @changes.counterparts[a] is some(found) {
+      every name in found.changed_fields {
+        result.contains(indented(@field_change(a, found, name)))
+      }
+    }
+  }
+
   claim every group in @ambiguous_parts.groups { result.contains(indented(@part_group(group))) }
 
   verdict = if @has_changes() { "The circuit has changed." } else { "The circuit is unchanged." }
@@ -63,6 +73,7 @@ pub fn Notice.text(self) -> Text {
     + section("Removed parts", @removals())
     + section("Moved pins", @moves())
     + section("Changed fitting", @fittings())
+    + section("Changed fields", @field_changes())
     + section("Groups of ambiguous parts", @ambiguous_parts.groups.map(group => @part_group(group)))
     + section("Renamed parts", @renamed_parts())
     + section("Renamed connections", @renamed_nets())
@@ -117,7 +128,7 @@ fn substitution(before: Kind, after: Kind) -> Text {
 
 fn Notice.additions(self) -> List<Text> { @changes.added.map(b => @addition(b)) }
 
-fn Notice.addition(self, b: Size) -> Text { wired_part(@after, b, @ambiguous_parts.has_new(b)) }
+fn Notice.addition(self, b: Size) -> Text { @wired_part(@after, b, @ambiguous_parts.has_new(b)) }
 
 fn Notice.removals(self) -> List<Text> {
   claim result.size == @changes.counterparts.count(entry => entry is none)
@@ -133,7 +144,7 @@ fn Notice.removals(self) -> List<Text> {
   lines
 }
 
-fn Notice.removal(self, a: Size) -> Text { wired_part(@before, a, @ambiguous_parts.has_old(a)) }
+fn Notice.removal(self, a: Size) -> Text { @wired_part(@before, a, @ambiguous_parts.has_old(a)) }
 
 fn Notice.moves(self) -> List<Text> {
   claim result.size == @changes.counterparts.sum(entry => entry?.moved.size else 0)
@@ -199,6 +210,34 @@ fn Notice.fitting(self, a: Size, found: Counterpart) -> Text {
   "{@both_names(a, found.part)}: {change}"
 }
 
+fn Notice.field_changes(self) -> List<Text> {
+  claim result.size == @changes.counterparts.sum(entry => entry?.changed_fields.size else 0)
+  claim every a in 0..@changes.counterparts.size {
+    if @changes.counterparts[a] is some(found) {
+      every name in found.changed_fields { result.has(@field_change(a, found, name)) }
+    }
+  }
+
+  var lines = List<Text>()
+  for a, entry in @changes.counterparts {
+    found = entry else continue
+    for name in found.changed_fields.sorted_by(name => @field_order(name)) {
+      lines.push(@field_change(a, found, name))
+    }
+  }
+
+  lines
+}
+
+fn Notice.field_order(self, name: Text) -> Size {
+  @field_names.find(name) else panic("only named fields are read")
+}
+
+fn Notice.field_change(self, a: Size, found: Counterpart, name: Str) -> Text {
+  (from, to) = (@before.parts[a].field(name), @after.parts[found.part].field(name))
+  "{@both_names(a, found.part)}: {name} changes from \"{from}\" to \"{to}\""
+}
+
 fn Notice.part_group(self, group: Group) -> Text {
   old_names = group.before.map(a => @before.parts[a].reference)
   new_names = group.after.map(b => @after.parts[b].reference)
@@ -215,6 +254,7 @@ fn Notice.renamed_parts(self) -> List<Text> {
         and not found.is_substituted
         and found.moved.is_empty()
         and not found.has_new_fitting
+        and found.changed_fields.is_empty()
         and (every group in @ambiguous_parts.groups { not group.before.has(a) })
         and line == @rename(a, found)
     }
@@ -271,10 +311,15 @@ fn describe(kind: Kind) -> Text {
   if kind.footprint.is_empty() { kind.value } else { "{kind.value} [{kind.footprint}]" }
 }
 
-fn wired_part(board: Board, at: Size, is_ambiguous: Bool) -> Text {
+fn Notice.wired_part(self, board: Board, at: Size, is_ambiguous: Bool) -> Text {
   part = board.parts[at]
   pins = part.pins.keys().sorted_by(pin => natural_order(pin))
   wiring = pins.map(pin => ", pin {pin} on {board.nets[part.pins[pin]]}").join("")
   fitting = if part.is_fitted { "" } else { ", not fitted" }
-  "{part.reference}{doubt(is_ambiguous)}: {describe(part.kind)}{fitting}{wiring}"
+  names = part.fields.keys().filter(name => not part.field(name).is_empty())
+  fields = names
+    .sorted_by(name => @field_order(name))
+    .map(name => ", {name} \"{part.field(name)}\"")
+    .join("")
+  "{part.reference}{doubt(is_ambiguous)}: {describe(part.kind)}{fitting}{fields}{wiring}"
 }

@@ -1,7 +1,7 @@
 import ./sketch { board_of }
 
 fn notice(before: Str, after: Str) -> Text {
-  Notice.between(board_of(before), board_of(after)).text()
+  Notice.between(board_of(before), board_of(after), ["MPN", "Voltage"]).text()
 }
 
 const lamp = "J1 plug XH VCC GND; R1 1k R_0603 VCC Net-(D1-A); D1 red LED GND Net-(D1-A)"
@@ -313,4 +313,9 @@ test "an added or removed part says if it's not fitted, and gets no fitting line
   expect after_edit("; C1", "; R9 47k R_0603 BASE G dnp; C1")
     == ["R9: 47k [R_0603], not fitted, pin 1 on BASE, pin 2 on G"]
   expect notice("{lamp}; H1 hole M3 dnp", lamp).ends_with("(1)\n  H1: hole [M3], not fitted\n")
+}
+
+test "an added part gives its fields that aren't empty, in the order that they were named" {
+  expect notice("", "H1 hole M3 Voltage=5 MPN=x").ends_with("[M3], MPN \"x\", Voltage \"5\"\n")
+  expect notice("", "H1 hole M3 Voltage=5 MPN=").ends_with("[M3], Voltage \"5\"\n")
 }

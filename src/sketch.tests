@@ -1,18 +1,24 @@
 // A short way to write boards in tests. "R1 10k R_0603 VCC OUT; D1 red LED_0603 OUT GND" has two
 // parts, each with its reference, value and footprint, and then the nets of its pins 1, 2 and so
-// on. A dash is an unconnected pin. The word "dnp" marks a part that isn't fitted.
+// on. A dash is an unconnected pin. The word "dnp" marks a part that isn't fitted, and one such
+// as "MPN=GRM188" gives a field.
 import ./board { Board }
 import ./changes { Matching }
-import ./netlist { Component, Net, Netlist, Terminal }
+import ./netlist { Component, Field, Net, Netlist, Terminal }
 import ./pairing { Pairing }
 
 pub fn netlist_of(sketch: Str) -> Netlist {
   var components = List<Component>(), nets = Map<Text, List<Terminal>>()
   for line in sketch.replace("\n", ";").split(';') {
-    words = line.words().filter(word => word != "dnp")
+    words = line.words().filter(word => word != "dnp" and not word.has('='))
     [reference, value, footprint, ..] = words else continue
     is_fitted = not line.words().has("dnp")
-    components.push(Component { reference, value, footprint, symbol: "", is_fitted })
+    fields = line.words().filter_map(word => {
+      (name, text) = word.cut('=')
+      Field { name, text: try text }
+    })
+
+    components.push(Component { reference, value, footprint, symbol: "", is_fitted, fields })
     for at, net in words[3..] {
       if net != "-" {
         nets.get_or_insert(net, []).push(Terminal { reference, pin: "{at + 1}" })
