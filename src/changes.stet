@@ -214,6 +214,18 @@ pub fn Changes.line_count(self) -> Int {
   })
 }
 
+// The lines about wiring, and then those about fitting and fields, which only settle a tie.
+pub type Length = (Int, Int)
+
+pub fn Changes.length(self) -> Length {
+  detail_lines = @counterparts.sum(entry => {
+    found = entry else return 0
+    found.changed_fields.size + if found.has_new_fitting { 1 } else { 0 }
+  })
+
+  (@line_count(), detail_lines)
+}
+
 // Whether a part with two ends would have kept its wiring if it had been fitted the other way.
 pub fn is_reversed(before: Part, after: Part, nets: Pairing) -> Bool {
   has_only_ends(after.pins)

@@ -1,4 +1,5 @@
 // A matching that's being worked on, and a score for how well it explains the new board.
+import ./identical { Pair }
 import ./region { Color, mix }
 import ./wiring { Link, Partners, Wiring, either_end }
 
@@ -57,7 +58,42 @@ pub fn Draft.hold(edit self, a: Size, b: Size) {
 
 pub fn Draft.is_held(self, node: Size) -> Bool { @held.has(node) }
 
+pub fn Draft.holds_any(self) -> Bool { not @held.is_empty() }
+
 pub fn Draft.released(self) -> Draft { Draft { ..self, held: Set() } }
+
+// The partners of just the nets that are held.
+pub fn Draft.held_partners(self) -> Partners {
+  List.filled_by(@partners.size, node => if @is_held(node) { @partners[node] } else { none })
+}
+
+// Some nodes of one board trade partners. In each pair, the first gets the one that the second had.
+pub fn Draft.hand_over(edit self, pairs: [Pair]) {
+  handed = pairs.map(((node, place)) => (node, @partners[place]))
+  for (node, _) in handed { @unpair(node) }
+  for (node, partner) in handed {
+    if partner is some(other) { @pair(node, other) }
+  }
+}
+
+// How many fitting and field lines a node would get if it had the partner of the one at `place`.
+pub fn Draft.detail_lines_at(self, node: Size, place: Size) -> Int {
+  partner = @partners[place] else return 0
+  var lines = 0
+  for at, detail in @wiring.nodes[node].details {
+    if detail != @wiring.nodes[partner].details[at] { lines += 1 }
+  }
+
+  lines
+}
+
+pub fn Draft.detail_lines(self, node: Size) -> Int { @detail_lines_at(node, node) }
+
+pub fn Draft.all_detail_lines(self) -> Int {
+  var lines = 0
+  for node in 0..@wiring.first_new { lines += @detail_lines(node) }
+  lines
+}
 
 // The weights rank the accounts of a part with two pins: unchanged (200), reversed (158),
 // substituted (140), one pin moved (120), substituted and reversed (98), both pins moved (40),

@@ -235,3 +235,18 @@ test "it's enough that one part in one file gives a named field, even empty" wit
     expect run_command("--field MPN " + each("a b", "b a")).exit_code == 0
   })
 }
+
+test "look-alikes that differ in fitting or a named field aren't grouped" with scenarios {
+  notice = """
+    The circuit is unchanged.
+
+    Groups of ambiguous parts (1)
+      C1, C2 -> C3, C4: 100n
+
+    Renamed parts (2)
+      C3 -> C1: 100n
+      C4 -> C2: 100n
+
+    """
+  expect_case("look-alikes", "--field MPN", CommandResult { exit_code: 0, stdout: notice })
+}

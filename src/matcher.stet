@@ -1,11 +1,12 @@
 // Decides which parts and nets of the two boards correspond.
 import ./ambiguity { Ambiguity, Group }
 import ./board { Board }
-import ./changes { Changes, Matching }
+import ./changes { Changes, Length, Matching }
+import ./details
 import ./draft { Draft }
 import ./labels
 import ./pairing { Pairing }
-import ./repair { Tie }
+import ./repair
 import ./rounds
 import ./wiring { Partners, Wiring }
 
@@ -18,18 +19,19 @@ pub fn match_boards(before: Board, after: Board) -> Outcome {
   look_alikes = wiring.standardize()
   var free = Draft(wiring)
   search(edit free)
-  free_ties = repair.ties(edit free)
-  found = settled_outcome(free, free_ties, look_alikes, before, after)
+  found = finished_outcome(free, look_alikes, before, after)
   if labels.are_followed(free.wiring, found.matching) { return found }
 
   length = length_of(free, before, after)
-  var labeled = following_labels(free, length, before, after) else return found
+  labeled = following_labels(free, length, before, after) else return found
+  chosen = finished_outcome(labeled, look_alikes, before, after)
+  (with_labels, without) = (chosen.length(before, after), found.length(before, after))
+  if with_labels < without { return chosen }
+  if with_labels == without { chosen.with_doubts_of(found) } else { found }
+}
 
-  // Labels choose an account, but leave the parts as hard to tell apart as they were.
-  var released = labeled.released()
-  ties = repair.ties(edit labeled) + repair.ties(edit released)
-  chosen = settled_outcome(labeled, ties, look_alikes, before, after)
-  if length_of(labeled, before, after) < length { chosen } else { chosen.with_doubts_of(found) }
+fn Outcome.length(self, before: Board, after: Board) -> Length {
+  Changes.between(before, after, @matching).length()
 }
 
 fn Outcome.with_doubts_of(self, other: Outcome) -> Outcome {
@@ -49,7 +51,7 @@ fn search(edit draft: Draft) {
   draft.tidy()
 }
 
-// Looks for an account that follows the labels in at most `length` lines.
+// Looks for an account that follows the labels in at most `length` lines about wiring.
 fn following_labels(free: Draft, length: Int, before: Board, after: Board) -> Draft? {
   // Labels that were all given out anew would make a long search, to no purpose.
   if labels.fewest_lines(free.wiring) > length { return none }
@@ -74,13 +76,22 @@ fn length_of(draft: Draft, before: Board, after: Board) -> Int {
     .line_count()
 }
 
-fn settled_outcome(
+// Settles what the wiring leaves open, first by details and then by names.
+fn finished_outcome(
   take draft: Draft,
-  ties: [Tie],
   look_alikes: [List<Size>],
   before: Board,
   after: Board,
 ) -> Outcome {
+  details.shorten(edit draft)
+  var ties = repair.ties(edit draft)
+
+  // Labels choose an account, but leave the parts as hard to tell apart as they were.
+  if draft.holds_any() {
+    var released = draft.released()
+    ties += repair.ties(edit released)
+  }
+
   rivals = ties.flat_map(tie => tie.map(((a, b)) => copy [a, b][..]))
   found = outcome_of(draft, look_alikes + rivals, before, after)
   if ties.is_empty() { return found }
@@ -117,8 +128,8 @@ fn is_as_good(settled: Matching, found: Outcome, before: Board, after: Board) ->
     if not found.ambiguous_parts.has_old(a) and settled.parts.to_new[a] != partner { return false }
   }
 
-  Changes.between(before, after, settled).line_count()
-    == Changes.between(before, after, found.matching).line_count()
+  Changes.between(before, after, settled).length()
+    == Changes.between(before, after, found.matching).length()
 }
 
 fn group_of(wiring: Wiring, nodes: [Size]) -> Group {

@@ -3,8 +3,9 @@ import random { Rng }
 import ./board { Board }
 import ./sketch { board_of }
 
-// A line of a sketch, without its reference. A net below 0 is an unconnected pin.
-pub data Item { value: Text, footprint: Text, nets: List<Int> }
+// A line of a sketch, without its reference. A net below 0 is an unconnected pin. `details` has
+// words such as "dnp MPN=a".
+pub data Item { value: Text, footprint: Text, nets: List<Int>, details: Text = "" }
 
 pub fn item(value: Str, footprint: Str, nets: [Int]) -> Item { Item { value, footprint, nets } }
 
@@ -23,7 +24,9 @@ pub fn draw(items: [Item], names: [Text], edit rng: Rng) -> Drawing {
     entry = items[at]
     var nets = entry.nets.map(net => if net < 0 { "-" } else { names[net] })
     if entry.footprint.starts_with("R_") and rng.chance(0.5) { nets.reverse() }
-    sketch.add("X{numbers[line]} {entry.value} {entry.footprint} {nets.join(" ")}\n")
+    sketch.add(
+      "X{numbers[line]} {entry.value} {entry.footprint} {nets.join(" ")} {entry.details}\n"
+    )
     positions["X{numbers[line]}"] = at
   }
 
@@ -103,4 +106,15 @@ pub fn jumble(part_count: Size, net_count: Int, edit rng: Rng) -> List<Item> {
       else => item("1k", "R_0603", nets[..2])
     }
   })
+}
+
+// Draws new details for about this share of the parts, from so few that many parts have the same.
+pub fn with_details(take items: List<Item>, share: F64, edit rng: Rng) -> List<Item> {
+  for edit entry in items {
+    if not rng.chance(share) { continue }
+    mark = if rng.chance(0.4) { "dnp" } else { "" }
+    entry.details = "{mark} MPN={["", "a", "b"][rng.below(3)]} Voltage={["", "5"][rng.below(2)]}"
+  }
+
+  items
 }

@@ -1,6 +1,6 @@
 // Both boards as one graph. Parts and nets are its nodes, in this order: old
 // parts, old nets, new parts, new nets. A link joins a part to a net that it has pins on.
-import ./board { Board, Kind, has_only_ends, is_automatic }
+import ./board { Board, Kind, Part, has_only_ends, is_automatic }
 import ./region { Color, Edge, Region, mix, mix_text }
 import ./symmetry { Shape, shape_of }
 
@@ -15,16 +15,27 @@ pub data Node {
   family: Color,   // like `label`, but kinds that only one board has share it if they share a value
   position: Size,  // in the board's parts or nets
   kind: Kind? = none,
-  pin_count: Size = 0,     // how many of a part's pins are connected
-  net_name: Text? = none,  // none for an automatic name too, since that's made from a part's
-  links: List<Link> = [],  // sorted by `to`
+  pin_count: Size = 0,        // how many of a part's pins are connected
+  net_name: Text? = none,     // none for an automatic name too, since that's made from a part's
+  details: List<Color> = [],  // a part's fitting and each field, if the wiring `has_details`
+  links: List<Link> = [],     // sorted by `to`
 }
 
 const net_label: Color = 0
 
 pub fn Node.is_part(self) -> Bool { @label != net_label }
 
-pub type Wiring { pub readonly nodes: List<Node>, pub readonly first_new: Size }
+pub fn Node.with_details(self, color: Color) -> Color {
+  var mixed = color
+  for detail in @details { mixed = mix(mixed, detail) }
+  mixed
+}
+
+pub type Wiring {
+  pub readonly nodes: List<Node>,
+  pub readonly first_new: Size,
+  pub readonly has_details: Bool,  // whether any part isn't fitted, or gives a named field
+}
 
 // A label is a hash, since a number given out in turn would depend on which part came first. A
 // part's is odd, so it's never a net's.
@@ -47,7 +58,26 @@ pub fn Wiring.of(before: Board, after: Board) -> Wiring {
   add_board(edit nodes, before, on_both_boards)
   first_new = nodes.size
   add_board(edit nodes, after, on_both_boards)
-  Wiring { nodes, first_new }
+
+  has_details = [before, after].any(
+    board => board.parts.any(part => not part.is_fitted or not part.fields.is_empty())
+  )
+  if has_details {
+    names = field_names(before).union(field_names(after)).keys().sorted()
+    for at, part in before.parts { nodes[at].details = details_of(part, names) }
+    for at, part in after.parts { nodes[first_new + at].details = details_of(part, names) }
+  }
+
+  Wiring { nodes, first_new, has_details }
+}
+
+fn field_names(board: Board) -> Set<Text> {
+  Set.of(board.parts.flat_map(part => part.fields.keys()))
+}
+
+fn details_of(part: Part, field_names: [Text]) -> List<Color> {
+  fitting: Color = if part.is_fitted { 1 } else { 0 }
+  [fitting] + field_names.map(name => mix_text(0, part.field(name)))
 }
 
 fn add_board(edit nodes: List<Node>, board: Board, on_both_boards: Set<Kind>) {
@@ -145,12 +175,28 @@ fn Wiring.shapes(self, label_of: fn(Node) -> Color) -> List<Shape> {
 // them. The search takes the first of equal choices, so this makes it take the same ones every
 // time. Returns the groups of nodes on one board that can't be told apart.
 pub fn Wiring.standardize(edit self) -> List<List<Size>> {
-  // Only look-alikes keep their order through the second step, so that's all that names decide.
-  _ = @reorder(@shapes(node => mix_text(node.label, node.net_name else "")))
+  // Only look-alikes keep their order through a later step, so that's all that details and names
+  // decide. The search gets the same graph, with the same names, whatever the details are.
+  if @has_details {
+    _ = @reorder(@shapes(node => node.with_details(node.named_label())))
+  }
+
+  _ = @reorder(@shapes(node => node.named_label()))
   shapes = @shapes(node => node.label)
+  groups = if @has_details {
+    look_alike_groups(@shapes(node => node.with_details(node.label)))
+  } else {
+    look_alike_groups(shapes)
+  }
+
   numbers = @reorder(shapes)
-  groups = shapes.flat_map(shape => shape.look_alikes())
   groups.map(group => group.map(node => numbers[node]))
+}
+
+fn Node.named_label(self) -> Color { mix_text(@label, @net_name else "") }
+
+fn look_alike_groups(shapes: [Shape]) -> List<List<Size>> {
+  shapes.flat_map(shape => shape.look_alikes())
 }
 
 // Returns each node's new number.

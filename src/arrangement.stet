@@ -1,0 +1,153 @@
+// The search sees only kinds and wiring, so it pairs look-alikes without regard to their details:
+// whether they're fitted, and their named fields. Look-alikes can trade partners without changing
+// the lines about wiring. This has them do so, for the fewest lines about details.
+import graph
+import ./draft { Draft }
+import ./identical { Pair, pair_exactly }
+import ./region { Color, Region, mix }
+import ./symmetry { shape_of }
+
+// A way to lay some nodes of a board over places on the same board that are wired alike. In each
+// pair, the first node takes over the partner of the second. `lines` are about details.
+data Arrangement { pairs: List<Pair> = [], lines: Int = 0 }
+
+fn Arrangement.of(draft: Draft, take pairs: List<Pair>) -> Arrangement {
+  Arrangement { lines: pairs.sum(((node, place)) => draft.detail_lines_at(node, place)), pairs }
+}
+
+fn Arrangement.add(edit self, other: Arrangement) {
+  @pairs.extend(other.pairs)
+  @lines += other.lines
+}
+
+// With `takes_equal`, an arrangement that's only as short is taken too.
+pub fn rearrange(edit draft: Draft, is_old: Bool, takes_equal: Bool = false) {
+  var board =
+    draft.wiring.unpaired(draft.held_partners(), is_old, node => node.label, link => link.label)
+  board.refine()
+  for _, islands in Split.of(board).islands {
+    lines = islands.flat_map(island => island.ids).sum(node => draft.detail_lines(node))
+    if lines == 0 { continue }
+    best = assign(draft, islands, islands) else panic("islands can be laid over themselves")
+    if best.lines < lines or (takes_equal and best.lines == lines) { draft.hand_over(best.pairs) }
+  }
+}
+
+// The nodes that refinement has told from all others, in the order of their colors, and the islands
+// that are left without them, by fingerprint.
+data Split { settled: List<Size>, islands: Map<Color, List<Region>> }
+
+fn Split.of(piece: Region) -> Split {
+  settled = piece.classes().filter_map((_, class) => if class is [only] { only } else { none })
+  Split {
+    settled: settled.sorted_by(node => piece.colors[node]).map(node => piece.ids[node]),
+    islands: piece.islands(settled).group_by(island => island.fingerprint()),
+  }
+}
+
+// The region, with each node's details mixed into its color.
+fn as_given(draft: Draft, take piece: Region) -> Region {
+  for at, id in piece.ids {
+    piece.colors[at] = draft.wiring.nodes[id].with_details(piece.colors[at])
+  }
+
+  piece
+}
+
+// The same, with the details of each node's partner. A part that has none then matches no part.
+fn as_wanted(draft: Draft, take piece: Region) -> Region {
+  for at, id in piece.ids {
+    partner = draft.partners[id] else continue
+    piece.colors[at] = draft.wiring.nodes[partner].with_details(piece.colors[at])
+  }
+
+  piece
+}
+
+// Lays one connected region over another, or returns none if they're wired differently.
+fn arrange(draft: Draft, take nodes: Region, take places: Region) -> Arrangement? {
+  // This has no limit, so if the details are only renumbered, no line is left.
+  exact = pair_exactly(as_given(draft, copy nodes), as_wanted(draft, copy places))
+  if exact is some(pairs) { return Arrangement.of(draft, pairs) }
+
+  nodes.refine()
+  places.refine()
+  if nodes.fingerprint() != places.fingerprint() { return none }
+  (from, to) = (Split.of(nodes), Split.of(places))
+  if from.settled.is_empty() {
+    return Arrangement.of(draft, try pair_exactly(nodes, places))
+  }
+
+  pairs = List.filled_by(from.settled.size, at => (from.settled[at], to.settled[at]))
+  var whole = Arrangement.of(draft, pairs)
+  for fingerprint, islands in from.islands {
+    whole.add(try assign(draft, islands, try to.islands.get(fingerprint)))
+  }
+
+  whole
+}
+
+// An island and a place for one, with the signatures of what the first has and the second wants.
+data Seat { island: Size, place: Size, given: Color, wanted: Color }
+
+// Seats each island at a place that wants exactly what it has, which never makes for more lines,
+// and the rest in their order.
+fn first_seating(draft: Draft, islands: [Region], places: [Region]) -> List<Seat> {
+  given = islands.map(island => shape_of(as_given(draft, copy island)).signature)
+  wanted = places.map(place => shape_of(as_wanted(draft, copy place)).signature)
+  var waiting = Map<Color, List<Size>>()
+  for place, signature in reverse wanted { waiting.get_or_insert(signature, []).push(place) }
+
+  exact = given.map(signature => waiting.get_or_insert(signature, []).pop())
+  var spare = waiting.values().flat_map(rest => rest).sorted().reversed()
+  List.filled_by(islands.size, island => {
+    place = exact[island] else spare.pop() else panic("there are as many places as islands")
+    Seat { island, place, given: given[island], wanted: wanted[place] }
+  })
+}
+
+// More lines than any arrangement takes.
+const impossible = 1 << 30
+
+// Gives each island a place, for the fewest lines in all.
+fn assign(draft: Draft, islands: [Region], places: [Region]) -> Arrangement? {
+  if islands.size != places.size { return none }
+  if (islands, places) is ([island], [place]) { return arrange(draft, copy island, copy place) }
+
+  var whole = Arrangement {}, seats = List<Seat>()
+  for seat in first_seating(draft, islands, places) {
+    if seat.given != seat.wanted {
+      seats.push(seat)
+    } else {
+      whole.add(try arrange(draft, copy islands[seat.island], copy places[seat.place]))
+    }
+  }
+
+  var known = Map<(Color, Color), Int>()
+  costs = seats.map(from => seats.map(to => {
+    known.get_or_insert_by((from.given, to.wanted), () => {
+      arrange(draft, copy islands[from.island], copy places[to.place])?.lines else impossible
+    })
+  }))
+
+  for from, to in cheapest(costs) {
+    whole.add(try arrange(draft, copy islands[seats[from].island], copy places[seats[to].place]))
+  }
+
+  whole
+}
+
+// A column for each row, at the least cost. Between equal ways, the most rows keep their own.
+fn cheapest(costs: [List<Int>]) -> List<Size> {
+  count = costs.size
+  var weights = List<u32>()
+  for from, row in costs {
+    for to, cost in row {
+      weight = cost * (count + 1) + if from == to { 0 } else { 1 }
+      weights.push(u32(if cost == impossible { impossible } else { weight }))
+    }
+  }
+
+  graph.min_cost_assignment(count, count, weights)
+    .map(column => Size(column else panic("there are as many columns as rows")))
+}
