@@ -1,7 +1,7 @@
 // The search sees only kinds and wiring, so it pairs look-alikes without regard to their details:
 // whether they're fitted, and their named fields. Look-alikes can trade partners without changing
 // the lines about wiring. This has them do so, for the fewest lines about details.
-import graph
+import ./assignment { as_cheap, cheapest, impossible }
 import ./draft { Draft }
 import ./identical { Pair, pair_exactly }
 import ./region { Color, Region, mix }
@@ -9,7 +9,8 @@ import ./symmetry { shape_of }
 
 // A way to lay some nodes of a board over places on the same board that are wired alike. In each
 // pair, the first node takes over the partner of the second. `lines` are about details.
-data Arrangement { pairs: List<Pair> = [], lines: Int = 0 }
+// `doubts` has pairs from other ways that are as short.
+data Arrangement { pairs: List<Pair> = [], lines: Int = 0, doubts: List<Pair> = [] }
 
 fn Arrangement.of(draft: Draft, take pairs: List<Pair>) -> Arrangement {
   Arrangement { lines: pairs.sum(((node, place)) => draft.detail_lines_at(node, place)), pairs }
@@ -18,19 +19,29 @@ fn Arrangement.of(draft: Draft, take pairs: List<Pair>) -> Arrangement {
 fn Arrangement.add(edit self, other: Arrangement) {
   @pairs.extend(other.pairs)
   @lines += other.lines
+  @doubts.extend(other.doubts)
 }
 
-// With `takes_equal`, an arrangement that's only as short is taken too.
-pub fn rearrange(edit draft: Draft, is_old: Bool, takes_equal: Bool = false) {
+// With `takes_equal`, an arrangement that's only as short is taken too. If none is taken, this
+// returns the nodes that could trade partners at no cost.
+pub fn rearrange(edit draft: Draft, is_old: Bool, takes_equal: Bool = false) -> List<Pair> {
   var board =
     draft.wiring.unpaired(draft.held_partners(), is_old, node => node.label, link => link.label)
   board.refine()
+  var doubts = List<Pair>()
   for _, islands in Split.of(board).islands {
-    lines = islands.flat_map(island => island.ids).sum(node => draft.detail_lines(node))
-    if lines == 0 { continue }
+    nodes = islands.flat_map(island => island.ids)
+    lines = nodes.sum(node => draft.detail_lines(node))
+    if lines == 0 and not nodes.any(node => draft.is_free(node)) { continue }
     best = assign(draft, islands, islands) else panic("islands can be laid over themselves")
-    if best.lines < lines or (takes_equal and best.lines == lines) { draft.hand_over(best.pairs) }
+    if best.lines < lines or (takes_equal and lines > 0 and best.lines == lines) {
+      draft.hand_over(best.pairs)
+    } else if best.lines == lines {
+      doubts += best.pairs + best.doubts
+    }
   }
+
+  doubts
 }
 
 // The nodes that refinement has told from all others, in the order of their colors, and the islands
@@ -106,48 +117,45 @@ fn first_seating(draft: Draft, islands: [Region], places: [Region]) -> List<Seat
   })
 }
 
-// More lines than any arrangement takes.
-const impossible = 1 << 30
-
 // Gives each island a place, for the fewest lines in all.
 fn assign(draft: Draft, islands: [Region], places: [Region]) -> Arrangement? {
   if islands.size != places.size { return none }
   if (islands, places) is ([island], [place]) { return arrange(draft, copy island, copy place) }
 
-  var whole = Arrangement {}, seats = List<Seat>()
+  // Islands that have the same are look-alikes anyway, so one of them is enough to look for ties.
+  var whole = Arrangement {}, seats = List<Seat>(), exact = Set<Color>()
   for seat in first_seating(draft, islands, places) {
-    if seat.given != seat.wanted {
+    if seat.given != seat.wanted or not exact.has(seat.given) {
+      if seat.given == seat.wanted { exact.add(seat.given) }
       seats.push(seat)
     } else {
       whole.add(try arrange(draft, copy islands[seat.island], copy places[seat.place]))
     }
   }
 
-  var known = Map<(Color, Color), Int>()
-  costs = seats.map(from => seats.map(to => {
-    known.get_or_insert_by((from.given, to.wanted), () => {
-      arrange(draft, copy islands[from.island], copy places[to.place])?.lines else impossible
-    })
-  }))
-
-  for from, to in cheapest(costs) {
+  costs = costs_of(draft, seats, islands, places)
+  columns = cheapest(costs)
+  for from, to in columns {
     whole.add(try arrange(draft, copy islands[seats[from].island], copy places[seats[to].place]))
+  }
+
+  for (from, to) in as_cheap(costs, columns) {
+    other = try arrange(draft, copy islands[seats[from].island], copy places[seats[to].place])
+    whole.doubts += other.pairs + other.doubts
   }
 
   whole
 }
 
-// A column for each row, at the least cost. Between equal ways, the most rows keep their own.
-fn cheapest(costs: [List<Int>]) -> List<Size> {
-  count = costs.size
-  var weights = List<u32>()
-  for from, row in costs {
-    for to, cost in row {
-      weight = cost * (count + 1) + if from == to { 0 } else { 1 }
-      weights.push(u32(if cost == impossible { impossible } else { weight }))
-    }
-  }
-
-  graph.min_cost_assignment(count, count, weights)
-    .map(column => Size(column else panic("there are as many columns as rows")))
+// The lines that each seat's island would take at each seat's place. One exact fit is never tried
+// in the place of another.
+fn costs_of(draft: Draft, seats: [Seat], islands: [Region], places: [Region]) -> List<List<Int>> {
+  var known = Map<(Color, Color), Int>()
+  seats.map(from => seats.map(to => {
+    if from.given == to.wanted { return 0 }
+    if from.given == from.wanted and to.given == to.wanted { return impossible }
+    known.get_or_insert_by((from.given, to.wanted), () => {
+      arrange(draft, copy islands[from.island], copy places[to.place])?.lines else impossible
+    })
+  }))
 }

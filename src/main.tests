@@ -250,3 +250,18 @@ test "look-alikes that differ in fitting or a named field aren't grouped" with s
     """
   expect_case("look-alikes", "--field MPN", CommandResult { exit_code: 0, stdout: notice })
 }
+
+test "if one of two look-alikes stops being fitted, they're grouped" with scenarios {
+  notice = """
+    The circuit has changed.
+
+    Changed fitting (1)
+      D2 -> D2 (ambiguous): Red is no longer fitted
+
+    Groups of ambiguous parts (2)
+      D1, D2 -> D1, D2: Red
+      R1, R2 -> R1, R2: 470
+
+    """
+  expect_case("lamps", "", CommandResult { exit_code: 1, stdout: notice })
+}

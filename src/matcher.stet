@@ -83,7 +83,7 @@ fn finished_outcome(
   before: Board,
   after: Board,
 ) -> Outcome {
-  details.shorten(edit draft)
+  doubts = details.shorten(edit draft)
   var ties = repair.ties(edit draft)
 
   // Labels choose an account, but leave the parts as hard to tell apart as they were.
@@ -92,7 +92,7 @@ fn finished_outcome(
     ties += repair.ties(edit released)
   }
 
-  rivals = ties.flat_map(tie => tie.map(((a, b)) => copy [a, b][..]))
+  rivals = (doubts + ties.flat_map(tie => tie)).map(((a, b)) => copy [a, b][..])
   found = outcome_of(draft, look_alikes + rivals, before, after)
   if ties.is_empty() { return found }
 

@@ -319,3 +319,36 @@ test "an added part gives its fields that aren't empty, in the order that they w
   expect notice("", "H1 hole M3 Voltage=5 MPN=x").ends_with("[M3], MPN \"x\", Voltage \"5\"\n")
   expect notice("", "H1 hole M3 Voltage=5 MPN=").ends_with("[M3], Voltage \"5\"\n")
 }
+
+// The notice for capacitors side by side, with these details. The old are C1 on, and the new C5 on.
+fn side_by_side(before: [Text], after: [Text]) -> Text {
+  sketches = [(before, 1), (after, 5)].map(((details, first)) => {
+    parts = List.filled_by(details.size, at => "C{first + at} 1n C V G {details[at]}")
+    "J1 plug XH V G; {parts.join("; ")}"
+  })
+
+  notice(sketches[0], sketches[1])
+}
+
+test "a look-alike that changes is grouped only with those that could have been the one" {
+  expect side_by_side(["MPN=a", "MPN=b", "MPN=a"], ["MPN=b", "MPN=a", "MPN=c"]) == """
+    The circuit has changed.
+
+    Changed fields (1)
+      C3 -> C7 (ambiguous): MPN changes from "a" to "c"
+
+    Groups of ambiguous parts (1)
+      C1, C3 -> C6, C7: 1n [C]
+
+    Renamed parts (1)
+      C2 -> C5: 1n [C]
+
+    """
+}
+
+test "look-alikes that all differ are grouped if two accounts of them are as short" {
+  group = "Groups of ambiguous parts (1)\n  C1, C2 -> C5, C6: 1n [C]\n"
+  expect side_by_side(["MPN=a", "MPN=b"], ["MPN=c", "MPN=d"]).ends_with(group)
+  expect side_by_side(["MPN=a", "MPN=b"], ["MPN=a", "MPN=a dnp"]).ends_with(group)
+  expect not side_by_side(["MPN=a", "MPN=b"], ["MPN=b dnp", "MPN=a dnp"]).contains("ambiguous")
+}
