@@ -82,7 +82,7 @@ pub fn with_fixed_names(items: [Item]) -> Board {
   var sketch = ""
   for at, entry in items {
     sketch.add(
-      "X{at} {entry.value} {entry.footprint} {entry.nets.map(net => "N{net}").join(" ")}\n"
+      "X{at} {entry.value} {entry.footprint} {entry.nets.map(net => "N{net}").join(" ")} {entry.details}\n"
     )
   }
 

@@ -3,8 +3,9 @@
 // the lines about wiring. This has them do so, for the fewest lines about details.
 import ./assignment { as_cheap, cheapest, impossible }
 import ./draft { Draft }
-import ./identical { Pair, pair_exactly }
+import ./identical { Pair, pair_exactly, singled_out }
 import ./region { Color, Region, mix }
+import ./resemblance
 import ./symmetry { shape_of }
 
 // A way to lay some nodes of a board over places on the same board that are wired alike. In each
@@ -22,6 +23,10 @@ fn Arrangement.add(edit self, other: Arrangement) {
   @doubts.extend(other.doubts)
 }
 
+// About how many nodes may be laid out on trial, for each matrix or ring. This can only affect how
+// short the notice is, and which ties are found.
+const max_effort = 8192
+
 // With `takes_equal`, an arrangement that's only as short is taken too. If none is taken, this
 // returns the nodes that could trade partners at no cost.
 pub fn rearrange(edit draft: Draft, is_old: Bool, takes_equal: Bool = false) -> List<Pair> {
@@ -33,7 +38,8 @@ pub fn rearrange(edit draft: Draft, is_old: Bool, takes_equal: Bool = false) -> 
     nodes = islands.flat_map(island => island.ids)
     lines = nodes.sum(node => draft.detail_lines(node))
     if lines == 0 and not nodes.any(node => draft.is_free(node)) { continue }
-    best = assign(draft, islands, islands) else panic("islands can be laid over themselves")
+    best =
+      assign(draft, islands, islands, max_effort) else panic("islands can be laid over themselves")
     if best.lines < lines or (takes_equal and lines > 0 and best.lines == lines) {
       draft.hand_over(best.pairs)
     } else if best.lines == lines {
@@ -76,7 +82,7 @@ fn as_wanted(draft: Draft, take piece: Region) -> Region {
 }
 
 // Lays one connected region over another, or returns none if they're wired differently.
-fn arrange(draft: Draft, take nodes: Region, take places: Region) -> Arrangement? {
+fn arrange(draft: Draft, take nodes: Region, take places: Region, effort: Int) -> Arrangement? {
   // This has no limit, so if the details are only renumbered, no line is left.
   exact = pair_exactly(as_given(draft, copy nodes), as_wanted(draft, copy places))
   if exact is some(pairs) { return Arrangement.of(draft, pairs) }
@@ -85,17 +91,42 @@ fn arrange(draft: Draft, take nodes: Region, take places: Region) -> Arrangement
   places.refine()
   if nodes.fingerprint() != places.fingerprint() { return none }
   (from, to) = (Split.of(nodes), Split.of(places))
-  if from.settled.is_empty() {
-    return Arrangement.of(draft, try pair_exactly(nodes, places))
-  }
+  if from.settled.is_empty() { return by_trial(draft, nodes, places, effort) }
 
   pairs = List.filled_by(from.settled.size, at => (from.settled[at], to.settled[at]))
   var whole = Arrangement.of(draft, pairs)
   for fingerprint, islands in from.islands {
-    whole.add(try assign(draft, islands, try to.islands.get(fingerprint)))
+    whole.add(try assign(draft, islands, try to.islands.get(fingerprint), effort))
   }
 
   whole
+}
+
+// In a matrix or a ring, every node has a twin. So one is tried at each place that it could take,
+// the likeliest first, for as long as the effort lasts.
+fn by_trial(draft: Draft, nodes: Region, places: Region, effort: Int) -> Arrangement? {
+  class = nodes.classes().values().min_by(class => class.size) else panic("a region has a node")
+  (node, candidates) = resemblance.clearest(
+    as_given(draft, copy nodes),
+    class,
+    as_wanted(draft, copy places),
+    try places.classes().get(nodes.colors[class[0]]),
+  )
+
+  count = (effort / nodes.ids.size).clamp(1, candidates.size)
+  var found = List<Arrangement>()
+  for place in candidates {
+    if found.size == count { break }
+    (marked, target) = (singled_out(copy nodes, node), singled_out(copy places, place))
+    if arrange(draft, marked, target, effort / count) is some(way) { found.push(way) }
+  }
+
+  var best = found.remove(try found.find_min_by(way => way.lines))
+  for way in found {
+    if way.lines == best.lines { best.doubts += way.pairs + way.doubts }
+  }
+
+  best
 }
 
 // An island and a place for one, with the signatures of what the first has and the second wants.
@@ -118,9 +149,11 @@ fn first_seating(draft: Draft, islands: [Region], places: [Region]) -> List<Seat
 }
 
 // Gives each island a place, for the fewest lines in all.
-fn assign(draft: Draft, islands: [Region], places: [Region]) -> Arrangement? {
+fn assign(draft: Draft, islands: [Region], places: [Region], effort: Int) -> Arrangement? {
   if islands.size != places.size { return none }
-  if (islands, places) is ([island], [place]) { return arrange(draft, copy island, copy place) }
+  if (islands, places) is ([island], [place]) {
+    return arrange(draft, copy island, copy place, effort)
+  }
 
   // Islands that have the same are look-alikes anyway, so one of them is enough to look for ties.
   var whole = Arrangement {}, seats = List<Seat>(), exact = Set<Color>()
@@ -129,18 +162,21 @@ fn assign(draft: Draft, islands: [Region], places: [Region]) -> Arrangement? {
       if seat.given == seat.wanted { exact.add(seat.given) }
       seats.push(seat)
     } else {
-      whole.add(try arrange(draft, copy islands[seat.island], copy places[seat.place]))
+      whole.add(try arrange(draft, copy islands[seat.island], copy places[seat.place], effort))
     }
   }
 
-  costs = costs_of(draft, seats, islands, places)
+  costs = costs_of(draft, seats, islands, places, effort)
   columns = cheapest(costs)
   for from, to in columns {
-    whole.add(try arrange(draft, copy islands[seats[from].island], copy places[seats[to].place]))
+    whole.add(
+      try arrange(draft, copy islands[seats[from].island], copy places[seats[to].place], effort)
+    )
   }
 
   for (from, to) in as_cheap(costs, columns) {
-    other = try arrange(draft, copy islands[seats[from].island], copy places[seats[to].place])
+    other =
+      try arrange(draft, copy islands[seats[from].island], copy places[seats[to].place], effort)
     whole.doubts += other.pairs + other.doubts
   }
 
@@ -149,13 +185,20 @@ fn assign(draft: Draft, islands: [Region], places: [Region]) -> Arrangement? {
 
 // The lines that each seat's island would take at each seat's place. One exact fit is never tried
 // in the place of another.
-fn costs_of(draft: Draft, seats: [Seat], islands: [Region], places: [Region]) -> List<List<Int>> {
+fn costs_of(
+  draft: Draft,
+  seats: [Seat],
+  islands: [Region],
+  places: [Region],
+  effort: Int,
+) -> List<List<Int>> {
   var known = Map<(Color, Color), Int>()
   seats.map(from => seats.map(to => {
     if from.given == to.wanted { return 0 }
     if from.given == from.wanted and to.given == to.wanted { return impossible }
     known.get_or_insert_by((from.given, to.wanted), () => {
-      arrange(draft, copy islands[from.island], copy places[to.place])?.lines else impossible
+      arrange(draft, copy islands[from.island], copy places[to.place], effort)?.lines
+        else impossible
     })
   }))
 }

@@ -1,11 +1,12 @@
 import random { Rng }
-import ./appliance { Edit, appliance, apply }
+import ./appliance { Edit, appliance, apply, with_fixed_names }
 import ./board { Board, Part }
 import ./changes { Changes, Length }
 import ./matcher { match_boards }
 import ./samples {
   Item, draw, item, jumble, matrix, mesh, net_names, renumbered, rings, with_details,
 }
+import ./sketch { match_by_name }
 
 fn length(before: Board, after: Board) -> Length {
   Changes.between(before, after, match_boards(before, after).matching).length()
@@ -65,4 +66,109 @@ test "new details are never hidden, and never show as another kind of change" (s
   (wiring_lines, detail_lines) = length(before, after)
   expect wiring_lines == 0
   expect detail_lines > 0 or parts_list(before) == parts_list(after)
+}
+
+// The model tries every way to pair the parts of two boards that are wired alike.
+data Attempt { parts: List<Size> = [], nets: Map<Size, Size> = Map() }
+
+fn with_part(attempt: Attempt, was: Part, now: Part, at: Size, is_turned: Bool) -> Attempt? {
+  if was.kind != now.kind or was.pins.size != now.pins.size { return none }
+  var nets = copy attempt.nets
+  for pin, net in was.pins {
+    other = try now.pins.get(if not is_turned { pin } else if pin == "1" { "2" } else { "1" })
+    if nets.any((from, to) => (from == net) != (to == other)) { return none }
+    nets[net] = other
+  }
+
+  Attempt { parts: attempt.parts + [at], nets }
+}
+
+fn pairings(before: Board, after: Board, attempt: Attempt = Attempt {}) -> List<List<Size>> {
+  was = before.parts.get(attempt.parts.size) else return [copy attempt.parts]
+  var found = List<List<Size>>()
+  for at, now in after.parts {
+    for is_turned in [false, true] {
+      if attempt.parts.has(at) or (is_turned and not was.kind.is_plain) { continue }
+      longer = with_part(attempt, was, now, at, is_turned) else continue
+      found += pairings(before, after, longer)
+    }
+  }
+
+  found
+}
+
+fn detail_lines(before: Board, after: Board, pairing: [Size]) -> Int {
+  var lines = 0
+  for a, b in pairing {
+    (was, now) = (before.parts[a], after.parts[b])
+    lines += ["MPN", "Voltage"].count(name => was.field(name) != now.field(name))
+    if was.is_fitted != now.is_fitted { lines += 1 }
+  }
+
+  lines
+}
+
+fn small_board(edit rng: Rng) -> List<Item> {
+  match rng.below(5) {
+    0 => jumble(rng.between(3, 7), rng.between(1, 4), edit rng)
+    1 => mesh(4, 3, edit rng)
+    2 => rings([rng.between(2, 4)])
+    3 => List.filled_by(3 * rng.between(2, 3), at => item("red", "LED", [at % 3, 3 + at / 3]))
+    else => lamps(rng.between(2, 3), rng.between(1, 2))
+  }
+}
+
+// The names of these nets are all made up, so they decide nothing.
+fn unlabeled(items: [Item], edit rng: Rng) -> Board {
+  draw(items, net_names(items).map(name => "Net-({name})"), edit rng).board
+}
+
+test "new details take the fewest lines that any pairing gives, and only ties are grouped" (
+  seed: u32,
+) {
+  set_time_limit(120s)
+  var rng = random.new(seed)
+  original = with_details(small_board(edit rng), rng.float(), edit rng)
+  before = unlabeled(original, edit rng)
+  after = unlabeled(with_details(copy original, rng.float(), edit rng), edit rng)
+  all = pairings(before, after)
+  fewest =
+    all.map(pairing => detail_lines(before, after, pairing)).min() else panic("they're alike")
+  outcome = match_boards(before, after)
+  expect Changes.between(before, after, outcome.matching).length() == (0, fewest)
+
+  best = all.filter(pairing => detail_lines(before, after, pairing) == fewest)
+  for a in 0..before.parts.size {
+    has_choice = best.any(pairing => pairing[a] != best[0][a])
+    expect outcome.ambiguous_parts.has_old(a) == has_choice
+  }
+}
+
+fn made_lines(original: [Item], revised: [Item]) -> Length {
+  (before, after) = (with_fixed_names(original), with_fixed_names(revised))
+  Changes.between(before, after, match_by_name(before, after)).length()
+}
+
+// The search promises no shortest notice here, so this uses fixed seeds.
+test "new details in a matrix or a ring aren't reported as more than they were" {
+  set_time_limit(120s)
+  for seed in 0..80 {
+    var rng = random.new(seed)
+    items = match seed % 4 {
+      0 => rings([rng.between(5, 30)])
+      1 => List.filled_by(100, at => item("red", "LED", [at / 10, 10 + at % 10]))
+      else => matrix(edit rng)
+    }
+
+    share = [0.0, 0.05, 0.2, 1.0][rng.below(4)]
+    original = with_details(items, share, edit rng)
+    var revised = copy original
+    for _ in 0..rng.between(1, 3) {
+      at = rng.below(original.size)
+      revised[at] = with_details([original[at]], 1.0, edit rng)[0]
+    }
+
+    found = length(unlabeled(original, edit rng), unlabeled(revised, edit rng))
+    expect found <= made_lines(original, revised)
+  }
 }
