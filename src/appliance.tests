@@ -68,7 +68,7 @@ pub fn apply(change: Edit, edit items: List<Item>, edit rng: Rng) {
     :substitute => items[at].value = if rng.chance(0.5) { "10k" } else { "other" }
     :add => items.push(item("10k", "R_0603", [first, second]))
     :remove => items[at] = item("", "", [])
-    :move_pin => items[at].nets[rng.below(2)] = first
+    :move_pin => items[at].nets[rng.below(min(2, items[at].nets.size))] = first
     :turn_around => items[at].nets.reverse()
     :swap_pins => {
       count = items[0].nets.size

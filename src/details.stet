@@ -3,9 +3,11 @@
 import ./arrangement { rearrange }
 import ./draft { Draft }
 import ./identical { Pair }
+import ./repair
 
 // Returns the look-alikes that could still trade partners, though their details differ.
-pub fn shorten(edit draft: Draft) -> List<Pair> {
+// `count_lines` counts the lines about wiring.
+pub fn shorten(edit draft: Draft, count_lines: fn(Draft) -> Int) -> List<Pair> {
   if not draft.wiring.has_details { return [] }
 
   // As for a substitution, look-alikes that haven't changed are paired in their order.
@@ -13,6 +15,39 @@ pub fn shorten(edit draft: Draft) -> List<Pair> {
   loop {
     lines = draft.all_detail_lines()
     doubts = rearrange(edit draft, false) + rearrange(edit draft, true)
+    if draft.all_detail_lines() > 0 { try_ties(edit draft, count_lines) }
     if draft.all_detail_lines() == lines { return doubts }
   }
+}
+
+// Tries the other accounts of each change to the wiring.
+fn try_ties(edit draft: Draft, count_lines: fn(Draft) -> Int) {
+  var best = Best {
+    line_count: count_lines(draft),
+    pair_count: draft.paired_part_count(),
+    detail_lines: draft.all_detail_lines(),
+  }
+
+  repair.save_detail_lines(edit draft, (edit other) => best.accepts(edit other, count_lines))
+}
+
+// The account to beat.
+data Best { line_count: Int, pair_count: Int, detail_lines: Int }
+
+// Tidies the draft if it's then shorter, and otherwise leaves it as it was. An added or removed
+// part gets no lines about details, but that's no reason to take a pair apart.
+fn Best.accepts(edit self, edit draft: Draft, count_lines: fn(Draft) -> Int) -> Bool {
+  if draft.paired_part_count() < @pair_count { return false }
+  partners = copy draft.partners
+  draft.tidy()
+  (pair_count, detail_lines) = (draft.paired_part_count(), draft.all_detail_lines())
+  if pair_count < @pair_count
+      or detail_lines >= @detail_lines
+      or count_lines(draft) != @line_count {
+    draft.restore(partners)
+    return false
+  }
+
+  (@pair_count, @detail_lines) = (pair_count, detail_lines)
+  true
 }

@@ -172,3 +172,44 @@ test "new details in a matrix or a ring aren't reported as more than they were" 
     expect found <= made_lines(original, revised)
   }
 }
+
+// A board with details, and a revision of both its wiring and its details.
+fn revision(edit rng: Rng) -> (List<Item>, List<Item>) {
+  original = with_details(any_board(edit rng), rng.float(), edit rng)
+  var revised = with_details(copy original, rng.float() / 2.0, edit rng)
+  for _ in 0..rng.between(1, 4) {
+    apply(Edit.all[rng.below(Edit.all.size)], edit revised, edit rng)
+  }
+
+  (original, revised)
+}
+
+fn without_details(items: [Item]) -> List<Item> {
+  items.map(entry => Item { ..entry, details: "" })
+}
+
+test "on a rewired board, details never change how many lines there are about wiring" (seed: u32) {
+  set_time_limit(120s)
+  var rng = random.new(seed)
+  (original, revised) = revision(edit rng)
+  expect length(unlabeled(original, edit rng), unlabeled(revised, edit rng)).0
+    == length(
+      unlabeled(without_details(original), edit rng),
+      unlabeled(without_details(revised), edit rng),
+    ).0
+}
+
+// The search promises no shortest notice, so this uses fixed seeds.
+test "one edit and some new details are never reported as more than they were" {
+  set_time_limit(120s)
+  change = each(Edit.all)
+  for seed in 0..60 {
+    var rng = random.new(seed)
+    items = if seed % 2 == 0 { appliance(6, edit rng) } else { lamps(4, 1) }
+    original = with_details(items, 0.5, edit rng)
+    var revised = with_details(copy original, 0.2, edit rng)
+    apply(change, edit revised, edit rng)
+    expect length(unlabeled(original, edit rng), unlabeled(revised, edit rng))
+      <= made_lines(original, revised)
+  }
+}

@@ -67,6 +67,17 @@ pub fn Draft.held_partners(self) -> Partners {
   List.filled_by(@partners.size, node => if @is_held(node) { @partners[node] } else { none })
 }
 
+pub fn Draft.paired_part_count(self) -> Int {
+  var count = 0
+  for at, node in @wiring.nodes[..@wiring.first_new] {
+    if node.is_part() and not @is_free(at) { count += 1 }
+  }
+
+  count
+}
+
+pub fn Draft.restore(edit self, take partners: Partners) { @partners = partners }
+
 // Some nodes of one board trade partners. In each pair, the first gets the one that the second had.
 pub fn Draft.hand_over(edit self, pairs: [Pair]) {
   handed = pairs.map(((node, place)) => (node, @partners[place]))
@@ -232,7 +243,8 @@ pub fn Draft.is_rewired(self, node: Size) -> Bool {
 
 pub fn Draft.is_unsettled(self, node: Size) -> Bool { @is_substituted(node) or @is_rewired(node) }
 
-// `gain` is the change in the score, and `lean` in the preference.
+// `gain` is the change in the score, and `lean` in the preference. `saving` is how many fewer
+// fitting and field lines there are.
 pub data Exchange {
   a: Size,
   b: Size,
@@ -240,6 +252,7 @@ pub data Exchange {
   displaced_new: Size?,
   gain: Int,
   lean: Int,
+  saving: Int,
 }
 
 // Pairs an old node with a new one. Their former partners are paired too, unless that would lose.
@@ -249,20 +262,23 @@ pub fn Draft.exchange(edit self, a: Size, b: Size) -> Exchange {
   (displaced_old, displaced_new) = (@partners[b], @partners[a])
   var gain = -@score(a)
   var lean = -@preference(a) - @preference(b)
+  var saving = @detail_lines(a) + @detail_lines(b)
   @unpair(a)
   gain -= @score(b)
   @unpair(b)
   @pair(a, b)
   gain += @score(a)
   lean += @preference(a)
+  saving -= @detail_lines(a)
   if displaced_old is some(c) and displaced_new is some(d) {
     @pair(c, d)
     score = @score(c)
     if score < 0 { @unpair(c) } else { gain += score }
     lean += @preference(c)
+    saving -= @detail_lines(c)
   }
 
-  Exchange { a, b, displaced_old, displaced_new, gain, lean }
+  Exchange { a, b, displaced_old, displaced_new, gain, lean, saving }
 }
 
 pub fn Draft.undo(edit self, exchange: Exchange) {

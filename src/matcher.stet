@@ -83,7 +83,7 @@ fn finished_outcome(
   before: Board,
   after: Board,
 ) -> Outcome {
-  doubts = details.shorten(edit draft)
+  doubts = details.shorten(edit draft, other => length_of(other, before, after))
   var ties = repair.ties(edit draft)
 
   // Labels choose an account, but leave the parts as hard to tell apart as they were.

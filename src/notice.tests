@@ -352,3 +352,33 @@ test "look-alikes that all differ are grouped if two accounts of them are as sho
   expect side_by_side(["MPN=a", "MPN=b"], ["MPN=a", "MPN=a dnp"]).ends_with(group)
   expect not side_by_side(["MPN=a", "MPN=b"], ["MPN=b dnp", "MPN=a dnp"]).contains("ambiguous")
 }
+
+const plugs = "J1 plug XH A B C G; J2 plug PH A B C G"
+
+test "details decide which of two like parts has moved, and which was removed" {
+  (moved, removed, first, second) = each(("R1", "R2", "dnp", ""), ("R2", "R1", "", "dnp"))
+  text = notice(
+    "{plugs}; R1 1k R_0603 A G {first}; R2 1k R_0603 B G {second}",
+    "{plugs}; R9 1k R_0603 C G dnp",
+  )
+  expect text.contains("\n  {moved} -> R9: pin 1 moves") and text.contains("\n  {removed}: 1k")
+  expect not text.contains("ambiguous") and not text.contains("Changed fitting")
+}
+
+test "they decide between a substitution and a moved pin too, if each takes one line" {
+  before = "{plugs}; R1 10k R_0603 A G MPN=a; R2 4k7 R_0603 B G MPN=b"
+  expect notice(before, "{plugs}; R9 10k R_0603 B G MPN=a").contains("R1 -> R9: pin 1 moves")
+  expect notice(before, "{plugs}; R9 10k R_0603 B G MPN=b").contains("R2 -> R9: 4k7")
+}
+
+test "a part with new details and a moved pin is still one part" {
+  expect after_edit("R_0603 V PROBE", "R_0603 G PROBE dnp MPN=a") == [
+    "R2 -> R2: pin 1 moves from V to G",
+    "R2 -> R2: 10k [R_0603] is no longer fitted",
+    `R2 -> R2: MPN changes from "" to "a"`,
+  ]
+
+  // A removal and an addition would take as many lines about wiring, and none about fitting.
+  expect after_edit("SOD V LOAD", each("SOD G BASE dnp", "SOD LOAD V dnp")).last()
+    == "D1 -> D1: 1N4148 [SOD] is no longer fitted"
+}

@@ -1,14 +1,14 @@
 // A changed board has to get the same account however its parts are numbered.
 import random { Rng }
 import ./appliance { Edit, appliance, apply }
-import ./changes { Changes }
+import ./changes { Changes, Length }
 import ./matcher { match_boards }
 import ./notice { Notice }
-import ./samples { Drawing, Item, draw, jumble, mesh, net_names }
+import ./samples { Drawing, Item, draw, jumble, mesh, net_names, with_details }
 
 // What was found, in terms of the items that the boards were drawn from.
 data Account {
-  line_count: Int,
+  length: Length,
   groups: List<(List<Size>, List<Size>)>,
   sure: List<(Size, Size?)>,  // each old part that isn't ambiguous, and its counterpart
   // the same parts, whether substituted, and how many pins moved
@@ -40,7 +40,7 @@ fn account_of(before: Drawing, after: Drawing) -> Account {
   })
 
   Account {
-    line_count: changes.line_count(),
+    length: changes.length(),
     groups: groups.sorted(),
     sure: sure.sorted_by(entry => entry.0),
     changed: changed.sorted(),
@@ -79,8 +79,8 @@ fn expect_one_account(original: [Item], revised: [Item], edit rng: Rng) {
   // every part that was ambiguous still is.
   for new_names in [copy names, made_up_names("N%", names.size, edit rng)] {
     labeled = one_account(original, revised, names, new_names, edit rng)
-    expect labeled.line_count <= unlabeled.line_count
-    if labeled.line_count == unlabeled.line_count {
+    expect labeled.length <= unlabeled.length
+    if labeled.length == unlabeled.length {
       expect labeled.sure.all(entry => unlabeled.sure.any(other => other.0 == entry.0))
     }
   }
@@ -113,6 +113,34 @@ fn expect_one_account_of_unrelated_boards(seed: u32) {
 test "so do two unrelated boards, where nearly every pair is a guess" (seed: u32) {
   set_time_limit(120s)
   expect_one_account_of_unrelated_boards(seed)
+}
+
+test "so does a board with fitting and fields" (seed: u32) {
+  set_time_limit(120s)
+  var rng = random.new(seed)
+  items = match rng.below(3) {
+    0 => appliance(rng.between(2, 6), edit rng)
+    1 => jumble(rng.between(3, 12), 4, edit rng)
+    else => mesh(6, 3, edit rng)
+  }
+
+  original = with_details(items, rng.float(), edit rng)
+  var revised = with_details(copy original, rng.float(), edit rng)
+  for _ in 0..rng.below(4) {
+    apply(Edit.all[rng.below(Edit.all.size)], edit revised, edit rng)
+  }
+
+  names = net_names(original + revised)
+  _ = one_account(original, revised, names, names, edit rng)
+  _ = one_account(original, revised, names, made_up_names("N%", names.size, edit rng), edit rng)
+
+  // Look-alike connections with automatic names may correspond either way.
+  automatic = names.map(name => "Net-({name})")
+  accounts = List.filled_by(2, _ => {
+    account_of(draw(original, automatic, edit rng), draw(revised, automatic, edit rng))
+  })
+
+  expect Account { ..accounts[0], nets: accounts[1].nets } == accounts[1]
 }
 
 test "a part that was ambiguous only through its counterpart stays so when labels give it another" {

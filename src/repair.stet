@@ -30,7 +30,21 @@ pub fn improve(edit draft: Draft) {
   }
 }
 
-// Exchanges that lead to another matching with the same score, when they're made in order.
+// Follows the same chains, to matchings with fewer fitting and field lines. The score only
+// estimates the lines about wiring, so `accepts` decides whether one is kept.
+pub fn save_detail_lines(edit draft: Draft, accepts: fn(edit Draft) -> Bool) {
+  found = starts(edit draft)
+  saving = found.even.filter(start => tried(edit draft, start).saving > 0)
+  for start in saving + found.promising {
+    for step in reverse follow(edit draft, start) {
+      if step.saving > 0 and accepts(edit draft) { break }
+      draft.undo(step.exchange)
+    }
+  }
+}
+
+// Exchanges that lead to another matching with the same score, and as many fitting and field lines,
+// when they're made in order.
 pub type Tie = List<Pair>
 
 // Two parts may differ on their own board, and yet be equally good candidates for a part on the
@@ -38,9 +52,10 @@ pub type Tie = List<Pair>
 pub fn ties(edit draft: Draft) -> List<Tie> {
   found = starts(edit draft)
   var all: List<Tie> = found.even.map(pair => copy [pair][..])
+  if draft.wiring.has_details { all.retain(tie => tried(edit draft, tie[0]).saving == 0) }
   for start in found.promising {
     chain = follow(edit draft, start)
-    if chain.find_last_where(step => step.gain == 0) is some(last) {
+    if chain.find_last_where(step => step.is_even()) is some(last) {
       all.push(chain[..=last].map(step => (step.exchange.a, step.exchange.b)))
     }
 
@@ -61,7 +76,7 @@ pub fn settle(edit draft: Draft, all: [Tie]) {
       for (a, b) in tie {
         if draft.partners[a] == b or draft.is_held(a) or draft.is_held(b) { continue }
         step = take_step(edit draft, edit chain, a, b)
-        if step.gain == 0 and step.lean > best { (kept, best) = (chain.size, step.lean) }
+        if step.is_even() and step.lean > best { (kept, best) = (chain.size, step.lean) }
       }
 
       undo(edit draft, chain[kept..])
@@ -70,14 +85,17 @@ pub fn settle(edit draft: Draft, all: [Tie]) {
   }
 }
 
-// `gain` and `lean` are for the whole chain so far.
-data Step { exchange: Exchange, gain: Int, lean: Int }
+// `gain`, `lean` and `saving` are for the whole chain so far.
+data Step { exchange: Exchange, gain: Int, lean: Int, saving: Int }
+
+fn Step.is_even(self) -> Bool { @gain == 0 and @saving == 0 }
 
 fn take_step(edit draft: Draft, edit chain: List<Step>, a: Size, b: Size) -> Step {
   exchange = draft.exchange(a, b)
   gain = exchange.gain + (chain.last()?.gain else 0)
   lean = exchange.lean + (chain.last()?.lean else 0)
-  step = Step { exchange, gain, lean }
+  saving = exchange.saving + (chain.last()?.saving else 0)
+  step = Step { exchange, gain, lean, saving }
   chain.push(step)
   step
 }
@@ -102,13 +120,13 @@ fn follow(edit draft: Draft, start: Pair) -> List<Step> {
 
 // Between exchanges that gain the same, one of two nodes with like neighbors leads further.
 fn promise_of(edit draft: Draft, pair: Pair) -> (Int, Bool) {
-  (gain_of(edit draft, pair), draft.have_like_neighbors(pair.0, pair.1))
+  (tried(edit draft, pair).gain, draft.have_like_neighbors(pair.0, pair.1))
 }
 
-fn gain_of(edit draft: Draft, pair: Pair) -> Int {
+fn tried(edit draft: Draft, pair: Pair) -> Exchange {
   exchange = draft.exchange(pair.0, pair.1)
   draft.undo(exchange)
-  exchange.gain
+  exchange
 }
 
 // The pairs that might mend a broken link of this old node.
@@ -157,7 +175,7 @@ fn starts(edit draft: Draft) -> Starts {
 
   var found = Starts {}
   for a, others in candidates {
-    ranked = others.map(b => (-gain_of(edit draft, (a, b)), b)).sorted()
+    ranked = others.map(b => (-tried(edit draft, (a, b)).gain, b)).sorted()
     for (_, b) in ranked.first_items(max_starts_per_node) { found.promising.push((a, b)) }
     for (loss, b) in ranked {
       if loss == 0 { found.even.push((a, b)) }
