@@ -188,16 +188,30 @@ fn without_details(items: [Item]) -> List<Item> {
   items.map(entry => Item { ..entry, details: "" })
 }
 
-test "on a rewired board, details never change how many lines there are about wiring" (seed: u32) {
-  set_time_limit(120s)
+fn expect_no_more_rewiring(seed: u32) {
   var rng = random.new(seed)
   (original, revised) = revision(edit rng)
-  expect length(unlabeled(original, edit rng), unlabeled(revised, edit rng)).0
-    == length(
-      unlabeled(without_details(original), edit rng),
-      unlabeled(without_details(revised), edit rng),
-    ).0
+  share = [0.0, 0.5, 1.0][rng.below(3)]
+  names =
+    net_names(original + revised).map(name => if rng.chance(share) { name } else { "Net-({name})" })
+  var new_names = copy names
+  if rng.chance(0.3) { rng.shuffle(edit new_names) }
+  counts = [(original, revised), (without_details(original), without_details(revised))].map(
+    ((was, now)) => {
+      length(draw(was, names, edit rng).board, draw(now, new_names, edit rng).board).0
+    }
+  )
+
+  // Details can set off a second search, which follows the labels and may find a shorter account.
+  expect if share == 0.0 { counts[0] == counts[1] } else { counts[0] <= counts[1] }
 }
+
+test "on a rewired board, details never add to the lines about wiring" (seed: u32) {
+  set_time_limit(120s)
+  expect_no_more_rewiring(seed)
+}
+
+test "not even if they lead a poor account back to the labels" { expect_no_more_rewiring(906) }
 
 // The search promises no shortest notice, so this uses fixed seeds.
 test "one edit and some new details are never reported as more than they were" {

@@ -19,13 +19,25 @@ pub fn match_boards(before: Board, after: Board) -> Outcome {
   look_alikes = wiring.standardize()
   var free = Draft(wiring)
   search(edit free)
-  found = finished_outcome(free, look_alikes, before, after)
-  if labels.are_followed(free.wiring, found.matching) { return found }
+  var found = finished_outcome(free, look_alikes, before, after)
+
+  // If only the details led back to the labels, a search that holds them may yet find less
+  // rewiring.
+  is_led_by_details = free.wiring.has_details
+    and not labels.are_followed(free.wiring, matching_of(free.wiring, free.partners, before, after))
+  if labels.are_followed(free.wiring, found.matching) and not is_led_by_details { return found }
 
   length = length_of(free, before, after)
   labeled = following_labels(free, length, before, after) else return found
   chosen = finished_outcome(labeled, look_alikes, before, after)
-  (with_labels, without) = (chosen.length(before, after), found.length(before, after))
+  with_labels = chosen.length(before, after)
+
+  // If labels led to a better account, its look-alikes may still fit their details better unheld.
+  if free.wiring.has_details and with_labels < found.length(before, after) {
+    found = finished_outcome(labeled.released(), look_alikes, before, after)
+  }
+
+  without = found.length(before, after)
   if with_labels < without { return chosen }
   if with_labels == without { chosen.with_doubts_of(found) } else { found }
 }

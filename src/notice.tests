@@ -382,3 +382,27 @@ test "a part with new details and a moved pin is still one part" {
   expect after_edit("SOD V LOAD", each("SOD G BASE dnp", "SOD LOAD V dnp")).last()
     == "D1 -> D1: 1N4148 [SOD] is no longer fitted"
 }
+
+const two_lamps =
+  "J1 plug XH V G; R1 1k R_0603 V RUN; D1 red LED G RUN; R2 1k R_0603 V WAIT; D2 red LED G WAIT"
+
+test "labels that trade places on like channels are renames, even if only one is fitted" {
+  expect notice(
+    two_lamps.replace("D1 red", "D1 red dnp"),
+    two_lamps.replace("D2 red", "D2 red dnp"),
+  ).ends_with("Renamed connections (2)\n  RUN -> WAIT\n  WAIT -> RUN\n")
+}
+
+test "labels are followed if going against them saves no line about details" {
+  before = two_lamps.replace("D1 red", "D1 red MPN=a").replace("D2 red", "D2 red MPN=b")
+  text = notice(before, before.replace("MPN=a", "MPN=d").replace("MPN=b", "MPN=c"))
+  expect text.contains(`D1 -> D1 (ambiguous): MPN changes from "a" to "d"`)
+  expect text.contains(`D2 -> D2 (ambiguous): MPN changes from "b" to "c"`)
+}
+
+test "labels aren't followed for fewer lines about details, if that takes more about wiring" {
+  before =
+    two_lamps.replace("XH V G", "XH V G RUN WAIT").replace("D1 red", "D1 red dnp MPN=a Voltage=5")
+  text = notice(before, before.replace("V G RUN WAIT", "V G WAIT RUN"))
+  expect text.contains("Changed fields (4)") and not text.contains("Moved pins")
+}
