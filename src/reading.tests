@@ -6,7 +6,7 @@ import ./appliance { Edit, appliance, apply }
 import ./board { Board, Part }
 import ./matcher { match_boards }
 import ./notice { Notice }
-import ./samples { jumble, renumbered }
+import ./samples { jumble, renumbered, with_details }
 
 // The lines under each heading.
 type Sections = Map<Text, List<Text>>
@@ -47,16 +47,28 @@ fn part_named(board: Board, name: Str) -> Part {
 
 fn kind_of(part: Part) -> Text { "{part.kind.value} [{part.kind.footprint}]" }
 
+const field_names: List<Text> = ["Voltage", "MPN"]
+
+fn details_of(part: Part) -> Text {
+  given = field_names.filter(name => not part.field(name).is_empty())
+  (if part.is_fitted { "" } else { ", not fitted" })
+    + given.map(name => ", {name} \"{part.field(name)}\"").join("")
+}
+
 fn with_wiring(part: Part, board: Board) -> Text {
   pins = part.pins.keys().sorted_by(pin => pin.to_int() else panic("a sketch's pins are numbers"))
-  kind_of(part) + pins.map(pin => ", pin {pin} on {board.nets[part.pins[pin]]}").join("")
+  kind_of(part)
+    + details_of(part)
+    + pins.map(pin => ", pin {pin} on {board.nets[part.pins[pin]]}").join("")
 }
 
 // Each part has to have one fate. Returns a line for each pair, addition and removal, for what's
 // left of each group, and for each part that isn't mentioned and so has kept its name.
 fn fates(sections: Sections, before: Board, after: Board) -> List<Line> {
   groups = lines_under(sections, "Groups of ambiguous parts")
-  changed = lines_under(sections, "Substituted parts") + lines_under(sections, "Moved pins")
+  changed = ["Substituted parts", "Moved pins", "Changed fitting", "Changed fields"].flat_map(
+    title => lines_under(sections, title)
+  )
   var found = List<Line>()
   for line in changed { found.push_unique(Line { ..line, detail: "" }) }
   for title in ["Added parts", "Removed parts", "Renamed parts"] {
@@ -109,6 +121,28 @@ fn fitted(kind: Text, pins: [(Text, Text)], is_plain: Bool) -> Fitted {
   (kind, pins.map(((pin, net)) => (Text(if is_plain { "" } else { pin }), net)).sorted())
 }
 
+// The details that the notice says a new part had.
+fn undone_details(part: Part, sections: Sections) -> Text {
+  var was = copy part
+  for line in lines_under(sections, "Changed fitting") {
+    if line.after != [part.reference] { continue }
+    expect line.detail.ends_with(
+      if was.is_fitted { " is now fitted" } else { " is no longer fitted" }
+    )
+    was.is_fitted = not was.is_fitted
+  }
+
+  for line in lines_under(sections, "Changed fields") {
+    if line.after != [part.reference] { continue }
+    [name, "changes", "from", from, "to", to] =
+      line.detail.words().list() else panic("{line.detail}")
+    expect to == "\"{was.field(name)}\"" and from != to
+    was.fields[name] = from.replace(`"`, "")
+  }
+
+  details_of(was)
+}
+
 // What the notice says that a new part was, found by undoing each line about it. `old_names` gives
 // the old board's name for each new net.
 fn undone(
@@ -157,12 +191,13 @@ fn expect_renamed_nets(sections: Sections, old_names: [Text], ambiguous: Ambigui
 }
 
 fn expect_complete_notice(before: Board, after: Board) {
-  notice = Notice.between(before, after)
+  notice = Notice.between(before, after, field_names)
   text = notice.text()
   sections = sections_of(text)
-  has_changes = ["Substituted parts", "Added parts", "Removed parts", "Moved pins"].any(
-    title => sections.has(title)
-  )
+  has_changes = [
+    "Substituted parts", "Added parts", "Removed parts", "Moved pins", "Changed fitting",
+    "Changed fields",
+  ].any(title => sections.has(title))
   expect notice.has_changes() == has_changes
   expect text.lines()[0]
     == if has_changes { "The circuit has changed." } else { "The circuit is unchanged." }
@@ -183,7 +218,7 @@ fn expect_complete_notice(before: Board, after: Board) {
         is_plain = (olds + news).any(part => part.kind.is_plain) and (olds.size == 1)
         were = olds.map(part => {
           fitted(
-            kind_of(part),
+            kind_of(part) + details_of(part),
             part.pins.map((pin, net) => (pin, before.nets[net])),
             is_plain or part.kind.is_plain,
           )
@@ -191,7 +226,7 @@ fn expect_complete_notice(before: Board, after: Board) {
 
         said = news.map(part => {
           (kind, pins) = undone(part, sections, old_names, after)
-          fitted(kind, pins, is_plain or part.kind.is_plain)
+          fitted(kind + undone_details(part, sections), pins, is_plain or part.kind.is_plain)
         })
 
         expect said.sorted() == were.sorted()
@@ -217,4 +252,17 @@ test "so does undoing the notice between two unrelated boards" (seed: u32) {
   var rng = random.new(seed)
   before = renumbered(jumble(rng.below(10), 7, edit rng), edit rng)
   expect_complete_notice(before, renumbered(jumble(rng.below(10), 7, edit rng), edit rng))
+}
+
+test "and undoing one with changes of fitting and fields" (seed: u32) {
+  set_time_limit(120s)
+  var rng = random.new(seed)
+  items = if rng.chance(0.5) { appliance(3, edit rng) } else { jumble(8, 3, edit rng) }
+  original = with_details(items, rng.float(), edit rng)
+  var revised = with_details(copy original, rng.float(), edit rng)
+  for _ in 0..rng.below(4) {
+    apply(Edit.all[rng.below(Edit.all.size)], edit revised, edit rng)
+  }
+
+  expect_complete_notice(renumbered(original, edit rng), renumbered(revised, edit rng))
 }
