@@ -24,6 +24,7 @@ type xmlExport struct {
 	} `xml:"nets"`
 }
 
+// The only fields and properties that get here are the mark and those that were named.
 type xmlComponent struct {
 	Reference  string   `xml:"ref,attr"`
 	Values     []string `xml:"value"`
@@ -61,7 +62,7 @@ type xmlNet struct {
 }
 
 func Parse(document []byte, fieldNames []string) (Netlist, error) {
-	export, err := decode(document)
+	export, err := decode(document, fieldNames)
 	if err != nil {
 		// The message may quote the file, and Stet accepts only UTF-8.
 		return Netlist{}, errors.New(strings.ToValidUTF8(err.Error(), "\uFFFD"))
@@ -79,7 +80,7 @@ func Parse(document []byte, fieldNames []string) (Netlist, error) {
 		if len(item.Sources) > 1 {
 			return Netlist{}, fmt.Errorf("expected at most one <libsource> in part %q", item.Reference)
 		}
-		if err := item.checkFields(fieldNames); err != nil {
+		if err := item.checkFields(); err != nil {
 			return Netlist{}, fmt.Errorf("%w in part %q", err, item.Reference)
 		}
 		netlist.Components = append(netlist.Components, item.component(fieldNames))
@@ -91,9 +92,9 @@ func Parse(document []byte, fieldNames []string) (Netlist, error) {
 }
 
 // decode reads the whole document. Decode alone stops at the end of the first element.
-func decode(document []byte) (xmlExport, error) {
+func decode(document []byte, fieldNames []string) (xmlExport, error) {
 	var export xmlExport
-	tokens := &checkedTokens{source: newDecoder(document)}
+	tokens := &checkedTokens{source: newDecoder(document), fieldNames: fieldNames}
 	if err := xml.NewTokenDecoder(tokens).Decode(&export); err == io.EOF {
 		return export, errors.New("there is no <export> element")
 	} else if err != nil {
@@ -124,21 +125,17 @@ func newDecoder(document []byte) *xml.Decoder {
 }
 
 // checkFields refuses a mark or a named field that would be lost, or read only in part.
-func (item xmlComponent) checkFields(names []string) error {
+func (item xmlComponent) checkFields() error {
 	for _, field := range item.Fields {
-		if len(field.Elements) > 0 && slices.Contains(names, field.Name) {
+		if len(field.Elements) > 0 {
 			return fmt.Errorf("expected only text for the field %q", field.Name)
 		}
 	}
-	for _, field := range item.StrayFields {
-		if slices.Contains(names, field.Name) {
-			return fmt.Errorf("the field %q is outside <fields>", field.Name)
-		}
+	if len(item.StrayFields) > 0 {
+		return fmt.Errorf("the field %q is outside <fields>", item.StrayFields[0].Name)
 	}
-	for _, property := range item.StrayProperties {
-		if property.Name == notFitted || slices.Contains(names, property.Name) {
-			return fmt.Errorf("the property %q is inside <fields>", property.Name)
-		}
+	if len(item.StrayProperties) > 0 {
+		return fmt.Errorf("the property %q is inside <fields>", item.StrayProperties[0].Name)
 	}
 	return nil
 }
@@ -227,11 +224,41 @@ type position struct {
 // part or a pin that was lost that way would be missing from the comparison with no warning, so
 // each token is checked on its way there.
 type checkedTokens struct {
-	source *xml.Decoder
-	at     position
+	source     *xml.Decoder
+	fieldNames []string
+	at         position
 }
 
+// Token leaves out the fields and properties that aren't compared, once they've been checked.
+// They're most of a file, and slow to decode.
 func (tokens *checkedTokens) Token() (xml.Token, error) {
+	for {
+		depth, parent := len(tokens.at.open), tokens.at.parent()
+		token, err := tokens.next()
+		element, isElement := token.(xml.StartElement)
+		if !isElement || (parent != "comp" && parent != "fields") || !tokens.isIgnored(element) {
+			return token, err
+		}
+		for len(tokens.at.open) > depth {
+			if _, err := tokens.next(); err != nil {
+				return nil, err
+			}
+		}
+	}
+}
+
+func (tokens *checkedTokens) isIgnored(element xml.StartElement) bool {
+	name := ""
+	for _, attribute := range element.Attr {
+		if attribute.Name.Local == "name" {
+			name = attribute.Value
+		}
+	}
+	isField := element.Name.Local == "field" || element.Name.Local == "property" && name != notFitted
+	return isField && !slices.Contains(tokens.fieldNames, name)
+}
+
+func (tokens *checkedTokens) next() (xml.Token, error) {
 	token, err := tokens.source.Token()
 	if err != nil {
 		return nil, err

@@ -231,3 +231,8 @@ test "a mark or a named field that would be lost is refused, but any other is sk
   expect complaint_with("<footprint>", elements + "<footprint>") == "{message} in part \"R1\""
   expect resistor_with(elements.replace("MPN", "Note").replace("dnp", "Note")) == resistor_with("")
 }
+
+test "a field that isn't named is still checked for damage" {
+  expect complaint_with("<footprint>", field("Note", `<node ref="R1" pin="2"/>`) + "<footprint>")
+    == "unexpected <node> in <field>"
+}
