@@ -21,11 +21,13 @@ def board():
 
 
 # Writes the parts under new names, with the resistors facing either way. `label` names each net.
+# A part may end with the properties that it has.
 def write(path, parts, label=None):
     components, nets = [], {}
-    for number, (value, footprint, wired) in enumerate(rng.sample(parts, len(parts))):
+    for number, (value, footprint, wired, *details) in enumerate(rng.sample(parts, len(parts))):
         components.append(
-            f'<comp ref="X{number}"><value>{value}</value><footprint>{footprint}</footprint></comp>')
+            f'<comp ref="X{number}"><value>{value}</value><footprint>{footprint}</footprint>'
+            f'{"".join(details)}</comp>')
         for pin, net in enumerate(rng.sample(wired, 2) if value == "1k" else wired, 1):
             nets.setdefault(net, []).append(f'<node ref="X{number}" pin="{pin}"/>')
     with open(path, "w") as file:
@@ -36,9 +38,10 @@ def write(path, parts, label=None):
         file.write("</nets></export>")
 
 
-def check(revised, exit_code, headings, label=None):
+def check(revised, exit_code, headings, label=None, options=()):
     write("new.xml", revised, label)
-    run = subprocess.run([os.environ["PROGRAM"], "old.xml", "new.xml"], capture_output=True, text=True)
+    command = [os.environ["PROGRAM"], *options, "old.xml", "new.xml"]
+    run = subprocess.run(command, capture_output=True, text=True)
     found = [line for line in run.stdout.splitlines()[1:] if line[:1].isalpha()]
     found = [line for line in found if not line.startswith("Renamed parts")]
     assert (run.returncode, found) == (exit_code, headings), (run.returncode, found, run.stderr)
@@ -68,11 +71,36 @@ check(
     edited, 1, ["Substituted parts (1)", "Added parts (1)", "Moved pins (2)", "Renamed connections (2)"],
     lambda net, _: traded.get(net, net))
 
+DNP = '<property name="dnp"/>'
+
+
+def mpn(text):
+    return f'<property name="MPN" value="{text}"/>'
+
+
+# Every part is bought from another maker, and one unit isn't fitted, beside the same few edits.
+write("old.xml", [(*part, mpn("a")) for part in board()])
+bought = [(*part, mpn("b"), DNP if at < 401 else "") for at, part in enumerate(edited)]
+check(
+    bought, 1,
+    ["Substituted parts (1)", "Added parts (1)", "Moved pins (2)", "Changed fitting (401)",
+     "Changed fields (4010)"],
+    options=["--field", "MPN"])
+
+# Only a field tells these capacitors apart, and one of them gets another text.
+bank = [("100n", "C_0603", ["VCC", "GND"], mpn(at)) for at in range(2000)]
+write("old.xml", bank)
+check(bank, 0, [], options=["--field", "MPN"])
+bank[7] = (*bank[7][:3], mpn("other"))
+check(bank, 1, ["Changed fields (1)"], options=["--field", "MPN"])
+
 # Any row or column of a matrix can trade places with any other, so a search that tried them all
 # would never finish.
 lamps = [("red", "LED", [f"row{at // 32}", f"column{at % 32}"]) for at in range(32 * 32)]
 write("old.xml", lamps)
 check(lamps, 0, ["Groups of ambiguous parts (1)"])
+
+check(lamps[1:] + [(*lamps[0], DNP)], 1, ["Changed fitting (1)", "Groups of ambiguous parts (1)"])
 
 lamps[77] = ("green", "LED", lamps[77][2])
 lamps[500][2].reverse()
