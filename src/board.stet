@@ -16,11 +16,19 @@ pub data Part {
 }
 
 // A missing field counts as empty.
-pub fn Part.field(self, name: Str) -> Str { @fields.get(name) else "" }
+pub fn Part.field(self, name: Str) -> Str {
+  claim if @fields.get(name) is some(text) { result == text } else { result.is_empty() }
+
+  @fields.get(name) else ""
+}
 
 pub data Board { parts: List<Part>, nets: List<Text> }
 
-pub fn Board.gives_field(self, name: Str) -> Bool { @parts.any(part => part.fields.has(name)) }
+pub fn Board.gives_field(self, name: Str) -> Bool {
+  claim result == any part in @parts { part.fields.get(name) is not none }
+
+  @parts.any(part => part.fields.has(name))
+}
 
 pub type Contradiction =
   | unnamed_part
