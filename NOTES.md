@@ -73,3 +73,5 @@ None.
   a `<comp>`, `<net>` or other element that's read but is out of its place, and for an unknown
   element among the parts or the connections, or in a value or a named field. Unknown elements
   elsewhere are skipped, with any fields and properties in them.
+- A part is refused for a named `<field>` outside its `<fields>`, or a mark or a named `<property>`
+  inside them. Those that aren't compared are skipped there too.

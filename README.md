@@ -36,10 +36,28 @@ That prints:
     Renamed connections (1)
       VCC -> +5V
 
-It exits with 0 if only names differ, 1 if the circuit has changed, and 2 if a file can't be used.
+It exits with 0 if only names differ, 1 if the circuit has changed, and 2 if a file or an option
+can't be used.
+
+A part with a property named `dnp` is not fitted, and a change in that is always reported. To compare
+a field of every part too, name it with `--field`, which can be repeated:
+
+    tmp/boarddiff --field MPN --field Voltage old.xml new.xml
+
+Those changes follow the moved pins:
+
+    Changed fitting (1)
+      R1 -> R4: 0R [R_0603] is no longer fitted
+
+    Changed fields (2)
+      C1 -> C5: MPN changes from "GRM188" to "CL10B"
+      C1 -> C5: Voltage changes from "" to "50V"
+
+Wiring comes first, and these lines only settle ties between accounts of it. The run is refused if a
+part gives a named field two different texts, or if no part in either file gives it.
 
 A label that's on just one connection in each file is taken to mean the same connection, unless
-going against the labels gives a notice with fewer lines of change. So labels that merely trade
+going against the labels gives a shorter notice. So labels that merely trade
 places are renames. Names that KiCad makes up, such as `Net-(R1-Pad2)`, aren't labels.
 
 A resistor's ends can be swapped without comment. A resistor is a part with the symbol R, R_Small,
@@ -54,7 +72,8 @@ on a resistor's pads can then be reversed unseen.**
 
 A board of 500 parts takes about a tenth of a second, and one of 5,000 about half a second, or a
 second with a few dozen changes. Hundreds of changes on a board that large, or a chain, ring or
-matrix of a thousand or more identical parts, can take from seconds to minutes.
+matrix of a thousand or more identical parts, can take from seconds to minutes. So can new
+fields on a thousand or more look-alikes, if each has a text of its own.
 
 ## Limits
 - A reversal that's also a renaming is a renaming. A diode that's turned around between two like
@@ -70,7 +89,11 @@ matrix of a thousand or more identical parts, can take from seconds to minutes.
   get to correct a wrong guess elsewhere.
 - The search for ties on a changed board is bounded. If a chain of 100 like LEDs loses one, the
   notice may group only some two dozen, and give the rest as sure renames.
-- "Do not populate" isn't compared.
+- Like channels that only their labels tell apart can trade fitting or fields unseen. If the lamp on
+  RUN stops being fitted and a like one on WAIT starts, the circuit is "unchanged", and the two
+  labels trade names.
+- If like channels are rewired too, or several parts change in a matrix or a ring that nothing else
+  holds in place, the notice may have more fitting and field lines than it needs.
 
 ## What's proved
 The proofs run from the two named files to standard output, apart from Go's reading of the XML.
@@ -78,9 +101,10 @@ They're about runs that finish, and don't rule out a crash.
 
 Of each netlist, as Go has read it:
 - It's refused exactly if a part has no name or shares one, a connection names an unknown part or
-  no pin, or a pin is on two connections. Nothing is printed unless both files were accepted.
-- Otherwise the board that's compared has the same parts, values and footprints, and two of its
-  pins are joined exactly if the netlist has them on one connection.
+  no pin, a pin is on two connections, or a part gives a field two texts. Nothing is printed unless
+  both files were accepted, and nothing is compared unless some part gives each named field.
+- Otherwise the board that's compared has the same parts, values, footprints, fitting and fields,
+  and two of its pins are joined exactly if the netlist has them on one connection.
 
 The search proposes which parts and connections correspond. Whatever it proposes:
 - No part or connection has two counterparts. That's checked as each pair is recorded, and the
@@ -88,14 +112,15 @@ The search proposes which parts and connections correspond. Whatever it proposes
   removed.
 - A pin counts as moved exactly when it isn't on the corresponding connection, and a part counts as
   substituted exactly when its value, its package or whether it has a direction differs.
+- A part's fitting, or one of its fields, counts as changed exactly when its counterpart's differs.
 - A plain part whose ends have only traded connections has no moved pins. Any other part whose ends
   have traded two different connections has both counted as moved.
-- If no change is found, every part is still there and of the same kind, none is new, and no two
-  pins have been joined or cut apart.
+- If no change is found, every part is still there with the same kind, fitting and fields, none is
+  new, and no two pins have been joined or cut apart.
 
 Of the notice:
-- It has a line for every substitution, addition, removal, moved pin and ambiguous group. What those
-  lines say, and which heading they're under, is only tested.
+- It has a line for every substitution, addition, removal, moved pin, change of fitting, changed
+  field and ambiguous group. What those lines say, and which heading they're under, is only tested.
 - An old part that has changed, or is in an ambiguous group, is left out of the list of renames.
 - It begins "The circuit is unchanged." exactly if no change was found. A comparison that succeeds
   has printed the whole notice, and its code, 0 or 1, agrees with that first line.
@@ -103,6 +128,10 @@ Of the notice:
 ## What's only tested
 - **That renaming alone never shows as a change.** The search backtracks, and has no limit that could
   make it give up. It's tested on random boards, rings and meshes, and against trying every renaming.
+  Look-alikes that differ only in fitting or fields are tested on random boards too.
+- **That fitting and fields never show as a change of wiring,** and never add to the lines about it.
+  It's tested on generated boards. On small ones with the same wiring, the number of fitting and
+  field lines, and which parts are ambiguous, are tested against trying every pairing.
 - **That a change is put on the right part.** The proofs don't say that a reversed diode is reported
   as that, and not as its neighbors' pins moving. With real changes the search is a heuristic, and
   may give a longer account than the engineer would, or blame a part that wasn't touched. It's
@@ -119,7 +148,8 @@ Of the notice:
   several edits it can miss a distant account that's as good, and then leaves a part unmarked.
 - **What the notice says.** On generated boards, undoing its lines has to turn the new board into
   the old one, and every part has to have exactly one fate.
-- **Reading the XML,** which Go does. Generated netlists have to read back as they were written, and
+- **Reading the XML,** which Go does, and picking out the marks and the named fields.
+  Generated netlists have to read back as they were written, and
   a stray character at any byte of a sample mustn't lose a part, a connection or a pin. Damage that
   leaves a valid netlist, such as a changed digit, can't be noticed.
 - Recognizing resistors, the command line, and the messages and exit code for trouble.
@@ -130,5 +160,6 @@ Of the notice:
 | netlist (.stet and .go), board | Read a file, and check that it makes sense |
 | wiring, region, symmetry | Both boards as a graph, color refinement, look-alikes and the standard order |
 | matcher, with rounds, identical, outline, labels, repair and draft | The search for a matching |
+| details, with arrangement, assignment and resemblance | Settle its ties by fitting and fields |
 | pairing, changes | What changed under that matching |
 | ambiguity, notice, main | The notice and the command |
