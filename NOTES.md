@@ -1,7 +1,10 @@
 # Notes
 
 ## Open questions
-None.
+- **Should 10m and 10M be one value?** The ticket on retyped values says that capitals don't count,
+  but these are 10 milliohms and 10 megohms, and rule 2 says that no real change is hidden. Rule 2
+  is kept, so an m that may be the prefix of a resistance keeps its case. The price is a
+  substitution line when 1M is carelessly retyped as 1m, or an inductor's 10m as 10M.
 
 ## Rules that must always hold
 1. Renaming or reordering parts and connections never produces a claimed change, even when labels
@@ -16,6 +19,9 @@ None.
 8. The notice never goes against the labels unless that makes it shorter.
 9. A change of fitting or of a named field is never hidden, and by itself never shows as a
    substitution, an addition, a removal or a moved pin.
+10. Retyping values with other capitals or spaces is never by itself a change, however the parts are
+    renumbered. Turning milliohms into megohms, or back, isn't retyping.
+11. The notice never shows a value in a form that neither file has.
 
 ## Other rules that a user would notice
 - The format is KiCad's XML netlist.
@@ -41,7 +47,17 @@ None.
   settled by calling a part removed and added, unless the labels are at stake.
 - Look-alikes that differ in fitting or in a named field can be told apart. If one of several
   changes, it's grouped with those that could as well have been the one.
-- Values and footprints are compared as text, so 10k and 10K differ.
+- Values are the same if they differ only in spaces and in the capitals of A to Z, for matching and
+  for look-alikes too. 4k7 and 4.7k differ. Footprints, symbols, fields, pin numbers and labels are
+  compared exactly.
+- A space in a value is any of Unicode's white space, such as a tab or a no-break space.
+- An m keeps its case between a digit and `ohm` or `Ω`. So does one after the number that a value
+  begins with, unless another unit follows: what comes next, spaces aside, begins with A, B, F, H,
+  M, V, W, EG or IL. So 2m2 and 2M2 differ, but 16MHz and 16mhz don't, nor LM358M and lm358m.
+- A rename gives the value as the old part writes it, a substitution as each does, and a fitting
+  line as the fitted part does. A control character in it is still shown as U+FFFD.
+- A group writes a value as the first part in its line with that value does. If the value comes in
+  two footprints, it's written that way before each.
 - A pin that's alone on its connection is unconnected. So when one of two joined pins moves, or
   its part is removed, the other is listed as moving to no connection.
 - Each `<net>` is a connection of its own, even if two have the same name.
