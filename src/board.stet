@@ -9,6 +9,7 @@ pub data Kind { value: Text, footprint: Text, is_plain: Bool }
 // `fields` has the text of each named field that the part gives, even an empty one.
 pub data Part {
   reference: Text,
+  written_value: Text,  // as the file writes it, which is how the notice shows it
   kind: Kind,
   pins: Map<Text, Size>,
   is_fitted: Bool,
@@ -109,6 +110,7 @@ pub fn Board.of(netlist: Netlist, also_plain: [Text] = []) -> Board {
     result.parts.size == netlist.components.size and every component in netlist.components {
       any part in result.parts {
         part.reference == component.reference
+          and part.written_value == component.value
           and part.kind.value == component.value
           and part.kind.footprint == component.footprint
           and part.is_fitted == component.is_fitted
@@ -276,7 +278,14 @@ fn part_of(component: Component, pins: Map<Text, Size>, also_plain: [Text]) -> P
   is_plain = has_only_ends(pins) and has_no_direction(component, also_plain)
   kind = Kind { value: component.value, footprint: component.footprint, is_plain }
   fields = fields_of(component)
-  Part { reference: component.reference, kind, pins, is_fitted: component.is_fitted, fields }
+  Part {
+    reference: component.reference,
+    written_value: component.value,
+    kind,
+    pins,
+    is_fitted: component.is_fitted,
+    fields,
+  }
 }
 
 fn fields_of(component: Component) -> Map<Text, Text> {

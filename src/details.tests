@@ -48,7 +48,7 @@ fn parts_list(board: Board) -> List<(Text, Bool, Text, Text)> {
   board.parts
     .map(
       part => (
-        part.kind.value,
+        part.written_value,
         part.is_fitted,
         Text(part.field("MPN")),
         Text(part.field("Voltage")),

@@ -46,7 +46,7 @@ fn listing(board: Board, names: [Int]) -> List<(Text, Text, List<Int>)> {
   board.parts.map(part => {
     var nets = ["1", "2", "3"].map(pin => part.pins.get(pin).map(net => names[net]) else -1)
     if part.kind.footprint == "R_0603" { nets.sort() }
-    (part.kind.value, part.kind.footprint, nets)
+    (part.written_value, part.kind.footprint, nets)
   })
 }
 
@@ -86,7 +86,7 @@ test "every part that has a twin is ambiguous" (seed: u32) {
   before = renumbered(items, edit rng)
   outcome = match_boards(before, renumbered(items, edit rng))
   for a, part in before.parts {
-    if part.kind.value == "twin" { expect outcome.ambiguous_parts.has_old(a) }
+    if part.written_value == "twin" { expect outcome.ambiguous_parts.has_old(a) }
   }
 }
 
@@ -276,10 +276,10 @@ test "on a board whose wiring is symmetric, changes are never reported as more t
 fn blamed(original: [Item], revised: [Item], edit rng: Rng) -> Set<Text> {
   (before, after) = (renumbered(original, edit rng), renumbered(revised, edit rng))
   changes = Changes.between(before, after, match_boards(before, after).matching)
-  var values = Set.of(changes.added.map(b => after.parts[b].kind.value))
+  var values = Set.of(changes.added.map(b => after.parts[b].written_value))
   for a, entry in changes.counterparts {
     if not (entry is some(found) and found.is_unchanged()) {
-      values.add(before.parts[a].kind.value)
+      values.add(before.parts[a].written_value)
     }
   }
 
@@ -312,7 +312,7 @@ test "any diode on a board is reported by name when it's reversed" (seed: u32) {
   expect line_count(changes) == 2
   for a, entry in changes.counterparts {
     if entry is some(found) and not found.is_unchanged() {
-      expect before.parts[a].kind.value == items[at].value
+      expect before.parts[a].written_value == items[at].value
       expect is_reversed(before.parts[a], after.parts[found.part], matching.nets)
     }
   }

@@ -1,7 +1,7 @@
 // The change notice that people read. Real changes come first, and renames last.
 import printf
 import ./ambiguity { Ambiguity, Group }
-import ./board { Board, Kind, Part, is_automatic, natural_order }
+import ./board { Board, Part, is_automatic, natural_order }
 import ./changes { Changes, Counterpart, Matching, is_reversed, old_pin }
 import ./matcher { Outcome }
 
@@ -110,14 +110,14 @@ fn Notice.substitutions(self) -> List<Text> {
 }
 
 fn Notice.substitute(self, a: Size, found: Counterpart) -> Text {
-  change = substitution(@before.parts[a].kind, @after.parts[found.part].kind)
+  change = substitution(@before.parts[a], @after.parts[found.part])
   "{@both_names(a, found.part)}: {change}"
 }
 
-fn substitution(before: Kind, after: Kind) -> Text {
-  direction = if before.is_plain == after.is_plain {
+fn substitution(before: Part, after: Part) -> Text {
+  direction = if before.kind.is_plain == after.kind.is_plain {
     ""
-  } else if after.is_plain {
+  } else if after.kind.is_plain {
     ", which has no direction"
   } else {
     ", which has a direction"
@@ -202,9 +202,9 @@ fn Notice.fittings(self) -> List<Text> {
 fn Notice.fitting(self, a: Size, found: Counterpart) -> Text {
   (before, after) = (@before.parts[a], @after.parts[found.part])
   change = if after.is_fitted {
-    "{describe(after.kind)} is now fitted"
+    "{describe(after)} is now fitted"
   } else {
-    "{describe(before.kind)} is no longer fitted"
+    "{describe(before)} is no longer fitted"
   }
 
   "{@both_names(a, found.part)}: {change}"
@@ -241,8 +241,8 @@ fn Notice.field_change(self, a: Size, found: Counterpart, name: Str) -> Text {
 fn Notice.part_group(self, group: Group) -> Text {
   old_names = group.before.map(a => @before.parts[a].reference)
   new_names = group.after.map(b => @after.parts[b].reference)
-  var kinds = Set.of(group.before.map(a => describe(@before.parts[a].kind)))
-  kinds.extend(group.after.map(b => describe(@after.parts[b].kind)))
+  var kinds = Set.of(group.before.map(a => describe(@before.parts[a])))
+  kinds.extend(group.after.map(b => describe(@after.parts[b])))
   "{old_names.join(", ")} -> {new_names.join(", ")}: {kinds.keys().join(" or ")}"
 }
 
@@ -273,7 +273,7 @@ fn Notice.renamed_parts(self) -> List<Text> {
 }
 
 fn Notice.rename(self, a: Size, found: Counterpart) -> Text {
-  "{@both_names(a, found.part)}: {describe(@before.parts[a].kind)}"
+  "{@both_names(a, found.part)}: {describe(@before.parts[a])}"
 }
 
 fn Notice.renamed_nets(self) -> List<Text> {
@@ -307,8 +307,10 @@ fn doubt(is_ambiguous: Bool) -> Str {
   if is_ambiguous { " (ambiguous)" } else { "" }
 }
 
-fn describe(kind: Kind) -> Text {
-  if kind.footprint.is_empty() { kind.value } else { "{kind.value} [{kind.footprint}]" }
+fn describe(part: Part) -> Text { with_footprint(part.written_value, part.kind.footprint) }
+
+fn with_footprint(value: Str, footprint: Str) -> Text {
+  if footprint.is_empty() { value } else { "{value} [{footprint}]" }
 }
 
 fn Notice.wired_part(self, board: Board, at: Size, is_ambiguous: Bool) -> Text {
@@ -321,5 +323,5 @@ fn Notice.wired_part(self, board: Board, at: Size, is_ambiguous: Bool) -> Text {
     .sorted_by(name => @field_order(name))
     .map(name => ", {name} \"{part.field(name)}\"")
     .join("")
-  "{part.reference}{doubt(is_ambiguous)}: {describe(part.kind)}{fitting}{fields}{wiring}"
+  "{part.reference}{doubt(is_ambiguous)}: {describe(part)}{fitting}{fields}{wiring}"
 }

@@ -39,7 +39,7 @@ test "added and removed parts are listed with their wiring" {
 
 test "a line break in a name can't forge a line" {
   var forged = board_of("H1 hole M3")
-  forged.parts[0].kind.value = "a\nb"
+  forged.parts[0].written_value = "a\nb"
   expect Notice.between(board_of(""), forged).text().ends_with("(1)\n  H1: a\u{fffd}b [M3]\n")
 }
 

@@ -45,7 +45,7 @@ fn part_named(board: Board, name: Str) -> Part {
   board.parts.first_where(part => part.reference == name) else panic("no part is named {name}")
 }
 
-fn kind_of(part: Part) -> Text { "{part.kind.value} [{part.kind.footprint}]" }
+fn kind_of(part: Part) -> Text { "{part.written_value} [{part.kind.footprint}]" }
 
 const field_names: List<Text> = ["Voltage", "MPN"]
 
