@@ -1,0 +1,37 @@
+// When two parts have the same value, however each was typed.
+
+// Equal for all ways of typing one value. The key is for comparing and never for showing, since it
+// may be in a form that no file has.
+pub type Value { pub readonly key: Text }
+
+// Drops the spaces and the capitals of A to Z, apart from an M that may mean megohms. In lowercase
+// that would be milliohms, which is a real change.
+pub fn Value.of(written: Str) -> Value {
+  packed = written.char_list().filter(c => not c.is_space())
+  lower = packed.map(c => c.lower_ascii())
+  key = List.filled_by(packed.size, at => {
+    if packed[at] == 'M' and may_scale_ohms(lower, at) { 'M' } else { lower[at] }
+  })
+
+  Value { key: Text.from_chars(key) }
+}
+
+// Unicode has both a Greek omega and an ohm sign.
+const ohms: List<Text> = ["ohm", "\u{3a9}", "\u{2126}"]
+
+// What follows the m in 500mA, 4Mbit, 1Meg, 1mF, 16MHz, 100mil, 5mm, 50mV and 250mW. Nobody could
+// take those for a resistance of the other size.
+const other_units: List<Text> = ["a", "b", "eg", "f", "h", "il", "m", "v", "w"]
+
+// Whether the m at this position follows a number that may be a resistance. One with no unit has to
+// begin the value, or it would be found in part numbers such as LM358M.
+fn may_scale_ohms(lower: [Char], at: Size) -> Bool {
+  if at == 0 or not lower[at - 1].is_digit() { return false }
+  if goes_on_with(lower[at + 1..], ohms) { return true }
+  lower[..at].all(c => c is '0'..='9' | '.' | ',')
+    and not goes_on_with(lower[at + 1..], other_units)
+}
+
+fn goes_on_with(rest: [Char], units: [Text]) -> Bool {
+  units.any(unit => rest.first_items(unit.char_count()) == unit.char_list())
+}
