@@ -1,9 +1,10 @@
 // A circuit board: its parts, and the connection ("net") that each pin is wired to.
 import ./netlist { Component, Field, Net, Netlist, Terminal }
+import ./value { Value }
 
 // What a part is, apart from its name and its wiring. A plain part has no direction, so its pins
 // 1 and 2 can be swapped.
-pub data Kind { value: Text, footprint: Text, is_plain: Bool }
+pub data Kind { value: Value, footprint: Text, is_plain: Bool }
 
 // `pins` gives the position in `Board.nets` for each pin number. It leaves out unconnected pins.
 // `fields` has the text of each named field that the part gives, even an empty one.
@@ -111,7 +112,7 @@ pub fn Board.of(netlist: Netlist, also_plain: [Text] = []) -> Board {
       any part in result.parts {
         part.reference == component.reference
           and part.written_value == component.value
-          and part.kind.value == component.value
+          and part.kind.value == Value.of(component.value)
           and part.kind.footprint == component.footprint
           and part.is_fitted == component.is_fitted
           and has_just(part.fields, component.fields)
@@ -276,7 +277,7 @@ fn pins_by_part(net_of: Map<Terminal, Size>) -> Map<Text, Map<Text, Size>> {
 
 fn part_of(component: Component, pins: Map<Text, Size>, also_plain: [Text]) -> Part {
   is_plain = has_only_ends(pins) and has_no_direction(component, also_plain)
-  kind = Kind { value: component.value, footprint: component.footprint, is_plain }
+  kind = Kind { value: Value.of(component.value), footprint: component.footprint, is_plain }
   fields = fields_of(component)
   Part {
     reference: component.reference,

@@ -4,6 +4,7 @@ import ./ambiguity { Ambiguity, Group }
 import ./board { Board, Part, is_automatic, natural_order }
 import ./changes { Changes, Counterpart, Matching, is_reversed, old_pin }
 import ./matcher { Outcome }
+import ./value { Value }
 
 pub type Notice {
   before: Board,
@@ -241,9 +242,19 @@ fn Notice.field_change(self, a: Size, found: Counterpart, name: Str) -> Text {
 fn Notice.part_group(self, group: Group) -> Text {
   old_names = group.before.map(a => @before.parts[a].reference)
   new_names = group.after.map(b => @after.parts[b].reference)
-  var kinds = Set.of(group.before.map(a => describe(@before.parts[a])))
-  kinds.extend(group.after.map(b => describe(@after.parts[b])))
-  "{old_names.join(", ")} -> {new_names.join(", ")}: {kinds.keys().join(" or ")}"
+  parts = group.before.map(a => @before.parts[a]) + group.after.map(b => @after.parts[b])
+  "{old_names.join(", ")} -> {new_names.join(", ")}: {describe_each_kind(parts).join(" or ")}"
+}
+
+// Each value is written as the first part that has it writes it.
+fn describe_each_kind(parts: [Part]) -> List<Text> {
+  var spellings = Map<Value, Text>(), kinds = Set<Text>()
+  for part in parts {
+    spelling = spellings.get_or_insert(part.kind.value, part.written_value)
+    kinds.add(with_footprint(spelling, part.kind.footprint))
+  }
+
+  kinds.keys()
 }
 
 fn Notice.renamed_parts(self) -> List<Text> {
