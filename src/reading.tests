@@ -6,7 +6,7 @@ import ./appliance { Edit, appliance, apply }
 import ./board { Board, Part }
 import ./matcher { match_boards }
 import ./notice { Notice }
-import ./samples { jumble, renumbered, with_details }
+import ./samples { jumble, renumbered, retyped, untyped, with_details }
 
 // The lines under each heading.
 type Sections = Map<Text, List<Text>>
@@ -265,4 +265,50 @@ test "and undoing one with changes of fitting and fields" (seed: u32) {
   }
 
   expect_complete_notice(renumbered(original, edit rng), renumbered(revised, edit rng))
+}
+
+fn expect_values_as_written(before: Board, after: Board) {
+  sections = sections_of(Notice.between(before, after, field_names).text())
+  for title, _ in sections {
+    if title == "Renamed connections" { continue }
+    for line in lines_under(sections, title) {
+      parts = line.before.map(name => part_named(before, name))
+        + line.after.map(name => part_named(after, name))
+      (first, last) = (kind_of(parts[0]), kind_of(parts[parts.size - 1]))
+      match title {
+        "Substituted parts" => expect line.detail.starts_with("{first} becomes {last}")
+        "Added parts" | "Removed parts" => expect line.detail.starts_with(first)
+        "Renamed parts" => expect line.detail == first
+        "Changed fitting" => expect line.detail
+          == if parts[0].is_fitted { "{first} is no longer fitted" } else { "{last} is now fitted" }
+        "Groups of ambiguous parts" => expect line.detail == kinds_in_group(parts)
+        else => expect title == "Moved pins" or title == "Changed fields"
+      }
+    }
+  }
+}
+
+fn kinds_in_group(parts: [Part]) -> Text {
+  var kinds = List<Text>()
+  for part in parts {
+    first = parts.first_where(other => untyped(other.written_value) == untyped(part.written_value))
+      else panic("a part has its own value")
+    kinds.push_unique("{first.written_value} [{part.kind.footprint}]")
+  }
+
+  kinds.join(" or ")
+}
+
+test "each line writes a retyped value as the right part does" (seed: u32) {
+  set_time_limit(120s)
+  var rng = random.new(seed)
+  original = if rng.chance(0.5) { appliance(3, edit rng) } else { jumble(8, 3, edit rng) }
+  var revised = copy original
+  for _ in 0..rng.below(5) {
+    apply(Edit.all[rng.below(Edit.all.size)], edit revised, edit rng)
+  }
+
+  before = renumbered(with_details(retyped(original, edit rng), 0.2, edit rng), edit rng)
+  after = renumbered(with_details(retyped(revised, edit rng), 0.2, edit rng), edit rng)
+  expect_values_as_written(before, after)
 }

@@ -118,3 +118,22 @@ pub fn with_details(take items: List<Item>, share: F64, edit rng: Rng) -> List<I
 
   items
 }
+
+// Types each part's value anew. The spaces are no-break ones, since a sketch is split at the
+// others. No drawn value is in milliohms or megohms.
+pub fn retyped(take items: List<Item>, edit rng: Rng) -> List<Item> {
+  for edit entry in items {
+    var typed = ""
+    for letter in entry.value.chars {
+      if not typed.is_empty() and rng.chance(0.2) { typed.add("\u{a0}") }
+      typed.add(if rng.chance(0.5) { "{letter}".upper_ascii() } else { "{letter}".lower_ascii() })
+    }
+
+    entry.value = typed
+  }
+
+  items
+}
+
+// Undoes `retyped`, in a value or a whole notice.
+pub fn untyped(text: Str) -> Text { text.replace("\u{a0}", "").upper_ascii() }
