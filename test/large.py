@@ -60,7 +60,10 @@ check(edited, 1, ["Substituted parts (1)", "Added parts (1)", "Moved pins (2)"])
 moved = [(value, "Plant:" + footprint, wired) for value, footprint, wired in board()]
 check(moved, 1, ["Substituted parts (4010)"])
 
-# Every value is written another way, so only the wiring is left to go by.
+# Every value is only retyped, which is no change.
+check([(" ".join(value.upper()), footprint, wired) for value, footprint, wired in board()], 0, [])
+
+# Every value is replaced, so only the wiring is left to go by.
 renamed = [(value + "b", footprint, wired) for value, footprint, wired in board()]
 check(renamed, 1, ["Substituted parts (4010)"])
 
