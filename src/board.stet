@@ -89,6 +89,15 @@ spec fn has_just(texts: Map<Text, Text>, fields: [Field]) -> Bool {
   }
 }
 
+spec fn is_made_from(part: Part, component: Component) -> Bool {
+  part.reference == component.reference
+    and part.written_value == component.value
+    and part.kind.value == Value.of(component.value)
+    and part.kind.footprint == component.footprint
+    and part.is_fitted == component.is_fitted
+    and has_just(part.fields, component.fields)
+}
+
 spec fn joins(nets: [Net], first: Terminal, second: Terminal) -> Bool {
   any net in nets { net.terminals.has(first) and net.terminals.has(second) }
 }
@@ -109,14 +118,7 @@ pub fn Board.of(netlist: Netlist, also_plain: [Text] = []) -> Board {
   // The board has the netlist's parts, and no others.
   claim if succeeds {
     result.parts.size == netlist.components.size and every component in netlist.components {
-      any part in result.parts {
-        part.reference == component.reference
-          and part.written_value == component.value
-          and part.kind.value == Value.of(component.value)
-          and part.kind.footprint == component.footprint
-          and part.is_fitted == component.is_fitted
-          and has_just(part.fields, component.fields)
-      }
+      any part in result.parts { is_made_from(part, component) }
     }
   }
 
@@ -276,6 +278,11 @@ fn pins_by_part(net_of: Map<Terminal, Size>) -> Map<Text, Map<Text, Size>> {
 }
 
 fn part_of(component: Component, pins: Map<Text, Size>, also_plain: [Text]) -> Part {
+  claim succeeds == has_one_text_each(component.fields)
+  claim if succeeds {
+    is_made_from(result, component) and identical(result.pins, pins)
+  }
+
   is_plain = has_only_ends(pins) and has_no_direction(component, also_plain)
   kind = Kind { value: Value.of(component.value), footprint: component.footprint, is_plain }
   fields = fields_of(component)

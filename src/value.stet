@@ -2,7 +2,7 @@
 
 // Equal for all ways of typing one value. The key is for comparing and never for showing, since it
 // may be in a form that no file has.
-pub type Value { pub readonly key: Text }
+pub type Value { pub readonly key: List<Char> }
 
 // Drops the spaces and the capitals of A to Z, apart from an M that may mean megohms. In lowercase
 // that would be milliohms, which is a real change.
@@ -13,7 +13,7 @@ pub fn Value.of(written: Str) -> Value {
     if packed[at] == 'M' and may_scale_ohms(lower, at) { 'M' } else { lower[at] }
   })
 
-  Value { key: Text.from_chars(key) }
+  Value { key }
 }
 
 // Unicode has both a Greek omega and an ohm sign.
@@ -34,4 +34,26 @@ fn may_scale_ohms(lower: [Char], at: Size) -> Bool {
 
 fn goes_on_with(rest: [Char], units: [Text]) -> Bool {
   units.any(unit => rest.first_items(unit.char_count()) == unit.char_list())
+}
+
+spec fn unspaced(written: Str) -> [Char] { written.chars.remaining().filter(c => not c.is_space()) }
+
+// What's left of a value without its spaces, and with A to Z in lowercase.
+spec fn letters(written: Str) -> [Char] { unspaced(written).map(c => c.lower_ascii()) }
+
+// The harm of a rule that's too loose: two values that differ in any other way would pass as one.
+pub proof fn only_capitals_and_spaces_are_ignored(first: Str, second: Str) {
+  claim if Value.of(first) == Value.of(second) { letters(first) == letters(second) }
+}
+
+// No space matters, and no capital but an M after a digit.
+pub proof fn retyping_keeps_the_value(first: Str, second: Str) {
+  require letters(first) == letters(second)
+  require every at in 1..unspaced(first).size {
+    if letters(first)[at] == 'm' and letters(first)[at - 1].is_digit() {
+      unspaced(first)[at] == unspaced(second)[at]
+    }
+  }
+
+  claim Value.of(first) == Value.of(second)
 }

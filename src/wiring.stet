@@ -41,7 +41,7 @@ pub type Wiring {
 // part's is odd, so it's never a net's.
 fn kind_label(kind: Kind, is_family: Bool = false) -> Color {
   flags = mix(if kind.is_plain { 1 } else { 0 }, if is_family { 1 } else { 0 })
-  mix_text(mix_text(flags, kind.value.key), kind.footprint) | 1
+  mix_text(mix_text(flags, Text.from_chars(kind.value.key)), kind.footprint) | 1
 }
 
 // This lets the rounds see through a change of footprint, even one that every part has had.
