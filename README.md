@@ -36,8 +36,17 @@ That prints:
     Renamed connections (1)
       VCC -> +5V
 
-It exits with 0 if only names differ, 1 if the circuit has changed, and 2 if a file or an option
-can't be used.
+It exits with 0 if only names or the typing of values differ, 1 if the circuit has changed, and 2 if
+a file or an option can't be used.
+
+Two values count as the same if they differ only in spaces and in the capitals of A to Z, as 100nF,
+100NF and 100 nF do. Other ways of writing one quantity still differ, such as 4k7 and 4.7k, or 100n
+and 100nF. The notice gives values as the files write them. Footprints, symbols, fields, pin numbers
+and labels are compared exactly.
+
+**Milliohms and megohms still differ,** so 10m to 10M, or 2m2 to 2M2, is a substitution. An m keeps
+its case between a digit and `ohm` or `Ω`, or after the number that a value begins with, unless
+another unit follows, as in 16MHz, 10mH or 500mA.
 
 A part with a property named `dnp` is not fitted, and a change in that is always reported. To compare
 a field of every part too, name it with `--field`, which can be repeated:
@@ -92,6 +101,9 @@ fields on a thousand or more look-alikes, if each has a text of its own.
 - Like channels that only their labels tell apart can trade fitting or fields unseen. If the lamp on
   RUN stops being fitted and a like one on WAIT starts, the circuit is "unchanged", and the two
   labels trade names.
+- Milliohms and megohms are told apart by the value's text alone. With no `ohm` or `Ω`, the m is
+  taken for any other letter if it doesn't follow the opening number, as in "Shunt 10m", or if the
+  next word begins like a unit, as in "1M Film". And an inductor's 10m retyped as 10M is reported.
 - If like channels are rewired too, or several parts change in a matrix or a ring that nothing else
   holds in place, the notice may have more fitting and field lines than it needs.
 
@@ -106,12 +118,18 @@ Of each netlist, as Go has read it:
 - Otherwise the board that's compared has the same parts, values, footprints, fitting and fields,
   and two of its pins are joined exactly if the netlist has them on one connection.
 
+Of values:
+- Two that count as the same differ only in spaces and in the capitals of A to Z.
+- Two that differ only in that way count as the same, so long as each m after a digit has kept its
+  case. Which of those m's must keep it is only tested.
+
 The search proposes which parts and connections correspond. Whatever it proposes:
 - No part or connection has two counterparts. That's checked as each pair is recorded, and the
   program would stop if the search proposed a second. Every part has one, or counts as added or
   removed.
 - A pin counts as moved exactly when it isn't on the corresponding connection, and a part counts as
-  substituted exactly when its value, its package or whether it has a direction differs.
+  substituted exactly when its value doesn't count as the same, or its package or whether it has a
+  direction differs.
 - A part's fitting, or one of its fields, counts as changed exactly when its counterpart's differs.
 - A plain part whose ends have only traded connections has no moved pins. Any other part whose ends
   have traded two different connections has both counted as moved.
@@ -129,6 +147,9 @@ Of the notice:
 - **That renaming alone never shows as a change.** The search backtracks, and has no limit that could
   make it give up. It's tested on random boards, rings and meshes, and against trying every renaming.
   Look-alikes that differ only in fitting or fields are tested on random boards too.
+- **That retyping values never shows as a change,** however the parts are renumbered, since that
+  rests on the same search. On generated revisions, retyping has to leave the notice the same but
+  for how it writes values, and each line has to write them as the right part does.
 - **That fitting and fields never show as a change of wiring,** and never add to the lines about it.
   It's tested on generated boards. On small ones with the same wiring, the number of fitting and
   field lines, and which parts are ambiguous, are tested against trying every pairing.
@@ -158,6 +179,7 @@ Of the notice:
 | In src/ | Job |
 |-|-|
 | netlist (.stet and .go), board | Read a file, and check that it makes sense |
+| value | When two values are the same |
 | wiring, region, symmetry | Both boards as a graph, color refinement, look-alikes and the standard order |
 | matcher, with rounds, identical, outline, labels, repair and draft | The search for a matching |
 | details, with arrangement, assignment and resemblance | Settle its ties by fitting and fields |
