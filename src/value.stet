@@ -9,8 +9,9 @@ pub type Value { pub readonly key: List<Char> }
 pub fn Value.of(written: Str) -> Value {
   packed = written.char_list().filter(c => not c.is_space())
   lower = packed.map(c => c.lower_ascii())
+  number_end = lower.find_where(c => c is not ('0'..='9' | '.' | ',')) else lower.size
   key = List.filled_by(packed.size, at => {
-    if packed[at] == 'M' and may_scale_ohms(lower, at) { 'M' } else { lower[at] }
+    if packed[at] == 'M' and may_scale_ohms(lower, at, number_end) { 'M' } else { lower[at] }
   })
 
   Value { key }
@@ -25,11 +26,10 @@ const other_units: List<Text> = ["a", "b", "eg", "f", "h", "il", "m", "v", "w"]
 
 // Whether the m at this position follows a number that may be a resistance. One with no unit has to
 // begin the value, or it would be found in part numbers such as LM358M.
-fn may_scale_ohms(lower: [Char], at: Size) -> Bool {
+fn may_scale_ohms(lower: [Char], at: Size, number_end: Size) -> Bool {
   if at == 0 or not lower[at - 1].is_digit() { return false }
   if goes_on_with(lower[at + 1..], ohms) { return true }
-  lower[..at].all(c => c is '0'..='9' | '.' | ',')
-    and not goes_on_with(lower[at + 1..], other_units)
+  at == number_end and not goes_on_with(lower[at + 1..], other_units)
 }
 
 fn goes_on_with(rest: [Char], units: [Text]) -> Bool {

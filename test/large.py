@@ -97,6 +97,11 @@ check(bank, 0, [], options=["--field", "MPN"])
 bank[7] = (*bank[7][:3], mpn("other"))
 check(bank, 1, ["Changed fields (1)"], options=["--field", "MPN"])
 
+# A value may be of any length.
+long = [("1" * 500_000 + "1M" * 250_000, "R_0603", ["A", "B"])]
+write("old.xml", long)
+check(long, 0, [])
+
 # Any row or column of a matrix can trade places with any other, so a search that tried them all
 # would never finish.
 lamps = [("red", "LED", [f"row{at // 32}", f"column{at % 32}"]) for at in range(32 * 32)]
