@@ -56,4 +56,7 @@ pub proof fn retyping_keeps_the_value(first: Str, second: Str) {
   }
 
   claim Value.of(first) == Value.of(second)
+
+  // The two keys agree letter by letter.
+  prove every at in 0..letters(first).size { Value.of(first).key[at] == Value.of(second).key[at] }
 }
