@@ -108,8 +108,13 @@ fields on a thousand or more look-alikes, if each has a text of its own.
   holds in place, the notice may have more fitting and field lines than it needs.
 
 ## What's proved
-The proofs run from the two named files to standard output, apart from Go's reading of the XML.
-They're about runs that finish, and don't rule out a crash.
+The proofs cover checking each netlist, listing the changes and printing them. They don't cover Go's
+reading of the XML, or the search that decides which parts and connections correspond. They're about
+runs that finish, and don't rule out a crash.
+
+A part is *plain* if its two ends can be swapped, like a resistor's. Which parts are plain is only
+tested, and one that's wrongly taken as plain could be reversed unseen. Nothing is proved about
+symbols, and a part whose symbol alone has changed can pass as unchanged.
 
 Of each netlist, as Go has read it:
 - It's refused exactly if a part has no name or shares one, a connection names an unknown part or
@@ -121,20 +126,23 @@ Of each netlist, as Go has read it:
 Of values:
 - Two that count as the same differ only in spaces and in the capitals of A to Z.
 - Two that differ only in that way count as the same, so long as each m after a digit has kept its
-  case. Which of those m's must keep it is only tested.
+  case. What happens when such an m changes case, as in 10m to 10M or 16MHz to 16mhz, is only
+  tested.
 
 The search proposes which parts and connections correspond. Whatever it proposes:
 - No part or connection has two counterparts. That's checked as each pair is recorded, and the
   program would stop if the search proposed a second. Every part has one, or counts as added or
   removed.
-- A pin counts as moved exactly when it isn't on the corresponding connection, and a part counts as
-  substituted exactly when its value doesn't count as the same, or its package or whether it has a
-  direction differs.
+- A pin counts as moved exactly when it isn't on the corresponding connection. A plain part may be
+  turned around first.
+- A part counts as substituted exactly when its counterpart has another value or footprint, or just
+  one of the two is plain.
 - A part's fitting, or one of its fields, counts as changed exactly when its counterpart's differs.
-- A plain part whose ends have only traded connections has no moved pins. Any other part whose ends
-  have traded two different connections has both counted as moved.
-- If no change is found, every part is still there with the same kind, fitting and fields, none is
-  new, and no two pins have been joined or cut apart.
+- A plain part whose ends have only traded connections has no moved pins. If neither a part nor its
+  counterpart is plain, and its ends have traded two different connections, both count as moved.
+- If no change is found, every part is still there with the same value, footprint, fitting and named
+  fields. None is new, and no two pins have been joined or cut apart, but for turning plain parts
+  around. Names don't count here, so parts and labels may have traded places (see Limits).
 
 Of the notice:
 - It has a line for every substitution, addition, removal, moved pin, change of fitting, changed
