@@ -364,3 +364,38 @@ test "a retyped part is followed when its pin moves" with scenarios {
     """
   expect_case("retyped-move", "", CommandResult { exit_code: 1, stdout: notice })
 }
+
+test "another symbol is a substitution, and is named if nothing else shows why" with scenarios {
+  notice = """
+    The circuit has changed.
+
+    Substituted parts (5)
+      D1 -> D1: 12V [D_SMA] becomes 12V [D_SMA], as symbol "D_Zener" becomes "D_TVS"
+      D2 -> D2: 1N4148 becomes 1N5819
+      F1 -> F2: 500mA becomes 500 mA, as symbol "Fuse_Small" becomes "Polyfuse"
+      R1 -> R1: 10k becomes 10k, which has a direction
+      SW1 -> SW1: Push becomes Push, as symbol "SW_Push" becomes ""
+
+    """
+  expect_case("symbols", "", CommandResult { exit_code: 1, stdout: notice })
+}
+
+test "if one file gives no symbols, none are compared" with scenarios {
+  notice = "The circuit is unchanged.\n\nRenamed parts (1)\n  D1 -> D4: 12V [D_SMA]\n"
+  expect_case("no-symbols", "", CommandResult { exit_code: 0, stdout: notice })
+}
+
+test "symbols tell look-alikes apart, but drawings of one symbol don't" with scenarios {
+  notice = """
+    The circuit is unchanged.
+
+    Groups of ambiguous parts (1)
+      C1, C2 -> C1, C2: 10u
+
+    Renamed parts (2)
+      D1 -> D2: 12V
+      D2 -> D1: 12V
+
+    """
+  expect_case("redrawn", "", CommandResult { exit_code: 0, stdout: notice })
+}
