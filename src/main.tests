@@ -1,5 +1,8 @@
 // These tests run the real main, and the real Go code, on a simulated machine.
+import random { Rng }
 import server/scenarios { CommandResult, run_command, write_file }
+import ./netlist { Component, Field, Netlist }
+import ./sketch { netlist_of, xml_of }
 
 const empty = "<export><components/><nets/></export>"
 const stray = `<export><components/><nets><net name="A"><node ref="R1"/></net></nets></export>`
@@ -398,4 +401,53 @@ test "symbols tell look-alikes apart, but drawings of one symbol don't" with sce
 
     """
   expect_case("redrawn", "", CommandResult { exit_code: 0, stdout: notice })
+}
+
+// No two of these are drawings of one symbol.
+const symbols: List<Text> = ["R", "r", "R_Photo", "C", "D", "D_Zener", "D_TVS", "D_1N", "D_us"]
+
+// A few parts that are wired at random, and differ in little but their symbols.
+fn drawn_netlist(edit rng: Rng) -> Netlist {
+  lines = List.filled_by(rng.between(2, 8), at => "X{at} 12V SMA N{rng.below(3)} N{rng.below(3)}")
+  var listed = netlist_of(lines.join(";"))
+  for edit part in listed.components {
+    part.symbol = symbols[rng.below(symbols.size)]
+    part.fields = [Field { name: "MPN", text: "a" }]
+  }
+
+  listed
+}
+
+fn compare(before: Netlist, after: Netlist, options: Str) -> CommandResult {
+  write_file("a", xml_of(before))
+  write_file("b", xml_of(after))
+  run_command("{options} a b")
+}
+
+// The part is taken apart field by field, so this won't compile until it covers a new one.
+fn each_change_to(take part: Component, edit rng: Rng) -> List<Component> {
+  Component { reference: _, value, footprint, symbol, is_fitted, fields } = copy part
+  others = (symbols + [""]).filter(other => other != symbol)
+  [
+    Component { ..part, value: value + "1" },
+    Component { ..part, footprint: footprint + "1" },
+    Component { ..part, symbol: others[rng.below(others.size)] },
+    Component { ..part, is_fitted: not is_fitted },
+    Component { ..part, fields: fields.map(field => Field { ..field, text: "b" }) },
+  ]
+}
+
+test "a change to anything that's read of a part, but its name, is reported" (seed: u32)
+    with scenarios {
+  set_time_limit(120s)
+  var rng = random.new(seed)
+  before = drawn_netlist(edit rng)
+  changes = each_change_to(copy before.components[0], edit rng)
+  with_tool(() => {
+    for changed in changes {
+      var after = copy before
+      after.components[0] = changed
+      expect compare(before, after, "--field MPN").exit_code == 1
+    }
+  })
 }

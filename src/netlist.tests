@@ -1,5 +1,5 @@
 import random
-import ./sketch { netlist_of }
+import ./sketch { netlist_of, xml_of }
 
 const sample = """
   <?xml version="1.0" encoding="UTF-8"?>
@@ -133,37 +133,6 @@ test "the rest of what KiCad exports is skipped" {
   expect parse(full) == parse(sample)
 }
 
-fn escaped(text: Str) -> Text {
-  text.replace("&", "&amp;").replace("<", "&lt;").replace(`"`, "&quot;")
-}
-
-fn written(netlist: Netlist) -> Text {
-  var text = "<export><components>"
-  for part in netlist.components {
-    text.add("<comp ref=\"{escaped(part.reference)}\"><value>{escaped(part.value)}</value>")
-    text.add("<footprint>{escaped(part.footprint)}</footprint>")
-    text.add("<libsource part=\"{escaped(part.symbol)}\"/>")
-    if not part.is_fitted { text.add(`<property name="dnp"/>`) }
-    for field in part.fields {
-      text.add("<fields><field name=\"{field.name}\">{escaped(field.text)}</field></fields>")
-    }
-
-    text.add("</comp>\n")
-  }
-
-  text.add("</components><nets>")
-  for net in netlist.nets {
-    text.add("<net name=\"{escaped(net.name)}\">")
-    for terminal in net.terminals {
-      text.add("<node ref=\"{escaped(terminal.reference)}\" pin=\"{escaped(terminal.pin)}\"/>")
-    }
-
-    text.add("</net>\n")
-  }
-
-  text + "</nets></export>"
-}
-
 // The proofs begin with what Go returns, so this is what ties them to the file.
 test "a netlist that's written out is read back as it was" (seed: u32) {
   var rng = random.new(seed)
@@ -176,7 +145,7 @@ test "a netlist that's written out is read back as it was" (seed: u32) {
     part.fields = rng.sample(words, rng.below(3)).map(text => Field { name: "MPN", text })
   }
 
-  expect parse(written(netlist)) == netlist
+  expect parse(xml_of(netlist)) == netlist
 }
 
 // The sample's resistor, with these elements in it.

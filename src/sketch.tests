@@ -33,6 +33,37 @@ pub fn board_of(sketch: Str) -> Board {
   Board.of(netlist_of(sketch)) catch e { panic("the sketch is wrong: {e}") }
 }
 
+fn escaped(text: Str) -> Text {
+  text.replace("&", "&amp;").replace("<", "&lt;").replace(`"`, "&quot;")
+}
+
+pub fn xml_of(netlist: Netlist) -> Text {
+  var text = "<export><components>"
+  for part in netlist.components {
+    text.add("<comp ref=\"{escaped(part.reference)}\"><value>{escaped(part.value)}</value>")
+    text.add("<footprint>{escaped(part.footprint)}</footprint>")
+    text.add("<libsource part=\"{escaped(part.symbol)}\"/>")
+    if not part.is_fitted { text.add(`<property name="dnp"/>`) }
+    for field in part.fields {
+      text.add("<fields><field name=\"{field.name}\">{escaped(field.text)}</field></fields>")
+    }
+
+    text.add("</comp>\n")
+  }
+
+  text.add("</components><nets>")
+  for net in netlist.nets {
+    text.add("<net name=\"{escaped(net.name)}\">")
+    for terminal in net.terminals {
+      text.add("<node ref=\"{escaped(terminal.reference)}\" pin=\"{escaped(terminal.pin)}\"/>")
+    }
+
+    text.add("</net>\n")
+  }
+
+  text + "</nets></export>"
+}
+
 fn by_name(before: [Text], after: [Text]) -> Pairing {
   var pairing = Pairing(before.size, after.size)
   for a, name in before {
