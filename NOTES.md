@@ -17,9 +17,9 @@
 7. A changed board gets the same account however its parts are numbered or ordered, apart from which
    member of an ambiguous group a line names.
 8. The notice never goes against the labels unless that makes it shorter.
-9. A change of fitting or of a named field is never hidden, and by itself never shows as a
-   substitution, an addition, a removal or a moved pin.
-10. Retyping values with other capitals or spaces is never by itself a change, however the parts are
+9. A change of symbol, value, fitting or named field is never hidden. One of fitting or of a field by
+   itself never shows as a substitution, an addition, a removal or a moved pin.
+10. Retyping values or redrawing symbols is never by itself a change, however the parts are
     renumbered. Turning milliohms into megohms, or back, isn't retyping.
 11. The notice never shows a value in a form that neither file has.
 
@@ -28,13 +28,15 @@
 - Only resistors are plain by default. Every other part has a direction, even a ceramic capacitor,
   unless `--plain` names its symbol or its footprint.
 - A part with no symbol is judged by its footprint.
-- A local copy of a symbol has the symbol's name, then `_` and digits, as in `R_1` or `R_Small_12`.
-  It's plain wherever that symbol would be, also through `--plain`. So is a copy of a copy, `R_1_2`.
+- All drawings of a symbol are plain if one is, also through `--plain`. But a name with a number,
+  such as `C_1` or `C_0603`, is taken for a symbol's only if a part in either file is drawn by it.
 - A reversal that's also a renaming is a renaming, so rule 1 outranks rule 3. One that's also a
   shorter change gets the shorter account.
 - On a changed board, rule 5 covers look-alikes, and the equally good accounts that a bounded search
   around each change finds.
-- Values, footprints, wiring and fitting are compared, and so is each field that `--field` names.
+- Values, footprints, symbols, wiring and fitting are compared, and so is each field that `--field`
+  names. Where symbols aren't compared, they still decide which parts are plain.
+- A group's line doesn't show symbols, even if its parts differ in nothing else.
 - A part is not fitted if it has a property named exactly `dnp`, whatever that property's value.
 - A part gives a field in its `<fields>`, as a property, or both ways. Names and texts are compared
   exactly, but space around a text is dropped. A missing field and `~` count as empty.
@@ -48,7 +50,7 @@
 - Look-alikes that differ in fitting or in a named field can be told apart. If one of several
   changes, it's grouped with those that could as well have been the one.
 - Values are the same if they differ only in spaces and in the capitals of A to Z, for matching and
-  for look-alikes too. 4k7 and 4.7k differ. Footprints, symbols, fields, pin numbers and labels are
+  for look-alikes too. 4k7 and 4.7k differ. Footprints, fields, pin numbers and labels are
   compared exactly.
 - A space in a value is any of Unicode's white space, such as a tab or a no-break space.
 - An m keeps its case between a digit and `ohm` or `Ω`. So does one after the number that a value

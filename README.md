@@ -1,7 +1,7 @@
 # boarddiff
 Compares two revisions of a circuit board, given as KiCad XML netlists. It matches parts by value,
-package and neighbors, and not by name, so renumbering doesn't hide real changes. Go's encoding/xml
-reads the files, in a sandbox, and the rest is written in Stet.
+symbol, package and neighbors, and not by name, so renumbering doesn't hide real changes. Go's
+encoding/xml reads the files, in a sandbox, and the rest is written in Stet.
 
 ## Running it
 Building needs Go 1.23 or later and a C compiler. Keep the folder boarddiff.foreign beside the program.
@@ -36,17 +36,24 @@ That prints:
     Renamed connections (1)
       VCC -> +5V
 
-It exits with 0 if only names or the typing of values differ, 1 if the circuit has changed, and 2 if
-a file or an option can't be used.
+It exits with 0 if only names, the typing of values or the drawing of symbols differ, 1 if the
+circuit has changed, and 2 if a file or an option can't be used.
 
 Two values count as the same if they differ only in spaces and in the capitals of A to Z, as 100nF,
 100NF and 100 nF do. Other ways of writing one quantity still differ, such as 4k7 and 4.7k, or 100n
-and 100nF. The notice gives values as the files write them. Footprints, symbols, fields, pin numbers
-and labels are compared exactly.
+and 100nF. The notice gives values as the files write them. Footprints, fields, pin numbers and
+labels are compared exactly.
 
 **Milliohms and megohms still differ,** so 10m to 10M, or 2m2 to 2M2, is a substitution. An m keeps
 its case between a digit and `ohm` or `Ω`, or after the number that a value begins with, unless
 another unit follows, as in 16MHz, 10mH or 500mA.
+
+Symbols count as values do, for matching and look-alikes too. Their names are compared exactly, but
+without any run of the endings `_Small`, `_US`, and `_` with digits, so R and R_Small_US_2 are two
+drawings of one symbol. If either file gives no symbols at all, none are compared. Otherwise a
+missing one counts as empty. A substitution names the symbols if nothing else has changed:
+
+    D1 -> D1: 12V [D_SMA] becomes 12V [D_SMA], as symbol "D_Zener" becomes "D_TVS"
 
 A part with a property named `dnp` is not fitted, and a change in that is always reported. To compare
 a field of every part too, name it with `--field`, which can be repeated:
@@ -69,10 +76,9 @@ A label that's on just one connection in each file is taken to mean the same con
 going against the labels gives a shorter notice. So labels that merely trade
 places are renames. Names that KiCad makes up, such as `Net-(R1-Pad2)`, aren't labels.
 
-A resistor's ends can be swapped without comment. A resistor is a part with the symbol R, R_Small,
-R_US or R_Small_US, or one with no symbol whose footprint's name begins with `R_`. A local copy of a
-symbol, such as R_1, counts as that symbol. To treat other parts that way, name their symbols or
-footprints:
+A resistor's ends can be swapped without comment. A resistor is a part with any drawing of the
+symbol R, or one with no symbol whose footprint's name begins with `R_`. To treat other parts that
+way, name their symbols, in any drawing, or their footprints:
 
     tmp/boarddiff --plain C --plain L_0805 examples/pump-a.xml examples/pump-b.xml
 
@@ -101,6 +107,8 @@ fields on a thousand or more look-alikes, if each has a text of its own.
 - Like channels that only their labels tell apart can trade fitting or fields unseen. If the lamp on
   RUN stops being fitted and a like one on WAIT starts, the circuit is "unchanged", and the two
   labels trade names.
+- Any number at the end of a symbol's name is taken for a local copy's, so Crystal_2 and Crystal_4
+  are one symbol. A symbol's library isn't compared.
 - Milliohms and megohms are told apart by the value's text alone. With no `ohm` or `Ω`, the m is
   taken for any other letter if it doesn't follow the opening number, as in "Shunt 10m", or if the
   next word begins like a unit, as in "1M Film". And an inductor's 10m retyped as 10M is reported.
@@ -113,15 +121,16 @@ reading of the XML, or the search that decides which parts and connections corre
 runs that finish, and don't rule out a crash.
 
 A part is *plain* if its two ends can be swapped, like a resistor's. Which parts are plain is only
-tested, and one that's wrongly taken as plain could be reversed unseen. Nothing is proved about
-symbols, and a part whose symbol alone has changed can pass as unchanged.
+tested, and one that's wrongly taken as plain could be reversed unseen. Which names are
+drawings of one symbol is only tested too.
 
 Of each netlist, as Go has read it:
 - It's refused exactly if a part has no name or shares one, a connection names an unknown part or
   no pin, a pin is on two connections, or a part gives a field two texts. Nothing is printed unless
   both files were accepted, and nothing is compared unless some part gives each named field.
 - Otherwise the board that's compared has the same parts, values, footprints, fitting and fields,
-  and two of its pins are joined exactly if the netlist has them on one connection.
+  and two of its pins are joined exactly if the netlist has them on one connection. It has the
+  symbols too, exactly if both files give some.
 
 Of values:
 - Two that count as the same differ only in spaces and in the capitals of A to Z.
@@ -135,14 +144,14 @@ The search proposes which parts and connections correspond. Whatever it proposes
   removed.
 - A pin counts as moved exactly when it isn't on the corresponding connection. A plain part may be
   turned around first.
-- A part counts as substituted exactly when its counterpart has another value or footprint, or just
-  one of the two is plain.
+- A part counts as substituted exactly when its counterpart has another value, footprint or symbol,
+  or just one of the two is plain.
 - A part's fitting, or one of its fields, counts as changed exactly when its counterpart's differs.
 - A plain part whose ends have only traded connections has no moved pins. If neither a part nor its
   counterpart is plain, and its ends have traded two different connections, both count as moved.
-- If no change is found, every part is still there with the same value, footprint, fitting and named
-  fields. None is new, and no two pins have been joined or cut apart, but for turning plain parts
-  around. Names don't count here, so parts and labels may have traded places (see Limits).
+- If no change is found, every part is still there with the same value, footprint, symbol, fitting
+  and named fields. None is new, and no two pins have been joined or cut apart, but for turning plain
+  parts around. Names don't count here, so parts and labels may have traded places (see Limits).
 
 Of the notice:
 - It has a line for every substitution, addition, removal, moved pin, change of fitting, changed
@@ -158,6 +167,7 @@ Of the notice:
 - **That retyping values never shows as a change,** however the parts are renumbered, since that
   rests on the same search. On generated revisions, retyping has to leave the notice the same but
   for how it writes values, and each line has to write them as the right part does.
+- **That redrawing symbols never shows as a change,** with `--plain` too, on generated files.
 - **That fitting and fields never show as a change of wiring,** and never add to the lines about it.
   It's tested on generated boards. On small ones with the same wiring, the number of fitting and
   field lines, and which parts are ambiguous, are tested against trying every pairing.
@@ -187,7 +197,7 @@ Of the notice:
 | In src/ | Job |
 |-|-|
 | netlist (.stet and .go), board | Read a file, and check that it makes sense |
-| value | When two values are the same |
+| value, symbol | When two values, or two symbols, are the same |
 | wiring, region, symmetry | Both boards as a graph, color refinement, look-alikes and the standard order |
 | matcher, with rounds, identical, outline, labels, repair and draft | The search for a matching |
 | details, with arrangement, assignment and resemblance | Settle its ties by fitting and fields |

@@ -1,16 +1,18 @@
 // A circuit board: its parts, and the connection ("net") that each pin is wired to.
 import ./netlist { Component, Field, Net, Netlist, Terminal }
+import ./symbol { Symbol }
 import ./value { Value }
 
 // What a part is, apart from its name and its wiring. A plain part has no direction, so its pins
 // 1 and 2 can be swapped.
-pub data Kind { value: Value, footprint: Text, is_plain: Bool }
+pub data Kind { value: Value, footprint: Text, symbol: Symbol, is_plain: Bool }
 
 // `pins` gives the position in `Board.nets` for each pin number. It leaves out unconnected pins.
 // `fields` has the text of each named field that the part gives, even an empty one.
 pub data Part {
   reference: Text,
   written_value: Text,  // as the file writes it, which is how the notice shows it
+  written_symbol: Text,
   kind: Kind,
   pins: Map<Text, Size>,
   is_fitted: Bool,
@@ -89,11 +91,13 @@ spec fn has_just(texts: Map<Text, Text>, fields: [Field]) -> Bool {
   }
 }
 
-spec fn is_made_from(part: Part, component: Component) -> Bool {
+spec fn is_made_from(part: Part, component: Component, rules: Rules) -> Bool {
   part.reference == component.reference
     and part.written_value == component.value
     and part.kind.value == Value.of(component.value)
     and part.kind.footprint == component.footprint
+    and part.written_symbol == component.symbol
+    and part.kind.symbol == Symbol.of(if rules.compares_symbols { component.symbol } else { "" })
     and part.is_fitted == component.is_fitted
     and has_just(part.fields, component.fields)
 }
@@ -106,8 +110,33 @@ pub spec fn are_joined(first: Size?, second: Size?) -> Bool {
   first is not none and first == second
 }
 
-// `also_plain` names more symbols or footprints that have no direction, besides resistors.
-pub fn Board.of(netlist: Netlist, also_plain: [Text] = []) -> Board {
+// How the parts of both files get their kinds. Resistors are plain anyway.
+pub data Rules {
+  compares_symbols: Bool = true,
+  plain_symbols: List<Symbol> = [],
+  plain_footprints: List<Text> = [],
+}
+
+// `also_plain` names more symbols or footprints that have no direction.
+pub fn Rules.of(first: Netlist, second: Netlist, also_plain: [Text]) -> Rules {
+  claim result.compares_symbols
+    == ((any part in first.components { not part.symbol.is_empty() })
+      and any part in second.components { not part.symbol.is_empty() })
+
+  (old_symbols, new_symbols) = (symbols_in(first), symbols_in(second))
+  written = old_symbols + new_symbols
+  Rules {
+    compares_symbols: not old_symbols.is_empty() and not new_symbols.is_empty(),
+    plain_symbols: also_plain.filter_map(name => Symbol.named(name, written)),
+    plain_footprints: also_plain,
+  }
+}
+
+fn symbols_in(netlist: Netlist) -> List<Text> {
+  netlist.components.map(part => part.symbol).filter(symbol => not symbol.is_empty())
+}
+
+pub fn Board.of(netlist: Netlist, rules: Rules = Rules {}) -> Board {
   // A netlist is refused exactly if it contradicts itself.
   claim succeeds
     == (has_distinct_names(netlist.components)
@@ -118,7 +147,7 @@ pub fn Board.of(netlist: Netlist, also_plain: [Text] = []) -> Board {
   // The board has the netlist's parts, and no others.
   claim if succeeds {
     result.parts.size == netlist.components.size and every component in netlist.components {
-      any part in result.parts { is_made_from(part, component) }
+      any part in result.parts { is_made_from(part, component, rules) }
     }
   }
 
@@ -145,9 +174,8 @@ pub fn Board.of(netlist: Netlist, also_plain: [Text] = []) -> Board {
   references = references_of(components)
   Connections { names, net_of } = connections_of(netlist.nets, references)
   pins = pins_by_part(net_of)
-  parts = components.map(
-    component => part_of(component, pins.get(component.reference) else Map(), also_plain)
-  )
+  parts =
+    components.map(component => part_of(component, pins.get(component.reference) else Map(), rules))
   Board { parts, nets: names }
 }
 
@@ -277,18 +305,24 @@ fn pins_by_part(net_of: Map<Terminal, Size>) -> Map<Text, Map<Text, Size>> {
   pins
 }
 
-fn part_of(component: Component, pins: Map<Text, Size>, also_plain: [Text]) -> Part {
+fn part_of(component: Component, pins: Map<Text, Size>, rules: Rules) -> Part {
   claim succeeds == has_one_text_each(component.fields)
   claim if succeeds {
-    is_made_from(result, component) and identical(result.pins, pins)
+    is_made_from(result, component, rules) and identical(result.pins, pins)
   }
 
-  is_plain = has_only_ends(pins) and has_no_direction(component, also_plain)
-  kind = Kind { value: Value.of(component.value), footprint: component.footprint, is_plain }
+  kind = Kind {
+    value: Value.of(component.value),
+    footprint: component.footprint,
+    symbol: Symbol.of(if rules.compares_symbols { component.symbol } else { "" }),
+    is_plain: has_only_ends(pins) and has_no_direction(component, rules),
+  }
+
   fields = fields_of(component)
   Part {
     reference: component.reference,
     written_value: component.value,
+    written_symbol: component.symbol,
     kind,
     pins,
     is_fitted: component.is_fitted,
@@ -316,29 +350,18 @@ pub fn has_only_ends(pins: Map<Text, Size>) -> Bool {
   pins.all((pin, _) => pin == "1" or pin == "2")
 }
 
-const resistor_symbols: List<Text> = ["R", "R_Small", "R_US", "R_Small_US"]
-
 // This mustn't look at the reference, as in "R12", or a rename could change the answer.
-fn has_no_direction(component: Component, also_plain: [Text]) -> Bool {
+fn has_no_direction(component: Component, rules: Rules) -> Bool {
   (_, after_library) = component.footprint.cut_last(':')
   package = after_library else component.footprint
-  if also_plain.any(name => name == component.footprint or name == package) { return true }
+  if rules.plain_footprints.any(name => name == component.footprint or name == package) {
+    return true
+  }
 
   // A diode may be drawn on a resistor's pads, so the footprint only counts if there's no symbol.
   if component.symbol.is_empty() { return package.starts_with("R_") }
-  is_plain_symbol(component.symbol, also_plain)
-}
-
-// A local copy of a symbol has its name, then "_" and digits, as in "R_Small_12".
-fn is_plain_symbol(symbol: Str, also_plain: [Text]) -> Bool {
-  var name = symbol
-  while not resistor_symbols.has(name) and not also_plain.has(name) {
-    (original, some(number)) = name.cut_last('_') else return false
-    if number.is_empty() or not number.bytes.all(byte => byte.is_digit()) { return false }
-    name = original
-  }
-
-  true
+  symbol = Symbol.of(component.symbol)
+  symbol.name == "R" or rules.plain_symbols.has(symbol)
 }
 
 // KiCad names a net that has no label after one of its pins, as in "Net-(R1-Pad2)" or

@@ -14,7 +14,8 @@ test "a pin that's alone on its net is unconnected" {
 
 fn is_plain(symbol: Str, footprint: Str, also_plain: [Text] = []) -> Bool {
   components: List<Component> = [Component { reference: "R1", value: "1k", footprint, symbol }]
-  Board.of(Netlist { components, nets: [] }, also_plain).parts[0].kind.is_plain
+  listed = Netlist { components, nets: [] }
+  Board.of(listed, Rules.of(listed, listed, also_plain)).parts[0].kind.is_plain
 }
 
 test "a resistor is known by its symbol, or else by its footprint, and never by its name" {
@@ -33,6 +34,14 @@ test "a local copy of a symbol is plain wherever that symbol would be" {
   suffix = each("_1", "_12", "_007", "_1_2", "_99999999999999999999")
   expect is_plain(each("R", "R_Small", "R_US", "R_Small_US", "C") + suffix, "", ["C"])
   expect not is_plain(each("D", "R_Photo", "C", "") + suffix, "R_0603")
+}
+
+test "so is any other drawing of it" {
+  expect is_plain(each("R_US_Small", "R_1_Small", "C", "C_Small"), "", [each("C", "C_US")])
+}
+
+test "a footprint that's named as plain says nothing of the symbol that its name begins with" {
+  expect not is_plain("C", "C_0805", ["C_0603"])
 }
 
 test "only a symbol's name, an underscore and digits make a local copy" {

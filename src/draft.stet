@@ -120,8 +120,10 @@ const net_on_another_pin = 59
 // If the parts list shows no sign of a substitution, one moved pin is the likelier account.
 const unlikely_substitute = -60
 
-// Between two substitutes, one that keeps the value or the footprint is the likelier.
+// Between two substitutes, one that keeps the value or the footprint is the likelier. If that's the
+// value, it counts for more with its symbol.
 const unrelated_substitute = -10
+const value_without_symbol = -5
 
 // Each pin that a substitute has more or fewer takes a line of the notice. If that were free, the
 // search would cross two channels to pass a resistor off as a transistor.
@@ -195,6 +197,8 @@ fn Draft.kind_score(self, part: Size, partner: Size) -> Int {
   var total = if shows_in_list { substitute } else { unlikely_substitute }
   if kind.value != other.value and kind.footprint != other.footprint {
     total += unrelated_substitute
+  } else if kind.symbol != other.symbol and kind.footprint != other.footprint {
+    total += value_without_symbol
   }
 
   total + unequal_pin * (@wiring.nodes[part].pin_count - @wiring.nodes[partner].pin_count).abs()

@@ -4,8 +4,8 @@
 import cli
 import io
 import system
-import ./board { Board }
-import ./netlist { NetlistXml }
+import ./board { Board, Rules }
+import ./netlist { Netlist, NetlistXml }
 import ./notice { Notice }
 
 // Compares two revisions of a circuit board, given as KiCad XML netlists.
@@ -24,14 +24,10 @@ Options is cli.Cli {
 
 type Failure { message: Text }
 
-fn read_board(file: cli.File, also_plain: [Text], field_names: [Text]) -> Board {
+fn read_netlist(file: cli.File, field_names: [Text]) -> Netlist {
+  // This is all that Go read, and Go is given the whole of this file.
   claim if succeeds {
-    any Board.of(_, _) returned board { identical(board, result) }
-  }
-
-  // The board is made from all that Go read, and Go is given the whole of this file.
-  claim before Board.of(netlist, _) {
-    any NetlistXml.parse(_, _) returned parsed { identical(parsed, netlist) }
+    any NetlistXml.parse(_, _) returned parsed { identical(parsed, result) }
   }
 
   claim before NetlistXml.parse(bytes, names) {
@@ -40,11 +36,19 @@ fn read_board(file: cli.File, also_plain: [Text], field_names: [Text]) -> Board 
   }
 
   document = io.read(file.path()) catch e { fail Failure { message: e.unquoted() } }
-  listed = NetlistXml.parse(document, field_names) catch e {
+  NetlistXml.parse(document, field_names) catch e {
     fail Failure { message: "{file}: {e.message}" }
   }
+}
 
-  Board.of(listed, also_plain) catch e { fail Failure { message: "{file}: {e}" } }
+fn checked_board(file: cli.File, listed: Netlist, rules: Rules) -> Board {
+  claim if succeeds {
+    any Board.of(netlist, given) returned board {
+      identical(netlist, listed) and identical(given, rules) and identical(board, result)
+    }
+  }
+
+  Board.of(listed, rules) catch e { fail Failure { message: "{file}: {e}" } }
 }
 
 fn run(options: Options) -> u8 {
@@ -61,15 +65,30 @@ fn run(options: Options) -> u8 {
 
   // Nothing is printed unless both files were accepted, and it's their boards that are compared.
   claim before io.write_stdout(_) {
-    read_board(file: options.before) returned _ and read_board(file: options.after) returned _
+    checked_board(file: options.before) returned _ and checked_board(file: options.after) returned _
   }
 
-  claim before read_board(_, _, names) { names == options.fields }
+  claim before read_netlist(_, names) { names == options.fields }
+  claim before checked_board(file, listed, rules) {
+    (any read_netlist(read_file, _) returned netlist {
+      read_file == file and identical(netlist, listed)
+    }) and any Rules.of(_, _, _) returned made { identical(made, rules) }
+  }
+
+  claim before Rules.of(first, second, _) {
+    (any read_netlist(file, _) returned netlist {
+      file == options.before and identical(netlist, first)
+    })
+      and any read_netlist(file, _) returned netlist {
+        file == options.after and identical(netlist, second)
+      }
+  }
+
   claim before Notice.between(first, second, _) {
-    (any read_board(file, _, _) returned board {
+    (any checked_board(file, _, _) returned board {
       file == options.before and identical(board, first)
     })
-      and any read_board(file, _, _) returned board {
+      and any checked_board(file, _, _) returned board {
         file == options.after and identical(board, second)
       }
   }
@@ -79,8 +98,11 @@ fn run(options: Options) -> u8 {
     every name in options.fields { first.gives_field(name) or second.gives_field(name) }
   }
 
-  before = read_board(options.before, options.plain, options.fields)
-  after = read_board(options.after, options.plain, options.fields)
+  old_netlist = read_netlist(options.before, options.fields)
+  new_netlist = read_netlist(options.after, options.fields)
+  rules = Rules.of(old_netlist, new_netlist, options.plain)
+  before = checked_board(options.before, old_netlist, rules)
+  after = checked_board(options.after, new_netlist, rules)
   for name in options.fields {
     if not before.gives_field(name) and not after.gives_field(name) {
       fail Failure { message: "no part in either file gives the field {name}" }

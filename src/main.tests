@@ -451,3 +451,22 @@ test "a change to anything that's read of a part, but its name, is reported" (se
     }
   })
 }
+
+fn redrawn(take listed: Netlist, edit rng: Rng) -> Netlist {
+  for edit part in listed.components {
+    for _ in 0..rng.below(3) { part.symbol += ["_Small", "_US", "_1"][rng.below(3)] }
+  }
+
+  listed
+}
+
+test "redrawing is never a change, whichever drawing is named as plain" (seed: u32) with scenarios {
+  set_time_limit(120s)
+  var rng = random.new(seed)
+  listed = drawn_netlist(edit rng)
+  (before, after) = (redrawn(copy listed, edit rng), redrawn(listed, edit rng))
+  plain = (if rng.chance(0.5) { before } else { after }).components[0].symbol
+  with_tool(() => {
+    expect compare(before, after, "--plain {plain}").exit_code == 0
+  })
+}

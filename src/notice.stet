@@ -116,15 +116,16 @@ fn Notice.substitute(self, a: Size, found: Counterpart) -> Text {
 }
 
 fn substitution(before: Part, after: Part) -> Text {
-  direction = if before.kind.is_plain == after.kind.is_plain {
-    ""
-  } else if after.kind.is_plain {
-    ", which has no direction"
+  remark: Text = if before.kind.is_plain != after.kind.is_plain {
+    if after.kind.is_plain { ", which has no direction" } else { ", which has a direction" }
+  } else if before.kind.value == after.kind.value
+      and before.kind.footprint == after.kind.footprint {
+    ", as symbol \"{before.written_symbol}\" becomes \"{after.written_symbol}\""
   } else {
-    ", which has a direction"
+    ""
   }
 
-  "{describe(before)} becomes {describe(after)}{direction}"
+  "{describe(before)} becomes {describe(after)}{remark}"
 }
 
 fn Notice.additions(self) -> List<Text> { @changes.added.map(b => @addition(b)) }

@@ -1,22 +1,23 @@
 // Whole notices for revisions that the owner has given, along with the right answers.
-import ./board { Board }
-import ./netlist { Component }
+import ./board { Board, Rules }
+import ./netlist { Component, Netlist }
 import ./notice { Notice }
 import ./sketch { netlist_of }
 
 // These sketches give each part's symbol in place of its footprint.
-fn board_with_symbols(sketch: Str, also_plain: [Text]) -> Board {
+fn with_symbols(sketch: Str) -> Netlist {
   var listed = netlist_of(sketch)
   for edit part in listed.components {
     part = Component { ..part, symbol: part.footprint, footprint: "" }
   }
 
-  Board.of(listed, also_plain)
+  listed
 }
 
 fn notice(before: Str, after: Str, also_plain: [Text] = []) -> Text {
-  Notice.between(board_with_symbols(before, also_plain), board_with_symbols(after, also_plain))
-    .text()
+  (first, second) = (with_symbols(before), with_symbols(after))
+  rules = Rules.of(first, second, also_plain)
+  Notice.between(Board.of(first, rules), Board.of(second, rules)).text()
 }
 
 test "a plain part whose symbol becomes a local copy is unchanged, whichever way it faces" {

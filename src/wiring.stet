@@ -12,7 +12,7 @@ pub const either_end: Text = ""
 
 pub data Node {
   label: Color,    // the same for all parts of one kind, and for all nets
-  family: Color,   // like `label`, but kinds that only one board has share it if they share a value
+  family: Color,   // like `label`, but without the footprint if only one board has the kind
   position: Size,  // in the board's parts or nets
   kind: Kind? = none,
   pin_count: Size = 0,        // how many of a part's pins are connected
@@ -41,7 +41,9 @@ pub type Wiring {
 // part's is odd, so it's never a net's.
 fn kind_label(kind: Kind, is_family: Bool = false) -> Color {
   flags = mix(if kind.is_plain { 1 } else { 0 }, if is_family { 1 } else { 0 })
-  mix_text(mix_text(flags, Text.from_chars(kind.value.key)), kind.footprint) | 1
+  var label = mix_text(mix_text(flags, Text.from_chars(kind.value.key)), kind.footprint)
+  if not kind.symbol.name.is_empty() { label = mix_text(label, kind.symbol.name) }
+  label | 1
 }
 
 // This lets the rounds see through a change of footprint, even one that every part has had.
