@@ -403,6 +403,22 @@ test "symbols tell look-alikes apart, but drawings of one symbol don't" with sce
   expect_case("redrawn", "", CommandResult { exit_code: 0, stdout: notice })
 }
 
+test "an m that changes case, or a space that leaves two digits, is a substitution" with scenarios {
+  notice = """
+    The circuit has changed.
+
+    Substituted parts (6)
+      R1 -> R1: 10m Wirewound becomes 10M Wirewound
+      R2 -> R2: Shunt 10m becomes Shunt 10M
+      R3 -> R3: 1 M HV becomes 1 m HV
+      R4 -> R4: 47 1/4W becomes 471/4W
+      R5 -> R5: 10 0.1% becomes 100 .1%
+      U1 -> U1: LM35M becomes lm35m
+
+    """
+  expect_case("values", "", CommandResult { exit_code: 1, stdout: notice })
+}
+
 // No two of these are drawings of one symbol.
 const symbols: List<Text> = ["R", "r", "R_Photo", "C", "D", "D_Zener", "D_TVS", "D_1N", "D_us"]
 
