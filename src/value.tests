@@ -1,3 +1,5 @@
+import random { Rng }
+
 fn are_same(first: Str, second: Str) -> Bool { Value.of(first) == Value.of(second) }
 
 test "capitals and spaces don't count" {
@@ -65,4 +67,28 @@ test "and so may any other m" {
     "10 Ohm",
   )
   expect are_same(value, value.upper_ascii()) and are_same(value, value.lower_ascii())
+}
+
+// What may stand before or after a quantity in a value.
+fn some_words(edit rng: Rng) -> Text {
+  words = ["Shunt", "Wirewound", "film", "HV", "Axial", "Bourns", "metal", "1/4W", "5%", "16MHz"]
+  rng.sample(words, rng.below(3)).join(" ")
+}
+
+fn some_space(edit rng: Rng) -> Text { [" ", "  ", "\t", "\u{a0}", " \u{2009}"][rng.below(5)] }
+
+test "no words around a resistance can hide that it has changed" (seed: u32) {
+  var rng = random.new(seed)
+  (head, tail) = (some_words(edit rng), some_space(edit rng) + some_words(edit rng))
+  number = "{rng.below(1000)}" + if rng.chance(0.5) { some_space(edit rng) } else { "" }
+  unit = ["", "2", "R", "Ω", "ohm", "/2W", "E", "I"][rng.below(8)]
+  expect not are_same("{head} {number}m{unit}{tail}", "{head} {number}M{unit}{tail}")
+}
+
+test "two numbers are never taken for one, however they're spaced" (seed: u32) {
+  var rng = random.new(seed)
+  (head, tail) =
+    (some_words(edit rng) + " {rng.below(100)}", "{rng.below(100)}" + some_words(edit rng))
+  expect not are_same(head + some_space(edit rng) + tail, head + tail)
+  expect are_same(head + some_space(edit rng) + tail, head + some_space(edit rng) + tail)
 }
