@@ -1,10 +1,9 @@
 # Notes
 
 ## Open questions
-- **Should 10m and 10M be one value?** The ticket on retyped values says that capitals don't count,
-  but these are 10 milliohms and 10 megohms, and rule 2 says that no real change is hidden. Rule 2
-  is kept, so an m that may be the prefix of a resistance keeps its case. The price is a
-  substitution line when 1M is carelessly retyped as 1m, or an inductor's 10m as 10M.
+- **Which value is 10MW?** A space alone now decides whether an m keeps its case, so 10MW can't be
+  the same as both "10m W" and "10M W". It's taken for 10mW, and so for the first. The price is that
+  "10m Wirewound" to "10MWirewound" is no change, and "16 M Hz" to 16MHz is one.
 
 ## Rules that must always hold
 1. Renaming or reordering parts and connections never produces a claimed change, even when labels
@@ -20,7 +19,7 @@
 9. A change of symbol, value, fitting or named field is never hidden. One of fitting or of a field by
    itself never shows as a substitution, an addition, a removal or a moved pin.
 10. Retyping values or redrawing symbols is never by itself a change, however the parts are
-    renumbered. Turning milliohms into megohms, or back, isn't retyping.
+    renumbered. Changing the case of an m that keeps it, or joining two digits, isn't retyping.
 11. The notice never shows a value in a form that neither file has.
 
 ## Other rules that a user would notice
@@ -49,13 +48,7 @@
   settled by calling a part removed and added, unless the labels are at stake.
 - Look-alikes that differ in fitting or in a named field can be told apart. If one of several
   changes, it's grouped with those that could as well have been the one.
-- Values are the same if they differ only in spaces and in the capitals of A to Z, for matching and
-  for look-alikes too. 4k7 and 4.7k differ. Footprints, fields, pin numbers and labels are
-  compared exactly.
 - A space in a value is any of Unicode's white space, such as a tab or a no-break space.
-- An m keeps its case between a digit and `ohm` or `Ω`. So does one after the number that a value
-  begins with, unless another unit follows: what comes next, spaces aside, begins with A, B, F, H,
-  M, V, W, EG or IL. So 2m2 and 2M2 differ, but 16MHz and 16mhz don't, nor LM358M and lm358m.
 - A rename gives the value as the old part writes it, a substitution as each does, and a fitting
   line as the fitted part does. A control character in it is still shown as U+FFFD.
 - A group writes a value as the first part in its line with that value does. If the value comes in

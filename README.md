@@ -44,9 +44,11 @@ Two values count as the same if they differ only in spaces and in the capitals o
 and 100nF. The notice gives values as the files write them. Footprints, fields, pin numbers and
 labels are compared exactly.
 
-**Milliohms and megohms still differ,** so 10m to 10M, or 2m2 to 2M2, is a substitution. An m keeps
-its case between a digit and `ohm` or `Ω`, or after the number that a value begins with, unless
-another unit follows, as in 16MHz, 10mH or 500mA.
+There are two exceptions, since a needless line is better than a hidden change:
+- **An m after a digit, spaces aside, keeps its case,** unless A, B, F, H, M, V, W, EG or IL, in
+  either case, follows it with no space. So "Shunt 10m" to "Shunt 10M" is a substitution, and so is
+  LM35M to lm35m, but 16MHz and 16 mhz are one value.
+- **Space between two digits counts,** though not how much or which kind. So "47 1/4W" isn't 471/4W.
 
 Symbols count as values do, for matching and look-alikes too. Their names are compared exactly, but
 without any run of the endings `_Small`, `_US`, and `_` with digits, so R and R_Small_US_2 are two
@@ -109,9 +111,9 @@ fields on a thousand or more look-alikes, if each has a text of its own.
   labels trade names.
 - Any number at the end of a symbol's name is taken for a local copy's, so Crystal_2 and Crystal_4
   are one symbol. A symbol's library isn't compared.
-- Milliohms and megohms are told apart by the value's text alone. With no `ohm` or `Ω`, the m is
-  taken for any other letter if it doesn't follow the opening number, as in "Shunt 10m", or if the
-  next word begins like a unit, as in "1M Film". And an inductor's 10m retyped as 10M is reported.
+- Milliohms and megohms are told apart by the value's text alone. An m that runs straight into a
+  word that begins like a unit is taken for any other letter, so 1MFilm and 1mFilm are one value.
+  And a part number such as 78M05, retyped as 78m05, is reported.
 - If like channels are rewired too, or several parts change in a matrix or a ring that nothing else
   holds in place, the notice may have more fitting and field lines than it needs.
 
@@ -134,9 +136,12 @@ Of each netlist, as Go has read it:
 
 Of values:
 - Two that count as the same differ only in spaces and in the capitals of A to Z.
+  They have spaces between the same digits, and an M after a digit that ends a word in one is a
+  capital in the other.
 - Two that differ only in that way count as the same, so long as each m after a digit has kept its
-  case. What happens when such an m changes case, as in 10m to 10M or 16MHz to 16mhz, is only
-  tested.
+  case, and no space has come or gone between two digits, or between such an M and a unit.
+- Finding where the spaces stand is only tested. So is what happens when an m inside a word changes
+  case, as in 2m2 to 2M2 or 16MHz to 16mhz.
 
 The search proposes which parts and connections correspond. Whatever it proposes:
 - No part or connection has two counterparts. That's checked as each pair is recorded, and the

@@ -120,12 +120,13 @@ pub fn with_details(take items: List<Item>, share: F64, edit rng: Rng) -> List<I
 }
 
 // Types each part's value anew. The spaces are no-break ones, since a sketch is split at the
-// others. No drawn value is in milliohms or megohms.
+// others, and never part two digits. No drawn value has an m after a digit.
 pub fn retyped(take items: List<Item>, edit rng: Rng) -> List<Item> {
   for edit entry in items {
     var typed = ""
     for letter in entry.value.chars {
-      if not typed.is_empty() and rng.chance(0.2) { typed.add("\u{a0}") }
+      may_part = typed.bytes.last() is some(last) and not (last.is_digit() and letter.is_digit())
+      if may_part and rng.chance(0.2) { typed.add("\u{a0}") }
       typed.add(if rng.chance(0.5) { "{letter}".upper_ascii() } else { "{letter}".lower_ascii() })
     }
 

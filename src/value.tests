@@ -3,7 +3,7 @@ import random { Rng }
 fn are_same(first: Str, second: Str) -> Bool { Value.of(first) == Value.of(second) }
 
 test "capitals and spaces don't count" {
-  expect are_same("100nF", each("100NF", "100 nF", "1 00  n f"))
+  expect are_same("100nF", each("100NF", "100 nF", "100  n f"))
   expect are_same("BC817", "bc817") and are_same("G5Q 12V", "G5Q12v") and are_same("", " ")
 }
 
@@ -34,6 +34,9 @@ test "milliohms aren't megohms" {
     "1m 1%",
     "10m/2W",
     "10m shunt",
+    "1m Film",
+    "1me g",
+    "Shunt 10m",
     "Shunt 10mΩ",
     "Shunt 10m\u{2126}",
     "PTC 50 m ohms",
@@ -47,7 +50,12 @@ test "but the rest of such a value may be retyped" {
   expect are_same("10mOhm", "10 m OHM") and are_same("Trim 1MΩ", "TRIM1 M Ω")
 }
 
-test "and so may any other m" {
+test "a part number's m keeps its case after a digit too" {
+  value = each("78M05", "LM35M", "LM358M", "LM2596M-5.0", "ATmega328-20MU")
+  expect not are_same(value, value.lower_ascii()) and are_same(value, value.replace("L", "l"))
+}
+
+test "any other m may be retyped" {
   value = each(
     "500mA",
     "4Mbit",
@@ -60,9 +68,7 @@ test "and so may any other m" {
     "50mV",
     "250mW",
     "M3",
-    "LM358M",
-    "LM2596M-5.0",
-    "ATmega328-20MU",
+    "LM358MA",
     "600R@100MHz",
     "10 Ohm",
   )

@@ -41,7 +41,7 @@ pub type Wiring {
 // part's is odd, so it's never a net's.
 fn kind_label(kind: Kind, is_family: Bool = false) -> Color {
   flags = mix(if kind.is_plain { 1 } else { 0 }, if is_family { 1 } else { 0 })
-  var label = mix_text(mix_text(flags, Text.from_chars(kind.value.key)), kind.footprint)
+  var label = mix_text(mix_text(flags, kind.value.key_text()), kind.footprint)
   if not kind.symbol.name.is_empty() { label = mix_text(label, kind.symbol.name) }
   label | 1
 }
