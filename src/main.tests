@@ -419,6 +419,11 @@ test "an m that changes case, or a space that leaves two digits, is a substituti
   expect_case("values", "", CommandResult { exit_code: 1, stdout: notice })
 }
 
+test "a named field whose text is in the wrong place is refused" with scenarios {
+  message = `a.xml: expected the text of the property "MPN" in its value in part "C7"`
+  expect_case("misplaced", "--field MPN", refusal(message))
+}
+
 // No two of these are drawings of one symbol.
 const symbols: List<Text> = ["R", "r", "R_Photo", "C", "D", "D_Zener", "D_TVS", "D_1N", "D_us"]
 

@@ -192,6 +192,11 @@ test "a mark or a named field that would be lost is refused, but any other is sk
       `<fields><field name="MPN">A<b>1</b></field></fields>`,
       `expected only text for the field "MPN"`,
     ),
+    (
+      `<fields><field name="MPN" value="A"/></fields>`,
+      `expected the text of the field "MPN" between its tags`,
+    ),
+    (`<property name="MPN">A</property>`, `expected the text of the property "MPN" in its value`),
     (`<field name="MPN">A</field>`, `the field "MPN" is outside <fields>`),
     (`<fields><property name="MPN"/></fields>`, `the property "MPN" is inside <fields>`),
     (`<fields><property name="dnp"/></fields>`, `the property "dnp" is inside <fields>`),
@@ -204,4 +209,11 @@ test "a mark or a named field that would be lost is refused, but any other is sk
 test "a field that isn't named is still checked for damage" {
   expect complaint_with("<footprint>", field("Note", `<node ref="R1" pin="2"/>`) + "<footprint>")
     == "unexpected <node> in <field>"
+}
+
+test "stray text among the fields, or in a symbol's element, is refused" {
+  expect complaint_with("<footprint>", "<fields>A</fields><footprint>")
+    == `unexpected text in <fields> in part "R1"`
+  expect complaint_with(`part="R"/>`, `part="R">D</libsource>`)
+    == `unexpected text in <libsource> in part "R1"`
 }
