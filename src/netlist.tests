@@ -217,3 +217,29 @@ test "stray text among the fields, or in a symbol's element, is refused" {
   expect complaint_with(`part="R"/>`, `part="R">D</libsource>`)
     == `unexpected text in <libsource> in part "R1"`
 }
+
+test "wherever a named field has its text, that's read, or else the part is refused" {
+  (around, tag) = each(("<fields>%</fields>", "field"), ("%", "property"))
+  attribute = each("", ` value="GRM188"`, ` text="GRM188"`, ` x:Value="GRM188"`)
+  inside = each("", "GRM188", "<![CDATA[GRM188]]>", "<b>GRM188</b>", "<value>GRM188</value>")
+  if attribute.is_empty() and inside.is_empty() { return }
+
+  elements = around.replace("%", "<{tag} name=\"MPN\"{attribute}>{inside}</{tag}>")
+  netlist = parse(sample.replace("<footprint>", elements + "<footprint>")) catch e {
+    expect e.message.ends_with(`in part "R1"`)
+    return
+  }
+
+  expect netlist.components[0].fields == [Field { name: "MPN", text: "GRM188" }]
+}
+
+test "stray text is refused after any tag from the first part on, if it isn't read" {
+  details = field("MPN", "A") + property("MPN", "A").replace("/>", "></property>")
+  full = sample.replace(`part="R"/>`, `part="R"></libsource>` + details)
+  start = full.find_bytes("<comp ") else panic("the sample has a part")
+  for at in start..full.size {
+    if full[at] != '>' { continue }
+    damaged = parse(full[..=at] + "stray" + full[at + 1..]) catch _ { continue }
+    expect damaged != parse(full)
+  }
+}
