@@ -86,3 +86,5 @@
   elsewhere are skipped, with any fields and properties in them.
 - A part is refused for a named `<field>` outside its `<fields>`, or a mark or a named `<property>`
   inside them. Those that aren't compared are skipped there too.
+- A named field's text is in the wrong place even if it's in the right one too. An unknown attribute
+  is taken for misplaced text only if the right place is blank.

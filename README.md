@@ -72,7 +72,11 @@ Those changes follow the moved pins:
       C1 -> C5: Voltage changes from "" to "50V"
 
 Wiring comes first, and these lines only settle ties between accounts of it. The run is refused if a
-part gives a named field two different texts, or if no part in either file gives it.
+part gives a named field two different texts, or if no part in either file gives it. It's refused
+too if a named field has its text in the wrong place. The two right forms are
+`<field name="MPN">GRM188</field>`, inside `<fields>`, and `<property name="MPN" value="GRM188"/>`.
+Fields that aren't named are skipped, but stray text directly in `<fields>` or `<libsource>` is
+always refused.
 
 A label that's on just one connection in each file is taken to mean the same connection, unless
 going against the labels gives a shorter notice. So labels that merely trade
@@ -194,8 +198,9 @@ Of the notice:
   the old one, and every part has to have exactly one fate.
 - **Reading the XML,** which Go does, and picking out the marks and the named fields.
   Generated netlists have to read back as they were written, and
-  a stray character at any byte of a sample mustn't lose a part, a connection or a pin. Damage that
-  leaves a valid netlist, such as a changed digit, can't be noticed.
+  a stray character at any byte of a sample mustn't lose a part, a connection or a pin. A named
+  field's text has to be read or refused wherever it stands. Damage that leaves a valid netlist,
+  such as a changed digit, can't be noticed.
 - Recognizing resistors, the command line, and the messages and exit code for trouble.
 
 ## The code

@@ -32,21 +32,20 @@ type xmlComponent struct {
 	Sources    []struct {
 		Symbol string `xml:"part,attr"`
 	} `xml:"libsource"`
-	Fields          []xmlField    `xml:"fields>field"`
-	Properties      []xmlProperty `xml:"property"`
-	StrayFields     []xmlField    `xml:"field"`
-	StrayProperties []xmlProperty `xml:"fields>property"`
+	Fields          []xmlField `xml:"fields>field"`
+	Properties      []xmlField `xml:"property"`
+	StrayFields     []xmlField `xml:"field"`
+	StrayProperties []xmlField `xml:"fields>property"`
 }
 
+// A <field> has its text between its tags, and a <property> in its value. The rest is read so that
+// text in the wrong place can be refused.
 type xmlField struct {
 	Name     string     `xml:"name,attr"`
+	Value    string     `xml:"value,attr"`
+	Others   []xml.Attr `xml:",any,attr"`
 	Text     string     `xml:",chardata"`
 	Elements []struct{} `xml:",any"`
-}
-
-type xmlProperty struct {
-	Name  string `xml:"name,attr"`
-	Value string `xml:"value,attr"`
 }
 
 // The name of the property that marks a part "do not populate".
@@ -80,7 +79,7 @@ func Parse(document []byte, fieldNames []string) (Netlist, error) {
 		if len(item.Sources) > 1 {
 			return Netlist{}, fmt.Errorf("expected at most one <libsource> in part %q", item.Reference)
 		}
-		if err := item.checkFields(); err != nil {
+		if err := item.checkFields(fieldNames); err != nil {
 			return Netlist{}, fmt.Errorf("%w in part %q", err, item.Reference)
 		}
 		netlist.Components = append(netlist.Components, item.component(fieldNames))
@@ -125,10 +124,19 @@ func newDecoder(document []byte) *xml.Decoder {
 }
 
 // checkFields refuses a mark or a named field that would be lost, or read only in part.
-func (item xmlComponent) checkFields() error {
+func (item xmlComponent) checkFields(fieldNames []string) error {
 	for _, field := range item.Fields {
 		if len(field.Elements) > 0 {
 			return fmt.Errorf("expected only text for the field %q", field.Name)
+		}
+		if field.misplacesText(field.Text, field.Value) {
+			return fmt.Errorf("expected the text of the field %q between its tags", field.Name)
+		}
+	}
+	for _, property := range item.Properties {
+		isMisplaced := len(property.Elements) > 0 || property.misplacesText(property.Value, property.Text)
+		if isMisplaced && slices.Contains(fieldNames, property.Name) {
+			return fmt.Errorf("expected the text of the property %q in its value", property.Name)
 		}
 	}
 	if len(item.StrayFields) > 0 {
@@ -138,6 +146,14 @@ func (item xmlComponent) checkFields() error {
 		return fmt.Errorf("the property %q is inside <fields>", item.StrayProperties[0].Name)
 	}
 	return nil
+}
+
+// misplacesText is given what's in the right place for the text, and in the wrong one. An unknown
+// attribute may be something else, so it's only taken for the text if that's missing.
+func (field xmlField) misplacesText(right, wrong string) bool {
+	hasText := func(text string) bool { return strings.TrimSpace(text) != "" }
+	return hasText(wrong) || !hasText(right) &&
+		slices.ContainsFunc(field.Others, func(other xml.Attr) bool { return hasText(other.Value) })
 }
 
 func (item xmlComponent) component(fieldNames []string) Component {
@@ -212,11 +228,18 @@ var holdsOnlyKnownElements = map[string]bool{
 // Text in one of these may be what's left of a tag that has lost its "<".
 var holdsNoText = map[string]bool{
 	"export": true, "components": true, "comp": true, "nets": true, "net": true, "node": true,
+	"fields": true, "libsource": true,
+}
+
+// A message about damage in one of these names the part.
+var holdsDetails = map[string]bool{
+	"fields": true, "field": true, "property": true, "libsource": true,
 }
 
 // Where a token is in the document.
 type position struct {
 	open     []string // the elements around it, outermost first
+	part     string   // the ref of the <comp> around it, if any
 	hasEnded bool     // whether the outermost element has been closed
 }
 
@@ -235,6 +258,9 @@ func (tokens *checkedTokens) Token() (xml.Token, error) {
 	for {
 		depth, parent := len(tokens.at.open), tokens.at.parent()
 		token, err := tokens.next()
+		if err != nil && holdsDetails[parent] && tokens.at.part != "" {
+			return nil, fmt.Errorf("%w in part %q", err, tokens.at.part)
+		}
 		element, isElement := token.(xml.StartElement)
 		if !isElement || (parent != "comp" && parent != "fields") || !tokens.isIgnored(element) {
 			return token, err
@@ -248,14 +274,18 @@ func (tokens *checkedTokens) Token() (xml.Token, error) {
 }
 
 func (tokens *checkedTokens) isIgnored(element xml.StartElement) bool {
-	name := ""
-	for _, attribute := range element.Attr {
-		if attribute.Name.Local == "name" {
-			name = attribute.Value
-		}
-	}
+	name := attributeOf(element, "name")
 	isField := element.Name.Local == "field" || element.Name.Local == "property" && name != notFitted
 	return isField && !slices.Contains(tokens.fieldNames, name)
+}
+
+func attributeOf(element xml.StartElement, name string) string {
+	for _, attribute := range element.Attr {
+		if attribute.Name.Local == name {
+			return attribute.Value
+		}
+	}
+	return ""
 }
 
 func (tokens *checkedTokens) next() (xml.Token, error) {
@@ -276,7 +306,13 @@ func (at *position) advance(token xml.Token) error {
 			return err
 		}
 		at.open = append(at.open, token.Name.Local)
+		if token.Name.Local == "comp" {
+			at.part = attributeOf(token, "ref")
+		}
 	case xml.EndElement:
+		if token.Name.Local == "comp" {
+			at.part = ""
+		}
 		at.open = at.open[:len(at.open)-1]
 		at.hasEnded = len(at.open) == 0
 	case xml.CharData:

@@ -155,7 +155,11 @@ fn resistor_with(elements: Str) -> Component {
 
 test "only a part's own property named exactly dnp marks it as not fitted" {
   expect not resistor_with(
-    each(`<property name="dnp"/>`, `<property name="dnp" value="0"/>`)
+    each(
+      `<property name="dnp"/>`,
+      `<property name="dnp" value="0"/>`,
+      `<property name="dnp">yes</property>`,
+    )
   ).is_fitted
   expect resistor_with(
     each(
@@ -242,4 +246,14 @@ test "stray text is refused after any tag from the first part on, if it isn't re
     damaged = parse(full[..=at] + "stray" + full[at + 1..]) catch _ { continue }
     expect damaged != parse(full)
   }
+}
+
+test "space in the wrong place is no text, and nor is an unknown attribute beside the text" {
+  expect resistor_with(
+    each(
+      `<property name="MPN" value="A"> </property>`,
+      `<property name="MPN" value="A" id="4"/>`,
+      `<fields> <field name="MPN" value="" id="4">A</field> </fields>`,
+    )
+  ).fields == [Field { name: "MPN", text: "A" }]
 }
