@@ -197,3 +197,52 @@ test "labels that merely trade places are renames" {
   expect notice(relays, traded.replace("R3 10k", "R3 22k"))
     == "The circuit has changed.\n\nSubstituted parts (1)\n  R3 -> R3: 10k becomes 22k\n\n{renames}"
 }
+
+// Fourteen rows and columns on like pads. Sixteen of the LEDs are odd ones, two in each of the
+// first eight rows, and they form loops of this many rows.
+fn patterned_matrix(loop_size: Int, odd: Str) -> Text {
+  leds = List.filled_by(14 * 14, at => {
+    (row, column) = (at / 14, at % 14)
+    next = row / loop_size * loop_size + (row + 1) % loop_size
+    is_odd = row < 8 and (column == row or column == next)
+    "D{at + 1} {if is_odd { odd } else { "Red" }} LED ROW{row} COL{column}"
+  })
+
+  rows = List.filled_by(14, at => "TP{at + 1} Pad TestPoint ROW{at}")
+  columns = List.filled_by(14, at => "TP{at + 15} Pad TestPoint COL{at}")
+  (leds + rows + columns).join("; ")
+}
+
+// One loop of eight rows looks like two of four, after any number of rounds.
+test "four changes of fitting in a regular pattern are found in good time" {
+  set_time_limit(120s)
+  text = notice(patterned_matrix(8, "Red dnp"), patterned_matrix(4, "Red dnp"))
+  expect text.starts_with("""
+    The circuit has changed.
+
+    Changed fitting (4)
+      D43 -> D43 (ambiguous): Red is no longer fitted
+      D47 -> D47 (ambiguous): Red is now fitted
+      D99 -> D99 (ambiguous): Red is now fitted
+      D103 -> D103 (ambiguous): Red is no longer fitted
+
+    Groups of ambiguous parts (8)
+
+    """)
+}
+
+test "and so are four changes of color" {
+  set_time_limit(120s)
+  expect notice(patterned_matrix(8, "Green"), patterned_matrix(4, "Green")).starts_with("""
+    The circuit has changed.
+
+    Substituted parts (4)
+      D43 -> D43 (ambiguous): Red becomes Green
+      D47 -> D47 (ambiguous): Green becomes Red
+      D99 -> D99 (ambiguous): Green becomes Red
+      D103 -> D103 (ambiguous): Red becomes Green
+
+    Groups of ambiguous parts (8)
+
+    """)
+}
