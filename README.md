@@ -92,9 +92,11 @@ A part with no symbol, or whose footprint `--plain` names, is judged by that foo
 on a resistor's pads can then be reversed unseen.**
 
 A board of 500 parts takes about a tenth of a second, and one of 5,000 about half a second, or a
-second with a few dozen changes. Hundreds of changes on a board that large, or a chain, ring or
-matrix of a thousand or more identical parts, can take from seconds to minutes. So can new
-fields on a thousand or more look-alikes, if each has a text of its own.
+second with a few dozen changes. Identical parts are slower. A matrix of up to 500, with marks or
+colors in a regular pattern, takes up to a few seconds, and one of 900 up to about twenty. Hundreds
+of changes on a board of 5,000, or a chain, ring or matrix of a thousand or more identical parts,
+can take from seconds to minutes. So can new fields on a thousand or more look-alikes, if each has
+a text of its own.
 
 ## Limits
 - A reversal that's also a renaming is a renaming. A diode that's turned around between two like
@@ -170,8 +172,9 @@ Of the notice:
   has printed the whole notice, and its code, 0 or 1, agrees with that first line.
 
 ## What's only tested
-- **That renaming alone never shows as a change.** The search backtracks, and has no limit that could
-  make it give up. It's tested on random boards, rings and meshes, and against trying every renaming.
+- **That renaming alone never shows as a change.** Where a greedy search fails, the boards are
+  compared in a standard order, with no limit that could make that give up. It's tested on random
+  boards, rings, meshes and patterned matrices, and against trying every renaming.
   Look-alikes that differ only in fitting or fields are tested on random boards too.
 - **That retyping values never shows as a change,** however the parts are renumbered, since that
   rests on the same search. On generated revisions, retyping has to leave the notice the same but

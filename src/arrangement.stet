@@ -3,7 +3,7 @@
 // the lines about wiring. This has them do so, for the fewest lines about details.
 import ./assignment { as_cheap, cheapest, impossible }
 import ./draft { Draft }
-import ./identical { Pair, pair_exactly, singled_out }
+import ./identical { Pair, pair_exactly, pair_greedily, refined, singled_out }
 import ./region { Color, Region, mix }
 import ./resemblance
 import ./symmetry { shape_of }
@@ -83,8 +83,15 @@ fn as_wanted(draft: Draft, take piece: Region) -> Region {
 
 // Lays one connected region over another, or returns none if they're wired differently.
 fn arrange(draft: Draft, take nodes: Region, take places: Region, effort: Int) -> Arrangement? {
-  // This has no limit, so if the details are only renumbered, no line is left.
-  exact = pair_exactly(as_given(draft, copy nodes), as_wanted(draft, copy places))
+  // The full search misses nothing, so if the details are only renumbered, no line is left. It's
+  // too slow to repeat at each step of a trial.
+  (given, wanted) = (as_given(draft, copy nodes), as_wanted(draft, copy places))
+  exact = if effort == max_effort {
+    pair_exactly(given, wanted)
+  } else {
+    pair_greedily(refined(given), refined(wanted))
+  }
+
   if exact is some(pairs) { return Arrangement.of(draft, pairs) }
 
   nodes.refine()

@@ -2,8 +2,11 @@
 //
 // Refinement alone isn't enough for this: a ring of six resistors and two rings of three look the
 // same after any number of rounds, and pairing look-alikes freely would make up a wiring change. So
-// where rounds stop helping, the search tries each way to pair one node, and refines again.
+// where rounds stop helping, the search pairs one node, and refines again. If that leads nowhere,
+// it doesn't go back on its choices, which could mean trying every order of a matrix's rows. It
+// compares the pieces' shapes instead.
 import ./region { Color, Region, mix }
+import ./symmetry { shape_of }
 
 // An old node and a new one, by their numbers in the Wiring.
 pub type Pair = (Size, Size)
@@ -11,12 +14,20 @@ pub type Pair = (Size, Size)
 // Pairs the nodes of each old island that has an exact copy among the new ones. Copies of one
 // island are interchangeable, so a choice among them never has to be taken back.
 pub fn pair_islands(before: [Region], after: [Region]) -> List<Pair> {
+  pair_each(before, after, (a, b) => pair_exactly(copy a, copy b))
+}
+
+fn pair_each(
+  before: [Region],
+  after: [Region],
+  pair_one: fn(Region, Region) -> List<Pair>?,
+) -> List<Pair> {
   var waiting = Map<Color, List<Size>>(), pairs = List<Pair>()
   for at, island in reverse after { waiting.get_or_insert(island.fingerprint(), []).push(at) }
   for island in before {
     edit candidates = waiting.get(island.fingerprint()) else continue
     for position in reverse 0..candidates.size {
-      found = pair_exactly(copy island, after[candidates[position]]) else continue
+      found = pair_one(island, after[candidates[position]]) else continue
       pairs.append(found)
       _ = candidates.remove(position)
       break
@@ -30,9 +41,17 @@ pub fn pair_islands(before: [Region], after: [Region]) -> List<Pair> {
 pub fn pair_exactly(take before: Region, take after: Region) -> List<Pair>? {
   before.refine()
   after.refine()
-  if before.ids.size != after.ids.size or before.fingerprint() != after.fingerprint() {
-    return none
-  }
+  if not look_the_same(before, after) { return none }
+  pair_greedily(before, after) else shape_of(before).pairs_with(shape_of(after))
+}
+
+fn look_the_same(before: Region, after: Region) -> Bool {
+  before.ids.size == after.ids.size and before.fingerprint() == after.fingerprint()
+}
+
+// The same for two regions that have been refined, but it may miss that they're copies.
+pub fn pair_greedily(before: Region, after: Region) -> List<Pair>? {
+  if not look_the_same(before, after) { return none }
 
   old_classes = before.classes()
   new_classes = after.classes()
@@ -48,21 +67,29 @@ pub fn pair_exactly(take before: Region, take after: Region) -> List<Pair>? {
   if pairs.is_empty() {
     smallest = old_classes.values().min_by(class => class.size) else panic("a region has a node")
     a = smallest[0]
-    return try_each(before, a, after, try new_classes.get(before.colors[a]))
+    return pair_at_first_fit(before, a, after, try new_classes.get(before.colors[a]))
   }
 
-  pairs.append(pair_islands(before.islands(old_settled), after.islands(new_settled)))
+  pairs += pair_each(before.islands(old_settled), after.islands(new_settled), (a, b) => {
+    pair_greedily(refined(copy a), refined(copy b))
+  })
+
   if pairs.size == before.ids.size { pairs } else { none }
 }
 
-fn try_each(before: Region, a: Size, after: Region, candidates: [Size]) -> List<Pair>? {
+fn pair_at_first_fit(before: Region, a: Size, after: Region, candidates: [Size]) -> List<Pair>? {
+  marked = refined(singled_out(copy before, a))
   for b in candidates {
-    if pair_exactly(singled_out(copy before, a), singled_out(copy after, b)) is some(pairs) {
-      return pairs
-    }
+    other = refined(singled_out(copy after, b))
+    if look_the_same(marked, other) { return pair_greedily(marked, other) }
   }
 
   none
+}
+
+pub fn refined(take piece: Region) -> Region {
+  piece.refine()
+  piece
 }
 
 pub fn singled_out(take piece: Region, node: Size) -> Region {

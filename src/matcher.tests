@@ -148,6 +148,35 @@ test "parts that look alike from nearby aren't ambiguous if the whole board tell
   expect group_sizes(ring + chords, each(0..4)) == []
 }
 
+// Chang's graphs have a net for each pair of eight points, and a resistor between two pairs that
+// share a point, except that this is the other way round if just one of the two is `switched`. All
+// nets look the same even with any one singled out, so the greedy search goes astray.
+fn chang_graph(switched: [(Int, Int)]) -> List<Item> {
+  var pairs = List<(Int, Int)>(), items = List<Item>()
+  for high in 0..8 {
+    for low in 0..high { pairs.push((low, high)) }
+  }
+
+  for second, (c, d) in pairs {
+    for first, (a, b) in pairs[..second] {
+      share_a_point = a == c or a == d or b == c or b == d
+      if share_a_point == (switched.has((a, b)) == switched.has((c, d))) {
+        items.push(item("1k", "R_0603", [first, second]))
+      }
+    }
+  }
+
+  items
+}
+
+test "boards that mislead the greedy search are still matched exactly, and grouped" {
+  set_time_limit(120s)
+  seed = each(0..4)
+  items = chang_graph([(0, 1), (2, 3), (4, 5), (6, 7)])
+  expect survives_renumbering(items, seed)
+  expect group_sizes(items, seed) == [24, 48, 96]
+}
+
 test "all of the lamps in a matrix are in one group" {
   expect group_sizes(List.filled_by(144, at => item("red", "LED", [at / 12, 12 + at % 12])), 1)
     == [144]

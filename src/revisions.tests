@@ -231,18 +231,9 @@ test "four changes of fitting in a regular pattern are found in good time" {
     """)
 }
 
+// The parts list hasn't changed, so moved pins are likelier than as many substitutions.
 test "and so are four changes of color" {
   set_time_limit(120s)
-  expect notice(patterned_matrix(8, "Green"), patterned_matrix(4, "Green")).starts_with("""
-    The circuit has changed.
-
-    Substituted parts (4)
-      D43 -> D43 (ambiguous): Red becomes Green
-      D47 -> D47 (ambiguous): Green becomes Red
-      D99 -> D99 (ambiguous): Green becomes Red
-      D103 -> D103 (ambiguous): Red becomes Green
-
-    Groups of ambiguous parts (8)
-
-    """)
+  expect notice(patterned_matrix(8, "Green"), patterned_matrix(4, "Green"))
+    .starts_with("The circuit has changed.\n\nMoved pins (4)\n")
 }

@@ -4,7 +4,7 @@
 // same colors, and yet no renaming takes one to the other. So where rounds stop helping, one node
 // is singled out, and each of the others is tried in its place.
 import graph { UnionFind }
-import ./identical { Pair, pair_exactly, singled_out }
+import ./identical { Pair, pair_greedily, refined, singled_out }
 import ./region { Color, Region, mix }
 
 // Nodes are given by their `ids`.
@@ -12,6 +12,12 @@ pub data Shape {
   signature: Color,   // the same for two regions exactly if they're copies, barring a collision
   order: List<Size>,  // all of the nodes, in an order that corresponds from one copy to another
   twins: List<Pair>,  // two nodes can trade places exactly if a chain of these pairs joins them
+}
+
+// The nodes that correspond, if two regions are copies.
+pub fn Shape.pairs_with(self, other: Shape) -> List<Pair>? {
+  if @signature != other.signature { return none }
+  List.filled_by(@order.size, at => (@order[at], other.order[at]))
 }
 
 pub fn shape_of(take piece: Region) -> Shape {
@@ -28,9 +34,7 @@ pub fn shape_of(take piece: Region) -> Shape {
     whole.signature = mix(whole.signature, shape.signature)
     whole.order.extend(shape.order)
     whole.twins.extend(shape.twins)
-    if at > 0 and shapes[at - 1].signature == shape.signature {
-      for place, node in shape.order { whole.twins.push((shapes[at - 1].order[place], node)) }
-    }
+    if at > 0 and shapes[at - 1].pairs_with(shape) is some(pairs) { whole.twins.extend(pairs) }
   }
 
   whole
@@ -40,20 +44,24 @@ pub fn shape_of(take piece: Region) -> Shape {
 data Trial { node: Size, fingerprint: Color }
 
 // `candidates` are nodes of one color. Only one of each set of twins among them is explored, or a
-// matrix of lamps would take time exponential in its size.
+// matrix of lamps would take time exponential in its size. So it would if unlike candidates were
+// explored in every order. If there are any, their trials give them new colors instead.
 fn shape_by_trial(take piece: Region, candidates: [Size]) -> Shape {
   ids = replace(edit piece.ids, List.filled_by(piece.colors.size, node => node))
   var sets = UnionFind(), twins = List<Pair>(), trials = List<Trial>(), best: Shape? = none
   for node in candidates {
     if trials.any(trial => sets.find(trial.node) == sets.find(node)) { continue }
-    var marked = singled_out(copy piece, node)
-    marked.refine()
-    trial = Trial { node, fingerprint: marked.fingerprint() }
-    pairs = repeated_trial(piece, trial, trials) else {
+    marked = refined(singled_out(copy piece, node))
+    fingerprint = marked.fingerprint()
+    pairs = repeated_trial(piece, marked, trials) else {
+      trials.push(Trial { node, fingerprint })
+      if fingerprint != trials[0].fingerprint { continue }
       shape = shape_of(marked)
-      trials.push(trial)
+
+      // Twins that the greedy search missed have the same shape.
+      missed = best?.pairs_with(shape) else []
       if shape.signature <= (best?.signature else shape.signature) { best = shape }
-      shape.twins
+      shape.twins + missed
     }
 
     for (a, b) in pairs {
@@ -61,15 +69,23 @@ fn shape_by_trial(take piece: Region, candidates: [Size]) -> Shape {
     }
   }
 
+  if trials.any(trial => trial.fingerprint != trials[0].fingerprint) {
+    by_set = Map.of(trials, trial => (sets.find(trial.node), trial.fingerprint))
+    for node in candidates { piece.colors[node] = by_set[sets.find(node)] }
+    piece.ids = ids
+    return shape_of(piece)
+  }
+
   shape = best else panic("the first candidate is always explored")
   Shape { signature: shape.signature, order: shape.order.map(node => ids[node]), twins }
 }
 
-// A renaming of the region that takes the node of an earlier trial to this one's.
-fn repeated_trial(piece: Region, trial: Trial, earlier: [Trial]) -> List<Pair>? {
+// A renaming of the region that takes the node of an earlier trial to the one that's marked.
+fn repeated_trial(piece: Region, marked: Region, earlier: [Trial]) -> List<Pair>? {
+  fingerprint = marked.fingerprint()
   for other in earlier {
-    if other.fingerprint != trial.fingerprint { continue }
-    pairs = pair_exactly(singled_out(copy piece, other.node), singled_out(copy piece, trial.node))
+    if other.fingerprint != fingerprint { continue }
+    pairs = pair_greedily(refined(singled_out(copy piece, other.node)), marked)
     if pairs is not none { return pairs }
   }
 
