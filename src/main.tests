@@ -424,6 +424,22 @@ test "a named field whose text is in the wrong place is refused" with scenarios 
   expect_case("misplaced", "--field MPN", refusal(message))
 }
 
+test "a reversed plug isn't blamed on two banks of LEDs" with scenarios {
+  notice = """
+    The circuit has changed.
+
+    Moved pins (2)
+      J1 -> J1: pin 1 moves from Net-(N0) to Net-(N2), as the part is reversed
+      J1 -> J1: pin 2 moves from Net-(N2) to Net-(N0), as the part is reversed
+
+    Groups of ambiguous parts (2)
+      D1, D2, D3, D4 -> D1, D2, D3, D4: White
+      D5, D6, D7, D8 -> D5, D6, D7, D8: White
+
+    """
+  expect_case("plug", "", CommandResult { exit_code: 1, stdout: notice })
+}
+
 // No two of these are drawings of one symbol.
 const symbols: List<Text> = ["R", "r", "R_Photo", "C", "D", "D_Zener", "D_TVS", "D_1N", "D_us"]
 
