@@ -2,6 +2,7 @@
 # Runs the built program, $PROGRAM, on a board of 4,000 parts, far more than an appliance has.
 import os
 import random
+import re
 import subprocess
 
 rng = random.Random(1)
@@ -61,7 +62,7 @@ moved = [(value, "Plant:" + footprint, wired) for value, footprint, wired in boa
 check(moved, 1, ["Substituted parts (4010)"])
 
 # Every value is only retyped, which is no change.
-check([(" ".join(value.upper()), footprint, wired) for value, footprint, wired in board()], 0, [])
+check([(re.sub(r"(\D)", r" \1 ", value.upper()), *rest) for value, *rest in board()], 0, [])
 
 # Every value is replaced, so only the wiring is left to go by.
 renamed = [(value + "b", footprint, wired) for value, footprint, wired in board()]
