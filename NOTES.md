@@ -21,6 +21,8 @@
 10. Retyping values or redrawing symbols is never by itself a change, however the parts are
     renumbered. Changing the case of an m that keeps it, or joining two digits, isn't retyping.
 11. The notice never shows a value in a form that neither file has.
+12. Reversing one two-pin part, removing it or moving one of its pins never gets a longer notice than
+    that edit needs, with or without labels. Nor does adding one.
 
 ## Other rules that a user would notice
 - The format is KiCad's XML netlist.
@@ -61,7 +63,9 @@
   or more than three quarters are on the same connections in another order, as when it's reversed.
   Otherwise one part is removed and another added.
 - Two parts of one kind with no connection in common are a removal and an addition, unless each is
-  the only one of its kind.
+  the only one of its kind, or rule 12 needs them paired.
+- For rule 12, a two-pin part is one with at most two pins connected. But where there are several of
+  a kind, and none has any pin but 1 connected, they're tabs, and it doesn't cover moving that pin.
 - Parts' names are never evidence, and nor are the names that KiCad makes from them for connections.
 - A label is a connection's name that isn't automatic. Where a label is on just one connection in
   each file, an account follows the labels if it pairs those two. A `<net>` with a lone pin is no

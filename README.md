@@ -82,6 +82,10 @@ A label that's on just one connection in each file is taken to mean the same con
 going against the labels gives a shorter notice. So labels that merely trade
 places are renames. Names that KiCad makes up, such as `Net-(R1-Pad2)`, aren't labels.
 
+If the only edit is to one two-pin part, which is reversed, removed, added or has one pin moved, the
+notice is never longer than that edit needs, with or without labels. A pin that the edit leaves
+alone on its connection takes a line too. Lines about wiring are counted first, here as elsewhere.
+
 A resistor's ends can be swapped without comment. A resistor is a part with any drawing of the
 symbol R, or one with no symbol whose footprint's name begins with `R_`. To treat other parts that
 way, name their symbols, in any drawing, or their footprints:
@@ -92,11 +96,11 @@ A part with no symbol, or whose footprint `--plain` names, is judged by that foo
 on a resistor's pads can then be reversed unseen.**
 
 A board of 500 parts takes about a tenth of a second, and one of 5,000 about half a second, or a
-second with a few dozen changes. Identical parts are slower. A matrix of up to 500, with marks or
-colors in a regular pattern, takes up to a few seconds, and one of 900 up to about twenty. Hundreds
-of changes on a board of 5,000, or a chain, ring or matrix of a thousand or more identical parts,
-can take from seconds to minutes. So can new fields on a thousand or more look-alikes, if each has
-a text of its own.
+second with a few dozen changes. Identical parts are slower. A chain, ring or mesh of 500 takes up to
+about a second. A matrix of that size with marks or colors in a regular pattern takes up to a few
+seconds, and one of 900 up to about twenty. Hundreds of changes on a board of 5,000, or a chain, ring
+or matrix of a thousand or more identical parts, can take from seconds to minutes. So can new fields
+on a thousand or more look-alikes, if each has a text of its own.
 
 ## Limits
 - A reversal that's also a renaming is a renaming. A diode that's turned around between two like
@@ -104,6 +108,9 @@ a text of its own.
 - A reversal that's also a shorter change gets the shorter account. Reversing all nine LEDs of a
   3 x 3 matrix is reported as six moved pins on its driver. Without labels, reversing a diode that's
   alone across a two-pin plug may be reported as reversing the plug.
+- The promise about one edit doesn't cover larger parts, or two edits at once. A reversed plug can
+  then still be blamed on a string of LEDs. Nor does it cover moving one of several like tabs, which
+  is a removal and an addition, or an edit that makes a neighbor plain by cutting off its third pin.
 - A processor that's replaced beside a new header that's as large may get the shorter account too,
   in which the processor becomes the header.
 - Without labels, a part that one channel loses, and another that a like channel gains, may be
@@ -188,6 +195,9 @@ Of the notice:
   may give a longer account than the engineer would, or blame a part that wasn't touched. It's
   tested on generated boards with known edits, such as a controller with a new pinout, or one LED
   of a matrix.
+- **That one edit to a two-pin part takes no extra line.** That has a search of its own, with no limit
+  on its effort. It's tested on generated strings, banks, matrices, meshes and appliances, with and
+  without labels, fitting and fields.
 - **That the notice goes against the labels only to be shorter.** The account that follows them
   comes from the same heuristic. On generated revisions, a notice that goes against them has to be
   shorter than the edits that were made.
@@ -213,6 +223,7 @@ Of the notice:
 | value, symbol | When two values, or two symbols, are the same |
 | wiring, region, symmetry | Both boards as a graph, color refinement, look-alikes and the standard order |
 | matcher, with rounds, identical, outline, labels, repair and draft | The search for a matching |
+| one_edit, with pinned | The search for one edit to a two-pin part that explains everything |
 | details, with arrangement, assignment and resemblance | Settle its ties by fitting and fields |
 | pairing, changes | What changed under that matching |
 | ambiguity, notice, main | The notice and the command |

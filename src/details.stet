@@ -3,6 +3,7 @@
 import ./arrangement { rearrange }
 import ./draft { Draft }
 import ./identical { Pair }
+import ./one_edit
 import ./repair
 
 // Returns the look-alikes that could still trade partners, though their details differ.
@@ -16,6 +17,11 @@ pub fn shorten(edit draft: Draft, count_lines: fn(Draft) -> Int) -> List<Pair> {
     lines = draft.all_detail_lines()
     doubts = rearrange(edit draft, false) + rearrange(edit draft, true)
     if draft.all_detail_lines() > 0 { try_ties(edit draft, count_lines) }
+    if draft.all_detail_lines() > 0 {
+      length = count_lines(draft)
+      one_edit.adopt(edit draft, length, keeps_details: true)
+    }
+
     if draft.all_detail_lines() == lines { return doubts }
   }
 }

@@ -337,7 +337,7 @@ fn Draft.pair_only_ones(edit self) {
 }
 
 // Whether each board has just one part of this kind.
-fn Draft.is_only_one(self, node: Size) -> Bool {
+pub fn Draft.is_only_one(self, node: Size) -> Bool {
   @wiring.nodes[node].is_part() and @quantity(node) == Quantity { before: 1, after: 1 }
 }
 

@@ -5,6 +5,7 @@ import ./changes { Changes, Length, Matching }
 import ./details
 import ./draft { Draft }
 import ./labels
+import ./one_edit
 import ./pairing { Pairing }
 import ./repair
 import ./rounds
@@ -18,7 +19,7 @@ pub fn match_boards(before: Board, after: Board) -> Outcome {
   var wiring = Wiring.of(before, after)
   look_alikes = wiring.standardize()
   var free = Draft(wiring)
-  search(edit free)
+  search(edit free, before, after)
   var found = finished_outcome(free, look_alikes, before, after)
 
   // If only the details led back to the labels, a search that holds them may yet find less
@@ -56,11 +57,15 @@ fn Outcome.with_doubts_of(self, other: Outcome) -> Outcome {
   }
 }
 
-fn search(edit draft: Draft) {
+fn search(edit draft: Draft, before: Board, after: Board) {
   rounds.match_in_rounds(edit draft)
   draft.tidy()
   repair.improve(edit draft)
   draft.tidy()
+
+  // This isn't tidied, which could turn a pin that's cut loose into a removal and an addition.
+  length = length_of(draft, before, after)
+  one_edit.adopt(edit draft, length - 1)
 }
 
 // Looks for an account that follows the labels in at most `length` lines about wiring.
@@ -69,7 +74,7 @@ fn following_labels(free: Draft, length: Int, before: Board, after: Board) -> Dr
   if labels.fewest_lines(free.wiring) > length { return none }
 
   var fresh = with_labels_held(Draft(free.wiring))
-  search(edit fresh)
+  search(edit fresh, before, after)
   if length_of(fresh, before, after) <= length { return fresh }
 
   // That search may have been unlucky elsewhere, so this changes only what the labels demand.

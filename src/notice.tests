@@ -439,3 +439,11 @@ test "side by side, substitutes of one value are told apart by their symbols" {
 
     """)
 }
+
+test "a two-pin part that hangs by one pin is followed when that moves, but a tab isn't" {
+  parts = "{plugs}; D1 red LED A G; TP1 pad TP A"
+  expect notice("{parts}; D2 red LED B", "{parts}; D2 red LED C")
+    .ends_with("changed.\n\nMoved pins (1)\n  D2 -> D2: pin 1 moves from B to C\n")
+  expect notice("{parts}; TP2 pad TP B", "{parts}; TP2 pad TP C")
+    .ends_with("Removed parts (1)\n  TP2: pad [TP], pin 1 on B\n")
+}

@@ -39,16 +39,14 @@ fn any_board(edit rng: Rng) -> List<Item> {
   items + tabs + [item("plug", "PH", [0, 1])]
 }
 
-type Edit = turn_around | remove | move_pin
-
 // Edits the plug, or any other part with two pins. A pin may move to a net that nothing is on.
 fn revised(take items: List<Item>, change: Edit, edit rng: Rng) -> List<Item> {
   net = rng.below(net_names(items).size)
   choices = List.filled_by(items.size, at => at).filter(at => items[at].nets.size == 2)
   at = if rng.chance(0.5) { items.size - 1 } else { choices[rng.below(choices.size)] }
   match change {
-    :turn_around => items[at].nets.reverse()
-    :remove => items[at] = item("", "", [])
+    :reversal => items[at].nets.reverse()
+    :removal => items[at] = item("", "", [])
     :move_pin => items[at].nets[rng.below(2)] = net
   }
 

@@ -44,6 +44,20 @@ pub fn Region.refine(edit self) {
   }
 }
 
+// Refines two regions by as many rounds. Stops, and returns false, as soon as they differ.
+pub fn refine_together(edit first: Region, edit second: Region) -> Bool {
+  var previous = 0
+  while first.fingerprint() == second.fingerprint() {
+    count = Set.of(first.colors).size
+    if count <= previous { return true }
+    previous = count
+    first.refine_once()
+    second.refine_once()
+  }
+
+  false
+}
+
 // The nodes of each color.
 pub fn Region.classes(self) -> Map<Color, List<Size>> {
   var classes = Map<Color, List<Size>>()

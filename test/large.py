@@ -57,6 +57,11 @@ edited[5] = ("2k2", "R_0603", edited[5][2])
 edited.append(("10k", "R_0603", ["P9.9b", "GND"]))
 check(edited, 1, ["Substituted parts (1)", "Added parts (1)", "Moved pins (2)"])
 
+# A reversal alone sets off the search for one edit that's shorter.
+turned = board()
+turned[3][2].reverse()
+check(turned, 1, ["Moved pins (2)"])
+
 # Every footprint moves to another library, so every part is a substitute.
 moved = [(value, "Plant:" + footprint, wired) for value, footprint, wired in board()]
 check(moved, 1, ["Substituted parts (4010)"])
@@ -102,6 +107,12 @@ check(bank, 1, ["Changed fields (1)"], options=["--field", "MPN"])
 long = [("1" * 500_000 + "1M" * 250_000, "R_0603", ["A", "B"])]
 write("old.xml", long)
 check(long, 0, [])
+
+# A plug is reversed, or removed, across a thousand LEDs in series.
+string = [("white", "LED", [at, at + 1]) for at in range(1000)]
+write("old.xml", string + [("plug", "PH", [0, 1000])])
+check(string + [("plug", "PH", [1000, 0])], 1, ["Moved pins (2)"])
+check(string, 1, ["Removed parts (1)", "Moved pins (2)"])
 
 # Any row or column of a matrix can trade places with any other, so a search that tried them all
 # would never finish.
