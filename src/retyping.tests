@@ -39,3 +39,18 @@ test "a changed board gets the same notice however its values are typed" (seed: 
   typed = notice(retyped(copy original, edit rng), retyped(copy revised, edit rng), seed)
   expect untyped(typed) == untyped(notice(original, revised, seed))
 }
+
+// Gives all parts of one value the same symbol, and leaves the resistors plain.
+fn with_symbols(items: [Item]) -> List<Item> {
+  items.map(entry => {
+    Item { ..entry, details: if entry.footprint == "R_0603" { "@R" } else { "@S{entry.value}" } }
+  })
+}
+
+test "symbols that tell no parts apart leave the notice as it was" (seed: u32) {
+  set_time_limit(120s)
+  var rng = random.new(seed)
+  (original, revised) = (jumble(10, 6, edit rng), jumble(10, 6, edit rng))
+  expect notice(with_symbols(original), with_symbols(revised), seed)
+    == notice(original, revised, seed)
+}

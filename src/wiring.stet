@@ -2,7 +2,9 @@
 // parts, old nets, new parts, new nets. A link joins a part to a net that it has pins on.
 import ./board { Board, Kind, Part, has_only_ends, is_automatic }
 import ./region { Color, Edge, Region, mix, mix_text }
+import ./symbol { Symbol }
 import ./symmetry { Shape, shape_of }
+import ./value { Value }
 
 // Links have the same label if they have the same pins. Both pins of a plain part are `either_end`.
 // `is_end` says that the part has no pins but 1 and 2, so that it can be turned around.
@@ -37,29 +39,43 @@ pub type Wiring {
   pub readonly has_details: Bool,  // whether any part isn't fitted, or gives a named field
 }
 
+// What it takes to label the kinds on two boards.
+data Kinds { on_both_boards: Set<Kind>, symbols: Map<Value, Set<Symbol>> }
+
+fn Kinds.of(before: Board, after: Board) -> Kinds {
+  (old_kinds, new_kinds) = (kinds_on(before), kinds_on(after))
+  var symbols = Map<Value, Set<Symbol>>()
+  for kind in old_kinds.union(new_kinds) {
+    symbols.get_or_insert(kind.value, Set()).add(kind.symbol)
+  }
+
+  Kinds { on_both_boards: old_kinds.intersection(new_kinds), symbols }
+}
+
 // A label is a hash, since a number given out in turn would depend on which part came first. A
-// part's is odd, so it's never a net's.
-fn kind_label(kind: Kind, is_family: Bool = false) -> Color {
+// part's is odd, so it's never a net's. Labels settle the search's ties, so a symbol is left out if
+// its value comes with no other. Symbols that tell no parts apart then don't affect the notice.
+fn Kinds.label(self, kind: Kind, is_family: Bool = false) -> Color {
   flags = mix(if kind.is_plain { 1 } else { 0 }, if is_family { 1 } else { 0 })
   var label = mix_text(mix_text(flags, kind.value.key_text()), kind.footprint)
-  if not kind.symbol.name.is_empty() { label = mix_text(label, kind.symbol.name) }
+  if @symbols[kind.value].size > 1 { label = mix_text(label, kind.symbol.name) }
   label | 1
 }
 
 // This lets the rounds see through a change of footprint, even one that every part has had.
-fn family_label(kind: Kind, on_both_boards: Set<Kind>) -> Color {
-  if on_both_boards.has(kind) { return kind_label(kind) }
-  kind_label(Kind { ..kind, footprint: "" }, is_family: true)
+fn Kinds.family(self, kind: Kind) -> Color {
+  if @on_both_boards.has(kind) { return @label(kind) }
+  @label(Kind { ..kind, footprint: "" }, is_family: true)
 }
 
 fn kinds_on(board: Board) -> Set<Kind> { Set.of(board.parts.map(part => part.kind)) }
 
 pub fn Wiring.of(before: Board, after: Board) -> Wiring {
   var nodes = List<Node>()
-  on_both_boards = kinds_on(before).intersection(kinds_on(after))
-  add_board(edit nodes, before, on_both_boards)
+  kinds = Kinds.of(before, after)
+  add_board(edit nodes, before, kinds)
   first_new = nodes.size
-  add_board(edit nodes, after, on_both_boards)
+  add_board(edit nodes, after, kinds)
 
   has_details = [before, after].any(
     board => board.parts.any(part => not part.is_fitted or not part.fields.is_empty())
@@ -82,13 +98,13 @@ fn details_of(part: Part, field_names: [Text]) -> List<Color> {
   [fitting] + field_names.map(name => mix_text(0, part.field(name)))
 }
 
-fn add_board(edit nodes: List<Node>, board: Board, on_both_boards: Set<Kind>) {
+fn add_board(edit nodes: List<Node>, board: Board, kinds: Kinds) {
   first_part = nodes.size
   first_net = first_part + board.parts.size
   for position, part in board.parts {
     kind = part.kind
-    family = family_label(kind, on_both_boards)
-    nodes.push(Node { label: kind_label(kind), family, position, kind, pin_count: part.pins.size })
+    (label, family) = (kinds.label(kind), kinds.family(kind))
+    nodes.push(Node { label, family, position, kind, pin_count: part.pins.size })
   }
 
   for position, name in board.nets {
