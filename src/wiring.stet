@@ -14,7 +14,7 @@ pub const either_end: Text = ""
 
 pub data Node {
   label: Color,    // the same for all parts of one kind, and for all nets
-  family: Color,   // like `label`, but without the footprint if only one board has the kind
+  family: Color,   // like `label`, but may be shared by kinds of one value that only one board has
   position: Size,  // in the board's parts or nets
   kind: Kind? = none,
   pin_count: Size = 0,        // how many of a part's pins are connected
@@ -40,7 +40,11 @@ pub type Wiring {
 }
 
 // What it takes to label the kinds on two boards.
-data Kinds { on_both_boards: Set<Kind>, symbols: Map<Value, Set<Symbol>> }
+data Kinds {
+  on_both_boards: Set<Kind>,
+  symbols: Map<Value, Set<Symbol>>,
+  kept_symbols: Set<(Value, Symbol)>,  // those that a value comes with on both boards
+}
 
 fn Kinds.of(before: Board, after: Board) -> Kinds {
   (old_kinds, new_kinds) = (kinds_on(before), kinds_on(after))
@@ -49,7 +53,12 @@ fn Kinds.of(before: Board, after: Board) -> Kinds {
     symbols.get_or_insert(kind.value, Set()).add(kind.symbol)
   }
 
-  Kinds { on_both_boards: old_kinds.intersection(new_kinds), symbols }
+  kept_symbols = symbols_of(old_kinds).intersection(symbols_of(new_kinds))
+  Kinds { on_both_boards: old_kinds.intersection(new_kinds), symbols, kept_symbols }
+}
+
+fn symbols_of(kinds: Set<Kind>) -> Set<(Value, Symbol)> {
+  Set.of(kinds.map(kind => (kind.value, kind.symbol)))
 }
 
 // A label is a hash, since a number given out in turn would depend on which part came first. A
@@ -62,10 +71,12 @@ fn Kinds.label(self, kind: Kind, is_family: Bool = false) -> Color {
   label | 1
 }
 
-// This lets the rounds see through a change of footprint, even one that every part has had.
+// This lets the rounds see through a change of footprint or symbol, even one that every part has
+// had.
 fn Kinds.family(self, kind: Kind) -> Color {
   if @on_both_boards.has(kind) { return @label(kind) }
-  @label(Kind { ..kind, footprint: "" }, is_family: true)
+  symbol = if @kept_symbols.has((kind.value, kind.symbol)) { kind.symbol } else { Symbol.of("") }
+  @label(Kind { ..kind, footprint: "", symbol }, is_family: true)
 }
 
 fn kinds_on(board: Board) -> Set<Kind> { Set.of(board.parts.map(part => part.kind)) }

@@ -80,6 +80,23 @@ check(
     edited, 1, ["Substituted parts (1)", "Added parts (1)", "Moved pins (2)", "Renamed connections (2)"],
     lambda net, _: traded.get(net, net))
 
+
+def drawn(parts, library):
+    symbol = lambda value: "R" if value == "1k" else library + value
+    return [(*part, f'<libsource part="{symbol(part[0])}"/>') for part in parts]
+
+
+def pulled_down():
+    return board() + [("1k", "R_0603", [f"P{at % 10}.{at // 10}b", "GND"]) for at in range(0, 1000, 7)]
+
+
+# Every part but the resistors gets another symbol, and two resistors have a pin moved.
+write("old.xml", drawn(pulled_down(), "Old"))
+rewired = pulled_down()
+rewired[-1][2][1] = "P4.4c"
+rewired[-2][2][1] = "P7.7c"
+check(drawn(rewired, "New"), 1, ["Substituted parts (3010)", "Moved pins (2)"])
+
 DNP = '<property name="dnp"/>'
 
 
