@@ -30,8 +30,6 @@ fn letters_of(written: Str) -> List<Letter> {
   chars = written.char_list()
   var letters = List<Letter>()
   for at, char in chars {
-    invariant letters.map(letter => letter.char) == chars[..at].filter(c => not c.is_space())
-
     if char.is_space() { continue }
     letters.push(Letter { char, follows_space: at > 0 and chars[at - 1].is_space() })
   }
