@@ -16,13 +16,13 @@
 7. A changed board gets the same account however its parts are numbered or ordered, apart from which
    member of an ambiguous group a line names.
 8. The notice never goes against the labels unless that makes it shorter.
-9. A change of symbol, value, fitting or named field is never hidden. One of fitting or of a field by
-   itself never shows as a substitution, an addition, a removal or a moved pin.
+9. A change of symbol, value, fitting or named field is never hidden. One of fitting or of a field
+   by itself never shows as a substitution, an addition, a removal or a moved pin.
 10. Retyping values or redrawing symbols is never by itself a change, however the parts are
     renumbered. Changing the case of an m that keeps it, or joining two digits, isn't retyping.
 11. The notice never shows a value in a form that neither file has.
-12. Reversing one two-pin part, removing it or moving one of its pins never gets a longer notice than
-    that edit needs, with or without labels. Nor does adding one.
+12. Reversing one two-pin part, removing it or moving one of its pins never gets a longer notice
+    than that edit needs, with or without labels. Nor does adding one.
 
 ## Other rules that a user would notice
 - The format is KiCad's XML netlist.

@@ -57,8 +57,8 @@ missing one counts as empty. A substitution names the symbols if nothing else ha
 
     D1 -> D1: 12V [D_SMA] becomes 12V [D_SMA], as symbol "D_Zener" becomes "D_TVS"
 
-A part with a property named `dnp` is not fitted, and a change in that is always reported. To compare
-a field of every part too, name it with `--field`, which can be repeated:
+A part with a property named `dnp` is not fitted, and a change in that is always reported. To
+compare a field of every part too, name it with `--field`, which can be repeated:
 
     tmp/boarddiff --field MPN --field Voltage old.xml new.xml
 
@@ -96,11 +96,11 @@ A part with no symbol, or whose footprint `--plain` names, is judged by that foo
 on a resistor's pads can then be reversed unseen.**
 
 A board of 500 parts takes about a tenth of a second, and one of 5,000 about half a second, or a
-second with a few dozen changes. Identical parts are slower. A chain, ring or mesh of 500 takes up to
-about a second. A matrix of that size with marks or colors in a regular pattern takes up to a few
-seconds, and one of 900 up to about twenty. Hundreds of changes on a board of 5,000, or a chain, ring
-or matrix of a thousand or more identical parts, can take from seconds to minutes. So can new fields
-on a thousand or more look-alikes, if each has a text of its own.
+second with a few dozen changes. Identical parts are slower. A chain, ring or mesh of 500 takes up
+to about a second. A matrix of that size with marks or colors in a regular pattern takes up to a few
+seconds, and one of 900 up to about twenty. Hundreds of changes on a board of 5,000, or a chain,
+ring or matrix of a thousand or more identical parts, can take from seconds to minutes. So can new
+fields on a thousand or more look-alikes, if each has a text of its own.
 
 ## Limits
 - A reversal that's also a renaming is a renaming. A diode that's turned around between two like
@@ -136,8 +136,8 @@ reading of the XML, or the search that decides which parts and connections corre
 runs that finish, and don't rule out a crash.
 
 A part is *plain* if its two ends can be swapped, like a resistor's. Which parts are plain is only
-tested, and one that's wrongly taken as plain could be reversed unseen. Which names are
-drawings of one symbol is only tested too.
+tested, and one that's wrongly taken as plain could be reversed unseen. Which names are drawings
+of one symbol is only tested too.
 
 Of each netlist, as Go has read it:
 - It's refused exactly if a part has no name or shares one, a connection names an unknown part or
@@ -152,7 +152,7 @@ Of values:
   They have spaces between the same digits, and an M after a digit that ends a word in one is a
   capital in the other.
 - Two that differ only in that way count as the same, so long as each m after a digit has kept its
-  case, and no space has come or gone between two digits, or between such an M and a unit.
+  case, and no space has come or gone between two digits, or in the two letters after such an M.
 - Finding where the spaces stand is only tested. So is what happens when an m inside a word changes
   case, as in 2m2 to 2M2 or 16MHz to 16mhz.
 
@@ -168,8 +168,9 @@ The search proposes which parts and connections correspond. Whatever it proposes
 - A plain part whose ends have only traded connections has no moved pins. If neither a part nor its
   counterpart is plain, and its ends have traded two different connections, both count as moved.
 - If no change is found, every part is still there with the same value, footprint, symbol, fitting
-  and named fields. None is new, and no two pins have been joined or cut apart, but for turning plain
-  parts around. Names don't count here, so parts and labels may have traded places (see Limits).
+  and named fields. None is new, and no two pins have been joined or cut apart, but for turning
+  plain parts around. Names don't count here, so parts and labels may have traded places (see
+  Limits).
 
 Of the notice:
 - It has a line for every substitution, addition, removal, moved pin, change of fitting, changed
@@ -195,9 +196,9 @@ Of the notice:
   may give a longer account than the engineer would, or blame a part that wasn't touched. It's
   tested on generated boards with known edits, such as a controller with a new pinout, or one LED
   of a matrix.
-- **That one edit to a two-pin part takes no extra line.** That has a search of its own, with no limit
-  on its effort. It's tested on generated strings, banks, matrices, meshes and appliances, with and
-  without labels, fitting and fields.
+- **That one edit to a two-pin part takes no extra line.** That has a search of its own, with no
+  limit on its effort. It's tested on generated strings, banks, matrices, meshes and appliances,
+  with and without labels, fitting and fields.
 - **That the notice goes against the labels only to be shorter.** The account that follows them
   comes from the same heuristic. On generated revisions, a notice that goes against them has to be
   shorter than the edits that were made.
