@@ -128,7 +128,8 @@ fields on a thousand or more look-alikes, if each has a text of its own.
   word that begins like a unit is taken for any other letter, so 1MFilm and 1mFilm are one value.
   And a part number such as 78M05, retyped as 78m05, is reported.
 - If like channels are rewired too, or several parts change in a matrix or a ring that nothing else
-  holds in place, the notice may have more fitting and field lines than it needs.
+  holds in place, the notice may have more fitting and field lines than it needs. Without
+  labels, four changes of color in a patterned matrix can likewise take dozens of lines.
 
 ## What's proved
 The proofs cover checking each netlist, listing the changes and printing them. They don't cover Go's
