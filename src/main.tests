@@ -440,6 +440,105 @@ test "a reversed plug isn't blamed on two banks of LEDs" with scenarios {
   expect_case("plug", "", CommandResult { exit_code: 1, stdout: notice })
 }
 
+test "a moved pin says whether its connection is new, or what it used to be called" with scenarios {
+  notice = """
+    The circuit has changed.
+
+    Added parts (1)
+      R3: 47k, pin 1 on PULL, pin 2 on VCC
+
+    Moved pins (2)
+      R2 -> R2: pin 2 moves from VCC to 0V (was GND)
+      U1 -> U1: pin 5 moves from no connection to PULL (new)
+
+    Renamed connections (1)
+      GND -> 0V
+
+    """
+  expect_case("moves", "", CommandResult { exit_code: 1, stdout: notice })
+}
+
+test "a pin that a removal leaves alone moves to no connection" with scenarios {
+  notice = """
+    The circuit has changed.
+
+    Removed parts (1)
+      R1: 470, pin 1 on RUN, pin 2 on LAMP
+
+    Moved pins (2)
+      D1 -> D1: pin 2 moves from LAMP to no connection
+      J1 -> J1: pin 1 moves from RUN to no connection
+
+    """
+  expect_case("left-alone", "", CommandResult { exit_code: 1, stdout: notice })
+}
+
+test "--plain covers the footprint or the symbol that it names, and no other footprint"
+    with scenarios {
+  notice = """
+    The circuit has changed.
+
+    Moved pins (2)
+      C2 -> C2: pin 1 moves from S2 to GND, as the part is reversed
+      C2 -> C2: pin 2 moves from GND to S2, as the part is reversed
+
+    """
+  expect_case("plain", "--plain C_0603 --plain L", CommandResult { exit_code: 1, stdout: notice })
+}
+
+test "a renamed connection that has a look-alike is listed with it, as ambiguous" with scenarios {
+  notice = """
+    The circuit is unchanged.
+
+    Groups of ambiguous parts (2)
+      D1, D2 -> D1, D2: Red
+      R1, R2 -> R1, R2: 1k
+
+    Renamed connections (1)
+      LEFT, RIGHT -> LEFT, REAR (ambiguous)
+
+    """
+  expect_case("like-nets", "", CommandResult { exit_code: 0, stdout: notice })
+}
+
+test "10MW is the same value as 10m W, and not as 10M W" with scenarios {
+  notice = """
+    The circuit has changed.
+
+    Substituted parts (2)
+      D1 -> R3: 1N4148 becomes 0R, which has no direction
+      R2 -> R2: 10M W becomes 10MW
+
+    """
+  expect_case("watts", "", CommandResult { exit_code: 1, stdout: notice })
+}
+
+test "like channels that trade values are renames" with scenarios {
+  notice = """
+    The circuit is unchanged.
+
+    Renamed parts (4)
+      D1 -> D2: Red
+      D2 -> D1: Green
+      J1 -> J2: Tab
+      J2 -> J1: Tab
+
+    Renamed connections (2)
+      RUN -> WAIT
+      WAIT -> RUN
+
+    """
+  expect_case("colors", "", CommandResult { exit_code: 0, stdout: notice })
+}
+
+test "a pin on two connections is refused, even if it's alone on one" with scenarios {
+  expect_case("two-nets", "", refusal("b.xml: pin 1 of C7 is on two connections"))
+}
+
+test "stray text among a part's fields is refused, even if no field is named" with scenarios {
+  expect_case("stray-text", "", refusal(`b.xml: unexpected text in <fields> in part "C7"`))
+}
+
 // No two of these are drawings of one symbol.
 const symbols: List<Text> = ["R", "r", "R_Photo", "C", "D", "D_Zener", "D_TVS", "D_1N", "D_us"]
 
