@@ -207,15 +207,17 @@ pub fn Changes.is_empty(self) -> Bool {
 }
 
 // How many lines it takes to list the substitutions, additions, removals and moved pins.
-pub fn Changes.line_count(self) -> Int {
+pub fn Changes.wiring_lines(self) -> Int {
   @added.size + @counterparts.sum(entry => match entry {
     some(found) => found.moved.size + if found.is_substituted { 1 } else { 0 }
     none => 1
   })
 }
 
-// The lines about wiring, and then those about fitting and fields, which only settle a tie.
-pub type Length = (Int, Int)
+// The length of an account. Its lines about fitting and fields only settle a tie.
+pub data Length { wiring_lines: Int, detail_lines: Int }
+
+pub Length is Ordered
 
 pub fn Changes.length(self) -> Length {
   detail_lines = @counterparts.sum(entry => {
@@ -223,7 +225,7 @@ pub fn Changes.length(self) -> Length {
     found.changed_fields.size + if found.has_new_fitting { 1 } else { 0 }
   })
 
-  (@line_count(), detail_lines)
+  Length { wiring_lines: @wiring_lines(), detail_lines }
 }
 
 // Whether a part with two ends would have kept its wiring if it had been fitted the other way.

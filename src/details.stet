@@ -7,8 +7,7 @@ import ./one_edit
 import ./repair
 
 // Returns the look-alikes that could still trade partners, though their details differ.
-// `count_lines` counts the lines about wiring.
-pub fn shorten(edit draft: Draft, count_lines: fn(Draft) -> Int) -> List<Pair> {
+pub fn shorten(edit draft: Draft, wiring_lines_of: fn(Draft) -> Int) -> List<Pair> {
   if not draft.wiring.has_details { return [] }
 
   // As for a substitution, look-alikes that haven't changed are paired in their order.
@@ -16,10 +15,10 @@ pub fn shorten(edit draft: Draft, count_lines: fn(Draft) -> Int) -> List<Pair> {
   loop {
     lines = draft.all_detail_lines()
     doubts = rearrange(edit draft, false) + rearrange(edit draft, true)
-    if draft.all_detail_lines() > 0 { try_ties(edit draft, count_lines) }
+    if draft.all_detail_lines() > 0 { try_ties(edit draft, wiring_lines_of) }
     if draft.all_detail_lines() > 0 {
-      length = count_lines(draft)
-      one_edit.adopt(edit draft, length, keeps_details: true)
+      max_lines = wiring_lines_of(draft)
+      one_edit.adopt(edit draft, max_lines, keeps_details: true)
     }
 
     if draft.all_detail_lines() == lines { return doubts }
@@ -27,29 +26,29 @@ pub fn shorten(edit draft: Draft, count_lines: fn(Draft) -> Int) -> List<Pair> {
 }
 
 // Tries the other accounts of each change to the wiring.
-fn try_ties(edit draft: Draft, count_lines: fn(Draft) -> Int) {
+fn try_ties(edit draft: Draft, wiring_lines_of: fn(Draft) -> Int) {
   var best = Best {
-    line_count: count_lines(draft),
+    wiring_lines: wiring_lines_of(draft),
     pair_count: draft.paired_part_count(),
     detail_lines: draft.all_detail_lines(),
   }
 
-  repair.save_detail_lines(edit draft, (edit other) => best.accepts(edit other, count_lines))
+  repair.save_detail_lines(edit draft, (edit other) => best.accepts(edit other, wiring_lines_of))
 }
 
 // The account to beat.
-data Best { line_count: Int, pair_count: Int, detail_lines: Int }
+data Best { wiring_lines: Int, pair_count: Int, detail_lines: Int }
 
 // Tidies the draft if it's then shorter, and otherwise leaves it as it was. An added or removed
 // part gets no lines about details, but that's no reason to take a pair apart.
-fn Best.accepts(edit self, edit draft: Draft, count_lines: fn(Draft) -> Int) -> Bool {
+fn Best.accepts(edit self, edit draft: Draft, wiring_lines_of: fn(Draft) -> Int) -> Bool {
   if draft.paired_part_count() < @pair_count { return false }
   partners = copy draft.partners
   draft.tidy()
   (pair_count, detail_lines) = (draft.paired_part_count(), draft.all_detail_lines())
   if pair_count < @pair_count
       or detail_lines >= @detail_lines
-      or count_lines(draft) != @line_count {
+      or wiring_lines_of(draft) != @wiring_lines {
     draft.restore(partners)
     return false
   }

@@ -40,7 +40,8 @@ test "renaming is never a change, even among look-alikes that differ only in the
   set_time_limit(120s)
   var rng = random.new(seed)
   items = with_details(any_board(edit rng), rng.float(), edit rng)
-  expect length(renumbered(items, edit rng), renumbered(items, edit rng)) == (0, 0)
+  expect length(renumbered(items, edit rng), renumbered(items, edit rng))
+    == Length { wiring_lines: 0, detail_lines: 0 }
 }
 
 // How many parts there are of each kind with each set of details.
@@ -63,7 +64,7 @@ test "new details are never hidden, and never show as another kind of change" (s
   original = with_details(any_board(edit rng), rng.float(), edit rng)
   before = renumbered(original, edit rng)
   after = renumbered(with_details(copy original, rng.float(), edit rng), edit rng)
-  (wiring_lines, detail_lines) = length(before, after)
+  Length { wiring_lines, detail_lines } = length(before, after)
   expect wiring_lines == 0
   expect detail_lines > 0 or parts_list(before) == parts_list(after)
 }
@@ -135,7 +136,8 @@ test "new details take the fewest lines that any pairing gives, and only ties ar
   fewest =
     all.map(pairing => detail_lines(before, after, pairing)).min() else panic("they're alike")
   outcome = match_boards(before, after)
-  expect Changes.between(before, after, outcome.matching).length() == (0, fewest)
+  expect Changes.between(before, after, outcome.matching).length()
+    == Length { wiring_lines: 0, detail_lines: fewest }
 
   best = all.filter(pairing => detail_lines(before, after, pairing) == fewest)
   for a in 0..before.parts.size {
@@ -198,7 +200,7 @@ fn expect_no_more_rewiring(seed: u32) {
   if rng.chance(0.3) { rng.shuffle(edit new_names) }
   counts = [(original, revised), (without_details(original), without_details(revised))].map(
     ((was, now)) => {
-      length(draw(was, names, edit rng).board, draw(now, new_names, edit rng).board).0
+      length(draw(was, names, edit rng).board, draw(now, new_names, edit rng).board).wiring_lines
     }
   )
 

@@ -84,7 +84,7 @@ test "a notice that goes against the labels is shorter than the engineer's, whic
     (before, after) = (draw(original, names, edit rng).board, draw(revised, names, edit rng).board)
     matching = match_boards(before, after).matching
     if not follows_labels(matching, before, after) {
-      expect Changes.between(before, after, matching).line_count() < made.line_count()
+      expect Changes.between(before, after, matching).wiring_lines() < made.wiring_lines()
     }
   }
 }

@@ -41,5 +41,5 @@ test "no account that follows the labels is shorter than the bound" (seed: u32) 
 
   (before, after) = (with_fixed_names(original), with_fixed_names(revised))
   made = Changes.between(before, after, match_by_name(before, after))
-  expect fewest_lines(Wiring.of(before, after)) <= made.line_count()
+  expect fewest_lines(Wiring.of(before, after)) <= made.wiring_lines()
 }

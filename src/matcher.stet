@@ -28,8 +28,8 @@ pub fn match_boards(before: Board, after: Board) -> Outcome {
     and not labels.are_followed(free.wiring, matching_of(free.wiring, free.partners, before, after))
   if labels.are_followed(free.wiring, found.matching) and not is_led_by_details { return found }
 
-  length = length_of(free, before, after)
-  labeled = following_labels(free, length, before, after) else return found
+  max_lines = wiring_lines(free, before, after)
+  labeled = following_labels(free, max_lines, before, after) else return found
   chosen = finished_outcome(labeled, look_alikes, before, after)
   with_labels = chosen.length(before, after)
 
@@ -64,23 +64,23 @@ fn search(edit draft: Draft, before: Board, after: Board) {
   draft.tidy()
 
   // This isn't tidied, which could turn a pin that's cut loose into a removal and an addition.
-  length = length_of(draft, before, after)
-  one_edit.adopt(edit draft, length - 1)
+  lines = wiring_lines(draft, before, after)
+  one_edit.adopt(edit draft, lines - 1)
 }
 
-// Looks for an account that follows the labels in at most `length` lines about wiring.
-fn following_labels(free: Draft, length: Int, before: Board, after: Board) -> Draft? {
+// Looks for an account that follows the labels in at most `max_lines` about wiring.
+fn following_labels(free: Draft, max_lines: Int, before: Board, after: Board) -> Draft? {
   // Labels that were all given out anew would make a long search, to no purpose.
-  if labels.fewest_lines(free.wiring) > length { return none }
+  if labels.fewest_lines(free.wiring) > max_lines { return none }
 
   var fresh = with_labels_held(Draft(free.wiring))
   search(edit fresh, before, after)
-  if length_of(fresh, before, after) <= length { return fresh }
+  if wiring_lines(fresh, before, after) <= max_lines { return fresh }
 
   // That search may have been unlucky elsewhere, so this changes only what the labels demand.
   var amended = with_labels_held(free)
   amended.tidy()
-  if length_of(amended, before, after) <= length { amended } else { none }
+  if wiring_lines(amended, before, after) <= max_lines { amended } else { none }
 }
 
 fn with_labels_held(take draft: Draft) -> Draft {
@@ -88,9 +88,9 @@ fn with_labels_held(take draft: Draft) -> Draft {
   draft
 }
 
-fn length_of(draft: Draft, before: Board, after: Board) -> Int {
+fn wiring_lines(draft: Draft, before: Board, after: Board) -> Int {
   Changes.between(before, after, matching_of(draft.wiring, draft.partners, before, after))
-    .line_count()
+    .wiring_lines()
 }
 
 // Settles what the wiring leaves open, first by details and then by names.
@@ -100,7 +100,7 @@ fn finished_outcome(
   before: Board,
   after: Board,
 ) -> Outcome {
-  doubts = details.shorten(edit draft, other => length_of(other, before, after))
+  doubts = details.shorten(edit draft, other => wiring_lines(other, before, after))
   var ties = repair.ties(edit draft)
 
   // Labels choose an account, but leave the parts as hard to tell apart as they were.
