@@ -1,6 +1,6 @@
 import random { Rng }
 import ./appliance { Edit, add_keypad, appliance, apply, with_fixed_names }
-import ./changes { is_reversed }
+import ./changes { Changes, is_reversed }
 import ./sketch { match_by_name }
 import ./samples {
   Item, draw, draw_renamed, item, jumble, matrix, mesh, net_names, renumbered, rings,

@@ -3,7 +3,8 @@ import printf
 import ./ambiguity { Ambiguity, Group }
 import ./board { Board, Part, is_automatic, natural_order }
 import ./changes { Changes, Counterpart, Matching, is_reversed, old_pin }
-import ./matcher { Outcome }
+import ./comparison { Outcome }
+import ./matcher
 import ./value { Value }
 
 pub type Notice {
