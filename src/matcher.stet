@@ -1,4 +1,8 @@
 // Decides which parts and nets of the two boards correspond.
+//
+// Two accounts compete. The free one goes by the wiring, and may pair any net with any other. The
+// labeled one holds the two nets of each label together, and is only looked for if the free one
+// casts doubt on the labels. The free one then has to be shorter to win.
 import ./board { Board }
 import ./comparison { Comparison, Outcome }
 import ./draft { Draft }
@@ -8,32 +12,48 @@ import ./repair
 import ./rounds
 import ./wiring { Wiring }
 
-// The wiring is matched first. If that account goes against the labels, it's kept only if it's
-// shorter than any that's found to follow them.
 pub fn match_boards(before: Board, after: Board) -> Outcome {
   var wiring = Wiring.of(before, after)
   boards = Comparison { before, after, look_alikes: wiring.standardize() }
-  free = search(boards, Draft(wiring))
-  var found = boards.finish(free)
+  free = Account.of(boards, search(boards, Draft(wiring)))
+  if free.bears_out_the_labels(boards) { return free.outcome }
 
-  // If only the details led back to the labels, a search that holds them may yet find less
-  // rewiring.
-  is_led_by_details =
-    free.wiring.has_details and not labels.are_followed(free.wiring, boards.matching(free))
-  if labels.are_followed(free.wiring, found.matching) and not is_led_by_details { return found }
+  held = following_labels(boards, free.draft) else return free.outcome
+  labeled = Account.of(boards, held)
+  winner(boards, labeled.outcome, best_free_outcome(boards, free, labeled))
+}
 
-  labeled = following_labels(boards, free) else return found
-  chosen = boards.finish(labeled)
-  with_labels = boards.length(chosen.matching)
+// A draft as the search left it, and its outcome once details and names have settled its ties.
+data Account { draft: Draft, outcome: Outcome }
 
-  // If labels led to a better account, its look-alikes may still fit their details better unheld.
-  if free.wiring.has_details and with_labels < boards.length(found.matching) {
-    found = boards.finish(labeled.released())
-  }
+fn Account.of(boards: Comparison, take draft: Draft) -> Account {
+  outcome = boards.finish(copy draft)
+  Account { draft, outcome }
+}
 
-  without = boards.length(found.matching)
-  if with_labels < without { return chosen }
-  if with_labels == without { chosen.with_doubts_of(found) } else { found }
+// If so, there's no need for a labeled account. Details can lead a poor draft back to the labels,
+// where a search that holds them would find less rewiring. So if there are any details, the draft
+// has to follow the labels too.
+fn Account.bears_out_the_labels(self, boards: Comparison) -> Bool {
+  wiring = @draft.wiring
+  labels.are_followed(wiring, @outcome.matching)
+    and (not wiring.has_details or labels.are_followed(wiring, boards.matching(@draft)))
+}
+
+// The rival that the labeled account has to match. If the labels have led to a shorter account, its
+// look-alikes may fit their details better still once they're released, so that takes the place of
+// the free account.
+fn best_free_outcome(boards: Comparison, take free: Account, labeled: Account) -> Outcome {
+  may_gain_by_release = labeled.draft.wiring.has_details
+    and boards.length(labeled.outcome.matching) < boards.length(free.outcome.matching)
+  if may_gain_by_release { boards.finish(labeled.draft.released()) } else { free.outcome }
+}
+
+// The shorter one wins. The labels win a tie, but that leaves the parts as ambiguous as they were.
+fn winner(boards: Comparison, labeled: Outcome, free: Outcome) -> Outcome {
+  (labeled_length, free_length) = (boards.length(labeled.matching), boards.length(free.matching))
+  if labeled_length == free_length { return labeled.with_doubts_of(free) }
+  if labeled_length < free_length { labeled } else { free }
 }
 
 // Pairs the nodes by their kinds and wiring alone. The nets that are held keep their partners.
