@@ -31,7 +31,7 @@ const max_effort = 8192
 // returns the nodes that could trade partners at no cost.
 pub fn rearrange(edit draft: Draft, is_old: Bool, takes_equal: Bool = false) -> List<Pair> {
   var board =
-    draft.wiring.unpaired(draft.held_partners(), is_old, node => node.label, link => link.label)
+    draft.wiring.unpaired(draft.held_partners(), is_old, node => node.color, link => link.color)
   board.refine()
   var doubts = List<Pair>()
   for _, islands in Split.of(board).islands {

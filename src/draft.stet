@@ -11,20 +11,20 @@ pub type Draft {
   neighbors: List<Color>,  // for each node, a hash of its neighbors' kinds and the pins to them
 }
 
-// How many nodes with one label each board has.
+// How many nodes with one color each board has.
 data Quantity { before: Int = 0, after: Int = 0 }
 
 pub fn Draft.new(take wiring: Wiring) -> Draft {
   var quantities = Map<Color, Quantity>()
   for at, node in wiring.nodes {
-    edit quantity = quantities.get_or_insert(node.label, Quantity {})
+    edit quantity = quantities.get_or_insert(node.color, Quantity {})
     if wiring.is_old(at) { quantity.before += 1 } else { quantity.after += 1 }
   }
 
   neighbors = wiring.nodes.map(node => {
     var color: Color = 0
     for link in node.links {
-      color = color +% mix(link.label, wiring.nodes[link.to].family)
+      color = color +% mix(link.color, wiring.nodes[link.to].family)
     }
 
     color
@@ -35,7 +35,7 @@ pub fn Draft.new(take wiring: Wiring) -> Draft {
 
 pub fn Draft.have_like_neighbors(self, a: Size, b: Size) -> Bool { @neighbors[a] == @neighbors[b] }
 
-fn Draft.quantity(self, node: Size) -> Quantity { @quantities[@wiring.nodes[node].label] }
+fn Draft.quantity(self, node: Size) -> Quantity { @quantities[@wiring.nodes[node].color] }
 
 pub fn Draft.is_free(self, node: Size) -> Bool { @partners[node] is none }
 
@@ -212,12 +212,12 @@ pub fn Draft.has_new_pinout(self, node: Size) -> Bool {
 }
 
 fn Draft.is_substituted(self, node: Size) -> Bool {
-  @partners[node] is some(partner) and @wiring.nodes[node].label != @wiring.nodes[partner].label
+  @partners[node] is some(partner) and @wiring.nodes[node].color != @wiring.nodes[partner].color
 }
 
 // A plain part's end can stand for pin 1 or 2 of another part, but for no other.
 fn kept_pins(link: Link, other: Link) -> Int {
-  if link.label == other.label { return link.pins.size }
+  if link.color == other.color { return link.pins.size }
   if link.pins.has(either_end) or other.pins.has(either_end) {
     return min(end_count(link), end_count(other))
   }
@@ -331,8 +331,8 @@ fn Draft.pair_only_ones(edit self) {
   var waiting = Map<Color, Size>()
   for node in 0..@partners.size {
     if not @is_free(node) or not @is_only_one(node) { continue }
-    label = @wiring.nodes[node].label
-    if waiting.get(label) is some(a) { @pair(a, node) } else { waiting[label] = node }
+    color = @wiring.nodes[node].color
+    if waiting.get(color) is some(a) { @pair(a, node) } else { waiting[color] = node }
   }
 }
 

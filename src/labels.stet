@@ -37,7 +37,7 @@ pub fn fewest_lines(wiring: Wiring) -> Int {
     if not node.is_part() { continue }
     var place: Color = 0
     for link in node.links { place = place +% colors[link.to] }
-    kinds.get_or_insert(node.label, 0) += if wiring.is_old(at) { 1 } else { -1 }
+    kinds.get_or_insert(node.color, 0) += if wiring.is_old(at) { 1 } else { -1 }
     places.get_or_insert(place, 0) += if wiring.is_old(at) { -1 } else { 1 }
   }
 

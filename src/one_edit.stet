@@ -7,10 +7,10 @@
 // the innocent pins makes for finer colors, until few suspects remain.
 import ./draft { Draft }
 import ./identical { Pair, pair_islands }
-import ./pinned { Pinned, Pinouts, net_color, pinouts_of }
+import ./pinned { Pinned, Pinouts, pinouts_of }
 import ./region { Color, Region, mix, refine_together }
 import ./symmetry { shape_of }
-import ./wiring { Node, Partners }
+import ./wiring { Node, Partners, net_color }
 
 // A removal from the new board is an addition.
 type Edit = move_pin | reversal | removal
@@ -55,7 +55,7 @@ pub fn adopt(edit draft: Draft, max_lines: Int, keeps_details: Bool = false) {
 }
 
 fn color_of(part: Node, keeps_details: Bool) -> Color {
-  if keeps_details { part.with_details(part.label) } else { part.label }
+  if keeps_details { part.with_details(part.color) } else { part.color }
 }
 
 fn partners_of(draft: Draft, before: Pinned, after: Pinned, pairs: [Pair]) -> Partners {
@@ -99,7 +99,7 @@ fn Side.of(board: Pinned, draft: Draft, pinouts: Pinouts, change: Edit, max_line
     if not node.is_part() { continue }
 
     // A tab that moves is a removal and an addition, if there are others like it.
-    is_tab = pinouts[node.label].keys() == ["1"] and not draft.is_only_one(at)
+    is_tab = pinouts[node.color].keys() == ["1"] and not draft.is_only_one(at)
     is_excused = node.pin_count > 2 or (change is :move_pin and is_tab)
     choices: List<List<Size>> = match change {
       :move_pin => pins_at[part].map(pin => copy [pin][..])
@@ -118,11 +118,11 @@ fn Side.of(board: Pinned, draft: Draft, pinouts: Pinouts, change: Edit, max_line
   Side { board, colors: board.colors, suspects }
 }
 
-fn Side.color(self, suspect: Suspect) -> Color {
+fn Side.class_of(self, suspect: Suspect) -> Color {
   var nets: Color = 0
   for at in suspect.pins {
     pin = @board.pins[at]
-    nets = nets +% mix(pin.label, @colors[pin.net])
+    nets = nets +% mix(pin.color, @colors[pin.net])
   }
 
   mix(@colors[suspect.part], nets)
@@ -133,7 +133,7 @@ fn Side.without_suspects(self) -> Region {
 }
 
 fn Side.with_only(self, classes: Set<Color>) -> Side {
-  Side { ..self, suspects: @suspects.filter(suspect => classes.has(@color(suspect))) }
+  Side { ..self, suspects: @suspects.filter(suspect => classes.has(@class_of(suspect))) }
 }
 
 // The class that the edited suspect may be in on the old board, and then its class on the new one.
@@ -163,8 +163,8 @@ fn narrow(change: Edit, take before: Side, take after: Side) -> List<Pair>? {
 }
 
 fn leads_of(before: Side, after: Side) -> List<Lead> {
-  old_classes = before.suspects.group_by(suspect => before.color(suspect))
-  new_classes = after.suspects.group_by(suspect => after.color(suspect))
+  old_classes = before.suspects.group_by(suspect => before.class_of(suspect))
+  new_classes = after.suspects.group_by(suspect => after.class_of(suspect))
   leads: List<Lead> = match (excess(old_classes, new_classes), excess(new_classes, old_classes)) {
     ([from], [to]) => [(from, to)]
     ([], []) => {
@@ -199,7 +199,7 @@ fn Side.uneven_classes(self, classes: Classes) -> Set<Color> {
   for color, class in classes {
     var shares = Map<(Size, Color), Int>()
     for at in class.flat_map(suspect => suspect.pins) {
-      shares.increment((@board.pins[at].net, @board.pins[at].label))
+      shares.increment((@board.pins[at].net, @board.pins[at].color))
     }
 
     if shares.any(((net, _), share) => share * net_counts[@colors[net]] != class.size) {
@@ -233,7 +233,7 @@ fn try_each(change: Edit, before: Side, after: Side, lead: Lead) -> List<Pair>? 
 
 // The suspects of one class that aren't excused, and only one part's among look-alikes.
 fn Side.unlike(self, class: Color) -> List<Suspect> {
-  suspects = @suspects.filter(suspect => not suspect.is_excused and @color(suspect) == class)
+  suspects = @suspects.filter(suspect => not suspect.is_excused and @class_of(suspect) == class)
   if suspects.size == 1 { return suspects }
   repeats = Set.of(shape_of(@board.region(@colors)).look_alikes().flat_map(group => group[1..]))
   suspects.filter(suspect => not repeats.has(suspect.part))

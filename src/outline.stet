@@ -51,7 +51,7 @@ fn outline_of(wiring: Wiring, partners: Partners, is_old: Bool, may_turn: Bool) 
     partners,
     is_old,
     node => if node.is_part() { 1 } else { 0 },
-    link => if may_turn and link.is_end { 0 } else { link.label },
+    link => if may_turn and link.is_end { 0 } else { link.color },
   )
 }
 

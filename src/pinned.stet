@@ -2,9 +2,9 @@
 // then changes one edge and nothing else, though it may leave another pin unconnected.
 import ./draft { Draft }
 import ./region { Color, Edge, Region, mix, mix_text }
-import ./wiring { Node, Wiring, either_end, landmark }
+import ./wiring { Node, Wiring, either_end, landmark, net_color }
 
-pub data Pin { part: Size, net: Size, label: Color }
+pub data Pin { part: Size, net: Size, color: Color }
 
 pub data Pinned {
   nodes: List<Size?> = [],  // each node's number in the Wiring, unless it was added here
@@ -12,14 +12,14 @@ pub data Pinned {
   pins: List<Pin> = [],  // a part's are together, with the connected ones first
 }
 
-// The pins that any part of a kind has connected, on either board, by the kind's label.
+// The pins that any part of a kind has connected, on either board, by the kind's color.
 pub type Pinouts = Map<Color, Set<Text>>
 
 pub fn pinouts_of(wiring: Wiring) -> Pinouts {
   var pinouts = Map<Color, Set<Text>>()
   for node in wiring.nodes {
     if node.is_part() {
-      pinouts.get_or_insert(node.label, Set()).extend(connected_pins(node))
+      pinouts.get_or_insert(node.color, Set()).extend(connected_pins(node))
     }
   }
 
@@ -30,10 +30,8 @@ fn connected_pins(part: Node) -> List<Text> { part.links.flat_map(link => link.p
 
 fn unconnected_pins(part: Node, pinouts: Pinouts) -> List<Text> {
   if part.kind?.is_plain == true { return List.filled(2 - part.pin_count, either_end) }
-  pinouts[part.label].difference(Set.of(connected_pins(part))).keys()
+  pinouts[part.color].difference(Set.of(connected_pins(part))).keys()
 }
-
-pub const net_color: Color = 0
 
 // Two nets that the draft holds together have a color of their own.
 pub fn Pinned.of(
@@ -69,7 +67,7 @@ pub fn Pinned.of(
 }
 
 fn Pinned.add_pin(edit self, part: Size, net: Size, name: Str) {
-  @pins.push(Pin { part, net, label: mix_text(0, name) })
+  @pins.push(Pin { part, net, color: mix_text(0, name) })
 }
 
 pub fn Pinned.add_node(edit self, color: Color) -> Size {
@@ -84,8 +82,8 @@ pub fn Pinned.region(self, colors: [Color], hidden: [Size] = []) -> Region {
   for at in hidden { is_hidden[at] = true }
   for at, pin in @pins {
     if is_hidden[at] { continue }
-    edges[pin.part].push(Edge { to: pin.net, label: pin.label })
-    edges[pin.net].push(Edge { to: pin.part, label: pin.label })
+    edges[pin.part].push(Edge { to: pin.net, color: pin.color })
+    edges[pin.net].push(Edge { to: pin.part, color: pin.color })
   }
 
   Region { ids: List.filled_by(colors.size, node => node), colors, edges }

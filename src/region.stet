@@ -20,7 +20,7 @@ fn scramble(bits: u64) -> u64 {
   second ^ (second >> 31)
 }
 
-pub data Edge { to: Size, label: Color }
+pub data Edge { to: Size, color: Color }
 
 // A piece of one board. Its nodes are numbered from 0, and `ids` gives their numbers in the Wiring.
 // Edges that leave the piece aren't kept, but have been mixed into the colors.
@@ -29,7 +29,7 @@ pub data Region { ids: List<Size>, colors: List<Color>, edges: List<List<Edge>> 
 pub fn Region.refine_once(edit self) {
   @colors = List.filled_by(@ids.size, node => {
     var neighbors: Color = 0
-    for edge in @edges[node] { neighbors = neighbors +% mix(edge.label, @colors[edge.to]) }
+    for edge in @edges[node] { neighbors = neighbors +% mix(edge.color, @colors[edge.to]) }
     mix(@colors[node], neighbors)
   })
 }
@@ -92,7 +92,7 @@ pub fn Region.islands(self, skipped: [Size] = []) -> List<Region> {
           members.push(edge.to)
         }
 
-        inside.push(Edge { to, label: edge.label })
+        inside.push(Edge { to, color: edge.color })
       }
 
       edges.push(inside)

@@ -191,7 +191,7 @@ fn rewired_by_kind(draft: Draft) -> List<Group> {
   var groups = Map<Color, Group>()
   for at, node in draft.wiring.nodes {
     if not node.is_part() or not draft.is_rewired(at) { continue }
-    edit group = groups.get_or_insert(node.label, Group {})
+    edit group = groups.get_or_insert(node.color, Group {})
     if draft.wiring.is_old(at) { group.before.push(at) } else { group.after.push(at) }
   }
 

@@ -33,7 +33,7 @@ fn features_of(take piece: Region, nodes: [Size]) -> List<List<Color>> {
   for _ in 0..=max_distance {
     for at, node in nodes {
       features[at].push(piece.colors[node])
-      for edge in piece.edges[node] { features[at].push(mix(edge.label, piece.colors[edge.to])) }
+      for edge in piece.edges[node] { features[at].push(mix(edge.color, piece.colors[edge.to])) }
     }
 
     piece.refine_once()

@@ -10,8 +10,8 @@ import ./wiring { landmark }
 // that's everything, and no guess is ever made.
 pub fn match_in_rounds(edit draft: Draft) {
   loop {
-    before = draft.wiring.unpaired(draft.partners, true, node => node.family, link => link.label)
-    after = draft.wiring.unpaired(draft.partners, false, node => node.family, link => link.label)
+    before = draft.wiring.unpaired(draft.partners, true, node => node.family, link => link.color)
+    after = draft.wiring.unpaired(draft.partners, false, node => node.family, link => link.color)
     old_islands = before.islands()
     new_islands = after.islands()
     var pairs = identical.pair_islands(old_islands, new_islands)
@@ -41,7 +41,7 @@ fn alike_but_for_pinouts(draft: Draft) -> List<Pair> {
       draft.partners,
       is_old,
       node => node.family,
-      link => if is_repinned[link.to] { 0 } else { link.label },
+      link => if is_repinned[link.to] { 0 } else { link.color },
     )
 
     free.islands()
@@ -90,11 +90,11 @@ fn each_clue(draft: Draft, take free: Region, found: fn(Size, Likeness, Int, Col
     node = draft.wiring.nodes[id]
     var place: Color = 0
     for link in node.links {
-      color = landmark(draft.partners, link.to) else continue
-      place = place +% mix(0, color)
-      found(id, :kind_and_landmark, 0, mix(node.family, color))
-      found(id, :kind_and_neighbor, 0, mix(node.family, mix(link.label, color)))
-      found(id, :neighbor, 0, mix(link.label, color))
+      mark = landmark(draft.partners, link.to) else continue
+      place = place +% mix(0, mark)
+      found(id, :kind_and_landmark, 0, mix(node.family, mark))
+      found(id, :kind_and_neighbor, 0, mix(node.family, mix(link.color, mark)))
+      found(id, :neighbor, 0, mix(link.color, mark))
     }
 
     if place != 0 { found(id, :place, 0, place) }
@@ -106,7 +106,7 @@ fn each_clue(draft: Draft, take free: Region, found: fn(Size, Likeness, Int, Col
       node = draft.wiring.nodes[id]
       if node.is_part() or distance > 0 { found(id, :surroundings, distance, free.colors[at]) }
       for edge in free.edges[at] {
-        neighbor = mix(edge.label, free.colors[edge.to])
+        neighbor = mix(edge.color, free.colors[edge.to])
         found(id, :kind_and_neighbor, 0, mix(node.family, neighbor))
         found(id, :neighbor, 0, neighbor)
       }

@@ -6,26 +6,26 @@ import ./symbol { Symbol }
 import ./symmetry { Shape, shape_of }
 import ./value { Value }
 
-// Links have the same label if they have the same pins. Both pins of a plain part are `either_end`.
+// Links have the same color if they have the same pins. Both pins of a plain part are `either_end`.
 // `is_end` says that the part has no pins but 1 and 2, so that it can be turned around.
-pub data Link { to: Size, pins: List<Text>, label: Color, is_end: Bool }
+pub data Link { to: Size, pins: List<Text>, color: Color, is_end: Bool }
 
 pub const either_end: Text = ""
 
 pub data Node {
-  label: Color,    // the same for all parts of one kind, and for all nets
-  family: Color,   // like `label`, but may be shared by kinds of one value that only one board has
+  color: Color,    // the same for all parts of one kind, and for all nets
+  family: Color,   // like `color`, but may be shared by kinds of one value that only one board has
   position: Size,  // in the board's parts or nets
   kind: Kind? = none,
   pin_count: Size = 0,        // how many of a part's pins are connected
-  net_name: Text? = none,     // none for an automatic name too, since that's made from a part's
+  net_name: Text? = none,     // a net's label, and so none if its name is automatic
   details: List<Color> = [],  // a part's fitting and each field, if the wiring `has_details`
   links: List<Link> = [],     // sorted by `to`
 }
 
-const net_label: Color = 0
+pub const net_color: Color = 0
 
-pub fn Node.is_part(self) -> Bool { @label != net_label }
+pub fn Node.is_part(self) -> Bool { @color != net_color }
 
 pub fn Node.with_details(self, color: Color) -> Color {
   var mixed = color
@@ -39,7 +39,7 @@ pub type Wiring {
   pub readonly has_details: Bool,  // whether any part isn't fitted, or gives a named field
 }
 
-// What it takes to label the kinds on two boards.
+// What it takes to color the kinds on two boards.
 data Kinds {
   on_both_boards: Set<Kind>,
   symbols: Map<Value, Set<Symbol>>,
@@ -61,22 +61,22 @@ fn symbols_of(kinds: Set<Kind>) -> Set<(Value, Symbol)> {
   Set.of(kinds.map(kind => (kind.value, kind.symbol)))
 }
 
-// A label is a hash, since a number given out in turn would depend on which part came first. A
-// part's is odd, so it's never a net's. Labels settle the search's ties, so a symbol is left out if
+// A color is a hash, since a number given out in turn would depend on which part came first. A
+// part's is odd, so it's never a net's. Colors settle the search's ties, so a symbol is left out if
 // its value comes with no other. Symbols that tell no parts apart then don't affect the notice.
-fn Kinds.label(self, kind: Kind, is_family: Bool = false) -> Color {
+fn Kinds.color(self, kind: Kind, is_family: Bool = false) -> Color {
   flags = mix(if kind.is_plain { 1 } else { 0 }, if is_family { 1 } else { 0 })
-  var label = mix_text(mix_text(flags, kind.value.key_text()), kind.footprint)
-  if @symbols[kind.value].size > 1 { label = mix_text(label, kind.symbol.name) }
-  label | 1
+  var color = mix_text(mix_text(flags, kind.value.key_text()), kind.footprint)
+  if @symbols[kind.value].size > 1 { color = mix_text(color, kind.symbol.name) }
+  color | 1
 }
 
 // This lets the rounds see through a change of footprint or symbol, even one that every part has
 // had.
 fn Kinds.family(self, kind: Kind) -> Color {
-  if @on_both_boards.has(kind) { return @label(kind) }
+  if @on_both_boards.has(kind) { return @color(kind) }
   symbol = if @kept_symbols.has((kind.value, kind.symbol)) { kind.symbol } else { Symbol.of("") }
-  @label(Kind { ..kind, footprint: "", symbol }, is_family: true)
+  @color(Kind { ..kind, footprint: "", symbol }, is_family: true)
 }
 
 fn kinds_on(board: Board) -> Set<Kind> { Set.of(board.parts.map(part => part.kind)) }
@@ -114,13 +114,13 @@ fn add_board(edit nodes: List<Node>, board: Board, kinds: Kinds) {
   first_net = first_part + board.parts.size
   for position, part in board.parts {
     kind = part.kind
-    (label, family) = (kinds.label(kind), kinds.family(kind))
-    nodes.push(Node { label, family, position, kind, pin_count: part.pins.size })
+    (color, family) = (kinds.color(kind), kinds.family(kind))
+    nodes.push(Node { color, family, position, kind, pin_count: part.pins.size })
   }
 
   for position, name in board.nets {
     net_name: Text? = if is_automatic(name) { none } else { name }
-    nodes.push(Node { label: net_label, family: net_label, position, net_name })
+    nodes.push(Node { color: net_color, family: net_color, position, net_name })
   }
 
   for at, part in board.parts {
@@ -132,10 +132,10 @@ fn add_board(edit nodes: List<Node>, board: Board, kinds: Kinds) {
     is_end = has_only_ends(part.pins)
     for net in by_net.keys().sorted() {
       pins = by_net[net].sorted()
-      var label: Color = 0
-      for pin in pins { label = mix_text(label, pin) }
-      nodes[first_part + at].links.push(Link { to: first_net + net, pins, label, is_end })
-      nodes[first_net + net].links.push(Link { to: first_part + at, pins, label, is_end })
+      var color: Color = 0
+      for pin in pins { color = mix_text(color, pin) }
+      nodes[first_part + at].links.push(Link { to: first_net + net, pins, color, is_end })
+      nodes[first_net + net].links.push(Link { to: first_part + at, pins, color, is_end })
     }
   }
 }
@@ -159,8 +159,8 @@ pub fn Wiring.unpaired(
   self,
   partners: Partners,
   is_old: Bool,
-  label_of: fn(Node) -> Color,
-  link_label_of: fn(Link) -> Color,
+  color_of: fn(Node) -> Color,
+  link_color_of: fn(Link) -> Color,
 ) -> Region {
   var ids = List<Size>(), positions = List.filled(@nodes.size, Size(0))
   for node, partner in partners {
@@ -174,15 +174,15 @@ pub fn Wiring.unpaired(
   for node in ids {
     var landmarks: Color = 0, inside = List<Edge>()
     for link in @nodes[node].links {
-      label = link_label_of(link)
-      if landmark(partners, link.to) is some(color) {
-        landmarks = landmarks +% mix(label, color)
+      color = link_color_of(link)
+      if landmark(partners, link.to) is some(mark) {
+        landmarks = landmarks +% mix(color, mark)
       } else {
-        inside.push(Edge { to: positions[link.to], label })
+        inside.push(Edge { to: positions[link.to], color })
       }
     }
 
-    colors.push(mix(label_of(@nodes[node]), landmarks))
+    colors.push(mix(color_of(@nodes[node]), landmarks))
     edges.push(inside)
   }
 
@@ -194,9 +194,9 @@ pub fn landmark(partners: Partners, node: Size) -> Color? {
 }
 
 // The old board's shape, and then the new one's.
-fn Wiring.shapes(self, label_of: fn(Node) -> Color) -> List<Shape> {
+fn Wiring.shapes(self, color_of: fn(Node) -> Color) -> List<Shape> {
   [true, false].map(
-    is_old => shape_of(@unpaired(@no_partners(), is_old, label_of, link => link.label))
+    is_old => shape_of(@unpaired(@no_partners(), is_old, color_of, link => link.color))
   )
 }
 
@@ -207,13 +207,13 @@ pub fn Wiring.standardize(edit self) -> List<List<Size>> {
   // Only look-alikes keep their order through a later step, so that's all that details and names
   // decide. The search gets the same graph, with the same names, whatever the details are.
   if @has_details {
-    _ = @reorder(@shapes(node => node.with_details(node.named_label())))
+    _ = @reorder(@shapes(node => node.with_details(node.named_color())))
   }
 
-  _ = @reorder(@shapes(node => node.named_label()))
-  shapes = @shapes(node => node.label)
+  _ = @reorder(@shapes(node => node.named_color()))
+  shapes = @shapes(node => node.color)
   groups = if @has_details {
-    look_alike_groups(@shapes(node => node.with_details(node.label)))
+    look_alike_groups(@shapes(node => node.with_details(node.color)))
   } else {
     look_alike_groups(shapes)
   }
@@ -222,7 +222,7 @@ pub fn Wiring.standardize(edit self) -> List<List<Size>> {
   groups.map(group => group.map(node => numbers[node]))
 }
 
-fn Node.named_label(self) -> Color { mix_text(@label, @net_name else "") }
+fn Node.named_color(self) -> Color { mix_text(@color, @net_name else "") }
 
 fn look_alike_groups(shapes: [Shape]) -> List<List<Size>> {
   shapes.flat_map(shape => shape.look_alikes())
@@ -234,7 +234,7 @@ fn Wiring.reorder(edit self, shapes: [Shape]) -> List<Size> {
   var numbers = List.filled(@nodes.size, Size(0))
   for number, node in order { numbers[node] = number }
 
-  blank = Node { label: net_label, family: net_label, position: 0 }
+  blank = Node { color: net_color, family: net_color, position: 0 }
   @nodes = order.map(node => replace(edit @nodes[node], blank))
   for edit node in @nodes {
     for edit link in node.links { link.to = numbers[link.to] }
