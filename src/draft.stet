@@ -130,13 +130,13 @@ const value_without_symbol = -5
 const unequal_pin = -30
 
 // How many pins have kept their nets, and how many more of the nets are there on other pins.
-data Fit { kept: Int = 0, shifted: Int = 0 }
+data Overlap { kept: Int = 0, shifted: Int = 0 }
 
-fn Fit.score(self) -> Int { kept_pin * @kept + net_on_another_pin * @shifted }
+fn Overlap.score(self) -> Int { kept_pin * @kept + net_on_another_pin * @shifted }
 
 // Whether a part of another kind has enough in common to be a substitute. Most parts share the
 // supply's nets, so nets on other pins only count if nearly all are there.
-fn Fit.suits_a_substitute(self, pin_count: Int) -> Bool {
+fn Overlap.suits_a_substitute(self, pin_count: Int) -> Bool {
   2 * @kept > pin_count or 4 * (@kept + @shifted) > 3 * pin_count
 }
 
@@ -144,32 +144,32 @@ fn Fit.suits_a_substitute(self, pin_count: Int) -> Bool {
 pub fn Draft.score(self, node: Size) -> Int {
   partner = @partners[node] else return 0
   if @wiring.nodes[node].is_part() {
-    return @kind_score(node, partner) + @pins_score(node, @fit(node))
+    return @kind_score(node, partner) + @pins_score(node, @overlap(node))
   }
 
-  @wiring.nodes[node].links.sum(link => @link_score(link.to, @link_fit(partner, link)))
+  @wiring.nodes[node].links.sum(link => @link_score(link.to, @link_overlap(partner, link)))
 }
 
 // What one link adds to its part's score. A substitute may depend on it for all of that.
-fn Draft.link_score(self, part: Size, share: Fit) -> Int {
-  if share == Fit {} or not @is_substituted(part) { return share.score() }
-  whole = @fit(part)
-  rest = Fit { kept: whole.kept - share.kept, shifted: whole.shifted - share.shifted }
+fn Draft.link_score(self, part: Size, share: Overlap) -> Int {
+  if share == Overlap {} or not @is_substituted(part) { return share.score() }
+  whole = @overlap(part)
+  rest = Overlap { kept: whole.kept - share.kept, shifted: whole.shifted - share.shifted }
   @pins_score(part, whole) - @pins_score(part, rest)
 }
 
-fn Draft.pins_score(self, part: Size, fit: Fit) -> Int {
-  if not @is_substituted(part) { return fit.score() }
+fn Draft.pins_score(self, part: Size, overlap: Overlap) -> Int {
+  if not @is_substituted(part) { return overlap.score() }
   partner = @partners[part] else panic("a substitute has a partner")
   pin_count = max(@wiring.nodes[part].pin_count, @wiring.nodes[partner].pin_count)
-  if fit.suits_a_substitute(pin_count) { fit.score() } else { 0 }
+  if overlap.suits_a_substitute(pin_count) { overlap.score() } else { 0 }
 }
 
-fn Draft.fit(self, node: Size) -> Fit {
-  var total = Fit {}
+fn Draft.overlap(self, node: Size) -> Overlap {
+  var total = Overlap {}
   partner = @partners[node] else return total
   for link in @wiring.nodes[node].links {
-    share = @link_fit(partner, link)
+    share = @link_overlap(partner, link)
     total.kept += share.kept
     total.shifted += share.shifted
   }
@@ -177,10 +177,10 @@ fn Draft.fit(self, node: Size) -> Fit {
   total
 }
 
-fn Draft.link_fit(self, partner: Size, link: Link) -> Fit {
-  other = @counterpart(partner, link) else return Fit {}
+fn Draft.link_overlap(self, partner: Size, link: Link) -> Overlap {
+  other = @counterpart(partner, link) else return Overlap {}
   kept = kept_pins(link, other)
-  Fit { kept, shifted: min(link.pins.size, other.pins.size) - kept }
+  Overlap { kept, shifted: min(link.pins.size, other.pins.size) - kept }
 }
 
 // The link of a node's partner that corresponds to one of the node's own.
@@ -207,8 +207,8 @@ fn Draft.kind_score(self, part: Size, partner: Size) -> Int {
 // Whether this is a substitute with a net on another pin, and most of its pins not yet in place.
 pub fn Draft.has_new_pinout(self, node: Size) -> Bool {
   if not @is_substituted(node) { return false }
-  fit = @fit(node)
-  fit.shifted > 0 and 2 * fit.kept <= @wiring.nodes[node].pin_count
+  overlap = @overlap(node)
+  overlap.shifted > 0 and 2 * overlap.kept <= @wiring.nodes[node].pin_count
 }
 
 fn Draft.is_substituted(self, node: Size) -> Bool {
@@ -305,7 +305,7 @@ fn Draft.preference(self, node: Size) -> Int {
   name = @wiring.nodes[node].net_name
   reversed_ends = @wiring.nodes[node].links.sum(link => {
     other = @counterpart(partner, link) else return 0
-    if link.is_end and other.is_end { @link_fit(partner, link).shifted } else { 0 }
+    if link.is_end and other.is_end { @link_overlap(partner, link).shifted } else { 0 }
   })
 
   reversed_ends
@@ -344,5 +344,5 @@ pub fn Draft.is_only_one(self, node: Size) -> Bool {
 // Whether two parts of one kind are wired, but have no net in common.
 fn Draft.are_strangers(self, a: Size, b: Size) -> Bool {
   is_wired = not (@wiring.nodes[a].links.is_empty() and @wiring.nodes[b].links.is_empty())
-  is_wired and @fit(a) == Fit {}
+  is_wired and @overlap(a) == Overlap {}
 }

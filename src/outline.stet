@@ -12,15 +12,15 @@ import ./wiring { Partners, Wiring }
 // see kinds and directions. Only if they spoil the fit is any one way taken.
 pub fn next_pairs(wiring: Wiring, partners: Partners, guesses: [Pair]) -> List<Pair> {
   for may_turn in [false, true] {
-    fit = Fit.of(wiring, partners, may_turn)
-    if fit.pairs.is_empty() { continue }
-    if not fit.forced.is_empty() { return fit.forced }
+    alignment = Alignment.of(wiring, partners, may_turn)
+    if alignment.pairs.is_empty() { continue }
+    if not alignment.forced.is_empty() { return alignment.forced }
 
     guessed = with_pairs(partners, guesses)
-    rest = Fit.of(wiring, guessed, may_turn)
+    rest = Alignment.of(wiring, guessed, may_turn)
     ended = with_pairs(guessed, rest.pairs)
-    still_fits = fit.pairs.all(((a, b)) => ended[a] is not none and ended[b] is not none)
-    return if still_fits { guesses + rest.forced } else { fit.pairs }
+    still_fits = alignment.pairs.all(((a, b)) => ended[a] is not none and ended[b] is not none)
+    return if still_fits { guesses + rest.forced } else { alignment.pairs }
   }
 
   guesses
@@ -33,17 +33,17 @@ fn with_pairs(take partners: Partners, pairs: [Pair]) -> Partners {
 
 // One way to pair the free pieces that have the same outline, and those of its pairs that leave no
 // choice.
-data Fit { pairs: List<Pair>, forced: List<Pair> }
+data Alignment { pairs: List<Pair>, forced: List<Pair> }
 
 // With `may_turn`, a part with two ends may face either way.
-fn Fit.of(wiring: Wiring, partners: Partners, may_turn: Bool) -> Fit {
+fn Alignment.of(wiring: Wiring, partners: Partners, may_turn: Bool) -> Alignment {
   before = outline_of(wiring, partners, true, may_turn)
   after = outline_of(wiring, partners, false, may_turn)
   pairs = identical.pair_islands(before.islands(), after.islands())
-  if pairs.is_empty() { return Fit { pairs, forced: [] } }
+  if pairs.is_empty() { return Alignment { pairs, forced: [] } }
 
   distinct = Set.of(distinct_nodes(before) + distinct_nodes(after))
-  Fit { forced: pairs.filter(((a, b)) => distinct.has(a) and distinct.has(b)), pairs }
+  Alignment { forced: pairs.filter(((a, b)) => distinct.has(a) and distinct.has(b)), pairs }
 }
 
 fn outline_of(wiring: Wiring, partners: Partners, is_old: Bool, may_turn: Bool) -> Region {
