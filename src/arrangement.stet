@@ -7,6 +7,7 @@ import ./identical { Pair, pair_exactly, pair_greedily, refined, singled_out }
 import ./region { Color, Region, mix }
 import ./resemblance
 import ./symmetry { shape_of }
+import ./wiring { Version }
 
 // A way to lay some nodes of a board over places on the same board that are wired alike. In each
 // pair, the first node takes over the partner of the second. `lines` are about details.
@@ -29,9 +30,9 @@ const max_effort = 8192
 
 // With `takes_equal`, an arrangement that's only as short is taken too. If none is taken, this
 // returns the nodes that could trade partners at no cost.
-pub fn rearrange(edit draft: Draft, is_old: Bool, takes_equal: Bool = false) -> List<Pair> {
+pub fn rearrange(edit draft: Draft, version: Version, takes_equal: Bool = false) -> List<Pair> {
   var board =
-    draft.wiring.unpaired(draft.held_partners(), is_old, node => node.color, link => link.color)
+    draft.wiring.unpaired(draft.held_partners(), version, node => node.color, link => link.color)
   board.refine()
   var doubts = List<Pair>()
   for _, islands in Split.of(board).islands {

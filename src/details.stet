@@ -11,10 +11,10 @@ pub fn shorten(edit draft: Draft, wiring_lines_of: fn(Draft) -> Int) -> List<Pai
   if not draft.wiring.has_details { return [] }
 
   // As for a substitution, look-alikes that haven't changed are paired in their order.
-  _ = rearrange(edit draft, true, takes_equal: true)
+  _ = rearrange(edit draft, :before, takes_equal: true)
   loop {
     lines = draft.all_detail_lines()
-    doubts = rearrange(edit draft, false) + rearrange(edit draft, true)
+    doubts = rearrange(edit draft, :after) + rearrange(edit draft, :before)
     if draft.all_detail_lines() > 0 { try_ties(edit draft, wiring_lines_of) }
     if draft.all_detail_lines() > 0 {
       max_lines = wiring_lines_of(draft)

@@ -33,8 +33,8 @@ pub fn adopt(edit draft: Draft, max_lines: Int, keeps_details: Bool = false) {
   if surplus.values().sum(count => count.abs()) > 1 { return }
   surplus.retain((_, count) => count != 0)
   pinouts = pinouts_of(draft.wiring)
-  var before = Pinned.of(draft, true, pinouts, node => color_of(node, keeps_details))
-  var after = Pinned.of(draft, false, pinouts, node => color_of(node, keeps_details))
+  var before = Pinned.of(draft, :before, pinouts, node => color_of(node, keeps_details))
+  var after = Pinned.of(draft, :after, pinouts, node => color_of(node, keeps_details))
 
   // The removed part and its own nets get counterparts that nothing is wired to.
   for color, count in surplus {

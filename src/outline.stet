@@ -3,7 +3,7 @@
 // column.
 import ./identical { Pair }
 import ./region { Region }
-import ./wiring { Partners, Wiring }
+import ./wiring { Partners, Version, Wiring }
 
 // Returns the pairs to make next, which are the guesses if no pieces have the same outline.
 //
@@ -37,8 +37,8 @@ data Alignment { pairs: List<Pair>, forced: List<Pair> }
 
 // With `may_turn`, a part with two ends may face either way.
 fn Alignment.of(wiring: Wiring, partners: Partners, may_turn: Bool) -> Alignment {
-  before = outline_of(wiring, partners, true, may_turn)
-  after = outline_of(wiring, partners, false, may_turn)
+  before = outline_of(wiring, partners, :before, may_turn)
+  after = outline_of(wiring, partners, :after, may_turn)
   pairs = identical.pair_islands(before.islands(), after.islands())
   if pairs.is_empty() { return Alignment { pairs, forced: [] } }
 
@@ -46,10 +46,10 @@ fn Alignment.of(wiring: Wiring, partners: Partners, may_turn: Bool) -> Alignment
   Alignment { forced: pairs.filter(((a, b)) => distinct.has(a) and distinct.has(b)), pairs }
 }
 
-fn outline_of(wiring: Wiring, partners: Partners, is_old: Bool, may_turn: Bool) -> Region {
+fn outline_of(wiring: Wiring, partners: Partners, version: Version, may_turn: Bool) -> Region {
   wiring.unpaired(
     partners,
-    is_old,
+    version,
     node => if node.is_part() { 1 } else { 0 },
     link => if may_turn and link.is_end { 0 } else { link.color },
   )

@@ -2,7 +2,7 @@
 // then changes one edge and nothing else, though it may leave another pin unconnected.
 import ./draft { Draft }
 import ./region { Color, Edge, Region, mix, mix_text }
-import ./wiring { Node, Wiring, either_end, landmark, net_color }
+import ./wiring { Node, Version, Wiring, either_end, landmark, net_color }
 
 pub data Pin { part: Size, net: Size, color: Color }
 
@@ -36,12 +36,12 @@ fn unconnected_pins(part: Node, pinouts: Pinouts) -> List<Text> {
 // Two nets that the draft holds together have a color of their own.
 pub fn Pinned.of(
   draft: Draft,
-  is_old: Bool,
+  version: Version,
   pinouts: Pinouts,
   color_of: fn(Node) -> Color,
 ) -> Pinned {
   wiring = draft.wiring
-  (first, end) = if is_old { (0, wiring.first_new) } else { (wiring.first_new, wiring.nodes.size) }
+  (first, end) = wiring.span(version)
   held = draft.held_partners()
   var board = Pinned {}
   for at in first..end {

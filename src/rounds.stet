@@ -4,14 +4,14 @@ import ./draft { Draft }
 import ./identical { Pair }
 import ./outline
 import ./region { Color, Region, mix }
-import ./wiring { landmark }
+import ./wiring { Version, landmark }
 
 // A round first pairs the pieces that haven't changed. If the boards differ only in their names,
 // that's everything, and no guess is ever made.
 pub fn match_in_rounds(edit draft: Draft) {
   loop {
-    before = draft.wiring.unpaired(draft.partners, true, node => node.family, link => link.color)
-    after = draft.wiring.unpaired(draft.partners, false, node => node.family, link => link.color)
+    before = draft.wiring.unpaired(draft.partners, :before, node => node.family, link => link.color)
+    after = draft.wiring.unpaired(draft.partners, :after, node => node.family, link => link.color)
     old_islands = before.islands()
     new_islands = after.islands()
     var pairs = identical.pair_islands(old_islands, new_islands)
@@ -36,10 +36,10 @@ pub fn match_in_rounds(edit draft: Draft) {
 fn alike_but_for_pinouts(draft: Draft) -> List<Pair> {
   is_repinned = List.filled_by(draft.partners.size, node => draft.has_new_pinout(node))
   if not is_repinned.has(true) { return [] }
-  islands = [true, false].map(is_old => {
+  islands = Version.all.map(version => {
     free = draft.wiring.unpaired(
       draft.partners,
-      is_old,
+      version,
       node => node.family,
       link => if is_repinned[link.to] { 0 } else { link.color },
     )

@@ -140,6 +140,17 @@ fn add_board(edit nodes: List<Node>, board: Board, kinds: Kinds) {
   }
 }
 
+// One of the two boards.
+pub type Version = before | after
+
+// The first of a board's nodes, and the end of them.
+pub fn Wiring.span(self, version: Version) -> (Size, Size) {
+  match version {
+    :before => (0, @first_new)
+    :after => (@first_new, @nodes.size)
+  }
+}
+
 pub fn Wiring.is_old(self, node: Size) -> Bool { node < @first_new }
 
 pub fn Wiring.link(self, from: Size, to: Size) -> read Link? {
@@ -158,13 +169,14 @@ pub fn Wiring.no_partners(self) -> Partners { List.filled(@nodes.size, none) }
 pub fn Wiring.unpaired(
   self,
   partners: Partners,
-  is_old: Bool,
+  version: Version,
   color_of: fn(Node) -> Color,
   link_color_of: fn(Link) -> Color,
 ) -> Region {
   var ids = List<Size>(), positions = List.filled(@nodes.size, Size(0))
-  for node, partner in partners {
-    if partner is none and @is_old(node) == is_old {
+  (first, end) = @span(version)
+  for node in first..end {
+    if partners[node] is none {
       positions[node] = ids.size
       ids.push(node)
     }
@@ -195,8 +207,8 @@ pub fn landmark(partners: Partners, node: Size) -> Color? {
 
 // The old board's shape, and then the new one's.
 fn Wiring.shapes(self, color_of: fn(Node) -> Color) -> List<Shape> {
-  [true, false].map(
-    is_old => shape_of(@unpaired(@no_partners(), is_old, color_of, link => link.color))
+  Version.all.map(
+    version => shape_of(@unpaired(@no_partners(), version, color_of, link => link.color))
   )
 }
 

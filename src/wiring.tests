@@ -46,8 +46,8 @@ test "a part's color shows which pairs it's wired to, on either board" {
   // The old net A is paired with the new net B.
   partners[3] = 9
   partners[9] = 3
-  before = wiring.unpaired(partners, true, node => node.color, link => link.color)
-  after = wiring.unpaired(partners, false, node => node.color, link => link.color)
+  before = wiring.unpaired(partners, :before, node => node.color, link => link.color)
+  after = wiring.unpaired(partners, :after, node => node.color, link => link.color)
   expect before.ids == [0, 1, 2, 4] and after.ids == [5, 6, 7, 8]
   expect before.colors[1] == after.colors[2] and before.colors[1] != after.colors[1]
 }
