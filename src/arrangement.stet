@@ -24,9 +24,21 @@ fn Arrangement.add(edit self, other: Arrangement) {
   @doubts.extend(other.doubts)
 }
 
-// About how many nodes may be laid out on trial, for each matrix or ring. This can only affect how
-// short the notice is, and which ties are found.
-const max_effort = 8192
+// How to look for an arrangement that leaves no line. The exact search misses nothing, so it finds
+// one if the details are only renumbered. It's too slow to repeat for each of several trials.
+type Search = exact | greedy
+
+// `node_count` is about how many nodes may be laid out on trial, for each matrix or ring. This can
+// only affect how short the notice is, and which ties are found.
+data Effort { search: Search, node_count: Int }
+
+const full_effort = Effort { search: :exact, node_count: 8192 }
+
+// What each of this many trials gets.
+fn Effort.shared_by(self, trial_count: Int) -> Effort {
+  search: Search = if trial_count == 1 { @search } else { :greedy }
+  Effort { search, node_count: @node_count / trial_count }
+}
 
 // With `takes_equal`, an arrangement that's only as short is taken too. If none is taken, this
 // returns the nodes that could trade partners at no cost.
@@ -40,7 +52,7 @@ pub fn rearrange(edit draft: Draft, version: Version, takes_equal: Bool = false)
     lines = nodes.sum(node => draft.detail_lines(node))
     if lines == 0 and not nodes.any(node => draft.is_free(node)) { continue }
     best =
-      assign(draft, islands, islands, max_effort) else panic("islands can be laid over themselves")
+      assign(draft, islands, islands, full_effort) else panic("islands can be laid over themselves")
     if best.lines < lines or (takes_equal and lines > 0 and best.lines == lines) {
       draft.hand_over(best.pairs)
     } else if best.lines == lines {
@@ -83,17 +95,14 @@ fn as_wanted(draft: Draft, take piece: Region) -> Region {
 }
 
 // Lays one connected region over another, or returns none if they're wired differently.
-fn arrange(draft: Draft, take nodes: Region, take places: Region, effort: Int) -> Arrangement? {
-  // The full search misses nothing, so if the details are only renumbered, no line is left. It's
-  // too slow to repeat at each step of a trial.
+fn arrange(draft: Draft, take nodes: Region, take places: Region, effort: Effort) -> Arrangement? {
   (given, wanted) = (as_given(draft, copy nodes), as_wanted(draft, copy places))
-  exact = if effort == max_effort {
-    pair_exactly(given, wanted)
-  } else {
-    pair_greedily(refined(given), refined(wanted))
+  perfect = match effort.search {
+    :exact => pair_exactly(given, wanted)
+    :greedy => pair_greedily(refined(given), refined(wanted))
   }
 
-  if exact is some(pairs) { return Arrangement.of(draft, pairs) }
+  if perfect is some(pairs) { return Arrangement.of(draft, pairs) }
 
   nodes.refine()
   places.refine()
@@ -112,7 +121,7 @@ fn arrange(draft: Draft, take nodes: Region, take places: Region, effort: Int) -
 
 // In a matrix or a ring, every node has a twin. So one is tried at each place that it could take,
 // the likeliest first, for as long as the effort lasts.
-fn by_trial(draft: Draft, nodes: Region, places: Region, effort: Int) -> Arrangement? {
+fn by_trial(draft: Draft, nodes: Region, places: Region, effort: Effort) -> Arrangement? {
   class = nodes.classes().values().min_by(class => class.size) else panic("a region has a node")
   (node, candidates) = resemblance.clearest(
     as_given(draft, copy nodes),
@@ -121,12 +130,12 @@ fn by_trial(draft: Draft, nodes: Region, places: Region, effort: Int) -> Arrange
     try places.classes().get(nodes.colors[class[0]]),
   )
 
-  count = (effort / nodes.ids.size).clamp(1, candidates.size)
+  count = (effort.node_count / nodes.ids.size).clamp(1, candidates.size)
   var found = List<Arrangement>()
   for place in candidates {
     if found.size == count { break }
     (marked, target) = (singled_out(copy nodes, node), singled_out(copy places, place))
-    if arrange(draft, marked, target, effort / count) is some(way) { found.push(way) }
+    if arrange(draft, marked, target, effort.shared_by(count)) is some(way) { found.push(way) }
   }
 
   var best = found.remove(try found.find_min_by(way => way.lines))
@@ -157,7 +166,7 @@ fn first_seating(draft: Draft, islands: [Region], places: [Region]) -> List<Seat
 }
 
 // Gives each island a place, for the fewest lines in all.
-fn assign(draft: Draft, islands: [Region], places: [Region], effort: Int) -> Arrangement? {
+fn assign(draft: Draft, islands: [Region], places: [Region], effort: Effort) -> Arrangement? {
   if islands.size != places.size { return none }
   if (islands, places) is ([island], [place]) {
     return arrange(draft, copy island, copy place, effort)
@@ -198,7 +207,7 @@ fn costs_of(
   seats: [Seat],
   islands: [Region],
   places: [Region],
-  effort: Int,
+  effort: Effort,
 ) -> List<List<Int>> {
   var known = Map<(Color, Color), Int>()
   seats.map(from => seats.map(to => {
