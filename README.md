@@ -278,8 +278,9 @@ the code has to keep.
 |-|-|
 | netlist (.stet and .go), board | Read a file, and check that it makes sense |
 | value, symbol | When two values, or two symbols, are the same |
-| wiring, region, symmetry | Both boards as a graph, color refinement, look-alikes and the standard order |
-| matcher, with rounds, identical, outline, labels, repair and draft | The search for a matching |
+| wiring, region | Both boards as a graph, and color refinement |
+| greedy, symmetry, identical | Look-alikes, the standard order, and pieces that are exact copies |
+| matcher, with comparison, rounds, outline, labels, repair and draft | The search for a matching |
 | one_edit, with pinned | The search for one edit to a two-pin part that explains everything |
 | details, with arrangement, assignment and resemblance | Settle its ties by fitting and fields |
 | pairing, changes | What changed under that matching |

@@ -3,8 +3,9 @@
 // the lines about wiring. This has them do so, for the fewest lines about details.
 import ./assignment { as_cheap, cheapest, impossible }
 import ./draft { Draft }
-import ./identical { Pair, pair_exactly, pair_greedily, refined, singled_out }
-import ./region { Color, Region, mix }
+import ./greedy { pair_greedily }
+import ./identical { pair_exactly }
+import ./region { Color, Pair, Region, mix, refined, singled_out }
 import ./resemblance
 import ./symmetry { shape_of }
 import ./wiring { Version }

@@ -2,8 +2,8 @@
 // parts are fitted, and their named fields.
 import ./arrangement { rearrange }
 import ./draft { Draft }
-import ./identical { Pair }
 import ./one_edit
+import ./region { Pair }
 import ./repair
 
 // Returns the look-alikes that could still trade partners, though their details differ.

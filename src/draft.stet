@@ -1,6 +1,5 @@
 // A matching that's being worked on, and a score for how well it explains the new board.
-import ./identical { Pair }
-import ./region { Color, mix }
+import ./region { Color, Pair, mix }
 import ./wiring { Link, Partners, Wiring, either_end }
 
 pub type Draft {

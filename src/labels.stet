@@ -1,7 +1,6 @@
 // What the labels say about which nets correspond. A label is a net's name that isn't automatic.
 import ./changes { Matching }
-import ./identical { Pair }
-import ./region { Color, mix }
+import ./region { Color, Pair, mix }
 import ./wiring { Wiring }
 
 // The two nets of each label that's on just one net of each board.

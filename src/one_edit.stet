@@ -6,9 +6,9 @@
 // the rest are innocent. If not, each half of the classes is taken to be innocent in turn. Showing
 // the innocent pins makes for finer colors, until few suspects remain.
 import ./draft { Draft }
-import ./identical { Pair, pair_islands }
+import ./identical { pair_islands }
 import ./pinned { Pinned, Pinouts, pinouts_of }
-import ./region { Color, Region, mix, refine_together }
+import ./region { Color, Pair, Region, mix, refine_together }
 import ./symmetry { shape_of }
 import ./wiring { Node, Partners, net_color }
 

@@ -1,8 +1,8 @@
 // Matches pieces by how they're wired, whatever their kinds. If every key of a keypad has a new
 // diode, no clue fits just one switch, and yet each is in the only piece between its row and its
 // column.
-import ./identical { Pair }
-import ./region { Region }
+import ./identical
+import ./region { Pair, Region }
 import ./wiring { Partners, Version, Wiring }
 
 // Returns the pairs to make next, which are the guesses if no pieces have the same outline.

@@ -26,6 +26,9 @@ pub data Edge { to: Size, color: Color }
 // Edges that leave the piece aren't kept, but have been mixed into the colors.
 pub data Region { ids: List<Size>, colors: List<Color>, edges: List<List<Edge>> }
 
+// Two nodes that correspond, by their ids. Between two boards, the old one comes first.
+pub type Pair = (Size, Size)
+
 pub fn Region.refine_once(edit self) {
   @colors = List.filled_by(@ids.size, node => {
     var neighbors: Color = 0
@@ -42,6 +45,17 @@ pub fn Region.refine(edit self) {
     previous = replace(edit count, Set.of(@colors).size)
     if count <= previous { return }
   }
+}
+
+pub fn refined(take piece: Region) -> Region {
+  piece.refine()
+  piece
+}
+
+// Gives one node a color of its own, and doesn't refine.
+pub fn singled_out(take piece: Region, node: Size) -> Region {
+  piece.colors[node] = mix(piece.colors[node], 1)
+  piece
 }
 
 // Refines two regions by as many rounds. Stops, and returns false, as soon as they differ.
@@ -70,6 +84,10 @@ pub fn Region.fingerprint(self) -> Color {
   var sum: Color = 0
   for color in @colors { sum = sum +% color }
   sum
+}
+
+pub fn look_the_same(before: Region, after: Region) -> Bool {
+  before.ids.size == after.ids.size and before.fingerprint() == after.fingerprint()
 }
 
 // The connected pieces that are left without the nodes in `skipped`.

@@ -5,8 +5,7 @@
 // while it loses, and is then cut back to its best point.
 import ./ambiguity { Group }
 import ./draft { Draft, Exchange, kept_pin }
-import ./identical { Pair }
-import ./region { Color }
+import ./region { Color, Pair }
 
 // These bound the effort. They affect how short the notice is and which ties are found, but can't
 // hide a change.

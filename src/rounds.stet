@@ -1,9 +1,9 @@
 // Matches two boards in rounds. Each pair that's made becomes a landmark, which helps to tell its
 // neighbors apart in the next round, and keeps a change on one side of it from blurring the other.
 import ./draft { Draft }
-import ./identical { Pair }
+import ./identical
 import ./outline
-import ./region { Color, Region, mix }
+import ./region { Color, Pair, Region, mix }
 import ./wiring { Version, landmark }
 
 // A round first pairs the pieces that haven't changed. If the boards differ only in their names,

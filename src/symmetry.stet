@@ -4,8 +4,8 @@
 // same colors, and yet no renaming takes one to the other. So where rounds stop helping, one node
 // is singled out, and each of the others is tried in its place.
 import graph { UnionFind }
-import ./identical { Pair, pair_greedily, refined, singled_out }
-import ./region { Color, Region, mix }
+import ./greedy { pair_greedily }
+import ./region { Color, Pair, Region, mix, refined, singled_out }
 
 // Nodes are given by their `ids`.
 pub data Shape {
