@@ -7,13 +7,11 @@
 // the innocent pins makes for finer colors, until few suspects remain.
 import ./draft { Draft }
 import ./identical { pair_islands }
-import ./pinned { Pinned, Pinouts, pinouts_of }
+import ./pinned { Pinned, pinouts_of }
 import ./region { Color, Pair, Region, mix, refine_together }
+import ./suspects { Edit, Lineup, Suspect }
 import ./symmetry { shape_of }
 import ./wiring { Node, Partners, Wiring, net_color }
-
-// A removal from the new board is an addition.
-type Edit = move_pin | reversal | removal
 
 // The shortest first. A pin that's left alone on its net takes a line too.
 const rewirings: List<(Edit, Int)> = [(:move_pin, 1), (:reversal, 2), (:move_pin, 2)]
@@ -33,10 +31,12 @@ fn shortest_account(draft: Draft, max_lines: Int, keeps_details: Bool) -> Partne
   var after = Pinned.of(draft, :after, pinouts, node => color_of(node, keeps_details))
   pad(edit before, edit after, difference)
 
+  old_lineup = Lineup.of(before, draft, pinouts)
+  new_lineup = Lineup.of(after, draft, pinouts)
   for (change, lines) in if difference is :same_parts { rewirings } else { removals } {
     if lines > max_lines { break }
-    old_side = Side.of(before, draft, pinouts, change, lines)
-    new_side = Side.of(after, draft, pinouts, change, lines)
+    old_side = Side.of(before, old_lineup.suspects(change, lines))
+    new_side = Side.of(after, new_lineup.suspects(change, lines))
     if narrow(change, old_side, new_side) is some(pairs) {
       return partners_of(draft, before, after, pairs)
     }
@@ -105,44 +105,10 @@ fn partners_of(draft: Draft, before: Pinned, after: Pinned, pairs: [Pair]) -> Pa
   partners
 }
 
-// A pin that may have moved, or a part with all of its pins. One that `is_excused` can't be the one
-// that was edited. It's still hidden with its class, so that both boards hide the same pins.
-data Suspect { part: Size, pins: List<Size>, is_excused: Bool = false }
-
 // One board, with the suspects that are still hidden.
 data Side { board: read Pinned, colors: List<Color>, suspects: List<Suspect> }
 
-// Excuses the parts with more than two pins, and the edits that would take more than `max_lines`.
-fn Side.of(board: Pinned, draft: Draft, pinouts: Pinouts, change: Edit, max_lines: Int) -> Side {
-  var pins_at = List.filled(board.nodes.size, List<Size>()), suspects = List<Suspect>()
-  for at, pin in board.pins {
-    pins_at[pin.part].push(at)
-    pins_at[pin.net].push(at)
-  }
-
-  for part, id in board.nodes {
-    if id is none and board.colors[part] != net_color { suspects.push(Suspect { part, pins: [] }) }
-    at = id else continue
-    node = draft.wiring.nodes[at]
-    if not node.is_part() { continue }
-
-    // A tab that moves is a removal and an addition, if there are others like it.
-    is_tab = pinouts[node.color].keys() == ["1"] and not draft.is_only_one(at)
-    is_excused = node.pin_count > 2 or (change is :move_pin and is_tab)
-    choices: List<List<Size>> = match change {
-      :move_pin => pins_at[part].map(pin => copy [pin][..])
-      :reversal if pins_at[part].size < 2 or node.kind?.is_plain == true => []
-      :reversal | :removal => [pins_at[part]]
-    }
-
-    for pins in choices {
-      nets = pins.map(pin => board.pins[pin].net)
-      leaves_alone = Set.of(nets).count(net => pins_at[net].size - nets.count(n => n == net) == 1)
-      takes_longer = change is not :reversal and 1 + leaves_alone > max_lines
-      suspects.push(Suspect { part, pins, is_excused: is_excused or takes_longer })
-    }
-  }
-
+fn Side.of(board: Pinned, take suspects: List<Suspect>) -> Side {
   Side { board, colors: board.colors, suspects }
 }
 
