@@ -281,7 +281,7 @@ the code has to keep.
 | wiring, region | Both boards as a graph, and color refinement |
 | greedy, symmetry, identical | Look-alikes, the standard order, and pieces that are exact copies |
 | matcher, with comparison, rounds, outline, labels, repair and draft | The search for a matching |
-| one_edit, with pinned | The search for one edit to a two-pin part that explains everything |
+| one_edit, with pinned, suspects and narrowing | The search for one edit to a two-pin part that explains everything |
 | details, with arrangement, assignment and resemblance | Settle its ties by fitting and fields |
 | pairing, changes | What changed under that matching |
 | ambiguity, notice, main | The notice and the command |
