@@ -276,7 +276,7 @@ the code has to keep.
 
 | In src/ | Job |
 |-|-|
-| netlist (.stet and .go), board | Read a file, and check that it makes sense |
+| netlist (.stet and .go), checked/reader.go, board | Read a file, and check that it makes sense |
 | value, symbol | When two values, or two symbols, are the same |
 | wiring, region | Both boards as a graph, and color refinement |
 | greedy, symmetry, identical | Look-alikes, the standard order, and pieces that are exact copies |

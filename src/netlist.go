@@ -10,6 +10,8 @@ import (
 	"slices"
 	"strings"
 	"unicode/utf8"
+
+	"glue/src/checked"
 )
 
 // An element that may appear only once is a slice here, because encoding/xml would otherwise keep
@@ -93,7 +95,7 @@ func Parse(document []byte, fieldNames []string) (Netlist, error) {
 // decode reads the whole document. Decode alone stops at the end of the first element.
 func decode(document []byte, fieldNames []string) (xmlExport, error) {
 	var export xmlExport
-	tokens := &checkedTokens{source: newDecoder(document), fieldNames: fieldNames}
+	tokens := comparedTokens{source: checked.NewReader(newDecoder(document)), fieldNames: fieldNames}
 	if err := xml.NewTokenDecoder(tokens).Decode(&export); err == io.EOF {
 		return export, errors.New("there is no <export> element")
 	} else if err != nil {
@@ -207,156 +209,29 @@ func (item xmlNet) net() Net {
 	return net
 }
 
-// The elements that are read, each with the only one that it may be in.
-var parentOf = map[string]string{
-	"components": "export",
-	"comp":       "components",
-	"value":      "comp",
-	"footprint":  "comp",
-	"libsource":  "comp",
-	"nets":       "export",
-	"net":        "nets",
-	"node":       "net",
-}
-
-// KiCad adds fields to <export> and <comp> from one version to the next, so those two may hold
-// elements that aren't known here. In these, an unknown element is a sign of damage.
-var holdsOnlyKnownElements = map[string]bool{
-	"components": true, "value": true, "footprint": true, "nets": true, "net": true,
-}
-
-// Text in one of these may be what's left of a tag that has lost its "<".
-var holdsNoText = map[string]bool{
-	"export": true, "components": true, "comp": true, "nets": true, "net": true, "node": true,
-	"fields": true, "libsource": true,
-}
-
-// A message about damage in one of these names the part.
-var holdsDetails = map[string]bool{
-	"fields": true, "field": true, "property": true, "libsource": true,
-}
-
-// Where a token is in the document.
-type position struct {
-	open     []string // the elements around it, outermost first
-	part     string   // the ref of the <comp> around it, if any
-	hasEnded bool     // whether the outermost element has been closed
-}
-
-// encoding/xml passes over whatever it wasn't asked for, and keeps the last of two attributes. A
-// part or a pin that was lost that way would be missing from the comparison with no warning, so
-// each token is checked on its way there.
-type checkedTokens struct {
-	source     *xml.Decoder
+// comparedTokens leaves out the fields and properties that aren't compared, once they've been
+// checked. They're most of a file, and slow to decode.
+type comparedTokens struct {
+	source     *checked.Reader
 	fieldNames []string
-	at         position
 }
 
-// Token leaves out the fields and properties that aren't compared, once they've been checked.
-// They're most of a file, and slow to decode.
-func (tokens *checkedTokens) Token() (xml.Token, error) {
+func (tokens comparedTokens) Token() (xml.Token, error) {
 	for {
-		depth, parent := len(tokens.at.open), tokens.at.parent()
-		token, err := tokens.next()
-		if err != nil && holdsDetails[parent] && tokens.at.part != "" {
-			return nil, fmt.Errorf("%w in part %q", err, tokens.at.part)
-		}
+		parent := tokens.source.Parent()
+		token, err := tokens.source.Token()
 		element, isElement := token.(xml.StartElement)
 		if !isElement || (parent != "comp" && parent != "fields") || !tokens.isIgnored(element) {
 			return token, err
 		}
-		for len(tokens.at.open) > depth {
-			if _, err := tokens.next(); err != nil {
-				return nil, err
-			}
+		if err := tokens.source.Skip(); err != nil {
+			return nil, err
 		}
 	}
 }
 
-func (tokens *checkedTokens) isIgnored(element xml.StartElement) bool {
-	name := attributeOf(element, "name")
+func (tokens comparedTokens) isIgnored(element xml.StartElement) bool {
+	name := checked.Attribute(element, "name")
 	isField := element.Name.Local == "field" || element.Name.Local == "property" && name != notFitted
 	return isField && !slices.Contains(tokens.fieldNames, name)
-}
-
-func attributeOf(element xml.StartElement, name string) string {
-	for _, attribute := range element.Attr {
-		if attribute.Name.Local == name {
-			return attribute.Value
-		}
-	}
-	return ""
-}
-
-func (tokens *checkedTokens) next() (xml.Token, error) {
-	token, err := tokens.source.Token()
-	if err != nil {
-		return nil, err
-	}
-	if err := tokens.at.advance(token); err != nil {
-		return nil, err
-	}
-	return token, nil
-}
-
-func (at *position) advance(token xml.Token) error {
-	switch token := token.(type) {
-	case xml.StartElement:
-		if err := at.checkElement(token); err != nil {
-			return err
-		}
-		at.open = append(at.open, token.Name.Local)
-		if token.Name.Local == "comp" {
-			at.part = attributeOf(token, "ref")
-		}
-	case xml.EndElement:
-		if token.Name.Local == "comp" {
-			at.part = ""
-		}
-		at.open = at.open[:len(at.open)-1]
-		at.hasEnded = len(at.open) == 0
-	case xml.CharData:
-		if len(bytes.TrimSpace(token)) > 0 && (len(at.open) == 0 || holdsNoText[at.parent()]) {
-			return at.unexpected("text")
-		}
-	case xml.Directive:
-		if len(at.open) > 0 || at.hasEnded || !bytes.HasPrefix(token, []byte("DOCTYPE")) {
-			return at.unexpected("<!")
-		}
-	}
-	return nil
-}
-
-func (at *position) checkElement(element xml.StartElement) error {
-	name := element.Name.Local
-	home, isKnown := parentOf[name]
-	if at.hasEnded || (isKnown || holdsOnlyKnownElements[at.parent()]) && home != at.parent() {
-		return at.unexpected("<" + name + ">")
-	}
-
-	// A prefix makes no difference, since encoding/xml would take x:ref for ref.
-	seen := map[string]bool{}
-	for _, attribute := range element.Attr {
-		if seen[attribute.Name.Local] {
-			return fmt.Errorf("a <%s> has the attribute %s twice", name, attribute.Name.Local)
-		}
-		seen[attribute.Name.Local] = true
-	}
-	return nil
-}
-
-func (at *position) parent() string {
-	if len(at.open) == 0 {
-		return ""
-	}
-	return at.open[len(at.open)-1]
-}
-
-func (at *position) unexpected(what string) error {
-	if at.hasEnded {
-		return errors.New("the file goes on after </export>")
-	} else if len(at.open) == 0 {
-		return fmt.Errorf("unexpected %s before <export>", what)
-	}
-	return fmt.Errorf("unexpected %s in <%s>", what, at.parent())
 }
