@@ -50,9 +50,6 @@ type xmlField struct {
 	Elements []struct{} `xml:",any"`
 }
 
-// The name of the property that marks a part "do not populate".
-const notFitted = "dnp"
-
 type xmlNet struct {
 	Code  string `xml:"code,attr"`
 	Name  string `xml:"name,attr"`
@@ -63,7 +60,8 @@ type xmlNet struct {
 }
 
 func Parse(document []byte, fieldNames []string) (Netlist, error) {
-	export, err := decode(document, fieldNames)
+	named := selection(fieldNames)
+	export, err := decode(document, named)
 	if err != nil {
 		// The message may quote the file, and Stet accepts only UTF-8.
 		return Netlist{}, errors.New(strings.ToValidUTF8(err.Error(), "\uFFFD"))
@@ -74,17 +72,11 @@ func Parse(document []byte, fieldNames []string) (Netlist, error) {
 
 	var netlist Netlist
 	for _, item := range export.Components[0].Items {
-		if len(item.Values) != 1 || len(item.Footprints) > 1 {
-			return Netlist{}, fmt.Errorf(
-				"expected one <value> and at most one <footprint> in part %q", item.Reference)
+		component, err := item.component(named)
+		if err != nil {
+			return Netlist{}, checked.InPart(item.Reference, err)
 		}
-		if len(item.Sources) > 1 {
-			return Netlist{}, fmt.Errorf("expected at most one <libsource> in part %q", item.Reference)
-		}
-		if err := item.checkFields(fieldNames); err != nil {
-			return Netlist{}, fmt.Errorf("%w in part %q", err, item.Reference)
-		}
-		netlist.Components = append(netlist.Components, item.component(fieldNames))
+		netlist.Components = append(netlist.Components, component)
 	}
 	for _, item := range export.Nets[0].Items {
 		netlist.Nets = append(netlist.Nets, item.net())
@@ -92,10 +84,46 @@ func Parse(document []byte, fieldNames []string) (Netlist, error) {
 	return netlist, nil
 }
 
+// The names of the fields that are compared.
+type selection []string
+
+// The name of the property that marks a part "do not populate". It may be a named field too.
+const notFitted = "dnp"
+
+func (named selection) has(name string) bool { return slices.Contains(named, name) }
+
+// leavesOut says whether an element is a field or a property that's neither named nor the mark.
+func (named selection) leavesOut(element xml.StartElement) bool {
+	name := checked.Attribute(element, "name")
+	isField := element.Name.Local == "field" || element.Name.Local == "property" && name != notFitted
+	return isField && !named.has(name)
+}
+
+// comparedTokens leaves out the fields and properties that aren't compared, once they've been
+// checked. They're most of a file, and slow to decode.
+type comparedTokens struct {
+	source *checked.Reader
+	named  selection
+}
+
+func (tokens comparedTokens) Token() (xml.Token, error) {
+	for {
+		parent := tokens.source.Parent()
+		token, err := tokens.source.Token()
+		element, isElement := token.(xml.StartElement)
+		if !isElement || (parent != "comp" && parent != "fields") || !tokens.named.leavesOut(element) {
+			return token, err
+		}
+		if err := tokens.source.Skip(); err != nil {
+			return nil, err
+		}
+	}
+}
+
 // decode reads the whole document. Decode alone stops at the end of the first element.
-func decode(document []byte, fieldNames []string) (xmlExport, error) {
+func decode(document []byte, named selection) (xmlExport, error) {
 	var export xmlExport
-	tokens := comparedTokens{source: checked.NewReader(newDecoder(document)), fieldNames: fieldNames}
+	tokens := comparedTokens{source: checked.NewReader(newDecoder(document)), named: named}
 	if err := xml.NewTokenDecoder(tokens).Decode(&export); err == io.EOF {
 		return export, errors.New("there is no <export> element")
 	} else if err != nil {
@@ -125,29 +153,62 @@ func newDecoder(document []byte) *xml.Decoder {
 	return decoder
 }
 
-// checkFields refuses a mark or a named field that would be lost, or read only in part.
-func (item xmlComponent) checkFields(fieldNames []string) error {
+func (item xmlComponent) component(named selection) (Component, error) {
+	if len(item.Values) != 1 || len(item.Footprints) > 1 {
+		return Component{}, errors.New("expected one <value> and at most one <footprint>")
+	}
+	if len(item.Sources) > 1 {
+		return Component{}, errors.New("expected at most one <libsource>")
+	}
+	fields, err := item.namedFields(named)
+	if err != nil {
+		return Component{}, err
+	}
+
+	isMark := func(property xmlField) bool { return property.Name == notFitted }
+	component := Component{
+		Reference: strings.TrimSpace(item.Reference),
+		Value:     strings.TrimSpace(item.Values[0]),
+		IsFitted:  !slices.ContainsFunc(item.Properties, isMark),
+		Fields:    fields,
+	}
+	if len(item.Sources) == 1 {
+		component.Symbol = strings.TrimSpace(item.Sources[0].Symbol)
+	}
+	if len(item.Footprints) == 1 {
+		component.Footprint = strings.TrimSpace(item.Footprints[0])
+	}
+	return component, nil
+}
+
+// namedFields refuses a mark or a named field that would be lost, or read only in part.
+func (item xmlComponent) namedFields(named selection) ([]Field, error) {
+	var fields []Field
 	for _, field := range item.Fields {
 		if len(field.Elements) > 0 {
-			return fmt.Errorf("expected only text for the field %q", field.Name)
+			return nil, fmt.Errorf("expected only text for the field %q", field.Name)
 		}
 		if field.misplacesText(field.Text, field.Value) {
-			return fmt.Errorf("expected the text of the field %q between its tags", field.Name)
+			return nil, fmt.Errorf("expected the text of the field %q between its tags", field.Name)
 		}
+		fields = append(fields, Field{Name: field.Name, Text: fieldText(field.Text)})
 	}
 	for _, property := range item.Properties {
-		isMisplaced := len(property.Elements) > 0 || property.misplacesText(property.Value, property.Text)
-		if isMisplaced && slices.Contains(fieldNames, property.Name) {
-			return fmt.Errorf("expected the text of the property %q in its value", property.Name)
+		if !named.has(property.Name) {
+			continue // It's only the mark, whose text doesn't matter.
 		}
+		if len(property.Elements) > 0 || property.misplacesText(property.Value, property.Text) {
+			return nil, fmt.Errorf("expected the text of the property %q in its value", property.Name)
+		}
+		fields = append(fields, Field{Name: property.Name, Text: fieldText(property.Value)})
 	}
 	if len(item.StrayFields) > 0 {
-		return fmt.Errorf("the field %q is outside <fields>", item.StrayFields[0].Name)
+		return nil, fmt.Errorf("the field %q is outside <fields>", item.StrayFields[0].Name)
 	}
 	if len(item.StrayProperties) > 0 {
-		return fmt.Errorf("the property %q is inside <fields>", item.StrayProperties[0].Name)
+		return nil, fmt.Errorf("the property %q is inside <fields>", item.StrayProperties[0].Name)
 	}
-	return nil
+	return fields, nil
 }
 
 // misplacesText is given what's in the right place for the text, and in the wrong one. An unknown
@@ -156,35 +217,6 @@ func (field xmlField) misplacesText(right, wrong string) bool {
 	hasText := func(text string) bool { return strings.TrimSpace(text) != "" }
 	return hasText(wrong) || !hasText(right) &&
 		slices.ContainsFunc(field.Others, func(other xml.Attr) bool { return hasText(other.Value) })
-}
-
-func (item xmlComponent) component(fieldNames []string) Component {
-	component := Component{
-		Reference: strings.TrimSpace(item.Reference),
-		Value:     strings.TrimSpace(item.Values[0]),
-		IsFitted:  true,
-	}
-	addField := func(name, text string) {
-		if slices.Contains(fieldNames, name) {
-			component.Fields = append(component.Fields, Field{Name: name, Text: fieldText(text)})
-		}
-	}
-	for _, field := range item.Fields {
-		addField(field.Name, field.Text)
-	}
-	for _, property := range item.Properties {
-		addField(property.Name, property.Value)
-		if property.Name == notFitted {
-			component.IsFitted = false
-		}
-	}
-	if len(item.Sources) == 1 {
-		component.Symbol = strings.TrimSpace(item.Sources[0].Symbol)
-	}
-	if len(item.Footprints) == 1 {
-		component.Footprint = strings.TrimSpace(item.Footprints[0])
-	}
-	return component
 }
 
 // KiCad writes an empty field as "~".
@@ -207,31 +239,4 @@ func (item xmlNet) net() Net {
 		})
 	}
 	return net
-}
-
-// comparedTokens leaves out the fields and properties that aren't compared, once they've been
-// checked. They're most of a file, and slow to decode.
-type comparedTokens struct {
-	source     *checked.Reader
-	fieldNames []string
-}
-
-func (tokens comparedTokens) Token() (xml.Token, error) {
-	for {
-		parent := tokens.source.Parent()
-		token, err := tokens.source.Token()
-		element, isElement := token.(xml.StartElement)
-		if !isElement || (parent != "comp" && parent != "fields") || !tokens.isIgnored(element) {
-			return token, err
-		}
-		if err := tokens.source.Skip(); err != nil {
-			return nil, err
-		}
-	}
-}
-
-func (tokens comparedTokens) isIgnored(element xml.StartElement) bool {
-	name := checked.Attribute(element, "name")
-	isField := element.Name.Local == "field" || element.Name.Local == "property" && name != notFitted
-	return isField && !slices.Contains(tokens.fieldNames, name)
 }

@@ -183,6 +183,16 @@ test "a named field is read either way, without the space around it" {
   expect resistor_with(property("MPN", written) + field("MPN", written)).fields == [found, found]
 }
 
+test "the mark is a field too only if it's named, and only then has to have its text in place" {
+  marked = sample.replace("<footprint>", property("dnp", "yes") + "<footprint>")
+  expect parse(marked).components[0].fields == []
+  resistor = NetlistXml.parse(marked, ["dnp"]).components[0]
+  expect not resistor.is_fitted and resistor.fields == [Field { name: "dnp", text: "yes" }]
+
+  misplaced = sample.replace("<footprint>", `<property name="dnp">yes</property><footprint>`)
+  expect NetlistXml.parse(misplaced, ["dnp"]) fails _
+}
+
 test "no other field is read, and nor is a library symbol's" {
   name = each("mpn", " MPN", "Price")
   expect resistor_with(field(name, "A") + property(name, "B")).fields == []
