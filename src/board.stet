@@ -1,4 +1,5 @@
 // A circuit board: its parts, and the connection ("net") that each pin is wired to.
+import ./names { natural_order }
 import ./netlist { Component, Field, Net, Netlist, Terminal }
 import ./symbol { Symbol }
 import ./value { Value }
@@ -362,17 +363,4 @@ fn has_no_direction(component: Component, rules: Rules) -> Bool {
   if component.symbol.is_empty() { return package.starts_with("R_") }
   symbol = Symbol.of(component.symbol)
   symbol.name == "R" or rules.plain_symbols.has(symbol)
-}
-
-// KiCad names a net that has no label after one of its pins, as in "Net-(R1-Pad2)" or
-// "unconnected-(U1-Pad3)". netlist.go names one that has no name at all by its code, as in "#3".
-pub fn is_automatic(net: Str) -> Bool {
-  if net.strip_prefix("#") is some(code) { return code.bytes.all(byte => byte.is_digit()) }
-  net.starts_with("Net-(") or net.starts_with("unconnected-(")
-}
-
-// A sort key that puts R2 before R10.
-pub fn natural_order(name: Str) -> (List<u8>, Int, Text) {
-  prefix = name.bytes[..name.bytes.find_where(byte => byte.is_digit()) else name.size]
-  (prefix, name.size, name)
 }

@@ -1,10 +1,11 @@
 // The change notice that people read. Real changes come first, and renames last.
 import printf
 import ./ambiguity { Ambiguity, Group }
-import ./board { Board, Part, is_automatic, natural_order }
+import ./board { Board, Part }
 import ./changes { Changes, Counterpart, Matching, is_reversed, old_pin }
 import ./comparison { Outcome }
 import ./matcher
+import ./names { is_automatic, natural_order }
 import ./value { Value }
 
 pub type Notice {
