@@ -1,6 +1,7 @@
 // A circuit board: its parts, and the connection ("net") that each pin is wired to.
 import ./names { natural_order }
 import ./netlist { Component, Field, Net, Netlist, Terminal }
+import ./plain { PlainParts }
 import ./symbol { Symbol }
 import ./value { Value }
 
@@ -111,12 +112,8 @@ pub spec fn are_joined(first: Size?, second: Size?) -> Bool {
   first is not none and first == second
 }
 
-// How the parts of both files get their kinds. Resistors are plain anyway.
-pub data Rules {
-  compares_symbols: Bool = true,
-  plain_symbols: List<Symbol> = [],
-  plain_footprints: List<Text> = [],
-}
+// How the parts of both files get their kinds.
+pub data Rules { compares_symbols: Bool, plain: PlainParts }
 
 // `also_plain` names more symbols or footprints that have no direction.
 pub fn Rules.of(first: Netlist, second: Netlist, also_plain: [Text]) -> Rules {
@@ -125,11 +122,9 @@ pub fn Rules.of(first: Netlist, second: Netlist, also_plain: [Text]) -> Rules {
       and any part in second.components { not part.symbol.is_empty() })
 
   (old_symbols, new_symbols) = (symbols_in(first), symbols_in(second))
-  written = old_symbols + new_symbols
   Rules {
     compares_symbols: not old_symbols.is_empty() and not new_symbols.is_empty(),
-    plain_symbols: also_plain.filter_map(name => Symbol.named(name, written)),
-    plain_footprints: also_plain,
+    plain: PlainParts.of(also_plain, old_symbols + new_symbols),
   }
 }
 
@@ -137,7 +132,7 @@ fn symbols_in(netlist: Netlist) -> List<Text> {
   netlist.components.map(part => part.symbol).filter(symbol => not symbol.is_empty())
 }
 
-pub fn Board.of(netlist: Netlist, rules: Rules = Rules {}) -> Board {
+pub fn Board.of(netlist: Netlist, rules: Rules) -> Board {
   // A netlist is refused exactly if it contradicts itself.
   claim succeeds
     == (has_distinct_names(netlist.components)
@@ -316,7 +311,7 @@ fn part_of(component: Component, pins: Map<Text, Size>, rules: Rules) -> Part {
     value: Value.of(component.value),
     footprint: component.footprint,
     symbol: Symbol.of(if rules.compares_symbols { component.symbol } else { "" }),
-    is_plain: has_only_ends(pins) and has_no_direction(component, rules),
+    is_plain: rules.plain.has(component, pins),
   }
 
   fields = fields_of(component)
@@ -345,22 +340,4 @@ fn fields_of(component: Component) -> Map<Text, Text> {
   }
 
   texts
-}
-
-pub fn has_only_ends(pins: Map<Text, Size>) -> Bool {
-  pins.all((pin, _) => pin == "1" or pin == "2")
-}
-
-// This mustn't look at the reference, as in "R12", or a rename could change the answer.
-fn has_no_direction(component: Component, rules: Rules) -> Bool {
-  (_, after_library) = component.footprint.cut_last(':')
-  package = after_library else component.footprint
-  if rules.plain_footprints.any(name => name == component.footprint or name == package) {
-    return true
-  }
-
-  // A diode may be drawn on a resistor's pads, so the footprint only counts if there's no symbol.
-  if component.symbol.is_empty() { return package.starts_with("R_") }
-  symbol = Symbol.of(component.symbol)
-  symbol.name == "R" or rules.plain_symbols.has(symbol)
 }

@@ -1,8 +1,9 @@
 // Works out what changed, given a matching of the two boards. The search for that matching isn't
 // proved, so nothing here relies on it: a poor one can make the list longer, but can't hide a
 // change.
-import ./board { Board, Part, are_joined, has_only_ends }
+import ./board { Board, Part, are_joined }
 import ./pairing { Pairing }
+import ./plain { has_only_ends }
 
 pub data Matching { parts: Pairing, nets: Pairing }
 

@@ -2,10 +2,11 @@
 // parts, each with its reference, value and footprint, and then the nets of its pins 1, 2 and so
 // on. A dash is an unconnected pin. The word "dnp" marks a part that isn't fitted, one such as
 // "MPN=GRM188" gives a field, and one such as "@D_Zener" a symbol.
-import ./board { Board }
+import ./board { Board, Rules }
 import ./changes { Matching }
 import ./netlist { Component, Field, Net, Netlist, Terminal }
 import ./pairing { Pairing }
+import ./plain { PlainParts }
 
 pub fn netlist_of(sketch: Str) -> Netlist {
   var components = List<Component>(), nets = Map<Text, List<Terminal>>()
@@ -30,8 +31,13 @@ pub fn netlist_of(sketch: Str) -> Netlist {
   Netlist { components, nets: nets.map((name, terminals) => Net { name, terminals }) }
 }
 
+// A board by itself keeps its symbols, and only its resistors are plain.
+pub fn lone_board(listed: Netlist) -> Board {
+  Board.of(listed, Rules { compares_symbols: true, plain: PlainParts.of([], []) })
+}
+
 pub fn board_of(sketch: Str) -> Board {
-  Board.of(netlist_of(sketch)) catch e { panic("the sketch is wrong: {e}") }
+  lone_board(netlist_of(sketch)) catch e { panic("the sketch is wrong: {e}") }
 }
 
 fn escaped(text: Str) -> Text {

@@ -15,17 +15,12 @@ pub fn Symbol.of(written: Str) -> Symbol {
   Symbol { name }
 }
 
+// Whether a number is among the endings that `Symbol.of` drops.
+pub fn is_local_copy(written: Str) -> Bool {
+  written[Symbol.of(written).name.size..].split('_').any(ending => is_number(ending))
+}
+
 // A local copy of a symbol has its name, then "_" and digits.
 fn is_number(ending: Str) -> Bool {
   not ending.is_empty() and ending.bytes.all(byte => byte.is_digit())
-}
-
-// The symbol that a name given to --plain stands for. With a number at its end it may well be a
-// footprint's, and C_0603 mustn't make every C plain. So then one of the `written` symbols has to
-// be drawn by that name.
-pub fn Symbol.named(name: Str, written: [Text]) -> Symbol? {
-  symbol = Symbol.of(name)
-  has_number = name[symbol.name.size..].split('_').any(ending => is_number(ending))
-  is_drawn = written.any(other => Symbol.of(other) == symbol and "{other}_".starts_with("{name}_"))
-  if has_number and not is_drawn { none } else { symbol }
 }

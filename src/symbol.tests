@@ -8,9 +8,3 @@ test "anything else makes another symbol" {
   other = each("r", "R1", "R_", "R__1", "R_1a", "R_small", "R_us", "RSmall", "R_Small_", "R_US_X")
   expect Symbol.of(other) != Symbol.of("R")
 }
-
-test "a name with a number stands for a symbol only if a part is drawn by it" {
-  expect Symbol.named(each("C", "C_Small", "C_US_Small"), []) == Symbol.of("C")
-  expect Symbol.named("C_1", [each("C_1", "C_1_2", "C_1_Small")]) == Symbol.of("C")
-  expect Symbol.named(each("C_0603", "C_1", "C_1_US"), ["C", "C_12", "C_1_Polarized"]) is none
-}

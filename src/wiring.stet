@@ -1,7 +1,8 @@
 // Both boards as one graph. Parts and nets are its nodes, in this order: old
 // parts, old nets, new parts, new nets. A link joins a part to a net that it has pins on.
-import ./board { Board, Kind, Part, has_only_ends }
+import ./board { Board, Kind, Part }
 import ./names { is_automatic }
+import ./plain { has_only_ends }
 import ./region { Color, Edge, Region, mix, mix_text }
 import ./symbol { Symbol }
 import ./symmetry { Shape, shape_of }
