@@ -277,11 +277,11 @@ the code has to keep.
 | In src/ | Job |
 |-|-|
 | netlist (.stet and .go), checked/reader.go, board | Read a file, and check that it makes sense |
-| value, symbol | When two values, or two symbols, are the same |
+| kind, with value, symbol and plain | When two parts are of one kind, and which parts are plain |
 | wiring, region | Both boards as a graph, and color refinement |
 | greedy, symmetry, identical | Look-alikes, the standard order, and pieces that are exact copies |
 | matcher, with comparison, rounds, outline, labels, repair and draft | The search for a matching |
 | one_edit, with pinned, suspects and narrowing | The search for one edit to a two-pin part that explains everything |
 | details, with arrangement, assignment and resemblance | Settle its ties by fitting and fields |
 | pairing, changes | What changed under that matching |
-| ambiguity, notice, main | The notice and the command |
+| ambiguity, names, notice, main | The notice and the command |

@@ -1,13 +1,9 @@
 // A circuit board: its parts, and the connection ("net") that each pin is wired to.
+import ./kind { Classifier, Kind }
 import ./names { natural_order }
 import ./netlist { Component, Field, Net, Netlist, Terminal }
-import ./plain { PlainParts }
 import ./symbol { Symbol }
 import ./value { Value }
-
-// What a part is, apart from its name and its wiring. A plain part has no direction, so its pins
-// 1 and 2 can be swapped.
-pub data Kind { value: Value, footprint: Text, symbol: Symbol, is_plain: Bool }
 
 // `pins` gives the position in `Board.nets` for each pin number. It leaves out unconnected pins.
 // `fields` has the text of each named field that the part gives, even an empty one.
@@ -93,13 +89,14 @@ spec fn has_just(texts: Map<Text, Text>, fields: [Field]) -> Bool {
   }
 }
 
-spec fn is_made_from(part: Part, component: Component, rules: Rules) -> Bool {
+spec fn is_made_from(part: Part, component: Component, classifier: Classifier) -> Bool {
   part.reference == component.reference
     and part.written_value == component.value
     and part.kind.value == Value.of(component.value)
     and part.kind.footprint == component.footprint
     and part.written_symbol == component.symbol
-    and part.kind.symbol == Symbol.of(if rules.compares_symbols { component.symbol } else { "" })
+    and part.kind.symbol
+      == Symbol.of(if classifier.compares_symbols { component.symbol } else { "" })
     and part.is_fitted == component.is_fitted
     and has_just(part.fields, component.fields)
 }
@@ -112,27 +109,7 @@ pub spec fn are_joined(first: Size?, second: Size?) -> Bool {
   first is not none and first == second
 }
 
-// How the parts of both files get their kinds.
-pub data Rules { compares_symbols: Bool, plain: PlainParts }
-
-// `also_plain` names more symbols or footprints that have no direction.
-pub fn Rules.of(first: Netlist, second: Netlist, also_plain: [Text]) -> Rules {
-  claim result.compares_symbols
-    == ((any part in first.components { not part.symbol.is_empty() })
-      and any part in second.components { not part.symbol.is_empty() })
-
-  (old_symbols, new_symbols) = (symbols_in(first), symbols_in(second))
-  Rules {
-    compares_symbols: not old_symbols.is_empty() and not new_symbols.is_empty(),
-    plain: PlainParts.of(also_plain, old_symbols + new_symbols),
-  }
-}
-
-fn symbols_in(netlist: Netlist) -> List<Text> {
-  netlist.components.map(part => part.symbol).filter(symbol => not symbol.is_empty())
-}
-
-pub fn Board.of(netlist: Netlist, rules: Rules) -> Board {
+pub fn Board.of(netlist: Netlist, classifier: Classifier) -> Board {
   // A netlist is refused exactly if it contradicts itself.
   claim succeeds
     == (has_distinct_names(netlist.components)
@@ -143,7 +120,7 @@ pub fn Board.of(netlist: Netlist, rules: Rules) -> Board {
   // The board has the netlist's parts, and no others.
   claim if succeeds {
     result.parts.size == netlist.components.size and every component in netlist.components {
-      any part in result.parts { is_made_from(part, component, rules) }
+      any part in result.parts { is_made_from(part, component, classifier) }
     }
   }
 
@@ -170,8 +147,9 @@ pub fn Board.of(netlist: Netlist, rules: Rules) -> Board {
   references = references_of(components)
   Connections { names, net_of } = connections_of(netlist.nets, references)
   pins = pins_by_part(net_of)
-  parts =
-    components.map(component => part_of(component, pins.get(component.reference) else Map(), rules))
+  parts = components.map(
+    component => part_of(component, pins.get(component.reference) else Map(), classifier)
+  )
   Board { parts, nets: names }
 }
 
@@ -301,28 +279,20 @@ fn pins_by_part(net_of: Map<Terminal, Size>) -> Map<Text, Map<Text, Size>> {
   pins
 }
 
-fn part_of(component: Component, pins: Map<Text, Size>, rules: Rules) -> Part {
+fn part_of(component: Component, pins: Map<Text, Size>, classifier: Classifier) -> Part {
   claim succeeds == has_one_text_each(component.fields)
   claim if succeeds {
-    is_made_from(result, component, rules) and identical(result.pins, pins)
+    is_made_from(result, component, classifier) and identical(result.pins, pins)
   }
 
-  kind = Kind {
-    value: Value.of(component.value),
-    footprint: component.footprint,
-    symbol: Symbol.of(if rules.compares_symbols { component.symbol } else { "" }),
-    is_plain: rules.plain.has(component, pins),
-  }
-
-  fields = fields_of(component)
   Part {
     reference: component.reference,
     written_value: component.value,
     written_symbol: component.symbol,
-    kind,
+    kind: classifier.kind_of(component, pins),
     pins,
     is_fitted: component.is_fitted,
-    fields,
+    fields: fields_of(component),
   }
 }
 

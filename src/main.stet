@@ -4,7 +4,8 @@
 import cli
 import io
 import system
-import ./board { Board, Rules }
+import ./board { Board }
+import ./kind { Classifier }
 import ./netlist { Netlist, NetlistXml }
 import ./notice { Notice }
 
@@ -41,14 +42,14 @@ fn read_netlist(file: cli.File, field_names: [Text]) -> Netlist {
   }
 }
 
-fn checked_board(file: cli.File, listed: Netlist, rules: Rules) -> Board {
+fn checked_board(file: cli.File, listed: Netlist, classifier: Classifier) -> Board {
   claim if succeeds {
     any Board.of(netlist, given) returned board {
-      identical(netlist, listed) and identical(given, rules) and identical(board, result)
+      identical(netlist, listed) and identical(given, classifier) and identical(board, result)
     }
   }
 
-  Board.of(listed, rules) catch e { fail Failure { message: "{file}: {e}" } }
+  Board.of(listed, classifier) catch e { fail Failure { message: "{file}: {e}" } }
 }
 
 fn run(options: Options) -> u8 {
@@ -69,13 +70,13 @@ fn run(options: Options) -> u8 {
   }
 
   claim before read_netlist(_, names) { names == options.fields }
-  claim before checked_board(file, listed, rules) {
+  claim before checked_board(file, listed, classifier) {
     (any read_netlist(read_file, _) returned netlist {
       read_file == file and identical(netlist, listed)
-    }) and any Rules.of(_, _, _) returned made { identical(made, rules) }
+    }) and any Classifier.of(_, _, _) returned made { identical(made, classifier) }
   }
 
-  claim before Rules.of(first, second, _) {
+  claim before Classifier.of(first, second, _) {
     (any read_netlist(file, _) returned netlist {
       file == options.before and identical(netlist, first)
     })
@@ -100,9 +101,9 @@ fn run(options: Options) -> u8 {
 
   old_netlist = read_netlist(options.before, options.fields)
   new_netlist = read_netlist(options.after, options.fields)
-  rules = Rules.of(old_netlist, new_netlist, options.plain)
-  before = checked_board(options.before, old_netlist, rules)
-  after = checked_board(options.after, new_netlist, rules)
+  classifier = Classifier.of(old_netlist, new_netlist, options.plain)
+  before = checked_board(options.before, old_netlist, classifier)
+  after = checked_board(options.after, new_netlist, classifier)
   for name in options.fields {
     if not before.gives_field(name) and not after.gives_field(name) {
       fail Failure { message: "no part in either file gives the field {name}" }

@@ -1,11 +1,12 @@
-import ./board { Board, Rules }
+import ./board { Board }
+import ./kind { Classifier }
 import ./netlist { Netlist }
 import ./sketch { board_of }
 
 fn is_plain(symbol: Str, footprint: Str, also_plain: [Text] = []) -> Bool {
   components: List<Component> = [Component { reference: "R1", value: "1k", footprint, symbol }]
   listed = Netlist { components, nets: [] }
-  Board.of(listed, Rules.of(listed, listed, also_plain)).parts[0].kind.is_plain
+  Board.of(listed, Classifier.of(listed, listed, also_plain)).parts[0].kind.is_plain
 }
 
 test "a resistor is known by its symbol, or else by its footprint, and never by its name" {

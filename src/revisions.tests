@@ -1,5 +1,6 @@
 // Whole notices for revisions that the owner has given, along with the right answers.
-import ./board { Board, Rules }
+import ./board { Board }
+import ./kind { Classifier }
 import ./netlist { Component, Netlist }
 import ./notice { Notice }
 import ./sketch { netlist_of }
@@ -16,8 +17,8 @@ fn with_symbols(sketch: Str) -> Netlist {
 
 fn notice(before: Str, after: Str, also_plain: [Text] = []) -> Text {
   (first, second) = (with_symbols(before), with_symbols(after))
-  rules = Rules.of(first, second, also_plain)
-  Notice.between(Board.of(first, rules), Board.of(second, rules)).text()
+  classifier = Classifier.of(first, second, also_plain)
+  Notice.between(Board.of(first, classifier), Board.of(second, classifier)).text()
 }
 
 test "a plain part whose symbol becomes a local copy is unchanged, whichever way it faces" {

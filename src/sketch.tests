@@ -2,8 +2,9 @@
 // parts, each with its reference, value and footprint, and then the nets of its pins 1, 2 and so
 // on. A dash is an unconnected pin. The word "dnp" marks a part that isn't fitted, one such as
 // "MPN=GRM188" gives a field, and one such as "@D_Zener" a symbol.
-import ./board { Board, Rules }
+import ./board { Board }
 import ./changes { Matching }
+import ./kind { Classifier }
 import ./netlist { Component, Field, Net, Netlist, Terminal }
 import ./pairing { Pairing }
 import ./plain { PlainParts }
@@ -33,7 +34,7 @@ pub fn netlist_of(sketch: Str) -> Netlist {
 
 // A board by itself keeps its symbols, and only its resistors are plain.
 pub fn lone_board(listed: Netlist) -> Board {
-  Board.of(listed, Rules { compares_symbols: true, plain: PlainParts.of([], []) })
+  Board.of(listed, Classifier { compares_symbols: true, plain: PlainParts.of([], []) })
 }
 
 pub fn board_of(sketch: Str) -> Board {

@@ -1,6 +1,7 @@
 // Both boards as one graph. Parts and nets are its nodes, in this order: old
 // parts, old nets, new parts, new nets. A link joins a part to a net that it has pins on.
-import ./board { Board, Kind, Part }
+import ./board { Board, Part }
+import ./kind { Kind }
 import ./names { is_automatic }
 import ./plain { has_only_ends }
 import ./region { Color, Edge, Region, mix, mix_text }
