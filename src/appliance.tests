@@ -1,8 +1,6 @@
 // Boards like an appliance's, and the edits that an engineer makes to them.
 import random { Rng }
-import ./board { Board }
 import ./samples { Item, item }
-import ./sketch { board_of }
 
 const ground = 0
 const supply = 1
@@ -77,14 +75,8 @@ pub fn apply(change: Edit, edit items: List<Item>, edit rng: Rng) {
   }
 }
 
-// Names each part and net by its number, so that matching by name gives the edits that were made.
-pub fn with_fixed_names(items: [Item]) -> Board {
-  var sketch = ""
-  for at, entry in items {
-    sketch.add(
-      "X{at} {entry.value} {entry.footprint} {entry.nets.map(net => "N{net}").join(" ")} {entry.details}\n"
-    )
+pub fn apply_random_edits(count: Int, edit items: List<Item>, edit rng: Rng) {
+  for _ in 0..count {
+    apply(Edit.all[rng.below(Edit.all.size)], edit items, edit rng)
   }
-
-  board_of(sketch)
 }

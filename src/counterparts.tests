@@ -1,5 +1,6 @@
 // The rules in NOTES.md on which parts may be counterparts, tried on unrelated boards.
 import random { Rng }
+import ./accounts { changes_found }
 import ./board { Board, Part }
 import ./changes { Changes }
 import ./matcher { match_boards }
@@ -54,7 +55,7 @@ test "the only part of its kind is never both removed and added" (seed: u32) {
   var rng = random.new(seed)
   for _ in 0..5 {
     (before, after) = (assortment(edit rng), assortment(edit rng))
-    changes = Changes.between(before, after, match_boards(before, after).matching)
+    changes = changes_found(before, after)
     for a, entry in changes.counterparts {
       if entry is none {
         expect changes.added.all(b => after.parts[b].kind != before.parts[a].kind)

@@ -1,16 +1,15 @@
 import random { Rng }
-import ./appliance { Edit, appliance, apply, with_fixed_names }
+import ./accounts { changes_found, changes_made }
+import ./appliance { Edit, appliance, apply, apply_random_edits }
 import ./board { Board, Part }
 import ./changes { Changes, Length }
 import ./matcher { match_boards }
 import ./samples {
-  Item, draw, item, jumble, matrix, mesh, net_names, renumbered, rings, with_details,
+  Item, draw, item, jumble, matrix, mesh, net_names, partly_labeled, renumbered, rings,
+  with_details,
 }
-import ./sketch { match_by_name }
 
-fn length(before: Board, after: Board) -> Length {
-  Changes.between(before, after, match_boards(before, after).matching).length()
-}
+fn length(before: Board, after: Board) -> Length { changes_found(before, after).length() }
 
 // Like channels on the same two rails, each with a resistor and some LEDs side by side.
 fn lamps(channel_count: Size, led_count: Size) -> List<Item> {
@@ -146,11 +145,6 @@ test "new details take the fewest lines that any pairing gives, and only ties ar
   }
 }
 
-fn made_lines(original: [Item], revised: [Item]) -> Length {
-  (before, after) = (with_fixed_names(original), with_fixed_names(revised))
-  Changes.between(before, after, match_by_name(before, after)).length()
-}
-
 // The search promises no shortest notice here, so this uses fixed seeds.
 test "new details in a matrix or a ring aren't reported as more than they were" {
   set_time_limit(120s)
@@ -171,7 +165,7 @@ test "new details in a matrix or a ring aren't reported as more than they were" 
     }
 
     found = length(unlabeled(original, edit rng), unlabeled(revised, edit rng))
-    expect found <= made_lines(original, revised)
+    expect found <= changes_made(original, revised).length()
   }
 }
 
@@ -179,10 +173,7 @@ test "new details in a matrix or a ring aren't reported as more than they were" 
 fn revision(edit rng: Rng) -> (List<Item>, List<Item>) {
   original = with_details(any_board(edit rng), rng.float(), edit rng)
   var revised = with_details(copy original, rng.float() / 2.0, edit rng)
-  for _ in 0..rng.between(1, 4) {
-    apply(Edit.all[rng.below(Edit.all.size)], edit revised, edit rng)
-  }
-
+  apply_random_edits(rng.between(1, 4), edit revised, edit rng)
   (original, revised)
 }
 
@@ -194,8 +185,7 @@ fn expect_no_more_rewiring(seed: u32) {
   var rng = random.new(seed)
   (original, revised) = revision(edit rng)
   share = [0.0, 0.5, 1.0][rng.below(3)]
-  names =
-    net_names(original + revised).map(name => if rng.chance(share) { name } else { "Net-({name})" })
+  names = partly_labeled(original + revised, share, edit rng)
   var new_names = copy names
   if rng.chance(0.3) { rng.shuffle(edit new_names) }
   counts = [(original, revised), (without_details(original), without_details(revised))].map(
@@ -226,6 +216,6 @@ test "one edit and some new details are never reported as more than they were" {
     var revised = with_details(copy original, 0.2, edit rng)
     apply(change, edit revised, edit rng)
     expect length(unlabeled(original, edit rng), unlabeled(revised, edit rng))
-      <= made_lines(original, revised)
+      <= changes_made(original, revised).length()
   }
 }

@@ -1,11 +1,11 @@
 // The notice never goes against the labels unless that makes it shorter.
 import random { Rng }
-import ./appliance { Edit, appliance, apply, with_fixed_names }
+import ./accounts { changes_made }
+import ./appliance { appliance, apply_random_edits }
 import ./board { Board }
 import ./changes { Changes, Matching }
 import ./matcher { match_boards }
-import ./samples { Item, draw, item, matrix, net_names }
-import ./sketch { match_by_name }
+import ./samples { Item, draw, item, matrix, net_names, partly_labeled }
 
 fn follows_labels(matching: Matching, before: Board, after: Board) -> Bool {
   for a, name in before.nets {
@@ -21,7 +21,7 @@ fn follows_labels(matching: Matching, before: Board, after: Board) -> Bool {
 // Labels all of the nets, or about half of them.
 fn some_labels(items: [Item], edit rng: Rng) -> List<Text> {
   share = if rng.chance(0.5) { 1.0 } else { 0.5 }
-  net_names(items).map(name => if rng.chance(share) { name } else { "Net-({name})" })
+  partly_labeled(items, share, edit rng)
 }
 
 type Revision = many_edits | new_controller | larger_controller | gain_and_loss | edited_matrix
@@ -36,9 +36,7 @@ fn drawn(revision: Revision, edit rng: Rng) -> (List<Item>, List<Item>) {
 
   var revised = copy original
   match revision {
-    :many_edits => for _ in 0..8 {
-      apply(Edit.all[rng.below(Edit.all.size)], edit revised, edit rng)
-    }
+    :many_edits => apply_random_edits(8, edit revised, edit rng)
     :new_controller => {
       revised[0].value = "other"
       rng.shuffle(edit revised[0].nets)
@@ -77,8 +75,7 @@ test "a notice that goes against the labels is shorter than the engineer's, whic
   for seed in 0..150 {
     var rng = random.new(seed)
     (original, revised) = drawn(revision, edit rng)
-    (old_named, new_named) = (with_fixed_names(original), with_fixed_names(revised))
-    made = Changes.between(old_named, new_named, match_by_name(old_named, new_named))
+    made = changes_made(original, revised)
 
     names = some_labels(original + revised, edit rng)
     (before, after) = (draw(original, names, edit rng).board, draw(revised, names, edit rng).board)

@@ -1,8 +1,8 @@
 import random
-import ./appliance { Edit, appliance, apply, with_fixed_names }
-import ./changes { Changes }
+import ./accounts { changes_made, with_fixed_names }
+import ./appliance { appliance, apply_random_edits }
 import ./samples { jumble }
-import ./sketch { board_of, match_by_name }
+import ./sketch { board_of }
 
 // The labels that count, if each board has a pair of plugs joined by nets with these names.
 fn counted(old_names: [Text], new_names: [Text]) -> List<Text?> {
@@ -35,11 +35,7 @@ test "no account that follows the labels is shorter than the bound" (seed: u32) 
   }
 
   var revised = copy original
-  for _ in 0..rng.below(5) {
-    apply(Edit.all[rng.below(Edit.all.size)], edit revised, edit rng)
-  }
-
+  apply_random_edits(rng.below(5), edit revised, edit rng)
   (before, after) = (with_fixed_names(original), with_fixed_names(revised))
-  made = Changes.between(before, after, match_by_name(before, after))
-  expect fewest_lines(Wiring.of(before, after)) <= made.wiring_lines()
+  expect fewest_lines(Wiring.of(before, after)) <= changes_made(original, revised).wiring_lines()
 }

@@ -1,14 +1,12 @@
 import random { Rng }
-import ./appliance { Edit, add_keypad, appliance, apply, with_fixed_names }
+import ./accounts { changes_found, changes_made }
+import ./appliance { Edit, add_keypad, appliance, apply }
 import ./changes { Changes, is_reversed }
-import ./sketch { match_by_name }
 import ./samples {
   Item, draw, draw_renamed, item, jumble, matrix, mesh, net_names, renumbered, rings,
 }
 
-fn is_same(before: Board, after: Board) -> Bool {
-  Changes.between(before, after, match_boards(before, after).matching).is_empty()
-}
+fn is_same(before: Board, after: Board) -> Bool { changes_found(before, after).is_empty() }
 
 fn survives_renumbering(items: [Item], seed: Int) -> Bool {
   var rng = random.new(seed)
@@ -192,10 +190,9 @@ fn line_count(changes: Changes) -> Int {
 // Renumbers everything. Returns how many more lines the notice has than one that was written by
 // someone who knew the edits.
 fn excess_over(original: [Item], revised: [Item], edit rng: Rng) -> Int {
-  (old_named, new_named) = (with_fixed_names(original), with_fixed_names(revised))
-  made = Changes.between(old_named, new_named, match_by_name(old_named, new_named))
+  made = changes_made(original, revised)
   (before, after) = (renumbered(original, edit rng), renumbered(revised, edit rng))
-  found = Changes.between(before, after, match_boards(before, after).matching)
+  found = changes_found(before, after)
   line_count(found) - line_count(made)
 }
 
@@ -304,7 +301,7 @@ test "on a board whose wiring is symmetric, changes are never reported as more t
 // The values of the parts that the notice says were changed, added or removed.
 fn blamed(original: [Item], revised: [Item], edit rng: Rng) -> Set<Text> {
   (before, after) = (renumbered(original, edit rng), renumbered(revised, edit rng))
-  changes = Changes.between(before, after, match_boards(before, after).matching)
+  changes = changes_found(before, after)
   var values = Set.of(changes.added.map(b => after.parts[b].written_value))
   for a, entry in changes.counterparts {
     if not (entry is some(found) and found.is_unchanged()) {
@@ -400,7 +397,7 @@ test "when every footprint changes, no wiring change is claimed" (seed: u32) {
   before = renumbered(items, edit rng)
   after =
     renumbered(items.map(entry => Item { ..entry, footprint: entry.footprint + "b" }), edit rng)
-  changes = Changes.between(before, after, match_boards(before, after).matching)
+  changes = changes_found(before, after)
   expect changes.counterparts.all(entry => entry is some(found) and found.moved.is_empty())
 }
 

@@ -1,6 +1,6 @@
 // A changed board has to get the same account however its parts are numbered.
 import random { Rng }
-import ./appliance { Edit, appliance, apply }
+import ./appliance { appliance, apply_random_edits }
 import ./changes { Changes, Length }
 import ./matcher { match_boards }
 import ./notice { Notice }
@@ -92,10 +92,7 @@ test "a revised appliance gets the same account under any numbering" (seed: u32)
   for _ in 0..3 {
     original = appliance(rng.between(2, 8), edit rng)
     var revised = copy original
-    for _ in 0..rng.between(3, 10) {
-      apply(Edit.all[rng.below(Edit.all.size)], edit revised, edit rng)
-    }
-
+    apply_random_edits(rng.between(3, 10), edit revised, edit rng)
     expect_one_account(original, revised, edit rng)
   }
 }
@@ -126,10 +123,7 @@ test "so does a board with fitting and fields" (seed: u32) {
 
   original = with_details(items, rng.float(), edit rng)
   var revised = with_details(copy original, rng.float(), edit rng)
-  for _ in 0..rng.below(4) {
-    apply(Edit.all[rng.below(Edit.all.size)], edit revised, edit rng)
-  }
-
+  apply_random_edits(rng.below(4), edit revised, edit rng)
   names = net_names(original + revised)
   _ = one_account(original, revised, names, names, edit rng)
   _ = one_account(original, revised, names, made_up_names("N%", names.size, edit rng), edit rng)

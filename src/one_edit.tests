@@ -1,10 +1,10 @@
 // An edit to one two-pin part never gets a longer notice than it needs.
 import random { Rng }
-import ./appliance { appliance, with_fixed_names }
-import ./changes { Changes }
-import ./matcher { match_boards }
-import ./samples { Item, draw, item, jumble, matrix, mesh, net_names, rings, with_details }
-import ./sketch { match_by_name }
+import ./accounts { changes_found, changes_made }
+import ./appliance { appliance }
+import ./samples {
+  Item, draw, item, jumble, matrix, mesh, net_names, partly_labeled, rings, with_details,
+}
 
 // Strings of LEDs side by side from net 0 to net 1, each made of like banks, and perhaps a
 // resistor.
@@ -54,14 +54,12 @@ fn revised(take items: List<Item>, change: Edit, edit rng: Rng) -> List<Item> {
 }
 
 fn expect_no_longer(original: [Item], revised: [Item], edit rng: Rng) {
-  (old_named, new_named) = (with_fixed_names(original), with_fixed_names(revised))
-  made = Changes.between(old_named, new_named, match_by_name(old_named, new_named))
+  made = changes_made(original, revised)
 
   share = [0.0, 0.0, 0.3, 1.0][rng.below(4)]
-  names =
-    net_names(original + revised).map(name => if rng.chance(share) { name } else { "Net-({name})" })
+  names = partly_labeled(original + revised, share, edit rng)
   (before, after) = (draw(original, names, edit rng).board, draw(revised, names, edit rng).board)
-  found = Changes.between(before, after, match_boards(before, after).matching)
+  found = changes_found(before, after)
   expect found.length() <= made.length()
 }
 

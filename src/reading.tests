@@ -2,7 +2,7 @@
 // looks at the list of changes that the text was made from.
 import random
 import ./ambiguity { Ambiguity }
-import ./appliance { Edit, appliance, apply }
+import ./appliance { appliance, apply_random_edits }
 import ./board { Board, Part }
 import ./matcher { match_boards }
 import ./notice { Notice }
@@ -240,10 +240,7 @@ test "undoing a revised appliance's notice gives the old board" (seed: u32) {
   var rng = random.new(seed)
   original = appliance(rng.between(1, 6), edit rng)
   var revised = copy original
-  for _ in 0..rng.below(8) {
-    apply(Edit.all[rng.below(Edit.all.size)], edit revised, edit rng)
-  }
-
+  apply_random_edits(rng.below(8), edit revised, edit rng)
   expect_complete_notice(renumbered(original, edit rng), renumbered(revised, edit rng))
 }
 
@@ -260,10 +257,7 @@ test "and undoing one with changes of fitting and fields" (seed: u32) {
   items = if rng.chance(0.5) { appliance(3, edit rng) } else { jumble(8, 3, edit rng) }
   original = with_details(items, rng.float(), edit rng)
   var revised = with_details(copy original, rng.float(), edit rng)
-  for _ in 0..rng.below(4) {
-    apply(Edit.all[rng.below(Edit.all.size)], edit revised, edit rng)
-  }
-
+  apply_random_edits(rng.below(4), edit revised, edit rng)
   expect_complete_notice(renumbered(original, edit rng), renumbered(revised, edit rng))
 }
 
@@ -304,10 +298,7 @@ test "each line writes a retyped value as the right part does" (seed: u32) {
   var rng = random.new(seed)
   original = if rng.chance(0.5) { appliance(3, edit rng) } else { jumble(8, 3, edit rng) }
   var revised = copy original
-  for _ in 0..rng.below(5) {
-    apply(Edit.all[rng.below(Edit.all.size)], edit revised, edit rng)
-  }
-
+  apply_random_edits(rng.below(5), edit revised, edit rng)
   before = renumbered(with_details(retyped(original, edit rng), 0.2, edit rng), edit rng)
   after = renumbered(with_details(retyped(revised, edit rng), 0.2, edit rng), edit rng)
   expect_values_as_written(before, after)

@@ -1,6 +1,6 @@
 // How values are typed decides nothing but how the notice writes them.
 import random
-import ./appliance { Edit, appliance, apply }
+import ./appliance { appliance, apply_random_edits }
 import ./notice { Notice }
 import ./samples { Item, jumble, matrix, mesh, renumbered, retyped, untyped, with_details }
 
@@ -32,10 +32,7 @@ test "a changed board gets the same notice however its values are typed" (seed: 
   items = if rng.chance(0.5) { appliance(3, edit rng) } else { jumble(8, 4, edit rng) }
   original = with_details(items, rng.float(), edit rng)
   var revised = with_details(copy original, 0.1, edit rng)
-  for _ in 0..rng.below(5) {
-    apply(Edit.all[rng.below(Edit.all.size)], edit revised, edit rng)
-  }
-
+  apply_random_edits(rng.below(5), edit revised, edit rng)
   typed = notice(retyped(copy original, edit rng), retyped(copy revised, edit rng), seed)
   expect untyped(typed) == untyped(notice(original, revised, seed))
 }

@@ -38,7 +38,12 @@ pub fn net_names(items: [Item]) -> List<Text> {
   List.filled_by((items.flat_map(entry => entry.nets).max() else 0) + 2, net => "N{net}")
 }
 
-// The same, with new names for the nets too.
+// Names for the nets, of which about this share are labels. The rest are automatic.
+pub fn partly_labeled(items: [Item], share: F64, edit rng: Rng) -> List<Text> {
+  net_names(items).map(name => if rng.chance(share) { name } else { "Net-({name})" })
+}
+
+// Draws the board with new names for the nets too.
 pub fn draw_renamed(items: [Item], edit rng: Rng) -> Drawing {
   var names = net_names(items)
   rng.shuffle(edit names)

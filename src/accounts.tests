@@ -1,0 +1,28 @@
+// The two accounts of a revision that tests compare: the engineer's own, and the program's.
+import ./board { Board }
+import ./changes { Changes }
+import ./matcher { match_boards }
+import ./samples { Item }
+import ./sketch { board_of, match_by_name }
+
+// Names each part and net by its number, so that matching by name gives the edits that were made.
+pub fn with_fixed_names(items: [Item]) -> Board {
+  var sketch = ""
+  for at, entry in items {
+    sketch.add(
+      "X{at} {entry.value} {entry.footprint} {entry.nets.map(net => "N{net}").join(" ")} {entry.details}\n"
+    )
+  }
+
+  board_of(sketch)
+}
+
+// The changes as the engineer who made them would list them.
+pub fn changes_made(original: [Item], revised: [Item]) -> Changes {
+  (before, after) = (with_fixed_names(original), with_fixed_names(revised))
+  Changes.between(before, after, match_by_name(before, after))
+}
+
+pub fn changes_found(before: Board, after: Board) -> Changes {
+  Changes.between(before, after, match_boards(before, after).matching)
+}
