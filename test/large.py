@@ -5,6 +5,8 @@ import random
 import re
 import subprocess
 
+from netlists import DNP, write_netlist
+
 rng = random.Random(1)
 
 
@@ -21,26 +23,12 @@ def board():
     return parts
 
 
-# Writes the parts under new names, with the resistors facing either way. `label` names each net.
-# A part may end with the properties that it has.
-def write(path, parts, label=None):
-    components, nets = [], {}
-    for number, (value, footprint, wired, *details) in enumerate(rng.sample(parts, len(parts))):
-        components.append(
-            f'<comp ref="X{number}"><value>{value}</value><footprint>{footprint}</footprint>'
-            f'{"".join(details)}</comp>')
-        for pin, net in enumerate(rng.sample(wired, 2) if value == "1k" else wired, 1):
-            nets.setdefault(net, []).append(f'<node ref="X{number}" pin="{pin}"/>')
-    with open(path, "w") as file:
-        file.write(f"<export><components>{''.join(components)}</components><nets>")
-        for number, (net, nodes) in enumerate(nets.items()):
-            name = label(net, number) if label else f"Net-({number})"
-            file.write(f'<net name="{name}">{"".join(nodes)}</net>')
-        file.write("</nets></export>")
+def start_from(original, label=None):
+    write_netlist("old.xml", original, rng, label)
 
 
 def check(revised, exit_code, headings, label=None, options=()):
-    write("new.xml", revised, label)
+    write_netlist("new.xml", revised, rng, label)
     command = [os.environ["PROGRAM"], *options, "old.xml", "new.xml"]
     run = subprocess.run(command, capture_output=True, text=True)
     found = [line for line in run.stdout.splitlines()[1:] if line[:1].isalpha()]
@@ -48,7 +36,7 @@ def check(revised, exit_code, headings, label=None, options=()):
     assert (run.returncode, found) == (exit_code, headings), (run.returncode, found, run.stderr)
 
 
-write("old.xml", board())
+start_from(board())
 check(board(), 0, [])
 
 edited = board()
@@ -75,10 +63,10 @@ check(renamed, 1, ["Substituted parts (4010)"])
 
 # With labels, two of which trade places, the search that follows them runs too, and loses.
 traded = {"P3.1": "P3.2", "P3.2": "P3.1"}
-write("old.xml", board(), lambda net, _: net)
+start_from(board(), lambda net: net)
 check(
     edited, 1, ["Substituted parts (1)", "Added parts (1)", "Moved pins (2)", "Renamed connections (2)"],
-    lambda net, _: traded.get(net, net))
+    lambda net: traded.get(net, net))
 
 
 def drawn(parts, library):
@@ -91,13 +79,11 @@ def pulled_down():
 
 
 # Every part but the resistors gets another symbol, and two resistors have a pin moved.
-write("old.xml", drawn(pulled_down(), "Old"))
+start_from(drawn(pulled_down(), "Old"))
 rewired = pulled_down()
 rewired[-1][2][1] = "P4.4c"
 rewired[-2][2][1] = "P7.7c"
 check(drawn(rewired, "New"), 1, ["Substituted parts (3010)", "Moved pins (2)"])
-
-DNP = '<property name="dnp"/>'
 
 
 def mpn(text):
@@ -105,7 +91,7 @@ def mpn(text):
 
 
 # Every part is bought from another maker, and one unit isn't fitted, beside the same few edits.
-write("old.xml", [(*part, mpn("a")) for part in board()])
+start_from([(*part, mpn("a")) for part in board()])
 bought = [(*part, mpn("b"), DNP if at < 401 else "") for at, part in enumerate(edited)]
 check(
     bought, 1,
@@ -115,26 +101,26 @@ check(
 
 # Only a field tells these capacitors apart, and one of them gets another text.
 bank = [("100n", "C_0603", ["VCC", "GND"], mpn(at)) for at in range(2000)]
-write("old.xml", bank)
+start_from(bank)
 check(bank, 0, [], options=["--field", "MPN"])
 bank[7] = (*bank[7][:3], mpn("other"))
 check(bank, 1, ["Changed fields (1)"], options=["--field", "MPN"])
 
 # A value may be of any length.
 long = [("1" * 500_000 + "1M" * 250_000, "R_0603", ["A", "B"])]
-write("old.xml", long)
+start_from(long)
 check(long, 0, [])
 
 # A plug is reversed, or removed, across a thousand LEDs in series.
 string = [("white", "LED", [at, at + 1]) for at in range(1000)]
-write("old.xml", string + [("plug", "PH", [0, 1000])])
+start_from(string + [("plug", "PH", [0, 1000])])
 check(string + [("plug", "PH", [1000, 0])], 1, ["Moved pins (2)"])
 check(string, 1, ["Removed parts (1)", "Moved pins (2)"])
 
 # Any row or column of a matrix can trade places with any other, so a search that tried them all
 # would never finish.
 lamps = [("red", "LED", [f"row{at // 32}", f"column{at % 32}"]) for at in range(32 * 32)]
-write("old.xml", lamps)
+start_from(lamps)
 check(lamps, 0, ["Groups of ambiguous parts (1)"])
 
 check(lamps[1:] + [(*lamps[0], DNP)], 1, ["Changed fitting (1)", "Groups of ambiguous parts (1)"])

@@ -7,8 +7,10 @@ import random
 import re
 import subprocess
 
+from netlists import DNP, write_netlist
+
 rng = random.Random(1)
-ODD = ['<value>green</value>', '<value>red</value><property name="dnp"/>']
+ODD = [["green"], ["red", DNP]]
 
 
 # Short loops, each through two odd LEDs in each of its rows. Up to half of the rows stay plain.
@@ -29,18 +31,14 @@ def switched(cells):
             return cells - {(a, b), (c, d)} | {(a, d), (c, b)}
 
 
-def write(path, size, cells, odd):
-    parts = [(odd if (row, column) in cells else "<value>red</value>", [f"ROW{row}", f"COL{column}"])
-             for row in range(size) for column in range(size)]
-    parts += [("<value>pad</value>", [f"{line}{at}"]) for line in ("ROW", "COL") for at in range(size)]
-    components, nets = "", {}
-    for number, (details, wired) in enumerate(rng.sample(parts, len(parts))):
-        components += f'<comp ref="X{number}">{details}</comp>'
-        for pin, net in enumerate(wired, 1):
-            nets[net] = nets.get(net, "") + f'<node ref="X{number}" pin="{pin}"/>'
-    listed = "".join(f'<net name="{name}">{nodes}</net>' for name, nodes in nets.items())
-    with open(path, "w") as file:
-        file.write(f"<export><components>{components}</components><nets>{listed}</nets></export>")
+def write_matrix(path, size, cells, odd):
+    def led(row, column):
+        value, *details = odd if (row, column) in cells else ["red"]
+        return (value, "", [f"ROW{row}", f"COL{column}"], *details)
+
+    parts = [led(row, column) for row in range(size) for column in range(size)]
+    parts += [("pad", "", [f"{line}{at}"]) for line in ("ROW", "COL") for at in range(size)]
+    write_netlist(path, parts, rng, label=lambda net: net)
 
 
 def change_count(first, second):
@@ -53,8 +51,8 @@ def change_count(first, second):
 
 for size in range(12, 22):
     cells, odd = pattern(size), ODD[size % 2]
-    write("old.xml", size, cells, odd)
-    write("same.xml", size, cells, odd)
-    write("new.xml", size, switched(cells), odd)
+    write_matrix("old.xml", size, cells, odd)
+    write_matrix("same.xml", size, cells, odd)
+    write_matrix("new.xml", size, switched(cells), odd)
     assert change_count("old.xml", "same.xml") == 0, size
     assert change_count("old.xml", "new.xml") <= 4, size
