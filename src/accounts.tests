@@ -1,9 +1,11 @@
 // The two accounts of a revision that tests compare: the engineer's own, and the program's.
 import ./board { Board }
 import ./changes { Changes }
+import ./kind { Classifier }
 import ./matcher { match_boards }
+import ./notice { Notice }
 import ./samples { Item }
-import ./sketch { board_of, match_by_name }
+import ./sketch { board_of, match_by_name, netlist_of }
 
 // Names each part and net by its number, so that matching by name gives the edits that were made.
 pub fn with_fixed_names(items: [Item]) -> Board {
@@ -25,4 +27,12 @@ pub fn changes_made(original: [Item], revised: [Item]) -> Changes {
 
 pub fn changes_found(before: Board, after: Board) -> Changes {
   Changes.between(before, after, match_boards(before, after).matching)
+}
+
+// The program's notice for two sketches, with the fields MPN and Voltage named.
+pub fn notice(before: Str, after: Str, also_plain: [Text] = []) -> Text {
+  (first, second) = (netlist_of(before), netlist_of(after))
+  classifier = Classifier.of(first, second, also_plain)
+  Notice.between(Board.of(first, classifier), Board.of(second, classifier), ["MPN", "Voltage"])
+    .text()
 }

@@ -1,8 +1,5 @@
+import ./accounts { notice }
 import ./sketch { board_of }
-
-fn notice(before: Str, after: Str) -> Text {
-  Notice.between(board_of(before), board_of(after), ["MPN", "Voltage"]).text()
-}
 
 const lamp = "J1 plug XH VCC GND; R1 1k R_0603 VCC Net-(D1-A); D1 red LED GND Net-(D1-A)"
 

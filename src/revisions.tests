@@ -1,38 +1,18 @@
 // Whole notices for revisions that the owner has given, along with the right answers.
-import ./board { Board }
-import ./kind { Classifier }
-import ./netlist { Component, Netlist }
-import ./notice { Notice }
-import ./sketch { netlist_of }
-
-// These sketches give each part's symbol in place of its footprint.
-fn with_symbols(sketch: Str) -> Netlist {
-  var listed = netlist_of(sketch)
-  for edit part in listed.components {
-    part = Component { ..part, symbol: part.footprint, footprint: "" }
-  }
-
-  listed
-}
-
-fn notice(before: Str, after: Str, also_plain: [Text] = []) -> Text {
-  (first, second) = (with_symbols(before), with_symbols(after))
-  classifier = Classifier.of(first, second, also_plain)
-  Notice.between(Board.of(first, classifier), Board.of(second, classifier)).text()
-}
+import ./accounts { notice }
 
 test "a plain part whose symbol becomes a local copy is unchanged, whichever way it faces" {
   expect notice(
-    "J1 Plug Conn A B C D; R1 10k R A B; R2 1k R_Small_2 B C; C1 100n C C D",
-    "J1 Plug Conn A B C D; R1 10k R_1 B A; R2 1k R_Small_12 C B; C1 100n C_1 D C",
+    "J1 Plug - @Conn A B C D; R1 10k - @R A B; R2 1k - @R_Small_2 B C; C1 100n - @C C D",
+    "J1 Plug - @Conn A B C D; R1 10k - @R_1 B A; R2 1k - @R_Small_12 C B; C1 100n - @C_1 D C",
     ["C"],
   ) == "The circuit is unchanged.\n"
 }
 
 test "a local copy of a diode keeps its direction" {
   expect notice(
-    "J1 Plug Conn A B C; D1 1N4148 D A B; R1 GL5528 R_Photo B C",
-    "J1 Plug Conn A B C; D1 1N4148 D_1 B A; R1 GL5528 R_Photo B C",
+    "J1 Plug - @Conn A B C; D1 1N4148 - @D A B; R1 GL5528 - @R_Photo B C",
+    "J1 Plug - @Conn A B C; D1 1N4148 - @D_1 B A; R1 GL5528 - @R_Photo B C",
   ) == """
     The circuit has changed.
 
@@ -45,15 +25,18 @@ test "a local copy of a diode keeps its direction" {
 
 // Five rows and five columns of red LEDs, with a like pad on each.
 fn led_matrix() -> Text {
-  leds = List.filled_by(25, at => "D{at + 1} Red LED ROW{at / 5 + 1} COL{at % 5 + 1}")
-  rows = List.filled_by(5, at => "TP{at + 1} Pad TestPoint ROW{at + 1}")
-  columns = List.filled_by(5, at => "TP{at + 6} Pad TestPoint COL{at + 1}")
+  leds = List.filled_by(25, at => "D{at + 1} Red - @LED ROW{at / 5 + 1} COL{at % 5 + 1}")
+  rows = List.filled_by(5, at => "TP{at + 1} Pad - @TestPoint ROW{at + 1}")
+  columns = List.filled_by(5, at => "TP{at + 6} Pad - @TestPoint COL{at + 1}")
   (leds + rows + columns).join("; ")
 }
 
 fn bare_keypad() -> Text {
   List
-    .filled_by(64, at => "SW{at} Push SW ROW{at / 8} KEY{at}; D{at} 1N4148 D KEY{at} COL{at % 8}")
+    .filled_by(
+      64,
+      at => "SW{at} Push - @SW ROW{at / 8} KEY{at}; D{at} 1N4148 - @D KEY{at} COL{at % 8}",
+    )
     .join("; ")
 }
 
@@ -101,15 +84,16 @@ test "with its labels, the LED that changed color keeps its place, and is still 
 }
 
 const panel = """
-  J1 Power Conn +5V GND; BZ1 Buzzer Buzzer BUZZ GND; TH1 NTC Thermistor TEMP GND
-  D1 Red LED GND LAMP
-  R1 10k R +5V START; SW1 Push SW_Push START GND; R2 10k R +5V STOP; SW2 Push SW_Push STOP GND
+  J1 Power - @Conn +5V GND; BZ1 Buzzer - @Buzzer BUZZ GND; TH1 NTC - @Thermistor TEMP GND
+  D1 Red - @LED GND LAMP
+  R1 10k - @R +5V START; SW1 Push - @SW_Push START GND
+  R2 10k - @R +5V STOP; SW2 Push - @SW_Push STOP GND
   """
 
 test "a new processor beside a debug header doesn't cross two like buttons" {
   expect notice(
-    "{panel}; U1 RL78 RL78 +5V GND START STOP BUZZ TEMP LAMP",
-    "{panel}; U1 STM32 STM32 STOP GND START TEMP +5V BUZZ LAMP; J2 Debug Conn +5V GND START",
+    "{panel}; U1 RL78 - @RL78 +5V GND START STOP BUZZ TEMP LAMP",
+    "{panel}; U1 STM32 - @STM32 STOP GND START TEMP +5V BUZZ LAMP; J2 Debug - @Conn +5V GND START",
   ) == """
     The circuit has changed.
 
@@ -129,15 +113,15 @@ test "a new processor beside a debug header doesn't cross two like buttons" {
 }
 
 const relays = """
-  J1 Harness Conn +12V GND; U1 RL78 RL78 +12V GND IO1 IO2
-  R1 1k R IO1 B1; R3 10k R B1 GND; Q1 BC817 Q_NPN B1 GND COIL1
-  K1 G5Q Relay +12V COIL1; D1 1N4148 D +12V COIL1
-  R2 1k R IO2 B2; R4 10k R B2 GND; Q2 BC817 Q_NPN B2 GND COIL2
-  K2 G5Q Relay +12V COIL2; D2 1N4148 D +12V COIL2
+  J1 Harness - @Conn +12V GND; U1 RL78 - @RL78 +12V GND IO1 IO2
+  R1 1k - @R IO1 B1; R3 10k - @R B1 GND; Q1 BC817 - @Q_NPN B1 GND COIL1
+  K1 G5Q - @Relay +12V COIL1; D1 1N4148 - @D +12V COIL1
+  R2 1k - @R IO2 B2; R4 10k - @R B2 GND; Q2 BC817 - @Q_NPN B2 GND COIL2
+  K2 G5Q - @Relay +12V COIL2; D2 1N4148 - @D +12V COIL2
   """
 
 fn revised_relays() -> Text {
-  relays.replace("Q1 BC817 Q_NPN B1 GND COIL1", "R5 47k R B2 GND")
+  relays.replace("Q1 BC817 - @Q_NPN B1 GND COIL1", "R5 47k - @R B2 GND")
 }
 
 test "one channel loses its transistor, and the other gains a resistor" {
@@ -160,11 +144,12 @@ test "the same, renumbered, with labels only on the supply and the processor's p
     .replace("COIL1", "Net-(D1-A)")
     .replace("COIL2", "Net-(D2-A)")
   after = """
-    J1 Harness Conn +12V GND; U1 RL78 RL78 +12V GND IO1 IO2
-    R2 1k R IO1 Net-(R2-Pad2); R5 10k R Net-(R2-Pad2) GND
-    K1 G5Q Relay +12V Net-(D2-A); D2 1N4148 D +12V Net-(D2-A)
-    R1 1k R IO2 Net-(Q1-B); R4 10k R Net-(Q1-B) GND; Q1 BC817 Q_NPN Net-(Q1-B) GND Net-(D1-A)
-    K2 G5Q Relay +12V Net-(D1-A); D1 1N4148 D +12V Net-(D1-A); R3 47k R Net-(Q1-B) GND
+    J1 Harness - @Conn +12V GND; U1 RL78 - @RL78 +12V GND IO1 IO2
+    R2 1k - @R IO1 Net-(R2-Pad2); R5 10k - @R Net-(R2-Pad2) GND
+    K1 G5Q - @Relay +12V Net-(D2-A); D2 1N4148 - @D +12V Net-(D2-A)
+    R1 1k - @R IO2 Net-(Q1-B); R4 10k - @R Net-(Q1-B) GND
+    Q1 BC817 - @Q_NPN Net-(Q1-B) GND Net-(D1-A)
+    K2 G5Q - @Relay +12V Net-(D1-A); D1 1N4148 - @D +12V Net-(D1-A); R3 47k - @R Net-(Q1-B) GND
     """
   expect notice(before, after) == """
     The circuit has changed.
@@ -206,11 +191,11 @@ fn patterned_matrix(loop_size: Int, odd: Str) -> Text {
     (row, column) = (at / 14, at % 14)
     next = row / loop_size * loop_size + (row + 1) % loop_size
     is_odd = row < 8 and (column == row or column == next)
-    "D{at + 1} {if is_odd { odd } else { "Red" }} LED ROW{row} COL{column}"
+    "D{at + 1} {if is_odd { odd } else { "Red" }} - @LED ROW{row} COL{column}"
   })
 
-  rows = List.filled_by(14, at => "TP{at + 1} Pad TestPoint ROW{at}")
-  columns = List.filled_by(14, at => "TP{at + 15} Pad TestPoint COL{at}")
+  rows = List.filled_by(14, at => "TP{at + 1} Pad - @TestPoint ROW{at}")
+  columns = List.filled_by(14, at => "TP{at + 15} Pad - @TestPoint COL{at}")
   (leds + rows + columns).join("; ")
 }
 
@@ -244,7 +229,7 @@ fn banks(count: Size, width: Size) -> Text {
   List
     .filled_by(
       count * width,
-      at => "D{at + 1} White LED Net-(N{at / width + 1}) Net-(N{at / width})",
+      at => "D{at + 1} White - @LED Net-(N{at / width + 1}) Net-(N{at / width})",
     )
     .join("; ")
 }
@@ -254,7 +239,7 @@ fn strings() -> Text {
   List
     .filled_by(8, at => {
       leds = banks(8, 1).replace("(N", "(S{at}.").replace("D", "D{at}.").replace("LED{at}.", "LED")
-      "{leds.replace("(S{at}.0)", "(N0)")}; R{at} 100 R Net-(S{at}.8) Net-(N1)"
+      "{leds.replace("(S{at}.0)", "(N0)")}; R{at} 100 - @R Net-(S{at}.8) Net-(N1)"
     })
     .join("; ")
 }
@@ -262,7 +247,7 @@ fn strings() -> Text {
 test "a plug that's reversed across strings of LEDs is its two moved pins" {
   set_time_limit(120s)
   (leds, end) = each((banks(16, 1), "Net-(N16)"), (strings(), "Net-(N1)"))
-  expect notice("J1 Plug Conn Net-(N0) {end}; {leds}", "J1 Plug Conn {end} Net-(N0); {leds}")
+  expect notice("J1 Plug - @Conn Net-(N0) {end}; {leds}", "J1 Plug - @Conn {end} Net-(N0); {leds}")
     .starts_with("""
       The circuit has changed.
 
@@ -277,7 +262,7 @@ test "on eight banks of eight, moving a pin of the plug or removing it is one li
   set_time_limit(120s)
   (plug, section) = each(
     (
-      "J1 Plug Conn Net-(N0) Net-(N4)",
+      "J1 Plug - @Conn Net-(N0) Net-(N4)",
       "Moved pins (1)\n  J1 -> J1: pin 2 moves from Net-(N8) to Net-(N4)",
     ),
     ("", "Removed parts (1)\n  J1: Plug, pin 1 on Net-(N0), pin 2 on Net-(N8)"),
@@ -288,6 +273,6 @@ test "on eight banks of eight, moving a pin of the plug or removing it is one li
     "  {names} -> {names}: White\n"
   })
 
-  expect notice("J1 Plug Conn Net-(N0) Net-(N8); {banks(8, 8)}", "{plug}; {banks(8, 8)}")
+  expect notice("J1 Plug - @Conn Net-(N0) Net-(N8); {banks(8, 8)}", "{plug}; {banks(8, 8)}")
     == "The circuit has changed.\n\n{section}\n\nGroups of ambiguous parts (8)\n{groups.join("")}"
 }

@@ -1,7 +1,7 @@
 // A short way to write boards in tests. "R1 10k R_0603 VCC OUT; D1 red LED_0603 OUT GND" has two
 // parts, each with its reference, value and footprint, and then the nets of its pins 1, 2 and so
-// on. A dash is an unconnected pin. The word "dnp" marks a part that isn't fitted, one such as
-// "MPN=GRM188" gives a field, and one such as "@D_Zener" a symbol.
+// on. A dash is an unconnected pin, or no footprint. The word "dnp" marks a part that isn't fitted,
+// one such as "MPN=GRM188" gives a field, and one such as "@D_Zener" a symbol.
 import ./board { Board }
 import ./changes { Matching }
 import ./kind { Classifier }
@@ -13,7 +13,8 @@ pub fn netlist_of(sketch: Str) -> Netlist {
   var components = List<Component>(), nets = Map<Text, List<Terminal>>()
   for line in sketch.replace("\n", ";").split(';') {
     words = line.words().filter(word => word != "dnp" and not word.has('=') and not word.has('@'))
-    [reference, value, footprint, ..] = words else continue
+    [reference, value, package, ..] = words else continue
+    footprint = if package == "-" { "" } else { package }
     is_fitted = not line.words().has("dnp")
     fields = line.words().filter_map(word => {
       (name, text) = word.cut('=')
