@@ -1,20 +1,10 @@
-// These tests run the real main, and the real Go code, on a simulated machine.
+// The command line, the exit codes and the messages.
 import random { Rng }
 import server/scenarios { CommandResult, run_command, write_file }
+import ./command {
+  compare, drawn_netlist, empty, expect_case, pump_a, pump_b, refusal, symbols, with_tool,
+}
 import ./netlist { Component, Field, Netlist }
-import ./sketch { netlist_of, xml_of }
-
-const empty = "<export><components/><nets/></export>"
-const stray = `<export><components/><nets><net name="A"><node ref="R1"/></net></nets></export>`
-
-fn with_tool(scene: fn()) {
-  files = [("empty", empty), ("cut", "<export>"), ("stray", stray)]
-  scenarios.run(main, autostart: false, files: files.map(x => (x.0, x.1.bytes)), scene)
-}
-
-fn refusal(message: Str) -> CommandResult {
-  CommandResult { exit_code: 2, stderr: "boarddiff: {message}\n" }
-}
 
 test "the exit code says whether the circuit has changed" with scenarios {
   with_tool(() => {
@@ -42,8 +32,6 @@ test "a file that can't be used is named, and nothing is compared" with scenario
   })
 }
 
-const pump_a: [u8] = embed "../examples/pump-a.xml"
-const pump_b: [u8] = embed "../examples/pump-b.xml"
 const pump_notice: [u8] = embed "../examples/pump.txt"
 
 test "the README's example" with scenarios {
@@ -123,19 +111,6 @@ test "nor do their numbers decide which part is blamed" with scenarios {
     write_file("c", with_nets([(2, "A D"), (1, "C B")]))
     expect run_command("a b").stdout.contains("A -> A")
       == run_command("a c").stdout.contains("A -> A")
-  })
-}
-
-// The owner's cases. Each is a pair of files, NAME-a.xml and NAME-b.xml.
-const cases = embed "../test/cases/"
-
-fn expect_case(name: Str, options: Str, expected: CommandResult) {
-  with_tool(() => {
-    for (file, bytes) in cases {
-      if file.strip_prefix("{name}-") is some(rest) { write_file("./{rest}", bytes) }
-    }
-
-    expect run_command("{options} a.xml b.xml") == expected
   })
 }
 
@@ -537,27 +512,6 @@ test "a pin on two connections is refused, even if it's alone on one" with scena
 
 test "stray text among a part's fields is refused, even if no field is named" with scenarios {
   expect_case("stray-text", "", refusal(`b.xml: unexpected text in <fields> in part "C7"`))
-}
-
-// No two of these are drawings of one symbol.
-const symbols: List<Text> = ["R", "r", "R_Photo", "C", "D", "D_Zener", "D_TVS", "D_1N", "D_us"]
-
-// A few parts that are wired at random, and differ in little but their symbols.
-fn drawn_netlist(edit rng: Rng) -> Netlist {
-  lines = List.filled_by(rng.between(2, 8), at => "X{at} 12V SMA N{rng.below(3)} N{rng.below(3)}")
-  var listed = netlist_of(lines.join(";"))
-  for edit part in listed.components {
-    part.symbol = symbols[rng.below(symbols.size)]
-    part.fields = [Field { name: "MPN", text: "a" }]
-  }
-
-  listed
-}
-
-fn compare(before: Netlist, after: Netlist, options: Str) -> CommandResult {
-  write_file("a", xml_of(before))
-  write_file("b", xml_of(after))
-  run_command("{options} a b")
 }
 
 // The part is taken apart field by field, so this won't compile until it covers a new one.
