@@ -203,7 +203,9 @@ test "on a rewired board, details never add to the lines about wiring" (seed: u3
   expect_no_more_rewiring(seed)
 }
 
-test "not even if they lead a poor account back to the labels" { expect_no_more_rewiring(906) }
+test "details that lead a poor account back to the labels don't add to the lines about wiring" {
+  expect_no_more_rewiring(906)
+}
 
 // The search promises no shortest notice, so this uses fixed seeds.
 test "one edit and some new details are never reported as more than they were" {

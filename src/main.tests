@@ -34,7 +34,7 @@ test "a file that can't be used is named, and nothing is compared" with scenario
 
 const pump_notice: [u8] = embed "../examples/pump.txt"
 
-test "the README's example" with scenarios {
+test "the README's first example prints what it shows" with scenarios {
   with_tool(() => {
     write_file("a", pump_a)
     write_file("b", pump_b)
@@ -104,7 +104,7 @@ test "connections with no names aren't listed as renamed when they're renumbered
   })
 }
 
-test "nor do their numbers decide which part is blamed" with scenarios {
+test "the numbers of connections with no names don't decide which part is blamed" with scenarios {
   with_tool(() => {
     write_file("a", with_nets([(1, "A B"), (2, "C D")]))
     write_file("b", with_nets([(1, "A D"), (2, "C B")]))
@@ -129,7 +129,7 @@ test "a strap that moves to the other of two pads is two fitting lines" with sce
   expect_case("strap", "", CommandResult { exit_code: 1, stdout: notice })
 }
 
-test "so is each part of two channels that trade fitting, though moved pins would be shorter"
+test "channels that trade fitting get a line for each part, though moved pins would be shorter"
     with scenarios {
   notice = """
     The circuit has changed.
@@ -197,7 +197,7 @@ test "a named field with two texts is refused" with scenarios {
   expect_case("two-texts", "--field MPN", refusal("b.xml: C7 gives the field MPN two texts"))
 }
 
-test "so is one that no part gives" with scenarios {
+test "a named field that no part gives is refused" with scenarios {
   message = "no part in either file gives the field MNP"
   expect_case("misspelled", "--field MPN --field MNP", refusal(message))
 }

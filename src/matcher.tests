@@ -401,6 +401,16 @@ test "when every footprint changes, no wiring change is claimed" (seed: u32) {
   expect changes.counterparts.all(entry => entry is some(found) and found.moved.is_empty())
 }
 
+test "when every symbol changes, no wiring change is claimed" (seed: u32) {
+  var rng = random.new(seed)
+  items = appliance(12, edit rng)
+  [original, revised] = ["@A", "@B"].map(symbol => items.map(entry => {
+    Item { ..entry, details: if entry.footprint == "R_0603" { "@R" } else { symbol } }
+  })) else panic("there are two")
+
+  expect excess_over(original, revised, edit rng) == 0
+}
+
 test "a few edits are still found when every footprint changes too" {
   set_time_limit(120s)
   for seed in 0..60 {
@@ -414,16 +424,6 @@ test "a few edits are still found when every footprint changes too" {
 
     expect excess_over(original, revised, edit rng) <= 0
   }
-}
-
-test "nor when every symbol changes" (seed: u32) {
-  var rng = random.new(seed)
-  items = appliance(12, edit rng)
-  [original, revised] = ["@A", "@B"].map(symbol => items.map(entry => {
-    Item { ..entry, details: if entry.footprint == "R_0603" { "@R" } else { symbol } }
-  })) else panic("there are two")
-
-  expect excess_over(original, revised, edit rng) == 0
 }
 
 test "no wiring change is claimed when every value changes, on a board with two controllers" {

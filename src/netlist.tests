@@ -193,7 +193,7 @@ test "the mark is a field too only if it's named, and only then has to have its 
   expect NetlistXml.parse(misplaced, ["dnp"]) fails _
 }
 
-test "no other field is read, and nor is a library symbol's" {
+test "a field that isn't named isn't read, and nor is a library symbol's" {
   name = each("mpn", " MPN", "Price")
   expect resistor_with(field(name, "A") + property(name, "B")).fields == []
   library = "<libparts><libpart>{field("MPN", "A")}{property("dnp", "")}</libpart></libparts>"

@@ -362,7 +362,7 @@ test "details decide which of two like parts has moved, and which was removed" {
   expect not text.contains("ambiguous") and not text.contains("Changed fitting")
 }
 
-test "they decide between a substitution and a moved pin too, if each takes one line" {
+test "details decide between a substitution and a moved pin, if each takes one line" {
   before = "{plugs}; R1 10k R_0603 A G MPN=a; R2 4k7 R_0603 B G MPN=b"
   expect notice(before, "{plugs}; R9 10k R_0603 B G MPN=a").contains("R1 -> R9: pin 1 moves")
   expect notice(before, "{plugs}; R9 10k R_0603 B G MPN=b").contains("R2 -> R9: 4k7")

@@ -107,12 +107,12 @@ fn expect_one_account_of_unrelated_boards(seed: u32) {
   expect_one_account(mesh(6, 3, edit rng), mesh(6, 3, edit rng), edit rng)
 }
 
-test "so do two unrelated boards, where nearly every pair is a guess" (seed: u32) {
+test "two unrelated boards get the same account under any numbering" (seed: u32) {
   set_time_limit(120s)
   expect_one_account_of_unrelated_boards(seed)
 }
 
-test "so does a board with fitting and fields" (seed: u32) {
+test "a board with fitting and fields gets the same account under any numbering" (seed: u32) {
   set_time_limit(120s)
   var rng = random.new(seed)
   items = match rng.below(3) {

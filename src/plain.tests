@@ -27,7 +27,7 @@ test "a local copy of a symbol is plain wherever that symbol would be" {
   expect not is_plain(each("D", "R_Photo", "C", "") + suffix, "R_0603")
 }
 
-test "so is any other drawing of it" {
+test "any drawing of a symbol is plain if another drawing of it is" {
   expect is_plain(each("R_US_Small", "R_1_Small", "C", "C_Small"), "", [each("C", "C_US")])
 }
 

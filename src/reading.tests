@@ -244,14 +244,14 @@ test "undoing a revised appliance's notice gives the old board" (seed: u32) {
   expect_complete_notice(renumbered(original, edit rng), renumbered(revised, edit rng))
 }
 
-test "so does undoing the notice between two unrelated boards" (seed: u32) {
+test "undoing the notice between two unrelated boards gives the old board" (seed: u32) {
   set_time_limit(120s)
   var rng = random.new(seed)
   before = renumbered(jumble(rng.below(10), 7, edit rng), edit rng)
   expect_complete_notice(before, renumbered(jumble(rng.below(10), 7, edit rng), edit rng))
 }
 
-test "and undoing one with changes of fitting and fields" (seed: u32) {
+test "undoing a notice with changes of fitting and fields gives the old board" (seed: u32) {
   set_time_limit(120s)
   var rng = random.new(seed)
   items = if rng.chance(0.5) { appliance(3, edit rng) } else { jumble(8, 3, edit rng) }

@@ -62,12 +62,12 @@ test "one LED of a matrix that's reversed is two moved pins" {
   expect headings(leds, leds.replace("ROW2 COL2", "COL2 ROW2")) == ["Moved pins (2)"]
 }
 
-test "so is one diode of a keypad with nothing attached" {
+test "one diode that's reversed in a keypad with nothing attached is two moved pins" {
   keys = bare_keypad().replace("1N4148", each("1N4148", "BAT54", "BAS16", "1N914"))
   expect headings(keys, keys.replace("KEY9 COL1", "COL1 KEY9")) == ["Moved pins (2)"]
 }
 
-test "with its labels, the LED that changed color keeps its place, and is still ambiguous" {
+test "in a labeled matrix, an LED that changes color keeps its place, and is still ambiguous" {
   leds = List.filled_by(25, at => "D{at + 1}").join(", ")
   expect notice(led_matrix(), led_matrix().replace("D7 Red", "D7 Green")) == """
     The circuit has changed.
@@ -124,7 +124,7 @@ fn revised_relays() -> Text {
   relays.replace("Q1 BC817 - @Q_NPN B1 GND COIL1", "R5 47k - @R B2 GND")
 }
 
-test "one channel loses its transistor, and the other gains a resistor" {
+test "a transistor that one channel loses isn't taken for a resistor that the other gains" {
   expect notice(relays, revised_relays()) == """
     The circuit has changed.
 
@@ -137,7 +137,7 @@ test "one channel loses its transistor, and the other gains a resistor" {
     """
 }
 
-test "the same, renumbered, with labels only on the supply and the processor's pins" {
+test "a loss and a gain in renumbered channels are kept apart by labels on the processor's pins" {
   before = relays
     .replace("B1", "Net-(Q1-B)")
     .replace("B2", "Net-(Q2-B)")
@@ -171,7 +171,7 @@ test "the same, renumbered, with labels only on the supply and the processor's p
     """
 }
 
-test "the same, with no label on the channels that both boards share" {
+test "a loss and a gain in like channels are kept apart with no label that both boards share" {
   renamed = revised_relays().replace("IO", "P").replace("B1", "X1").replace("B2", "X2")
   expect headings(relays, renamed.replace("COIL", "Y")) == ["Added parts (1)", "Removed parts (1)"]
 }
@@ -218,7 +218,7 @@ test "four changes of fitting in a regular pattern are found in good time" {
 }
 
 // The parts list hasn't changed, so moved pins are likelier than as many substitutions.
-test "and so are four changes of color" {
+test "four changes of color in a regular pattern are found in good time" {
   set_time_limit(120s)
   expect notice(patterned_matrix(8, "Green"), patterned_matrix(4, "Green"))
     .starts_with("The circuit has changed.\n\nMoved pins (4)\n")

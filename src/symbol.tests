@@ -4,7 +4,7 @@ test "any run of _Small, _US and numbers at the end is only a way of drawing a s
   expect Symbol.of(name + endings).name == name
 }
 
-test "anything else makes another symbol" {
+test "an ending other than _Small, _US or a number makes another symbol" {
   other = each("r", "R1", "R_", "R__1", "R_1a", "R_small", "R_us", "RSmall", "R_Small_", "R_US_X")
   expect Symbol.of(other) != Symbol.of("R")
 }

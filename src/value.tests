@@ -2,12 +2,12 @@ import random { Rng }
 
 fn are_same(first: Str, second: Str) -> Bool { Value.of(first) == Value.of(second) }
 
-test "capitals and spaces don't count" {
+test "capitals and spaces don't count in a value" {
   expect are_same("100nF", each("100NF", "100 nF", "100  n f"))
   expect are_same("BC817", "bc817") and are_same("G5Q 12V", "G5Q12v") and are_same("", " ")
 }
 
-test "nor does a tab, a line break, or a no-break or thin space" {
+test "a tab, a line break, or a no-break or thin space doesn't count in a value" {
   expect are_same("10k", "10" + each("\t", "\r\n", "\u{a0}", "\u{2009}", "\u{202f}") + "k")
 }
 
@@ -45,17 +45,17 @@ test "milliohms aren't megohms" {
   expect not are_same(milli, milli[..at] + "M" + milli[at + 1..])
 }
 
-test "but the rest of such a value may be retyped" {
+test "around an m that keeps its case, the rest of a value may be retyped" {
   expect are_same("1M", "1 M") and are_same("2m2", "2 m 2")
   expect are_same("10mOhm", "10 m OHM") and are_same("Trim 1MΩ", "TRIM1 M Ω")
 }
 
-test "a part number's m keeps its case after a digit too" {
+test "a part number's m keeps its case after a digit" {
   value = each("78M05", "LM35M", "LM358M", "LM2596M-5.0", "ATmega328-20MU")
   expect not are_same(value, value.lower_ascii()) and are_same(value, value.replace("L", "l"))
 }
 
-test "any other m may be retyped" {
+test "an m that begins a unit, or follows no digit, may be retyped" {
   value = each(
     "500mA",
     "4Mbit",
