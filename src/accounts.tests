@@ -1,10 +1,11 @@
 // The two accounts of a revision that tests compare: the engineer's own, and the program's.
+import random
 import ./board { Board }
 import ./changes { Changes }
 import ./kind { Classifier }
 import ./matcher { match_boards }
 import ./notice { Notice }
-import ./samples { Item }
+import ./samples { Item, renumbered }
 import ./sketch { board_of, match_by_name, netlist_of }
 
 // Names each part and net by its number, so that matching by name gives the edits that were made.
@@ -35,4 +36,11 @@ pub fn notice(before: Str, after: Str, also_plain: [Text] = []) -> Text {
   classifier = Classifier.of(first, second, also_plain)
   Notice.between(Board.of(first, classifier), Board.of(second, classifier), ["MPN", "Voltage"])
     .text()
+}
+
+// One seed always numbers the parts the same way.
+pub fn renumbered_notice(original: [Item], revised: [Item], seed: u32) -> Text {
+  var rng = random.new(seed)
+  (before, after) = (renumbered(original, edit rng), renumbered(revised, edit rng))
+  Notice.between(before, after, ["MPN", "Voltage"]).text()
 }

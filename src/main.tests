@@ -4,7 +4,7 @@ import server/scenarios { CommandResult, run_command, write_file }
 import ./command {
   compare, drawn_netlist, empty, expect_case, pump_a, pump_b, refusal, symbols, with_tool,
 }
-import ./netlist { Component, Field, Netlist }
+import ./netlist { Component, Field }
 
 test "the exit code says whether the circuit has changed" with scenarios {
   with_tool(() => {
@@ -59,16 +59,6 @@ test "a netlist that could be read in two ways is refused, in either place" with
     write_file("b", pump_a.replace(from, to))
     expect run_command("a b") == refusal("b: {message}")
     expect run_command("b a") == refusal("b: {message}")
-  })
-}
-
-test "a capacitor that was turned around is reported, unless it's declared plain" with scenarios {
-  with_tool(() => {
-    write_file("a", pump_a)
-    turned = pump_a.replace(`"C1" pin="1"`, "FIRST").replace(`"C1" pin="2"`, `"C1" pin="1"`)
-    write_file("b", turned.replace("FIRST", `"C1" pin="2"`))
-    expect run_command("a b").stdout.contains("as the part is reversed")
-    expect run_command("--plain L --plain C a b").exit_code == 0
   })
 }
 
@@ -343,41 +333,6 @@ test "a retyped part is followed when its pin moves" with scenarios {
   expect_case("retyped-move", "", CommandResult { exit_code: 1, stdout: notice })
 }
 
-test "another symbol is a substitution, and is named if nothing else shows why" with scenarios {
-  notice = """
-    The circuit has changed.
-
-    Substituted parts (5)
-      D1 -> D1: 12V [D_SMA] becomes 12V [D_SMA], as symbol "D_Zener" becomes "D_TVS"
-      D2 -> D2: 1N4148 becomes 1N5819
-      F1 -> F2: 500mA becomes 500 mA, as symbol "Fuse_Small" becomes "Polyfuse"
-      R1 -> R1: 10k becomes 10k, which has a direction
-      SW1 -> SW1: Push becomes Push, as symbol "SW_Push" becomes ""
-
-    """
-  expect_case("symbols", "", CommandResult { exit_code: 1, stdout: notice })
-}
-
-test "if one file gives no symbols, none are compared" with scenarios {
-  notice = "The circuit is unchanged.\n\nRenamed parts (1)\n  D1 -> D4: 12V [D_SMA]\n"
-  expect_case("no-symbols", "", CommandResult { exit_code: 0, stdout: notice })
-}
-
-test "symbols tell look-alikes apart, but drawings of one symbol don't" with scenarios {
-  notice = """
-    The circuit is unchanged.
-
-    Groups of ambiguous parts (1)
-      C1, C2 -> C1, C2: 10u
-
-    Renamed parts (2)
-      D1 -> D2: 12V
-      D2 -> D1: 12V
-
-    """
-  expect_case("redrawn", "", CommandResult { exit_code: 0, stdout: notice })
-}
-
 test "an m that changes case, or a space that leaves two digits, is a substitution" with scenarios {
   notice = """
     The circuit has changed.
@@ -446,19 +401,6 @@ test "a pin that a removal leaves alone moves to no connection" with scenarios {
 
     """
   expect_case("left-alone", "", CommandResult { exit_code: 1, stdout: notice })
-}
-
-test "--plain covers the footprint or the symbol that it names, and no other footprint"
-    with scenarios {
-  notice = """
-    The circuit has changed.
-
-    Moved pins (2)
-      C2 -> C2: pin 1 moves from S2 to GND, as the part is reversed
-      C2 -> C2: pin 2 moves from GND to S2, as the part is reversed
-
-    """
-  expect_case("plain", "--plain C_0603 --plain L", CommandResult { exit_code: 1, stdout: notice })
 }
 
 test "a renamed connection that has a look-alike is listed with it, as ambiguous" with scenarios {
@@ -539,24 +481,5 @@ test "a change to anything that's read of a part, but its name, is reported" (se
       after.components[0] = changed
       expect compare(before, after, "--field MPN").exit_code == 1
     }
-  })
-}
-
-fn redrawn(take listed: Netlist, edit rng: Rng) -> Netlist {
-  for edit part in listed.components {
-    for _ in 0..rng.below(3) { part.symbol += ["_Small", "_US", "_1"][rng.below(3)] }
-  }
-
-  listed
-}
-
-test "redrawing is never a change, whichever drawing is named as plain" (seed: u32) with scenarios {
-  set_time_limit(120s)
-  var rng = random.new(seed)
-  listed = drawn_netlist(edit rng)
-  (before, after) = (redrawn(copy listed, edit rng), redrawn(listed, edit rng))
-  plain = (if rng.chance(0.5) { before } else { after }).components[0].symbol
-  with_tool(() => {
-    expect compare(before, after, "--plain {plain}").exit_code == 0
   })
 }

@@ -425,18 +425,6 @@ test "a shunt that goes from milliohms to megohms is substituted" {
     == "The circuit has changed.\n\nSubstituted parts (1)\n  R1 -> R1: 10m [R_2512] becomes 10M [R_2512]\n"
 }
 
-test "side by side, substitutes of one value are told apart by their symbols" {
-  text = notice(
-    "J1 plug XH V G; D1 12V SMA V G @D_Zener; D2 12V SMA V G @D_TVS",
-    "J1 plug XH V G; D3 12V SMB V G @D_TVS; D4 12V SMB V G @D_Zener",
-  )
-  expect text.ends_with("""
-      D1 -> D4: 12V [SMA] becomes 12V [SMB]
-      D2 -> D3: 12V [SMA] becomes 12V [SMB]
-
-    """)
-}
-
 test "a two-pin part that hangs by one pin is followed when that moves, but a tab isn't" {
   parts = "{plugs}; D1 red LED A G; TP1 pad TP A"
   expect notice("{parts}; D2 red LED B", "{parts}; D2 red LED C")

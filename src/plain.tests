@@ -1,4 +1,8 @@
+// Which parts are plain, and what --plain adds to them.
+import server/scenarios { CommandResult, run_command, write_file }
+import ./accounts { notice }
 import ./board { Board }
+import ./command { expect_case, pump_a, with_tool }
 import ./kind { Classifier }
 import ./netlist { Netlist }
 import ./sketch { board_of }
@@ -49,4 +53,49 @@ test "a name with a number stands for a symbol only if a part is drawn by it" {
   expect symbol_named(each("C", "C_Small", "C_US_Small"), []) == Symbol.of("C")
   expect symbol_named("C_1", [each("C_1", "C_1_2", "C_1_Small")]) == Symbol.of("C")
   expect symbol_named(each("C_0603", "C_1", "C_1_US"), ["C", "C_12", "C_1_Polarized"]) is none
+}
+
+test "a plain part whose symbol becomes a local copy is unchanged, whichever way it faces" {
+  expect notice(
+    "J1 Plug - @Conn A B C D; R1 10k - @R A B; R2 1k - @R_Small_2 B C; C1 100n - @C C D",
+    "J1 Plug - @Conn A B C D; R1 10k - @R_1 B A; R2 1k - @R_Small_12 C B; C1 100n - @C_1 D C",
+    ["C"],
+  ) == "The circuit is unchanged.\n"
+}
+
+test "a local copy of a diode keeps its direction" {
+  expect notice(
+    "J1 Plug - @Conn A B C; D1 1N4148 - @D A B; R1 GL5528 - @R_Photo B C",
+    "J1 Plug - @Conn A B C; D1 1N4148 - @D_1 B A; R1 GL5528 - @R_Photo B C",
+  ) == """
+    The circuit has changed.
+
+    Moved pins (2)
+      D1 -> D1: pin 1 moves from A to B, as the part is reversed
+      D1 -> D1: pin 2 moves from B to A, as the part is reversed
+
+    """
+}
+
+test "a capacitor that was turned around is reported, unless it's declared plain" with scenarios {
+  with_tool(() => {
+    write_file("a", pump_a)
+    turned = pump_a.replace(`"C1" pin="1"`, "FIRST").replace(`"C1" pin="2"`, `"C1" pin="1"`)
+    write_file("b", turned.replace("FIRST", `"C1" pin="2"`))
+    expect run_command("a b").stdout.contains("as the part is reversed")
+    expect run_command("--plain L --plain C a b").exit_code == 0
+  })
+}
+
+test "--plain covers the footprint or the symbol that it names, and no other footprint"
+    with scenarios {
+  expected = """
+    The circuit has changed.
+
+    Moved pins (2)
+      C2 -> C2: pin 1 moves from S2 to GND, as the part is reversed
+      C2 -> C2: pin 2 moves from GND to S2, as the part is reversed
+
+    """
+  expect_case("plain", "--plain C_0603 --plain L", CommandResult { exit_code: 1, stdout: expected })
 }

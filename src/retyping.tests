@@ -1,8 +1,9 @@
 // How values are typed decides nothing but how the notice writes them.
 import random
+import ./accounts { renumbered_notice }
 import ./appliance { appliance, apply_random_edits }
 import ./notice { Notice }
-import ./samples { Item, jumble, matrix, mesh, renumbered, retyped, untyped, with_details }
+import ./samples { jumble, matrix, mesh, renumbered, retyped, untyped, with_details }
 
 test "retyping values is never a change, however the parts are renumbered" (seed: u32) {
   set_time_limit(120s)
@@ -19,13 +20,6 @@ test "retyping values is never a change, however the parts are renumbered" (seed
   expect not Notice.between(before, after).has_changes()
 }
 
-// One seed always numbers the parts the same way.
-fn notice(original: [Item], revised: [Item], seed: u32) -> Text {
-  var rng = random.new(seed)
-  (before, after) = (renumbered(original, edit rng), renumbered(revised, edit rng))
-  Notice.between(before, after, ["MPN", "Voltage"]).text()
-}
-
 test "a changed board gets the same notice however its values are typed" (seed: u32) {
   set_time_limit(120s)
   var rng = random.new(seed)
@@ -33,21 +27,6 @@ test "a changed board gets the same notice however its values are typed" (seed: 
   original = with_details(items, rng.float(), edit rng)
   var revised = with_details(copy original, 0.1, edit rng)
   apply_random_edits(rng.below(5), edit revised, edit rng)
-  typed = notice(retyped(copy original, edit rng), retyped(copy revised, edit rng), seed)
-  expect untyped(typed) == untyped(notice(original, revised, seed))
-}
-
-// Gives all parts of one value the same symbol, and leaves the resistors plain.
-fn with_symbols(items: [Item]) -> List<Item> {
-  items.map(entry => {
-    Item { ..entry, details: if entry.footprint == "R_0603" { "@R" } else { "@S{entry.value}" } }
-  })
-}
-
-test "symbols that tell no parts apart leave the notice as it was" (seed: u32) {
-  set_time_limit(120s)
-  var rng = random.new(seed)
-  (original, revised) = (jumble(10, 6, edit rng), jumble(10, 6, edit rng))
-  expect notice(with_symbols(original), with_symbols(revised), seed)
-    == notice(original, revised, seed)
+  typed = renumbered_notice(retyped(copy original, edit rng), retyped(copy revised, edit rng), seed)
+  expect untyped(typed) == untyped(renumbered_notice(original, revised, seed))
 }

@@ -1,28 +1,6 @@
 // Whole notices for revisions that the owner has given, along with the right answers.
 import ./accounts { notice }
 
-test "a plain part whose symbol becomes a local copy is unchanged, whichever way it faces" {
-  expect notice(
-    "J1 Plug - @Conn A B C D; R1 10k - @R A B; R2 1k - @R_Small_2 B C; C1 100n - @C C D",
-    "J1 Plug - @Conn A B C D; R1 10k - @R_1 B A; R2 1k - @R_Small_12 C B; C1 100n - @C_1 D C",
-    ["C"],
-  ) == "The circuit is unchanged.\n"
-}
-
-test "a local copy of a diode keeps its direction" {
-  expect notice(
-    "J1 Plug - @Conn A B C; D1 1N4148 - @D A B; R1 GL5528 - @R_Photo B C",
-    "J1 Plug - @Conn A B C; D1 1N4148 - @D_1 B A; R1 GL5528 - @R_Photo B C",
-  ) == """
-    The circuit has changed.
-
-    Moved pins (2)
-      D1 -> D1: pin 1 moves from A to B, as the part is reversed
-      D1 -> D1: pin 2 moves from B to A, as the part is reversed
-
-    """
-}
-
 // Five rows and five columns of red LEDs, with a like pad on each.
 fn led_matrix() -> Text {
   leds = List.filled_by(25, at => "D{at + 1} Red - @LED ROW{at / 5 + 1} COL{at % 5 + 1}")
