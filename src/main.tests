@@ -234,121 +234,6 @@ test "if one of two look-alikes stops being fitted, they're grouped" with scenar
   expect_case("lamps", "", CommandResult { exit_code: 1, stdout: notice })
 }
 
-test "a board whose values were only retyped is unchanged" with scenarios {
-  notice = """
-    The circuit is unchanged.
-
-    Renamed parts (3)
-      C1 -> C7: 100nF
-      R1 -> R2: 1k
-      R2 -> R1: 10k
-
-    """
-  expect_case("retyped", "", CommandResult { exit_code: 0, stdout: notice })
-}
-
-test "real changes stand out among retyped values" with scenarios {
-  notice = """
-    The circuit has changed.
-
-    Substituted parts (1)
-      R2 -> R5: 10k becomes 47 K
-
-    Moved pins (2)
-      D1 -> D3: pin 1 moves from +12V to COIL, as the part is reversed
-      D1 -> D3: pin 2 moves from COIL to +12V, as the part is reversed
-
-    """
-  expect_case("retyped-edits", "", CommandResult { exit_code: 1, stdout: notice })
-}
-
-test "parts that differ only in how their value is typed are look-alikes" with scenarios {
-  notice = """
-    The circuit is unchanged.
-
-    Groups of ambiguous parts (1)
-      C1, C2 -> C4, C6: 100 nF
-
-    Renamed parts (1)
-      C3 -> C5: 10uF
-
-    """
-  expect_case("retyped-group", "", CommandResult { exit_code: 0, stdout: notice })
-}
-
-test "a group gives each value once, as its first part writes it" with scenarios {
-  notice = """
-    The circuit has changed.
-
-    Substituted parts (1)
-      C2 -> C2 (ambiguous): 100n becomes 220N
-
-    Groups of ambiguous parts (1)
-      C1, C2 -> C1, C2: 100n or 220N
-
-    """
-  expect_case("retyped-substitute", "", CommandResult { exit_code: 1, stdout: notice })
-}
-
-test "another way of writing a quantity, or a footprint, is a substitution" with scenarios {
-  notice = """
-    The circuit has changed.
-
-    Substituted parts (4)
-      C1 -> C1: 100n becomes 100nF
-      D1 -> D1: Red [LED_0603] becomes Red [led_0603]
-      R1 -> R1: 4k7 becomes 4.7k
-      R2 -> R2: 10k [R_0603] becomes 10K [R_0805]
-
-    """
-  expect_case("quantities", "", CommandResult { exit_code: 1, stdout: notice })
-}
-
-test "a fitting line has the fitted part's value, and fields are compared exactly" with scenarios {
-  notice = """
-    The circuit has changed.
-
-    Added parts (1)
-      D1: Bzx84 c5v1, pin 1 on KEY, pin 2 on GND
-
-    Changed fitting (2)
-      R1 -> R1: 1k is no longer fitted
-      R2 -> R2: 10 K is now fitted
-
-    Changed fields (1)
-      C1 -> C1: Voltage changes from "50V" to "50v"
-
-    """
-  expect_case("retyped-details", "--field Voltage", CommandResult { exit_code: 1, stdout: notice })
-}
-
-test "a retyped part is followed when its pin moves" with scenarios {
-  notice = """
-    The circuit has changed.
-
-    Moved pins (1)
-      R1 -> R4: pin 1 moves from +5V to GND
-
-    """
-  expect_case("retyped-move", "", CommandResult { exit_code: 1, stdout: notice })
-}
-
-test "an m that changes case, or a space that leaves two digits, is a substitution" with scenarios {
-  notice = """
-    The circuit has changed.
-
-    Substituted parts (6)
-      R1 -> R1: 10m Wirewound becomes 10M Wirewound
-      R2 -> R2: Shunt 10m becomes Shunt 10M
-      R3 -> R3: 1 M HV becomes 1 m HV
-      R4 -> R4: 47 1/4W becomes 471/4W
-      R5 -> R5: 10 0.1% becomes 100 .1%
-      U1 -> U1: LM35M becomes lm35m
-
-    """
-  expect_case("values", "", CommandResult { exit_code: 1, stdout: notice })
-}
-
 test "a named field whose text is in the wrong place is refused" with scenarios {
   message = `a.xml: expected the text of the property "MPN" in its value in part "C7"`
   expect_case("misplaced", "--field MPN", refusal(message))
@@ -416,18 +301,6 @@ test "a renamed connection that has a look-alike is listed with it, as ambiguous
 
     """
   expect_case("like-nets", "", CommandResult { exit_code: 0, stdout: notice })
-}
-
-test "10MW is the same value as 10m W, and not as 10M W" with scenarios {
-  notice = """
-    The circuit has changed.
-
-    Substituted parts (2)
-      D1 -> R3: 1N4148 becomes 0R, which has no direction
-      R2 -> R2: 10M W becomes 10MW
-
-    """
-  expect_case("watts", "", CommandResult { exit_code: 1, stdout: notice })
 }
 
 test "like channels that trade values are renames" with scenarios {

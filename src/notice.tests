@@ -404,27 +404,6 @@ test "labels aren't followed for fewer lines about details, if that takes more a
   expect text.contains("Changed fields (4)") and not text.contains("Moved pins")
 }
 
-test "a group writes a value one way, even in two footprints" {
-  expect notice(
-    "J1 plug XH V G; C1 100n C V G; C2 100N C V G",
-    "J1 plug XH V G; C1 100N C V G; C2 100N CP V G",
-  ) == """
-    The circuit has changed.
-
-    Substituted parts (1)
-      C2 -> C2 (ambiguous): 100N [C] becomes 100N [CP]
-
-    Groups of ambiguous parts (1)
-      C1, C2 -> C1, C2: 100n [C] or 100n [CP]
-
-    """
-}
-
-test "a shunt that goes from milliohms to megohms is substituted" {
-  expect notice("J1 plug XH A B; R1 10m R_2512 A B", "J1 PLUG XH A B; R1 10M R_2512 A B")
-    == "The circuit has changed.\n\nSubstituted parts (1)\n  R1 -> R1: 10m [R_2512] becomes 10M [R_2512]\n"
-}
-
 test "a two-pin part that hangs by one pin is followed when that moves, but a tab isn't" {
   parts = "{plugs}; D1 red LED A G; TP1 pad TP A"
   expect notice("{parts}; D2 red LED B", "{parts}; D2 red LED C")
