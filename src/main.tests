@@ -74,36 +74,6 @@ test "a netlist with one byte changed is compared or refused, and never crashes"
   })
 }
 
-fn with_nets(nets: [(Int, Str)]) -> Text {
-  parts = ["A", "B", "C", "D"].map(
-    name => `<comp ref="NAME"><value>NAME</value></comp>`.replace("NAME", name)
-  )
-  listed = nets.map(((code, members)) => {
-    nodes = members.words().map(name => "<node ref=\"{name}\" pin=\"1\"/>")
-    "<net code=\"{code}\" name=\"\">{nodes.join("")}</net>"
-  })
-
-  "<export><components>{parts.join("")}</components><nets>{listed.join("")}</nets></export>"
-}
-
-test "connections with no names aren't listed as renamed when they're renumbered" with scenarios {
-  with_tool(() => {
-    write_file("a", with_nets([(1, "A B"), (2, "C D")]))
-    write_file("b", with_nets([(2, "A B"), (1, "C D")]))
-    expect run_command("a b") == CommandResult { stdout: "The circuit is unchanged.\n" }
-  })
-}
-
-test "the numbers of connections with no names don't decide which part is blamed" with scenarios {
-  with_tool(() => {
-    write_file("a", with_nets([(1, "A B"), (2, "C D")]))
-    write_file("b", with_nets([(1, "A D"), (2, "C B")]))
-    write_file("c", with_nets([(2, "A D"), (1, "C B")]))
-    expect run_command("a b").stdout.contains("A -> A")
-      == run_command("a c").stdout.contains("A -> A")
-  })
-}
-
 test "a strap that moves to the other of two pads is two fitting lines" with scenarios {
   notice = """
     The circuit has changed.
@@ -301,24 +271,6 @@ test "a renamed connection that has a look-alike is listed with it, as ambiguous
 
     """
   expect_case("like-nets", "", CommandResult { exit_code: 0, stdout: notice })
-}
-
-test "like channels that trade values are renames" with scenarios {
-  notice = """
-    The circuit is unchanged.
-
-    Renamed parts (4)
-      D1 -> D2: Red
-      D2 -> D1: Green
-      J1 -> J2: Tab
-      J2 -> J1: Tab
-
-    Renamed connections (2)
-      RUN -> WAIT
-      WAIT -> RUN
-
-    """
-  expect_case("colors", "", CommandResult { exit_code: 0, stdout: notice })
 }
 
 test "a pin on two connections is refused, even if it's alone on one" with scenarios {

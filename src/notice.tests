@@ -1,7 +1,6 @@
 import ./accounts { notice }
+import ./fixtures { after_edit, driver, lamp, plugs }
 import ./sketch { board_of }
-
-const lamp = "J1 plug XH VCC GND; R1 1k R_0603 VCC Net-(D1-A); D1 red LED GND Net-(D1-A)"
 
 test "a board is the same as itself" { expect notice(lamp, lamp) == "The circuit is unchanged.\n" }
 
@@ -69,20 +68,6 @@ test "look-alikes that are all new aren't ambiguous" {
   expect notice("H1 hole M3", "H1 hole M3; H2 hole M3").contains("H2 (ambiguous): hole [M3]")
 }
 
-const driver = """
-  U1 mcu QFN V G DRIVE SENSE -; J1 plug XH V G LOAD PROBE
-  R1 1k R_0603 DRIVE BASE; Q1 npn SOT-23 BASE G LOAD; D1 1N4148 SOD V LOAD
-  R2 10k R_0603 V PROBE; R3 10k R_0603 PROBE SENSE; C1 100n C V G; C2 100n C V G
-  """
-
-// The lines about real changes, after one edit to the driver board.
-fn after_edit(from: Str, to: Str) -> List<Text> {
-  notice(driver, driver.replace(from, to))
-    .lines()
-    .filter(line => line.starts_with("  ") and not line.starts_with("  C1, C2 ->"))
-    .map(line => Text(line.trim()))
-}
-
 test "a substitute is known by its neighbors" {
   expect after_edit("R2 10k R_0603", "R9 4k7 R_0805")
     == ["R2 -> R9: 10k [R_0603] becomes 4k7 [R_0805]"]
@@ -143,54 +128,6 @@ test "when two like channels trade pins, the notice blames the fewest" {
       U1 -> U1: pin 4 moves from P2 to P1
 
     """
-}
-
-fn four_plugs(nets: Str) -> Text {
-  List.filled_by(4, at => "J{at + 1} plug{at} XH {nets[at..at + 1]} V G").join(";")
-}
-
-test "net names decide between two accounts that are equally short" {
-  expect notice(four_plugs("AABB"), four_plugs("BAAB"))
-    .ends_with("(2)\n  J1 -> J1: pin 1 moves from A to B\n  J3 -> J3: pin 1 moves from B to A\n")
-  expect notice(four_plugs("AABB"), four_plugs("ABBA"))
-    .ends_with("(2)\n  J2 -> J2: pin 1 moves from A to B\n  J4 -> J4: pin 1 moves from B to A\n")
-}
-
-test "of two accounts that are equally short, the labels' wins, even if it's the less likely" {
-  wired = "U1 mcu QFN V G A B; J1 plug XH V G; K1 relay G5Q A V G; Q1 npn SOT B V G"
-  expect notice(wired, wired.replace("G5Q A", "G5Q B").replace("SOT B", "SOT A"))
-    .ends_with("(2)\n  K1 -> K1: pin 1 moves from A to B\n  Q1 -> Q1: pin 1 moves from B to A\n")
-}
-
-test "a label is followed even to a connection that has none of its old pins" {
-  expect notice(
-    "J1 plug XH V G; U1 mcu QFN V G A; TP1 pad TP A",
-    "J1 plug XH V G A; U1 mcu QFN V G; D1 red LED G A",
-  ).contains("J1 -> J1: pin 3 moves from no connection to A\n")
-}
-
-// The second controller keeps just under half of the pins, so it's no substitute.
-test "a label isn't given up to make a substitute of a part that has too little in common" {
-  nets = ["#1", "#2", "#3", "#4", "#5", "LAMP"]
-  loads = List.filled_by(6, at => "D{at} led{at} LED G {nets[at]}").join("; ")
-  frame = "J1 plug XH V G; {loads}"
-  text = notice(
-    "{frame}; U1 mcu QFN V G {nets.join(" ")}",
-    "{frame}; U1 mcu2 QFN V G #1 #3 LAMP #4 #5 #6 #2 #7 #8; J2 debug PH G V #7 #6 #8",
-  )
-  expect text.contains("Added parts (2)") and not text.contains("Moved pins")
-}
-
-test "a name that KiCad made from a part's name decides nothing" {
-  names = ["Net-(J1-Pad1)", "Net-(J3-Pad1)"]
-  before = four_plugs("AABB").replace(" A ", " {names[0]} ").replace(" B ", " {names[1]} ")
-  blamed = [0, 1].map(first => {
-    after =
-      four_plugs("BAAB").replace(" A ", " {names[first]} ").replace(" B ", " {names[1 - first]} ")
-    notice(before, after).contains("J1 -> J1: pin 1 moves")
-  })
-
-  expect blamed[0] == blamed[1]
 }
 
 test "two parts that could equally have become one are ambiguous" {
@@ -350,8 +287,6 @@ test "look-alikes that all differ are grouped if two accounts of them are as sho
   expect not side_by_side(["MPN=a", "MPN=b"], ["MPN=b dnp", "MPN=a dnp"]).contains("ambiguous")
 }
 
-const plugs = "J1 plug XH A B C G; J2 plug PH A B C G"
-
 test "details decide which of two like parts has moved, and which was removed" {
   (moved, removed, first, second) = each(("R1", "R2", "dnp", ""), ("R2", "R1", "", "dnp"))
   text = notice(
@@ -378,30 +313,6 @@ test "a part with new details and a moved pin is still one part" {
   // A removal and an addition would take as many lines about wiring, and none about fitting.
   expect after_edit("SOD V LOAD", each("SOD G BASE dnp", "SOD LOAD V dnp")).last()
     == "D1 -> D1: 1N4148 [SOD] is no longer fitted"
-}
-
-const two_lamps =
-  "J1 plug XH V G; R1 1k R_0603 V RUN; D1 red LED G RUN; R2 1k R_0603 V WAIT; D2 red LED G WAIT"
-
-test "labels that trade places on like channels are renames, even if only one is fitted" {
-  expect notice(
-    two_lamps.replace("D1 red", "D1 red dnp"),
-    two_lamps.replace("D2 red", "D2 red dnp"),
-  ).ends_with("Renamed connections (2)\n  RUN -> WAIT\n  WAIT -> RUN\n")
-}
-
-test "labels are followed if going against them saves no line about details" {
-  before = two_lamps.replace("D1 red", "D1 red MPN=a").replace("D2 red", "D2 red MPN=b")
-  text = notice(before, before.replace("MPN=a", "MPN=d").replace("MPN=b", "MPN=c"))
-  expect text.contains(`D1 -> D1 (ambiguous): MPN changes from "a" to "d"`)
-  expect text.contains(`D2 -> D2 (ambiguous): MPN changes from "b" to "c"`)
-}
-
-test "labels aren't followed for fewer lines about details, if that takes more about wiring" {
-  before =
-    two_lamps.replace("XH V G", "XH V G RUN WAIT").replace("D1 red", "D1 red dnp MPN=a Voltage=5")
-  text = notice(before, before.replace("V G RUN WAIT", "V G WAIT RUN"))
-  expect text.contains("Changed fields (4)") and not text.contains("Moved pins")
 }
 
 test "a two-pin part that hangs by one pin is followed when that moves, but a tab isn't" {

@@ -1,5 +1,6 @@
 // Whole notices for revisions that the owner has given, along with the right answers.
 import ./accounts { notice }
+import ./fixtures { headings, relays }
 
 // Five rows and five columns of red LEDs, with a like pad on each.
 fn led_matrix() -> Text {
@@ -16,17 +17,6 @@ fn bare_keypad() -> Text {
       at => "SW{at} Push - @SW ROW{at / 8} KEY{at}; D{at} 1N4148 - @D KEY{at} COL{at % 8}",
     )
     .join("; ")
-}
-
-// The headings over the lines of change, if every connection is renamed too.
-fn headings(before: Str, after: Str) -> List<Text> {
-  renamed = after.replace("ROW", "X").replace("COL", "Y").replace("KEY", "Z")
-  notice(before, renamed)
-    .lines()
-    .filter(
-      line => ["Substituted", "Added", "Removed", "Moved"].any(word => line.starts_with(word))
-    )
-    .map(line => Text(line))
 }
 
 test "one LED of a matrix that changes color is one substitution, whatever the nets are called" {
@@ -90,14 +80,6 @@ test "a new processor beside a debug header doesn't cross two like buttons" {
     """
 }
 
-const relays = """
-  J1 Harness - @Conn +12V GND; U1 RL78 - @RL78 +12V GND IO1 IO2
-  R1 1k - @R IO1 B1; R3 10k - @R B1 GND; Q1 BC817 - @Q_NPN B1 GND COIL1
-  K1 G5Q - @Relay +12V COIL1; D1 1N4148 - @D +12V COIL1
-  R2 1k - @R IO2 B2; R4 10k - @R B2 GND; Q2 BC817 - @Q_NPN B2 GND COIL2
-  K2 G5Q - @Relay +12V COIL2; D2 1N4148 - @D +12V COIL2
-  """
-
 fn revised_relays() -> Text {
   relays.replace("Q1 BC817 - @Q_NPN B1 GND COIL1", "R5 47k - @R B2 GND")
 }
@@ -152,14 +134,6 @@ test "a loss and a gain in renumbered channels are kept apart by labels on the p
 test "a loss and a gain in like channels are kept apart with no label that both boards share" {
   renamed = revised_relays().replace("IO", "P").replace("B1", "X1").replace("B2", "X2")
   expect headings(relays, renamed.replace("COIL", "Y")) == ["Added parts (1)", "Removed parts (1)"]
-}
-
-test "labels that merely trade places are renames" {
-  traded = relays.replace("IO1", "T").replace("IO2", "IO1").replace(" T", " IO2")
-  renames = "Renamed connections (2)\n  IO1 -> IO2\n  IO2 -> IO1\n"
-  expect notice(relays, traded) == "The circuit is unchanged.\n\n{renames}"
-  expect notice(relays, traded.replace("R3 10k", "R3 22k"))
-    == "The circuit has changed.\n\nSubstituted parts (1)\n  R3 -> R3: 10k becomes 22k\n\n{renames}"
 }
 
 // Fourteen rows and columns on like pads. Sixteen of the LEDs are odd ones, two in each of the
