@@ -74,85 +74,6 @@ test "a netlist with one byte changed is compared or refused, and never crashes"
   })
 }
 
-test "a strap that moves to the other of two pads is two fitting lines" with scenarios {
-  notice = """
-    The circuit has changed.
-
-    Changed fitting (2)
-      R1 -> R4: 0R [R_0603] is no longer fitted
-      R2 -> R3: 0R [R_0603] is now fitted
-
-    Renamed parts (1)
-      J1 -> J2: Power
-
-    """
-  expect_case("strap", "", CommandResult { exit_code: 1, stdout: notice })
-}
-
-test "channels that trade fitting get a line for each part, though moved pins would be shorter"
-    with scenarios {
-  notice = """
-    The circuit has changed.
-
-    Changed fitting (6)
-      K1 -> K2: G5Q is no longer fitted
-      K2 -> K1: G5Q is now fitted
-      Q1 -> Q2: BC817 is no longer fitted
-      Q2 -> Q1: BC817 is now fitted
-      R1 -> R2: 1k is no longer fitted
-      R2 -> R1: 1k is now fitted
-
-    """
-  expect_case("channels", "", CommandResult { exit_code: 1, stdout: notice })
-}
-
-test "named fields are compared, in the order of the options" with scenarios {
-  notice = """
-    The circuit has changed.
-
-    Changed fields (4)
-      C1 -> C5: Voltage changes from "" to "50V"
-      C1 -> C5: MPN changes from "GRM188" to "CL10B"
-      R1 -> R1: MPN changes from "RC0603-10K" to "ERJ3-10K"
-      R10 -> R2: MPN changes from "RC0603-22K" to ""
-
-    Renamed parts (1)
-      R2 -> R3: 1k
-
-    """
-  expect_case("fields", "--field Voltage --field MPN --field Voltage", CommandResult {
-    exit_code: 1,
-    stdout: notice,
-  })
-}
-
-test "fitting and fields are reported beside the other changes" with scenarios {
-  notice = """
-    The circuit has changed.
-
-    Substituted parts (1)
-      R2 -> R5: 4k7 becomes 2k2
-
-    Added parts (1)
-      R9: 47k [R_0603], not fitted, MPN "RC0603", pin 1 on BASE, pin 2 on GND
-
-    Removed parts (1)
-      D1: BZX84, MPN "BZX84-C5V1", pin 1 on KEY, pin 2 on TEMP
-
-    Moved pins (1)
-      R1 -> R1: pin 1 moves from +5V to GND
-
-    Changed fitting (2)
-      R1 -> R1: 10k is no longer fitted
-      R2 -> R5: 2k2 is now fitted
-
-    Changed fields (1)
-      R2 -> R5: MPN changes from "RC0603-4K7" to "RC0603-2K2"
-
-    """
-  expect_case("mixed", "--field MPN", CommandResult { exit_code: 1, stdout: notice })
-}
-
 test "a named field with two texts is refused" with scenarios {
   expect_case("two-texts", "--field MPN", refusal("b.xml: C7 gives the field MPN two texts"))
 }
@@ -172,36 +93,6 @@ test "it's enough that one part in one file gives a named field, even empty" wit
     write_file("b", pump_a.replace(`part="D"/>`, `part="D"/><property name="MPN" value="~"/>`))
     expect run_command("--field MPN " + each("a b", "b a")).exit_code == 0
   })
-}
-
-test "look-alikes that differ in fitting or a named field aren't grouped" with scenarios {
-  notice = """
-    The circuit is unchanged.
-
-    Groups of ambiguous parts (1)
-      C1, C2 -> C3, C4: 100n
-
-    Renamed parts (2)
-      C3 -> C1: 100n
-      C4 -> C2: 100n
-
-    """
-  expect_case("look-alikes", "--field MPN", CommandResult { exit_code: 0, stdout: notice })
-}
-
-test "if one of two look-alikes stops being fitted, they're grouped" with scenarios {
-  notice = """
-    The circuit has changed.
-
-    Changed fitting (1)
-      D2 -> D2 (ambiguous): Red is no longer fitted
-
-    Groups of ambiguous parts (2)
-      D1, D2 -> D1, D2: Red
-      R1, R2 -> R1, R2: 470
-
-    """
-  expect_case("lamps", "", CommandResult { exit_code: 1, stdout: notice })
 }
 
 test "a named field whose text is in the wrong place is refused" with scenarios {

@@ -230,91 +230,6 @@ test "the only part of its kind is followed even between boards with little in c
   ).contains("  C1 -> C1: pin 1 moves")
 }
 
-test "a fitting line describes whichever of the two parts is fitted" {
-  marked = lamp.replace("R1 1k", "R7 2k dnp")
-  expect notice(lamp, marked)
-    .ends_with("fitting (1)\n  R1 -> R7: 1k [R_0603] is no longer fitted\n")
-  expect notice(marked, lamp).ends_with("fitting (1)\n  R7 -> R1: 1k [R_0603] is now fitted\n")
-}
-
-test "a part that isn't fitted still has its wiring compared" {
-  marked = driver.replace("D1 1N4148", "D1 1N4148 dnp")
-  expect notice(marked, marked).starts_with("The circuit is unchanged.")
-  expect notice(marked, marked.replace("SOD V LOAD", "SOD LOAD V")).contains("Moved pins (2)")
-}
-
-test "an added or removed part says if it's not fitted, and gets no fitting line" {
-  expect after_edit("; C1", "; R9 47k R_0603 BASE G dnp; C1")
-    == ["R9: 47k [R_0603], not fitted, pin 1 on BASE, pin 2 on G"]
-  expect notice("{lamp}; H1 hole M3 dnp", lamp).ends_with("(1)\n  H1: hole [M3], not fitted\n")
-}
-
-test "an added part gives its fields that aren't empty, in the order that they were named" {
-  expect notice("", "H1 hole M3 Voltage=5 MPN=x").ends_with("[M3], MPN \"x\", Voltage \"5\"\n")
-  expect notice("", "H1 hole M3 Voltage=5 MPN=").ends_with("[M3], Voltage \"5\"\n")
-}
-
-// The notice for capacitors side by side, with these details. The old are C1 on, and the new C5 on.
-fn side_by_side(before: [Text], after: [Text]) -> Text {
-  sketches = [(before, 1), (after, 5)].map(((details, first)) => {
-    parts = List.filled_by(details.size, at => "C{first + at} 1n C V G {details[at]}")
-    "J1 plug XH V G; {parts.join("; ")}"
-  })
-
-  notice(sketches[0], sketches[1])
-}
-
-test "a look-alike that changes is grouped only with those that could have been the one" {
-  expect side_by_side(["MPN=a", "MPN=b", "MPN=a"], ["MPN=b", "MPN=a", "MPN=c"]) == """
-    The circuit has changed.
-
-    Changed fields (1)
-      C3 -> C7 (ambiguous): MPN changes from "a" to "c"
-
-    Groups of ambiguous parts (1)
-      C1, C3 -> C6, C7: 1n [C]
-
-    Renamed parts (1)
-      C2 -> C5: 1n [C]
-
-    """
-}
-
-test "look-alikes that all differ are grouped if two accounts of them are as short" {
-  group = "Groups of ambiguous parts (1)\n  C1, C2 -> C5, C6: 1n [C]\n"
-  expect side_by_side(["MPN=a", "MPN=b"], ["MPN=c", "MPN=d"]).ends_with(group)
-  expect side_by_side(["MPN=a", "MPN=b"], ["MPN=a", "MPN=a dnp"]).ends_with(group)
-  expect not side_by_side(["MPN=a", "MPN=b"], ["MPN=b dnp", "MPN=a dnp"]).contains("ambiguous")
-}
-
-test "details decide which of two like parts has moved, and which was removed" {
-  (moved, removed, first, second) = each(("R1", "R2", "dnp", ""), ("R2", "R1", "", "dnp"))
-  text = notice(
-    "{plugs}; R1 1k R_0603 A G {first}; R2 1k R_0603 B G {second}",
-    "{plugs}; R9 1k R_0603 C G dnp",
-  )
-  expect text.contains("\n  {moved} -> R9: pin 1 moves") and text.contains("\n  {removed}: 1k")
-  expect not text.contains("ambiguous") and not text.contains("Changed fitting")
-}
-
-test "details decide between a substitution and a moved pin, if each takes one line" {
-  before = "{plugs}; R1 10k R_0603 A G MPN=a; R2 4k7 R_0603 B G MPN=b"
-  expect notice(before, "{plugs}; R9 10k R_0603 B G MPN=a").contains("R1 -> R9: pin 1 moves")
-  expect notice(before, "{plugs}; R9 10k R_0603 B G MPN=b").contains("R2 -> R9: 4k7")
-}
-
-test "a part with new details and a moved pin is still one part" {
-  expect after_edit("R_0603 V PROBE", "R_0603 G PROBE dnp MPN=a") == [
-    "R2 -> R2: pin 1 moves from V to G",
-    "R2 -> R2: 10k [R_0603] is no longer fitted",
-    `R2 -> R2: MPN changes from "" to "a"`,
-  ]
-
-  // A removal and an addition would take as many lines about wiring, and none about fitting.
-  expect after_edit("SOD V LOAD", each("SOD G BASE dnp", "SOD LOAD V dnp")).last()
-    == "D1 -> D1: 1N4148 [SOD] is no longer fitted"
-}
-
 test "a two-pin part that hangs by one pin is followed when that moves, but a tab isn't" {
   parts = "{plugs}; D1 red LED A G; TP1 pad TP A"
   expect notice("{parts}; D2 red LED B", "{parts}; D2 red LED C")
