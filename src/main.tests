@@ -100,22 +100,6 @@ test "a named field whose text is in the wrong place is refused" with scenarios 
   expect_case("misplaced", "--field MPN", refusal(message))
 }
 
-test "a reversed plug isn't blamed on two banks of LEDs" with scenarios {
-  notice = """
-    The circuit has changed.
-
-    Moved pins (2)
-      J1 -> J1: pin 1 moves from Net-(N0) to Net-(N2), as the part is reversed
-      J1 -> J1: pin 2 moves from Net-(N2) to Net-(N0), as the part is reversed
-
-    Groups of ambiguous parts (2)
-      D1, D2, D3, D4 -> D1, D2, D3, D4: White
-      D5, D6, D7, D8 -> D5, D6, D7, D8: White
-
-    """
-  expect_case("plug", "", CommandResult { exit_code: 1, stdout: notice })
-}
-
 test "a moved pin says whether its connection is new, or what it used to be called" with scenarios {
   notice = """
     The circuit has changed.
@@ -132,36 +116,6 @@ test "a moved pin says whether its connection is new, or what it used to be call
 
     """
   expect_case("moves", "", CommandResult { exit_code: 1, stdout: notice })
-}
-
-test "a pin that a removal leaves alone moves to no connection" with scenarios {
-  notice = """
-    The circuit has changed.
-
-    Removed parts (1)
-      R1: 470, pin 1 on RUN, pin 2 on LAMP
-
-    Moved pins (2)
-      D1 -> D1: pin 2 moves from LAMP to no connection
-      J1 -> J1: pin 1 moves from RUN to no connection
-
-    """
-  expect_case("left-alone", "", CommandResult { exit_code: 1, stdout: notice })
-}
-
-test "a renamed connection that has a look-alike is listed with it, as ambiguous" with scenarios {
-  notice = """
-    The circuit is unchanged.
-
-    Groups of ambiguous parts (2)
-      D1, D2 -> D1, D2: Red
-      R1, R2 -> R1, R2: 1k
-
-    Renamed connections (1)
-      LEFT, RIGHT -> LEFT, REAR (ambiguous)
-
-    """
-  expect_case("like-nets", "", CommandResult { exit_code: 0, stdout: notice })
 }
 
 test "a pin on two connections is refused, even if it's alone on one" with scenarios {

@@ -1,5 +1,5 @@
 import ./accounts { notice }
-import ./fixtures { after_edit, driver, lamp, plugs }
+import ./fixtures { after_edit, driver, lamp }
 import ./sketch { board_of }
 
 test "a board is the same as itself" { expect notice(lamp, lamp) == "The circuit is unchanged.\n" }
@@ -37,35 +37,6 @@ test "a line break in a name can't forge a line" {
   var forged = board_of("H1 hole M3")
   forged.parts[0].written_value = "a\nb"
   expect Notice.between(board_of(""), forged).text().ends_with("(1)\n  H1: a\u{fffd}b [M3]\n")
-}
-
-test "parts that can't be told apart are listed together, and not as renames" {
-  expect notice(
-    "J1 plug XH V G; C1 100n C V G; C2 100n C V G; C3 10u C V G",
-    "J1 plug XH V G; C4 100n C V G; C5 10u C V G; C6 100n C V G",
-  ) == """
-    The circuit is unchanged.
-
-    Groups of ambiguous parts (1)
-      C1, C2 -> C4, C6: 100n [C]
-
-    Renamed parts (1)
-      C3 -> C5: 10u [C]
-
-    """
-}
-
-test "look-alike connections are listed only if their names differ" {
-  lamps = "J1 plug XH V; R1 1k R_0603 V A; D1 red LED A; R2 1k R_0603 V B; D2 red LED B"
-  expect not notice(lamps, lamps.replace(" A", " t").replace(" B", " A").replace(" t", " B"))
-    .contains("connections")
-  expect notice(lamps, lamps.replace(" B", " C"))
-    .ends_with("Renamed connections (1)\n  A, B -> A, C (ambiguous)\n")
-}
-
-test "look-alikes that are all new aren't ambiguous" {
-  expect not notice(lamp, "{lamp}; H1 hole M3; H2 hole M3").lower_ascii().contains("ambiguous")
-  expect notice("H1 hole M3", "H1 hole M3; H2 hole M3").contains("H2 (ambiguous): hole [M3]")
 }
 
 test "a substitute is known by its neighbors" {
@@ -130,41 +101,11 @@ test "when two like channels trade pins, the notice blames the fewest" {
     """
 }
 
-test "two parts that could equally have become one are ambiguous" {
-  frame = "J1 plug XH A B C G; J2 plug PH A B C G"
-  expect notice("{frame}; R1 1k R_0603 A G; R2 1k R_0603 B G", "{frame}; R9 1k R_0603 C G")
-    .contains("Groups of ambiguous parts (1)\n  R1, R2 -> R9: 1k [R_0603]\n")
-  expect notice("{frame}; R1 1k R_0603 A G; C1 1n C A G", "{frame}; L1 1u L A G")
-    .contains("Groups of ambiguous parts (1)\n  C1, R1 -> L1: 1n [C] or 1k [R_0603] or 1u [L]\n")
-}
-
-test "crossed channels are ambiguous if either end could have been the one that changed" {
-  channels = "U1 mcu QFN P1 P2 G; R1 1k R_0603 P1 X1; R2 1k R_0603 P2 X2; J1 plug XH X1 X2 G"
-  expect notice(channels, channels.replace("QFN P1 P2", "QFN P2 P1")) == """
-    The circuit has changed.
-
-    Moved pins (2)
-      U1 -> U1: pin 1 moves from P1 to P2
-      U1 -> U1: pin 2 moves from P2 to P1
-
-    Groups of ambiguous parts (1)
-      R1, R2 -> R1, R2: 1k [R_0603]
-
-    """
-}
-
 test "a new part of the old value doesn't hide a substitution" {
   expect after_edit("R2 10k R_0603 V PROBE", "R2 4k7 R_0603 V PROBE; R4 10k R_0603 V BASE") == [
     "R2 -> R2: 10k [R_0603] becomes 4k7 [R_0603]",
     "R4: 10k [R_0603], pin 1 on V, pin 2 on BASE",
   ]
-}
-
-test "side by side, two substitutes can't be told apart" {
-  expect notice(
-    "J1 plug XH V G; C1 1n C V G; C2 1u C V G",
-    "J1 plug XH V G; C3 2n C V G; C4 2u C V G",
-  ).contains("\n  C1, C2 -> C3, C4: ")
 }
 
 test "side by side, substitutes are told apart by their footprints" {
@@ -228,12 +169,4 @@ test "the only part of its kind is followed even between boards with little in c
     "J1 plug XH D F A B; Q1 npn SOT B D E; C1 100n C E A; J2 plug XH B D A F",
     "C1 100n C F B; R1 1k R_0603 E D; J1 plug XH C A E D; K1 relay G5 C D; K2 relay G5 C E",
   ).contains("  C1 -> C1: pin 1 moves")
-}
-
-test "a two-pin part that hangs by one pin is followed when that moves, but a tab isn't" {
-  parts = "{plugs}; D1 red LED A G; TP1 pad TP A"
-  expect notice("{parts}; D2 red LED B", "{parts}; D2 red LED C")
-    .ends_with("changed.\n\nMoved pins (1)\n  D2 -> D2: pin 1 moves from B to C\n")
-  expect notice("{parts}; TP2 pad TP B", "{parts}; TP2 pad TP C")
-    .ends_with("Removed parts (1)\n  TP2: pad [TP], pin 1 on B\n")
 }

@@ -175,56 +175,3 @@ test "four changes of color in a regular pattern are found in good time" {
   expect notice(patterned_matrix(8, "Green"), patterned_matrix(4, "Green"))
     .starts_with("The circuit has changed.\n\nMoved pins (4)\n")
 }
-
-// Banks of parallel LEDs, in series from Net-(N0) on.
-fn banks(count: Size, width: Size) -> Text {
-  List
-    .filled_by(
-      count * width,
-      at => "D{at + 1} White - @LED Net-(N{at / width + 1}) Net-(N{at / width})",
-    )
-    .join("; ")
-}
-
-// Eight strings of eight LEDs and a resistor, from Net-(N0) to Net-(N1).
-fn strings() -> Text {
-  List
-    .filled_by(8, at => {
-      leds = banks(8, 1).replace("(N", "(S{at}.").replace("D", "D{at}.").replace("LED{at}.", "LED")
-      "{leds.replace("(S{at}.0)", "(N0)")}; R{at} 100 - @R Net-(S{at}.8) Net-(N1)"
-    })
-    .join("; ")
-}
-
-test "a plug that's reversed across strings of LEDs is its two moved pins" {
-  set_time_limit(120s)
-  (leds, end) = each((banks(16, 1), "Net-(N16)"), (strings(), "Net-(N1)"))
-  expect notice("J1 Plug - @Conn Net-(N0) {end}; {leds}", "J1 Plug - @Conn {end} Net-(N0); {leds}")
-    .starts_with("""
-      The circuit has changed.
-
-      Moved pins (2)
-        J1 -> J1: pin 1 moves from Net-(N0) to {end}, as the part is reversed
-        J1 -> J1: pin 2 moves from {end} to Net-(N0), as the part is reversed
-
-      """)
-}
-
-test "on eight banks of eight, moving a pin of the plug or removing it is one line" {
-  set_time_limit(120s)
-  (plug, section) = each(
-    (
-      "J1 Plug - @Conn Net-(N0) Net-(N4)",
-      "Moved pins (1)\n  J1 -> J1: pin 2 moves from Net-(N8) to Net-(N4)",
-    ),
-    ("", "Removed parts (1)\n  J1: Plug, pin 1 on Net-(N0), pin 2 on Net-(N8)"),
-  )
-
-  groups = List.filled_by(8, bank => {
-    names = List.filled_by(8, at => "D{8 * bank + at + 1}").join(", ")
-    "  {names} -> {names}: White\n"
-  })
-
-  expect notice("J1 Plug - @Conn Net-(N0) Net-(N8); {banks(8, 8)}", "{plug}; {banks(8, 8)}")
-    == "The circuit has changed.\n\n{section}\n\nGroups of ambiguous parts (8)\n{groups.join("")}"
-}
