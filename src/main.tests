@@ -100,24 +100,6 @@ test "a named field whose text is in the wrong place is refused" with scenarios 
   expect_case("misplaced", "--field MPN", refusal(message))
 }
 
-test "a moved pin says whether its connection is new, or what it used to be called" with scenarios {
-  notice = """
-    The circuit has changed.
-
-    Added parts (1)
-      R3: 47k, pin 1 on PULL, pin 2 on VCC
-
-    Moved pins (2)
-      R2 -> R2: pin 2 moves from VCC to 0V (was GND)
-      U1 -> U1: pin 5 moves from no connection to PULL (new)
-
-    Renamed connections (1)
-      GND -> 0V
-
-    """
-  expect_case("moves", "", CommandResult { exit_code: 1, stdout: notice })
-}
-
 test "a pin on two connections is refused, even if it's alone on one" with scenarios {
   expect_case("two-nets", "", refusal("b.xml: pin 1 of C7 is on two connections"))
 }

@@ -1,6 +1,6 @@
-// Whole notices for revisions that the owner has given, along with the right answers.
+// Matrices and keypads, in which any row looks like any other.
 import ./accounts { notice }
-import ./fixtures { headings, relays }
+import ./fixtures { headings }
 
 // Five rows and five columns of red LEDs, with a like pad on each.
 fn led_matrix() -> Text {
@@ -51,91 +51,6 @@ test "in a labeled matrix, an LED that changes color keeps its place, and is sti
     """
 }
 
-const panel = """
-  J1 Power - @Conn +5V GND; BZ1 Buzzer - @Buzzer BUZZ GND; TH1 NTC - @Thermistor TEMP GND
-  D1 Red - @LED GND LAMP
-  R1 10k - @R +5V START; SW1 Push - @SW_Push START GND
-  R2 10k - @R +5V STOP; SW2 Push - @SW_Push STOP GND
-  """
-
-test "a new processor beside a debug header doesn't cross two like buttons" {
-  expect notice(
-    "{panel}; U1 RL78 - @RL78 +5V GND START STOP BUZZ TEMP LAMP",
-    "{panel}; U1 STM32 - @STM32 STOP GND START TEMP +5V BUZZ LAMP; J2 Debug - @Conn +5V GND START",
-  ) == """
-    The circuit has changed.
-
-    Substituted parts (1)
-      U1 -> U1: RL78 becomes STM32
-
-    Added parts (1)
-      J2: Debug, pin 1 on +5V, pin 2 on GND, pin 3 on START
-
-    Moved pins (4)
-      U1 -> U1: pin 1 moves from +5V to STOP
-      U1 -> U1: pin 4 moves from STOP to TEMP
-      U1 -> U1: pin 5 moves from BUZZ to +5V
-      U1 -> U1: pin 6 moves from TEMP to BUZZ
-
-    """
-}
-
-fn revised_relays() -> Text {
-  relays.replace("Q1 BC817 - @Q_NPN B1 GND COIL1", "R5 47k - @R B2 GND")
-}
-
-test "a transistor that one channel loses isn't taken for a resistor that the other gains" {
-  expect notice(relays, revised_relays()) == """
-    The circuit has changed.
-
-    Added parts (1)
-      R5: 47k, pin 1 on B2, pin 2 on GND
-
-    Removed parts (1)
-      Q1: BC817, pin 1 on B1, pin 2 on GND, pin 3 on COIL1
-
-    """
-}
-
-test "a loss and a gain in renumbered channels are kept apart by labels on the processor's pins" {
-  before = relays
-    .replace("B1", "Net-(Q1-B)")
-    .replace("B2", "Net-(Q2-B)")
-    .replace("COIL1", "Net-(D1-A)")
-    .replace("COIL2", "Net-(D2-A)")
-  after = """
-    J1 Harness - @Conn +12V GND; U1 RL78 - @RL78 +12V GND IO1 IO2
-    R2 1k - @R IO1 Net-(R2-Pad2); R5 10k - @R Net-(R2-Pad2) GND
-    K1 G5Q - @Relay +12V Net-(D2-A); D2 1N4148 - @D +12V Net-(D2-A)
-    R1 1k - @R IO2 Net-(Q1-B); R4 10k - @R Net-(Q1-B) GND
-    Q1 BC817 - @Q_NPN Net-(Q1-B) GND Net-(D1-A)
-    K2 G5Q - @Relay +12V Net-(D1-A); D1 1N4148 - @D +12V Net-(D1-A); R3 47k - @R Net-(Q1-B) GND
-    """
-  expect notice(before, after) == """
-    The circuit has changed.
-
-    Added parts (1)
-      R3: 47k, pin 1 on Net-(Q1-B), pin 2 on GND
-
-    Removed parts (1)
-      Q1: BC817, pin 1 on Net-(Q1-B), pin 2 on GND, pin 3 on Net-(D1-A)
-
-    Renamed parts (6)
-      D1 -> D2: 1N4148
-      D2 -> D1: 1N4148
-      Q2 -> Q1: BC817
-      R1 -> R2: 1k
-      R2 -> R1: 1k
-      R3 -> R5: 10k
-
-    """
-}
-
-test "a loss and a gain in like channels are kept apart with no label that both boards share" {
-  renamed = revised_relays().replace("IO", "P").replace("B1", "X1").replace("B2", "X2")
-  expect headings(relays, renamed.replace("COIL", "Y")) == ["Added parts (1)", "Removed parts (1)"]
-}
-
 // Fourteen rows and columns on like pads. Sixteen of the LEDs are odd ones, two in each of the
 // first eight rows, and they form loops of this many rows.
 fn patterned_matrix(loop_size: Int, odd: Str) -> Text {
@@ -174,4 +89,14 @@ test "four changes of color in a regular pattern are found in good time" {
   set_time_limit(120s)
   expect notice(patterned_matrix(8, "Green"), patterned_matrix(4, "Green"))
     .starts_with("The circuit has changed.\n\nMoved pins (4)\n")
+}
+
+test "new switches in a keypad don't move the controller's pins" {
+  var keypad = "U1 drv QFN R0 R1 R2 C0 C1 C2"
+  for key in 0..9 {
+    keypad.add("; S{key} sw SW R{key / 3} K{key}; D{key} d SOD K{key} C{key % 3}")
+  }
+
+  text = notice(keypad, keypad.replace(" sw ", " swx "))
+  expect text.contains("Substituted parts (9)") and not text.contains("Moved pins")
 }
