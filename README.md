@@ -276,12 +276,27 @@ the code has to keep.
 
 | In src/ | Job |
 |-|-|
-| netlist (.stet and .go), checked/reader.go, board | Read a file, and check that it makes sense |
-| kind, with value, symbol and plain | When two parts are of one kind, and which parts are plain |
+| main | The command |
+| netlist (.stet and .go), checked/reader.go | Read a file, and refuse damaged XML |
+| board | Check that a netlist makes sense |
+| kind, with value, symbol and plain | Whether two parts are of one kind, and which are plain |
 | wiring, region | Both boards as a graph, and color refinement |
-| greedy, symmetry, identical | Look-alikes, the standard order, and pieces that are exact copies |
-| matcher, with comparison, rounds, outline, labels, repair and draft | The search for a matching |
-| one_edit, with pinned, suspects and narrowing | The search for one edit to a two-pin part that explains everything |
-| details, with arrangement, assignment and resemblance | Settle its ties by fitting and fields |
-| pairing, changes | What changed under that matching |
-| ambiguity, names, notice, main | The notice and the command |
+| greedy, symmetry, identical | Look-alikes, the standard order, and exact copies |
+| matcher, with labels and comparison | Choose between the accounts, and finish each |
+| rounds, outline, repair, draft | The search for a matching |
+| one_edit, with pinned, suspects and narrowing | The search for one edit to a two-pin part |
+| details, with arrangement, assignment and resemblance | Settle ties by fitting and fields |
+| pairing, changes | What changed under a matching |
+| notice, with ambiguity and names | The notice |
+
+The tests are in src/ too, in a .tests file for each subject, which is usually named after a module.
+Their helpers are in these:
+
+| In src/ | Job |
+|-|-|
+| sketch.tests, fixtures.tests | A short way to write a board, and some boards that are written so |
+| samples.tests, appliance.tests | Boards and edits that are drawn from a seed |
+| accounts.tests | The engineer's account of a revision, and the program's |
+| command.tests | Run the real command, as on the pairs of files in test/cases |
+
+The scripts in test/ run the built program, on very large boards among others.
